@@ -1,0 +1,114 @@
+// Who imports whom, and what a page downloads as a result.
+part proofs/imports
+
+// A module, or a page. A page is a node of no bytes that imports its entry modules.
+pub data Node { name: Text, bytes: Size, imports: List<Size> }
+
+// The node `from` imports the node `to`, on however many lines.
+pub data Import { from: Size, to: Size }
+
+pub type ImportGraph { pub readonly nodes: List<Node> }
+  // Nothing imports a module that isn't there.
+  claim every node in @nodes {
+    every target in node.imports { target < @nodes.size }
+  }
+
+pub fn ImportGraph.new(take nodes: List<Node>) -> ImportGraph {
+  require every node in nodes {
+    every target in node.imports { target < nodes.size }
+  }
+
+  claim result.nodes == nodes
+
+  ImportGraph { nodes }
+}
+
+// ## What the claims mean by "reachable"
+
+pub spec data Chain { steps: List<Int> }
+
+// Whether `from` would still import `to` if the import `removed` were taken out.
+pub spec fn ImportGraph.links(self, from: Int, to: Int, removed: Import?) -> Bool {
+  0 <= from < @nodes.size
+    and (any target in @nodes[from].imports { target == to })
+    and not (removed is some(gone) and gone.from == from and gone.to == to)
+}
+
+pub spec fn ImportGraph.is_chain(
+  self,
+  steps: [Int],
+  page: Int,
+  end: Int,
+  removed: Import?,
+) -> Bool {
+  steps.size > 0
+    and steps[0] == page
+    and steps[steps.size - 1] == end
+    and every i in 1..steps.size { @links(steps[i - 1], steps[i], removed) }
+}
+
+pub spec fn ImportGraph.reaches(self, page: Int, node: Int, removed: Import?) -> Bool {
+  any chain: Chain { @is_chain(chain.steps, page, node, removed) }
+}
+
+// ## Following the imports
+
+// Everything that one page downloads.
+pub type Download {
+  pub readonly page: Size,
+  // For each node on the page, the one before it on a shortest chain. The page's own is itself.
+  importers: List<Size?>,
+}
+
+pub fn Download.has(self, node: Size) -> Bool { @importers[node] is not none }
+
+// Follows every import from the page, apart from `removed`.
+pub fn ImportGraph.download(self, page: Size, removed: Import? = none) -> Download {
+  require page < @nodes.size
+  claim result.page == page and result.importers.size == @nodes.size
+  claim every node in 0..@nodes.size { result.has(node) == @reaches(page, node, removed) }
+
+  var importers = List<Size?>.filled(@nodes.size, none), found: List<Size> = [page], done = 0
+  importers[page] = page
+  proof page_reaches_itself(self, page, removed)
+  while done < found.size {
+    invariant @is_search_state(page, removed, importers, found, done)
+
+    from = found[done]
+    for at, to in @nodes[from].imports {
+      invariant @is_search_state(page, removed, importers, found, done)
+      invariant done < found.size and found[done] == from
+      invariant every earlier in @nodes[from].imports[..at] {
+        importers[earlier] is not none or removed == Import { from, to: earlier }
+      }
+
+      if importers[to] is none and removed != Import { from, to } {
+        proof chain_extends(self, page, from, to, removed)
+        importers[to] = from
+        found.push(to)
+      }
+    }
+
+    done += 1
+  }
+
+  proof nothing_is_missed(self, page, removed, importers)
+  Download { page, importers }
+}
+
+// The number of bytes that the page downloads.
+pub fn ImportGraph.page_bytes(self, page: Size) -> Int {
+  require page < @nodes.size
+
+  // Each module that the page reaches counts once, and no other counts.
+  claim result == range_list(0, @nodes.size)
+    .sum(node => if @reaches(page, node, none) { @nodes[node].bytes } else { 0 })
+
+  download = @download(page)
+  var bytes = 0
+  for node in 0..@nodes.size {
+    if download.has(node) { bytes += @nodes[node].bytes }
+  }
+
+  bytes
+}

@@ -1,0 +1,34 @@
+// Small graphs for generated tests, and a slow, plain model of what a page reaches.
+import ./imports { ImportGraph, Node }
+
+// With so few nodes, generated imports often make diamonds and cycles. Node 0 is the page.
+pub const node_count = 7
+pub type Importer = Int where 0 <= it < node_count
+pub type Imported = Int where 1 <= it < node_count
+pub type Edge = (Importer, Imported)
+
+// Each module has a decimal digit to itself, so a total shows how often each one was counted.
+pub fn bytes_of(node: Int) -> Size {
+  if node == 0 { 0 } else { 10.pow(node - 1) }
+}
+
+pub fn graph_of(edges: [Edge]) -> ImportGraph {
+  ImportGraph.new(List.filled_by(node_count, node => Node {
+    name: "m{node}",
+    bytes: bytes_of(node),
+    imports: edges.filter(edge => edge.0 == node).map(edge => Size(edge.1)),
+  }))
+}
+
+pub fn reached(edges: [Edge]) -> Set<Int> {
+  var nodes = Set.of([0])
+  for _ in 0..node_count {
+    for (from, to) in edges {
+      if nodes.has(from) { nodes.add(to) }
+    }
+  }
+
+  nodes
+}
+
+pub fn reached_bytes(edges: [Edge]) -> Int { reached(edges).keys().sum(node => bytes_of(node)) }

@@ -51,6 +51,11 @@ pub spec fn ImportGraph.reaches(self, page: Int, node: Int, removed: Import?) ->
   any chain: Chain { @is_chain(chain.steps, page, node, removed) }
 }
 
+// Whether the page reaches the node only through that import.
+pub spec fn ImportGraph.needs(self, page: Int, node: Int, removed: Import) -> Bool {
+  @reaches(page, node, none) and not @reaches(page, node, removed)
+}
+
 // ## Following the imports
 
 // Everything that one page downloads.
@@ -62,21 +67,37 @@ pub type Download {
 
 pub fn Download.has(self, node: Size) -> Bool { @importers[node] is not none }
 
+spec fn ImportGraph.are_real_importers(
+  self,
+  page: Int,
+  removed: Import?,
+  importers: [Size?],
+) -> Bool {
+  every node in 0..importers.size {
+    if node != page and importers[node] is some(from) {
+      from < importers.size and importers[from] is not none and @links(from, node, removed)
+    }
+  }
+}
+
 // Follows every import from the page, apart from `removed`.
 pub fn ImportGraph.download(self, page: Size, removed: Import? = none) -> Download {
   require page < @nodes.size
   claim result.page == page and result.importers.size == @nodes.size
   claim every node in 0..@nodes.size { result.has(node) == @reaches(page, node, removed) }
+  claim @are_real_importers(page, removed, result.importers)
 
   var importers = List<Size?>.filled(@nodes.size, none), found: List<Size> = [page], done = 0
   importers[page] = page
   proof page_reaches_itself(self, page, removed)
   while done < found.size {
     invariant @is_search_state(page, removed, importers, found, done)
+    invariant @are_real_importers(page, removed, importers)
 
     from = found[done]
     for at, to in @nodes[from].imports {
       invariant @is_search_state(page, removed, importers, found, done)
+      invariant @are_real_importers(page, removed, importers)
       invariant done < found.size and found[done] == from
       invariant every earlier in @nodes[from].imports[..at] {
         importers[earlier] is not none or removed == Import { from, to: earlier }
@@ -111,4 +132,56 @@ pub fn ImportGraph.page_bytes(self, page: Size) -> Int {
   }
 
   bytes
+}
+
+// What a page would lose along with one import.
+pub data Saving { bytes: Int, modules: List<Size> }
+
+pub fn ImportGraph.saving(self, page: Size, removed: Import) -> Saving {
+  require page < @nodes.size
+
+  // These are exactly the modules that would become unreachable, and exactly their bytes.
+  claim every node in 0..@nodes.size { result.modules.has(node) == @needs(page, node, removed) }
+  claim result.bytes == range_list(0, @nodes.size)
+    .sum(node => if @needs(page, node, removed) { @nodes[node].bytes } else { 0 })
+
+  // Whoever deletes the import gets what they were promised: the page shrinks by just that much.
+  claim @page_bytes(page) - result.bytes
+    == range_list(0, @nodes.size)
+      .sum(node => if @reaches(page, node, removed) { @nodes[node].bytes } else { 0 })
+
+  before = @download(page)
+  after = @download(page, removed)
+  var saving = Saving { bytes: 0, modules: [] }
+  for node in 0..@nodes.size {
+    if before.has(node) and not after.has(node) {
+      saving.bytes += @nodes[node].bytes
+      saving.modules.push(node)
+    }
+  }
+
+  proof removal_adds_nothing(self, page, removed)
+  saving
+}
+
+// A shortest chain of imports from the page to `end` that doesn't use `removed`, with both ends.
+pub fn ImportGraph.chain(self, page: Size, end: Size, removed: Import? = none) -> List<Size>? {
+  require page < @nodes.size, end < @nodes.size
+  claim (result is not none) == @reaches(page, end, removed)
+  claim if result is some(steps) { @is_chain(steps, page, end, removed) }
+
+  download = @download(page, removed)
+  if not download.has(end) { return none }
+
+  var steps: List<Size> = [end], node = end
+  while node != page {
+    invariant node < @nodes.size and download.has(node)
+    invariant steps.size > 0 and steps[0] == end and steps[steps.size - 1] == node
+    invariant every i in 1..steps.size { @links(steps[i], steps[i - 1], removed) }
+
+    node = download.importers[node] else panic("an importer is on the page too")
+    steps.push(node)
+  }
+
+  steps.reversed()
 }

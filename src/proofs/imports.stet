@@ -100,3 +100,17 @@ proof fn nothing_is_missed(graph: ImportGraph, page: Int, removed: Import?, impo
     chain_stays_inside(graph, chain.steps, page, node, removed, importers)
   }
 }
+
+proof fn removal_adds_nothing(graph: ImportGraph, page: Int, removed: Import) {
+  claim every node in 0..graph.nodes.size {
+    if graph.reaches(page, node, removed) { graph.reaches(page, node, none) }
+  }
+
+  prove every node in 0..graph.nodes.size {
+    every chain: Chain {
+      if graph.is_chain(chain.steps, page, node, removed) { graph.reaches(page, node, none) }
+    }
+  } by {
+    chain_is_witness(graph, chain, page, node, none)
+  }
+}

@@ -1,0 +1,85 @@
+// Decides, from one look at the report's file after another, which builds to show.
+import ./report { Build }
+
+// The complete builds that are worth keeping. Before the first rebuild, all three are the same.
+pub data History {
+  first: Frozen<Build>,
+  previous: Frozen<Build>,
+  latest: Frozen<Build>,
+  count: Int,
+}
+
+// What the last look found. A report can be valid JSON while it's being overwritten in place, so
+// it's read only once it has been the same twice running.
+type Look = nothing | fresh(Frozen<List<u8>>) | settled(Frozen<List<u8>>)
+
+pub type Watch {
+  pub readonly history: History? = none,
+  // Why the file isn't the build on the screen.
+  pub readonly trouble: Text? = none,
+  last_look: Look = :nothing,
+}
+  // Once a complete report has settled, it's the one that's shown.
+  claim if @last_look is :settled(contents) { @shows_if_complete(contents.value) }
+
+spec fn Watch.shows_if_complete(self, contents: [u8]) -> Bool {
+  if report.parse(contents) returns build { @history is some(kept) and kept.latest.value == build }
+}
+
+pub fn Watch.new() -> Watch { Watch {} }
+
+fn Watch.last_saw(self, contents: [u8]) -> Bool {
+  @last_look is :fresh(seen) | :settled(seen) and seen.value == contents
+}
+
+// Takes what the file holds now, and returns whether that's a new build.
+pub fn Watch.see(edit self, take contents: List<u8>) -> Bool {
+  // Only a report that has held still and is complete changes the builds.
+  claim result or @history == old @history
+  claim if result {
+    (old self).last_saw(old contents) and report.parse(old contents) returns _
+  }
+
+  // And such a report is always shown.
+  claim @last_saw(old contents)
+  claim if (old self).last_saw(old contents) { @shows_if_complete(old contents) }
+
+  if not @last_saw(contents) {
+    @last_look = :fresh(Frozen.of(contents))
+    return false
+  }
+
+  if @last_look is :settled(_) { return false }
+
+  build = report.parse(contents) catch problem {
+    @trouble = problem.message()
+    @last_look = :settled(Frozen.of(contents))
+    return false
+  }
+
+  is_new = record(edit @history, build)
+  @trouble = none
+  @last_look = :settled(Frozen.of(contents))
+  is_new
+}
+
+// Takes the reason why the file couldn't be read.
+pub fn Watch.miss(edit self, reason: Str) {
+  claim @history == old @history
+
+  @last_look = :nothing
+  @trouble = reason
+}
+
+// A rebuild that changed nothing isn't recorded, since it would wipe out the last explanation.
+fn record(edit history: History?, take build: Build) -> Bool {
+  latest = Frozen.of(build)
+  if history is some(kept) {
+    if kept.latest == latest { return false }
+    history = History { ..kept, previous: kept.latest, latest, count: kept.count + 1 }
+  } else {
+    history = History { first: latest, previous: latest, latest, count: 1 }
+  }
+
+  true
+}

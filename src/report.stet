@@ -16,6 +16,10 @@ pub fn Build.name(self, node: Size) -> Str { @graph.nodes[node].name }
 
 pub fn Build.bytes(self, node: Size) -> Size { @graph.nodes[node].bytes }
 
+pub fn Build.find_page(self, name: Str) -> Size? {
+  @graph.nodes[..@page_count()].find_where(page => page.name == name)
+}
+
 pub type Problem =
   | not_json
   | wrong_shape(Text)

@@ -1,0 +1,27 @@
+// How a page measures up to its budget.
+import ./report { Build }
+
+pub type Allowance = left(Int) | over(Int)
+
+pub data PageSize { bytes: Size, budget: Size }
+
+pub fn PageSize.of(build: Build, page: Size, default_budget: Size) -> PageSize {
+  require page < build.page_count()
+  claim result.bytes == build.graph.page_bytes(page)
+  claim result.budget == (build.budgets[page] else default_budget)
+
+  PageSize { bytes: build.graph.page_bytes(page), budget: build.budgets[page] else default_budget }
+}
+
+pub fn PageSize.allowance(self) -> Allowance {
+  // A page can grow by what's left and still fit, and one that's over has to lose just that much.
+  claim match result {
+    :left(room) => room >= 0 and @bytes + room == @budget
+    :over(excess) => excess > 0 and @bytes - excess == @budget
+  }
+
+  if @bytes > @budget { :over(@bytes - @budget) } else { :left(@budget - @bytes) }
+}
+
+expect PageSize { bytes: 100, budget: 100 }.allowance() == :left(0)
+expect PageSize { bytes: 101, budget: 100 }.allowance() == :over(1)

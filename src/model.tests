@@ -1,4 +1,5 @@
 // Small graphs for generated tests, and a slow, plain model of what a page reaches.
+import json
 import ./imports { ImportGraph, Node }
 
 // With so few nodes, generated imports often make diamonds and cycles. Node 0 is the page.
@@ -32,3 +33,22 @@ pub fn reached(edges: [Edge]) -> Set<Int> {
 }
 
 pub fn reached_bytes(edges: [Edge]) -> Int { reached(edges).keys().sum(node => bytes_of(node)) }
+
+// A report of the page "/", which lists only the modules that an import mentions, so that a module
+// has different numbers in different builds. `padding` is added to the size of each one.
+pub fn report_of(edges: [Edge], padding: Int = 0) -> Text {
+  var modules = List<Text>()
+  for node in 1..node_count {
+    if not edges.any(edge => edge.0 == node or edge.1 == node) { continue }
+
+    listed = json.object().put("name", "m{node}").put("bytes", bytes_of(node) + padding)
+    modules.push(listed.put("imports", imported_names(edges, node)).finish())
+  }
+
+  page = json.object().put("name", "/").put("entries", imported_names(edges, 0)).finish()
+  "\{\"pages\": [{page}], \"modules\": [{modules.join(", ")}]}"
+}
+
+fn imported_names(edges: [Edge], from: Int) -> List<Text> {
+  edges.filter(edge => edge.0 == from).map(edge => "m{edge.1}")
+}

@@ -1,33 +1,100 @@
 // The state of the interface: the builds, what has been worked out from them, and the selection.
 //
 // It's copied for each event, so whatever grows with the report is Frozen.
+import ./findings { Finding }
+import ./growth { Comparison }
 import ./page_size { PageSize }
 import ./report { Build }
 import ./watch { Watch }
 
+pub data PageSummary { size: PageSize, change: Int, new_bytes: Int }
+
+pub type Listing = changes | imports
+
+// The selected page, and the rows that explain it.
+pub data OpenPage { page: Size, is_new: Bool, listing: Listing, rows: List<Finding> }
+
+// All that the screen says about the latest build.
+pub type Analysis {
+  pub readonly comparison: Frozen<Comparison>,
+  pub readonly pages: Frozen<List<PageSummary>>,
+  pub readonly open: Frozen<OpenPage>,
+  pub readonly selected_row: Size = 0,
+}
+
+// `followed` is the name of the page that was selected.
+fn Analysis.new(take comparison: Comparison, default_budget: Size, followed: Str?) -> Analysis {
+  build = comparison.after
+  pages = List.filled_by(build.page_count(), page => {
+    growth = comparison.growth(page)
+    size = PageSize.of(build, page, default_budget)
+    PageSummary { size, change: growth.change(), new_bytes: growth.new_bytes() }
+  })
+
+  // The page that gained the most new code is opened, so that its culprit shows without a key.
+  stay = if followed is some(name) { build.find_page(name) else 0 } else { 0 }
+  worst = pages.find_max_by(summary => summary.new_bytes) else panic("a build has a page")
+  page = if pages[worst].new_bytes > pages[stay].new_bytes { worst } else { stay }
+  open = Frozen.of(open_page(comparison, page, :changes))
+  Analysis { comparison: Frozen.of(comparison), pages: Frozen.of(pages), open }
+}
+
+// A page that hasn't changed lists its imports, whichever is wanted.
+fn open_page(comparison: Comparison, page: Size, wanted: Listing) -> OpenPage {
+  growth = comparison.growth(page)
+  if wanted is :changes and not growth.is_empty() {
+    rows = findings.changes(comparison.after, page, growth)
+    return OpenPage { page, is_new: growth.is_new_page, listing: :changes, rows }
+  }
+
+  rows = findings.candidates(comparison.after, page)
+  OpenPage { page, is_new: growth.is_new_page, listing: :imports, rows }
+}
+
+pub fn Analysis.build(self) -> Frozen<Build> { @comparison.after }
+
+pub fn Analysis.select_page(edit self, page: Size) {
+  if page != @open.page { @reopen(page, :changes) }
+}
+
+pub fn Analysis.switch_listing(edit self) {
+  @reopen(@open.page, if @open.listing is :changes { :imports } else { :changes })
+}
+
+fn Analysis.reopen(edit self, page: Size, wanted: Listing) {
+  @open = Frozen.of(open_page(@comparison, page, wanted))
+  @selected_row = 0
+}
+
+pub fn Analysis.select_row(edit self, row: Size) { @selected_row = row }
+
+// The build that the latest is compared with.
+pub type Baseline = previous | first
+
 pub type App {
   default_budget: Size,
   pub readonly watch: Watch = Watch.new(),
-  // One for each page of the latest build.
-  pub readonly pages: Frozen<List<PageSize>> = Frozen.of([]),
-  pub readonly selected_page: Size = 0,
+  pub readonly baseline: Baseline = :previous,
+  pub analysis: Analysis? = none,
 }
 
 pub fn App.new(default_budget: Size) -> App { App { default_budget } }
 
-pub fn App.build(self) -> Frozen<Build>? { @watch.history?.latest }
-
 // Takes what the report's file holds now.
 pub fn App.see(edit self, take contents: List<u8>) {
-  followed: Text? = @build()?.name(@selected_page)
-  if not @watch.see(contents) { return }
-
-  build = @build() else panic("a new build is kept")
-  @pages =
-    Frozen.of(List.filled_by(build.page_count(), page => PageSize.of(build, page, @default_budget)))
-  @selected_page = if followed is some(name) { build.find_page(name) else 0 } else { 0 }
+  if @watch.see(contents) { @analyze() }
 }
 
 pub fn App.miss(edit self, reason: Str) { @watch.miss(reason) }
 
-pub fn App.select_page(edit self, page: Size) { @selected_page = page }
+pub fn App.switch_baseline(edit self) {
+  @baseline = if @baseline is :previous { :first } else { :previous }
+  @analyze()
+}
+
+fn App.analyze(edit self) {
+  history = @watch.history else return
+  before = if @baseline is :previous { history.previous } else { history.first }
+  followed = @analysis.map(shown => copy shown.comparison.after.name(shown.open.page))
+  @analysis = Analysis.new(Comparison.new(before, history.latest), @default_budget, followed)
+}

@@ -2,19 +2,27 @@
 import extra/tui { Run, Style }
 import ./page_size { PageSize }
 
-// `scale` is the number of bytes that would fill all of the `columns`.
-pub fn draw(page: PageSize, scale: Size, columns: Size) -> List<Run> {
-  require max(page.bytes, page.budget) <= scale
+// `change` is how much the page grew, and `scale` is the number of bytes that would fill all of the
+// `columns`. However little a page has grown or is over, it gets a cell that says so.
+pub fn draw(page: PageSize, change: Int, scale: Size, columns: Size) -> List<Run> {
+  require max(page.bytes, page.budget) <= scale, change <= page.bytes
 
   used = cells(page.bytes, scale, columns)
   allowed = cells(page.budget, scale, columns)
-  if page.allowance() is :left(_) {
-    return [run("█", used, Style { color: :green }), run("·", allowed - used, Style { dim: true })]
+  all_but_one = max(used - 1, 0)
+  within = if page.allowance() is :over(_) { min(allowed, all_but_one) } else { used }
+  earlier = if change > 0 {
+    min(cells(page.bytes - change, scale, columns), all_but_one)
+  } else {
+    used
   }
 
-  // However little a page is over, it gets one cell that says so.
-  within = min(allowed, max(used - 1, 0))
-  [run("█", within, Style { color: :green }), run("▒", used - within, Style { color: :red })]
+  [
+    run("█", min(earlier, within), Style { color: :green }),
+    run("▓", max(within - earlier, 0), Style { color: :yellow }),
+    run("▒", used - within, Style { color: :red }),
+    run("·", max(allowed - used, 0), Style { dim: true }),
+  ]
 }
 
 fn cells(bytes: Size, scale: Size, columns: Size) -> Int {

@@ -25,6 +25,10 @@ pub data Growth {
   is_new_page: Bool,
 }
 
+pub fn Growth.is_empty(self) -> Bool {
+  @lumps.is_empty() and @resizes.is_empty() and @dropped.is_empty()
+}
+
 pub fn Growth.new_bytes(self) -> Int { @lumps.sum(lump => lump.bytes) }
 
 pub fn Growth.change(self) -> Int {

@@ -1,8 +1,10 @@
 // What the screen shows, and what each key does.
 import extra/term_ui as ui
-import extra/tui { Style }
-import ./app { App }
+import extra/tui { Run, Style }
+import ./app { Analysis, App }
 import ./bar
+import ./findings { Finding }
+import ./imports { Import }
 import ./page_size { Allowance }
 import ./report { Build }
 import ./words
@@ -11,25 +13,42 @@ import ./words
 pub const theme = ui.Theme { selection: Style { bold: true }, inactive_selection: Style {} }
 
 const muted = Style { dim: true }
+const max_page_name_width = 24
 
 pub fn show(edit app: App, file_name: Str) {
   header(app, file_name)
-  if app.build() is some(build) {
-    ui.panel("Pages", () => page_list(edit app, build))
+  if edit app.analysis is some(analysis) {
+    ui.with_size((_, rows) => {
+      height = ui.Length.fixed(min(analysis.pages.size, max(rows / 3, 1)) + 2)
+      ui.panel("Pages", height: height, () => page_list(edit analysis))
+      ui.panel(findings_title(analysis), height: :fill, () => finding_list(edit analysis))
+    })
+
+    if ui.is_pressed(:char('i'), help: "imports/changes") { analysis.switch_listing() }
   } else {
     ui.text("Waiting for a complete build report.")
     ui.spacer()
   }
 
+  since = if app.baseline is :previous { "since start" } else { "since last build" }
+  if ui.is_pressed(:char('s'), help: since) { app.switch_baseline() }
   if ui.is_pressed(:char('q'), help: "quit") { ui.quit() }
-  ui.key_help()
+  ui.row(gap: 2, () => {
+    ui.label("↑↓ select  Tab next box", style: muted)
+    ui.key_help()
+  })
 }
 
 fn header(app: App, file_name: Str) {
   ui.row(gap: 2, () => {
     ui.label("Why the Page Grew", style: Style { bold: true })
     ui.label(file_name, style: muted, width: :fill)
-    if app.watch.history is some(history) { ui.label("build {history.count}") }
+    if app.watch.history is some(history) {
+      before = if app.baseline is :previous { history.count - 1 } else { 1 }
+      ui.label(
+        if history.count == 1 { "build 1" } else { "build {history.count} against {before}" }
+      )
+    }
   })
 
   if app.watch.trouble is some(reason) {
@@ -38,31 +57,112 @@ fn header(app: App, file_name: Str) {
   }
 }
 
-fn page_list(edit app: App, build: Build) {
-  pages = app.pages.value
-  scale = pages.map(page => max(page.bytes, page.budget)).max() else 0
-  name_width =
-    build.graph.nodes[..pages.size].map(page => tui.display_width(page.name)).max() else 0
-  selected = ui.list("pages", pages.size, app.selected_page, at => ui.row(gap: 1, () => {
+// ## The pages
+
+fn page_list(edit analysis: Analysis) {
+  build = analysis.build()
+  pages = analysis.pages.value
+  var scale: Size = 0, name_width: Size = 0
+  for at, page in pages {
+    scale = max(scale, max(page.size.bytes, page.size.budget))
+    name_width = max(name_width, min(tui.display_width(build.name(at)), max_page_name_width))
+  }
+
+  selected = ui.list("pages", pages.size, analysis.open.page, at => ui.row(gap: 1, () => {
     page = pages[at]
-    pointer(at == app.selected_page)
-    ui.label(build.name(at), width: :fixed(min(name_width, 24)))
+    pointer(at == analysis.open.page)
+    ui.label(words.keep_end(build.name(at), name_width), width: :fixed(name_width))
     ui.canvas(height: :fixed(1), (edit frame) => {
-      frame.put_row(0, 0, bar.draw(page, scale, frame.columns))
+      frame.put_row(0, 0, bar.draw(page.size, page.change, scale, frame.columns))
     })
 
-    ui.label(words.size(page.bytes), align: :right, width: :fixed(8))
-    allowance_label(page.allowance())
+    ui.label(words.size(page.size.bytes), align: :right, width: :fixed(8))
+    change_label(page.change)
+    allowance_label(page.size.allowance())
   }))
 
-  app.select_page(selected)
+  analysis.select_page(selected)
 }
 
 fn pointer(is_selected: Bool) {
   ui.label(if is_selected { "▸" } else { " " }, style: Style { color: :cyan })
 }
 
+fn change_label(change: Int) {
+  style = Style { color: if change > 0 { :yellow } else { :green } }
+  text = if change == 0 { "" } else { words.change(change) }
+  ui.label(text, style: style, align: :right, width: :fixed(9))
+}
+
 fn allowance_label(allowance: Allowance) {
   style = if allowance is :over(_) { Style { color: :red, bold: true } } else { Style {} }
   ui.label(words.allowance(allowance), style: style, align: :right, width: :fixed(14))
 }
+
+// ## The selected page
+
+fn findings_title(analysis: Analysis) -> Text {
+  name = analysis.comparison.after.name(analysis.open.page)
+  change = analysis.pages.value[analysis.open.page].change
+  if analysis.open.listing is :imports { return "Every import of {name}, by what it would save" }
+  if analysis.open.is_new { return "{name} is a new page of {words.size(change)}" }
+  if change > 0 { return "Why {name} grew by {words.size(change)}" }
+  if change < 0 { return "Why {name} shrank by {words.size(-change)}" }
+  "{name} changed, but is the same size"
+}
+
+fn finding_list(edit analysis: Analysis) {
+  build = analysis.build()
+  rows = analysis.open.rows
+  selected = ui.list("findings", rows.size, analysis.selected_row, at => ui.row(gap: 1, () => {
+    pointer(at == analysis.selected_row)
+    finding_cells(build, rows[at])
+  }))
+
+  analysis.select_row(selected)
+}
+
+fn finding_cells(build: Build, finding: Finding) {
+  match finding {
+    :culprit(culprit) => {
+      if culprit.added is some(bytes) {
+        change_label(bytes)
+      } else {
+        ui.label("also by", style: muted, align: :right, width: :fixed(9))
+      }
+
+      import_cells(build, culprit.line, culprit.saving)
+    }
+    :candidate(line, saving) => import_cells(build, line, saving)
+    :resized(resize) => {
+      change_label(resize.change)
+      name_cell(build.name(resize.node))
+      note_cell("its own code")
+    }
+    :dropped(bytes, count) => {
+      change_label(-bytes)
+      ui.label("{count.with_noun("module", "modules")} left the page")
+    }
+  }
+}
+
+fn import_cells(build: Build, line: Import, saving: Int) {
+  ui.canvas(height: :fixed(1), (edit frame) => {
+    (from, to) =
+      words.fit_pair(build.name(line.from), build.name(line.to), max(frame.columns - 3, 0))
+    frame.put_row(0, 0, [
+      Run { text: "{from} → " },
+      Run { text: to, style: Style { color: :cyan } },
+    ])
+  })
+
+  note_cell("saves {words.size(saving)}")
+}
+
+fn name_cell(name: Str) {
+  ui.canvas(height: :fixed(1), (edit frame) => {
+    frame.put(0, 0, words.keep_end(words.short_name(name), frame.columns), Style {})
+  })
+}
+
+fn note_cell(text: Str) { ui.label(text, align: :right, width: :fixed(14)) }

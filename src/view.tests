@@ -2,7 +2,9 @@
 
 const first_build: [u8] = embed "../demo/1.json"
 const with_moment: [u8] = embed "../demo/2.json"
+const with_lodash: [u8] = embed "../demo/3.json"
 
+const up = "\x1b[A"
 const down = "\x1b[B"
 
 type Screen { app: App, session: ui.Session }
@@ -13,6 +15,12 @@ fn Screen.new(columns: Int = 80, rows: Int = 24) -> Screen {
 
 fn Screen.rebuild(edit self, contents: [u8]) {
   for _ in 0..2 { @app.see(copy contents) }
+}
+
+fn Screen.after(builds: [[u8]]) -> Screen {
+  var screen = Screen.new()
+  for contents in builds { screen.rebuild(contents) }
+  screen
 }
 
 // Returns the text on the screen after these keys are typed.
@@ -47,6 +55,47 @@ test "the selection stays on its page when the one above it goes" {
   var screen = Screen.new()
   screen.rebuild(first_build)
   expect has_line(screen.press(down), ["▸ /account"])
-  screen.rebuild(first_build.replace(`"name": "/",`, `"name": "/welcome",`))
-  expect has_line(screen.press(), ["▸ /account"])
+  screen.rebuild(first_build.replace(`{"name": "/", "entries": ["src/pages/home.js"]},`, ""))
+  expect has_line(screen.press(), ["▸ /account"]) and screen.press().contains("build 2")
+}
+
+test "a rebuild opens the page that grew, and names the import" {
+  var screen = Screen.after([first_build, with_moment])
+  shown = screen.press()
+  expect has_line(shown, ["▸ /checkout", "█▓", "▓▒", "+73.7 kB", "19.5 kB over"])
+  expect shown.contains("Why /checkout grew by 73.7 kB") and shown.contains("build 2 against 1")
+  expect has_line(shown, ["▸", "+73.6 kB", "src/delivery.js → moment/moment.js", "saves 73.6 kB"])
+  expect has_line(shown, ["+60 B", "src/delivery.js", "its own code"])
+}
+
+test "a lump with two imports is counted once, and neither is promised a saving" {
+  var screen = Screen.after([with_moment, with_lodash])
+  shown = screen.press()
+  expect shown.contains("Why /search grew by 48.0 kB")
+  expect has_line(shown, ["+71.5 kB", "src/filters.js → lodash/lodash.js", "saves 0 B"])
+  expect has_line(shown, ["also by", "src/pages/search.js → lodash/lodash.js", "saves 0 B"])
+  expect has_line(shown, ["-23.5 kB", "1 module left the page"])
+  expect has_line(screen.press(up + up), ["+66.1 kB", "src/orders.js → src/spending.js"])
+}
+
+test "a page that shrinks, and one that's new, say so" {
+  var screen = Screen.after([first_build, with_moment, first_build])
+  expect screen.press().contains("Why /checkout shrank by 73.7 kB")
+  screen.rebuild(first_build.replace(`"/account"`, `"/profile"`))
+  expect screen.press().contains("/profile is a new page of 156.4 kB")
+}
+
+test "s brings back a lump from an earlier rebuild" {
+  var screen = Screen.after([first_build, with_moment, with_lodash])
+  expect not screen.press().contains("+73.7 kB")
+  shown = screen.press("s")
+  expect shown.contains("build 3 against 1") and has_line(shown, ["+73.6 kB", "moment/moment.js"])
+  expect screen.press("s").contains("build 3 against 2")
+}
+
+test "i lists every import, as does a page that hasn't changed" {
+  var screen = Screen.after([first_build, with_moment])
+  expect has_line(screen.press("i"), ["src/layout.js → react-dom/index.js", "saves 134.3 kB"])
+  expect screen.press("i").contains("Why /checkout grew")
+  expect screen.press(up).contains("Every import of /account")
 }

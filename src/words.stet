@@ -1,5 +1,6 @@
 // How sizes and names are written on the screen.
 import printf
+import extra/tui
 import ./page_size { Allowance }
 
 pub fn size(bytes: Int) -> Text { printf.format_size(bytes, :decimal) }
@@ -13,3 +14,47 @@ pub fn allowance(balance: Allowance) -> Text {
 
 expect allowance(:left(12_340)) == "12.3 kB left"
 expect allowance(:over(1)) == "1 B over"
+
+pub fn change(bytes: Int) -> Text {
+  if bytes < 0 { "-{size(-bytes)}" } else { "+{size(bytes)}" }
+}
+
+expect change(60) == "+60 B" and change(-23_500) == "-23.5 kB"
+
+// A library's file is named as it would be imported.
+pub fn short_name(name: Str) -> Str { name.split_text("node_modules/").last() else name }
+
+expect short_name("node_modules/.pnpm/qs@6.1/node_modules/qs/index.js") == "qs/index.js"
+expect short_name("src/cart.js") == "src/cart.js"
+
+// Fits a path in `columns` by cutting off its start, since its end says more.
+pub fn keep_end(name: Str, columns: Size) -> Text {
+  if tui.display_width(name) <= columns { return name }
+  if columns == 0 { return "" }
+
+  var kept = ""
+  for char in reverse name.char_list() {
+    longer = "{char}{kept}"
+    if tui.display_width(longer) >= columns { break }
+    kept = longer
+  }
+
+  "…{kept}"
+}
+
+test keep_end {
+  "src/cart.js", 11 => "src/cart.js"
+  "src/cart.js", 8  => "…cart.js"
+  "src/購入.js", 7  => "…入.js"
+  "src/cart.js", 0  => ""
+}
+
+// Fits the short names of an import's two ends in `columns` between them.
+pub fn fit_pair(from: Str, to: Str, columns: Size) -> (Text, Text) {
+  spare = columns - tui.display_width(short_name(from))
+  end = keep_end(short_name(to), max(spare, columns / 2))
+  (keep_end(short_name(from), columns - tui.display_width(end)), end)
+}
+
+expect fit_pair("a.js", "src/parts/cart.js", 16) == ("a.js", "…rts/cart.js")
+expect fit_pair("src/parts/cart.js", "a.js", 16) == ("…rts/cart.js", "a.js")

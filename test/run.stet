@@ -36,7 +36,9 @@ fn main() {
   io.save("report.json", with_moment[..900])
   wait_for(terminal, edit screen, "Keeping build 1")
   io.save("report.json", with_moment)
-  wait_for(terminal, edit screen, "19.5 kB over")
+  wait_for(terminal, edit screen, "src/delivery.js → moment/moment.js")
+  terminal.add("i".bytes)
+  wait_for(terminal, edit screen, "Every import of /checkout")
   terminal.add("q".bytes)
 
   // Read to the end, since it can't end while the terminal's buffer is full.

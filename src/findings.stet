@@ -1,0 +1,40 @@
+// The rows that explain one page.
+import ./growth { Growth, Resize }
+import ./imports { Import }
+import ./report { Build }
+import ./routes { Routes }
+
+// One of the imports that bring in a lump. Only the first has the lump's bytes, so that the rows
+// add up to the page's change.
+pub data Culprit { line: Import, added: Int?, saving: Int }
+
+pub type Finding =
+  | culprit(Culprit)
+  | resized(Resize)
+  | dropped(bytes: Int, count: Size)
+  // An import that's listed for what it would save, whether or not it's new.
+  | candidate(line: Import, saving: Int)
+
+pub fn changes(build: Build, page: Size, growth: Growth) -> List<Finding> {
+  routes = Routes.of(build.graph, page)
+  var rows = List<Finding>()
+  for lump in growth.lumps {
+    for at, from in lump.importers {
+      line = Import { from, to: lump.head }
+      added = if at == 0 { lump.bytes } else { none }
+      rows.push(:culprit(Culprit { line, added, saving: routes.saving(line) }))
+    }
+  }
+
+  for resize in growth.resizes { rows.push(:resized(resize)) }
+  if not growth.dropped.is_empty() {
+    rows.push(:dropped(growth.dropped_bytes, growth.dropped.size))
+  }
+
+  rows
+}
+
+pub fn candidates(build: Build, page: Size) -> List<Finding> {
+  routes = Routes.of(build.graph, page)
+  routes.ranked_imports(build.graph).map(line => Finding.candidate(line, routes.saving(line)))
+}

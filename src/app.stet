@@ -1,8 +1,9 @@
 // The state of the interface: the builds, what has been worked out from them, and the selection.
 //
 // It's copied for each event, so whatever grows with the report is Frozen.
+import ./detail { Detail }
 import ./findings { Finding }
-import ./growth { Comparison }
+import ./growth { Comparison, Growth }
 import ./page_size { PageSize }
 import ./report { Build }
 import ./watch { Watch }
@@ -12,7 +13,7 @@ pub data PageSummary { size: PageSize, change: Int, new_bytes: Int }
 pub type Listing = changes | imports
 
 // The selected page, and the rows that explain it.
-pub data OpenPage { page: Size, is_new: Bool, listing: Listing, rows: List<Finding> }
+pub data OpenPage { page: Size, growth: Growth, listing: Listing, rows: List<Finding> }
 
 // All that the screen says about the latest build.
 pub type Analysis {
@@ -20,6 +21,8 @@ pub type Analysis {
   pub readonly pages: Frozen<List<PageSummary>>,
   pub readonly open: Frozen<OpenPage>,
   pub readonly selected_row: Size = 0,
+  // This is none for a page with no imports, which has no rows.
+  pub readonly detail: Frozen<Detail>? = none,
 }
 
 // `followed` is the name of the page that was selected.
@@ -36,7 +39,9 @@ fn Analysis.new(take comparison: Comparison, default_budget: Size, followed: Str
   worst = pages.find_max_by(summary => summary.new_bytes) else panic("a build has a page")
   page = if pages[worst].new_bytes > pages[stay].new_bytes { worst } else { stay }
   open = Frozen.of(open_page(comparison, page, :changes))
-  Analysis { comparison: Frozen.of(comparison), pages: Frozen.of(pages), open }
+  var analysis = Analysis { comparison: Frozen.of(comparison), pages: Frozen.of(pages), open }
+  analysis.open_row(0)
+  analysis
 }
 
 // A page that hasn't changed lists its imports, whichever is wanted.
@@ -44,11 +49,11 @@ fn open_page(comparison: Comparison, page: Size, wanted: Listing) -> OpenPage {
   growth = comparison.growth(page)
   if wanted is :changes and not growth.is_empty() {
     rows = findings.changes(comparison.after, page, growth)
-    return OpenPage { page, is_new: growth.is_new_page, listing: :changes, rows }
+    return OpenPage { page, growth, listing: :changes, rows }
   }
 
   rows = findings.candidates(comparison.after, page)
-  OpenPage { page, is_new: growth.is_new_page, listing: :imports, rows }
+  OpenPage { page, growth, listing: :imports, rows }
 }
 
 pub fn Analysis.build(self) -> Frozen<Build> { @comparison.after }
@@ -63,10 +68,18 @@ pub fn Analysis.switch_listing(edit self) {
 
 fn Analysis.reopen(edit self, page: Size, wanted: Listing) {
   @open = Frozen.of(open_page(@comparison, page, wanted))
-  @selected_row = 0
+  @open_row(0)
 }
 
-pub fn Analysis.select_row(edit self, row: Size) { @selected_row = row }
+pub fn Analysis.select_row(edit self, row: Size) {
+  if row != @selected_row { @open_row(row) }
+}
+
+fn Analysis.open_row(edit self, row: Size) {
+  @selected_row = row
+  @detail = @open.rows.get(row)
+    .map(finding => Frozen.of(Detail.of(@comparison, @open.page, @open.growth, finding)))
+}
 
 // The build that the latest is compared with.
 pub type Baseline = previous | first

@@ -3,6 +3,7 @@ import extra/term_ui as ui
 import extra/tui { Run, Style }
 import ./app { Analysis, App }
 import ./bar
+import ./detail_view { name_cell }
 import ./findings { Finding }
 import ./imports { Import }
 import ./page_size { Allowance }
@@ -22,6 +23,7 @@ pub fn show(edit app: App, file_name: Str) {
       height = ui.Length.fixed(min(analysis.pages.size, max(rows / 3, 1)) + 2)
       ui.panel("Pages", height: height, () => page_list(edit analysis))
       ui.panel(findings_title(analysis), height: :fill, () => finding_list(edit analysis))
+      selected_detail(analysis)
     })
 
     if ui.is_pressed(:char('i'), help: "imports/changes") { analysis.switch_listing() }
@@ -105,7 +107,7 @@ fn findings_title(analysis: Analysis) -> Text {
   name = analysis.comparison.after.name(analysis.open.page)
   change = analysis.pages.value[analysis.open.page].change
   if analysis.open.listing is :imports { return "Every import of {name}, by what it would save" }
-  if analysis.open.is_new { return "{name} is a new page of {words.size(change)}" }
+  if analysis.open.growth.is_new_page { return "{name} is a new page of {words.size(change)}" }
   if change > 0 { return "Why {name} grew by {words.size(change)}" }
   if change < 0 { return "Why {name} shrank by {words.size(-change)}" }
   "{name} changed, but is the same size"
@@ -120,6 +122,19 @@ fn finding_list(edit analysis: Analysis) {
   }))
 
   analysis.select_row(selected)
+}
+
+fn selected_detail(analysis: Analysis) {
+  detail = analysis.detail else return
+
+  // With a name for each row, a box that was scrolled starts afresh for the next.
+  open = analysis.open
+  ui.component(
+    "{open.page} {open.listing} {analysis.selected_row}",
+    () => ui.row(height: :fill, () => {
+      detail_view.show(detail, analysis.comparison, analysis.pages.value[open.page].size)
+    }),
+  )
 }
 
 fn finding_cells(build: Build, finding: Finding) {
@@ -157,12 +172,6 @@ fn import_cells(build: Build, line: Import, saving: Int) {
   })
 
   note_cell("saves {words.size(saving)}")
-}
-
-fn name_cell(name: Str) {
-  ui.canvas(height: :fixed(1), (edit frame) => {
-    frame.put(0, 0, words.keep_end(words.short_name(name), frame.columns), Style {})
-  })
 }
 
 fn note_cell(text: Str) { ui.label(text, align: :right, width: :fixed(14)) }

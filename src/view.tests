@@ -1,4 +1,5 @@
 // A Session runs the view with no terminal.
+import ./model { Edge, report_of }
 
 const first_build: [u8] = embed "../demo/1.json"
 const with_moment: [u8] = embed "../demo/2.json"
@@ -98,4 +99,79 @@ test "i lists every import, as does a page that hasn't changed" {
   expect has_line(screen.press("i"), ["src/layout.js → react-dom/index.js", "saves 134.3 kB"])
   expect screen.press("i").contains("Why /checkout grew")
   expect screen.press(up).contains("Every import of /account")
+}
+
+// The lines of the box that's headed "Chain".
+fn chain_lines(shown: Str) -> List<Text> {
+  lines = shown.lines()
+  top = lines.find_where(line => line.contains("╭ Chain")) else return []
+  cells = lines[top + 1..].filter_map(line => line.split_text("│").get(1))
+  cells.map(cell => cell.words().list().join(" ")).filter(cell => not cell.is_empty())
+}
+
+test "the selected import has its chain, its exact saving and what would go" {
+  var screen = Screen.after([first_build, with_moment])
+  shown = screen.press()
+  expect chain_lines(shown) == [
+    "/checkout",
+    "→ src/pages/checkout.js",
+    "→ src/cart.js",
+    "→ src/delivery.js",
+    "→ node_modules/moment/moment.js new",
+  ]
+  expect shown.contains("Saves 73,600 bytes in 4 modules.")
+  expect shown.contains("19.5 kB over → 54.1 kB left")
+  expect shown.contains("8.2 kB moment/locale/ru.js")
+
+  resized = screen.press("\t{down}")
+  expect chain_lines(resized).last() == "→ src/delivery.js" and resized.contains("was 2,100 bytes")
+}
+
+test "a shared import names the other way in, and what left the page is listed" {
+  var screen = Screen.after([with_moment, with_lodash])
+  expect screen.press().contains("Saves nothing by itself.")
+  expect has_line(screen.press(), ["││src/pages/search.js."])
+  expect screen.press("\t{down}").contains("││src/filters.js.")
+  expect screen.press(down).contains("23.5 kB fuse.js/index.js")
+}
+
+test "a name can't send escape codes to the terminal" {
+  var screen = Screen.after([first_build, with_moment.replace("moment.js", `\u001b[2J\n.js`)])
+  expect screen.press().contains("moment/?[2J?.js") and not screen.press().contains("\x1b")
+}
+
+test "a screen of any size can be drawn" (columns: u8, rows: u8) {
+  var screen = Screen.new(columns, rows)
+  screen.rebuild(first_build)
+  screen.rebuild(with_lodash)
+  _ = screen.press()
+  _ = screen.press("\t{down}i")
+}
+
+type Action = rebuild(List<Edge>, padding: u8) | event(u8) | move_down
+type Actions = List<Action> where it.size <= 12
+
+test "whatever is pressed or rebuilt, the row and the box below it agree" (actions: Actions) {
+  var screen = Screen.new()
+  _ = screen.press()
+  for action in actions {
+    match action {
+      :rebuild(edges, padding) => screen.rebuild(report_of(edges, padding))
+      :event(choice) => {
+        events = screen.session.active_events()
+        screen.session.send_event(events[choice % events.size])
+      }
+      :move_down => screen.session.send_keys("\t{down}")
+    }
+
+    _ = screen.press()
+    analysis = screen.app.analysis else continue
+    promised = match analysis.open.rows.get(analysis.selected_row) else continue {
+      :culprit(culprit) => culprit.saving
+      :candidate(_, saving) => saving
+      :resized(_) | :dropped(_, _) => 0
+    }
+
+    expect promised == if analysis.detail is some(:only_way(_, saving, _)) { saving } else { 0 }
+  }
 }

@@ -5,6 +5,8 @@ import ./page_size { Allowance }
 
 pub fn size(bytes: Int) -> Text { printf.format_size(bytes, :decimal) }
 
+pub fn exact_size(bytes: Int) -> Text { bytes.with_noun("byte", "bytes") }
+
 pub fn allowance(balance: Allowance) -> Text {
   match balance {
     :left(room) => "{size(room)} left"

@@ -1,0 +1,53 @@
+// What's shown below the selected row: how the page gets there, and what would change without it.
+import ./findings { Finding }
+import ./growth { Comparison, Growth }
+import ./imports { Import }
+import ./report { Build }
+
+pub data Step { name: Text, is_new: Bool }
+
+// Lists of modules have the largest first.
+pub type Detail =
+  // An import, and the modules that would go with it.
+  | only_way(chain: List<Step>, saving: Int, modules: List<Size>)
+  // An import whose module would still come in through `other`.
+  | one_way_of_several(chain: List<Step>, other: Size)
+  | resized(chain: List<Step>, was: Int, now: Int)
+  // These are nodes of the earlier build.
+  | dropped(modules: List<Size>)
+
+pub fn Detail.of(comparison: Comparison, page: Size, growth: Growth, finding: Finding) -> Detail {
+  build = comparison.after
+  match finding {
+    :culprit(culprit) => import_detail(build, page, growth, culprit.line)
+    :candidate(line, _) => import_detail(build, page, growth, line)
+    :resized(resize) => {
+      now = build.bytes(resize.node)
+      :resized(steps(build, growth, chain_to(build, page, resize.node)), now - resize.change, now)
+    }
+    :dropped(_, _) => :dropped(largest_first(comparison.before, growth.dropped))
+  }
+}
+
+fn import_detail(build: Build, page: Size, growth: Growth, line: Import) -> Detail {
+  chain = steps(build, growth, chain_to(build, page, line.from) + [line.to])
+  if build.graph.chain(page, line.to, line) is some(detour) {
+    return :one_way_of_several(chain, detour[detour.size - 2])
+  }
+
+  saving = build.graph.saving(page, line)
+  :only_way(chain, saving.bytes, largest_first(build, saving.modules))
+}
+
+fn chain_to(build: Build, page: Size, node: Size) -> List<Size> {
+  build.graph.chain(page, node) else panic("a finding is about a module on its page")
+}
+
+fn steps(build: Build, growth: Growth, chain: [Size]) -> List<Step> {
+  new_modules = Set.of(growth.lumps.flat_map(lump => lump.modules))
+  chain.map(node => Step { name: build.name(node), is_new: new_modules.has(node) })
+}
+
+fn largest_first(build: Build, modules: [Size]) -> List<Size> {
+  modules.sorted_by(node => -build.bytes(node))
+}

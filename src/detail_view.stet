@@ -1,0 +1,65 @@
+// The boxes below the selected row.
+import extra/term_ui as ui
+import extra/tui { Style }
+import ./detail { Detail, Step }
+import ./growth { Comparison }
+import ./page_size { PageSize }
+import ./report { Build }
+import ./words
+
+pub fn show(detail: Detail, comparison: Comparison, size: PageSize) {
+  build = comparison.after
+  match detail {
+    :only_way(chain, saving, modules) => beside_chain(chain, "Without this import", () => {
+      smaller = PageSize { ..size, bytes: size.bytes - saving }
+      count = modules.size.with_noun("module", "modules")
+      ui.text("Saves {words.exact_size(saving)} in {count}.", style: Style { bold: true })
+      ui.text("{words.allowance(size.allowance())} → {words.allowance(smaller.allowance())}")
+      module_list(build, modules)
+    })
+    :one_way_of_several(chain, other) => beside_chain(chain, "Without this import", () => {
+      ui.text("Saves nothing by itself.", style: Style { bold: true })
+      ui.text("It would still come in through {build.name(other)}.")
+    })
+    :resized(chain, was, now) => beside_chain(chain, "Its own code", () => {
+      ui.text("It was {words.exact_size(was)}, and is now {words.exact_size(now)}.")
+    })
+    :dropped(modules) => ui.panel("No longer downloaded", width: :fill, height: :fill, () => {
+      module_list(comparison.before, modules)
+    })
+  }
+}
+
+fn beside_chain(chain: [Step], title: Str, children: fn()) {
+  ui.panel("Chain", width: :fill, height: :fill, () => {
+    ui.scroll_list("chain", chain.size, follows_end: true, at => {
+      chain_step(chain[at], is_first: at == 0, is_last: at == chain.size - 1)
+    })
+  })
+
+  ui.panel(title, width: :fill, height: :fill, children)
+}
+
+// The name is in full here, since two copies of a library have the same short name.
+fn chain_step(step: Step, is_first: Bool, is_last: Bool) {
+  style = if is_last { Style { color: :cyan, bold: true } } else { Style {} }
+  ui.row(gap: 1, () => {
+    if not is_first { ui.label("→", style: Style { dim: true }) }
+    ui.text(step.name, style: style, width: :fill)
+    if step.is_new { ui.label("new", style: Style { color: :yellow }) }
+  })
+}
+
+fn module_list(build: Build, modules: [Size]) {
+  ui.scroll_list("modules", modules.size, at => ui.row(gap: 1, () => {
+    node = modules[at]
+    ui.label(words.size(build.bytes(node)), align: :right, width: :fixed(8))
+    name_cell(build.name(node))
+  }))
+}
+
+pub fn name_cell(name: Str) {
+  ui.canvas(height: :fixed(1), (edit frame) => {
+    frame.put(0, 0, words.keep_end(words.short_name(name), frame.columns), Style {})
+  })
+}

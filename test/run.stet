@@ -1,47 +1,20 @@
-// Runs the built program, PROGRAM, on a terminal of its own, and rewrites the report under it.
-import exec
+// Rewrites the report under the built program, and checks what it draws.
 import io
-import net
-import settings
-import tasks
-import extra/tui
+import ./driver { Driver }
 
 const first_build: [u8] = embed "../demo/1.json"
 const with_moment: [u8] = embed "../demo/2.json"
 
-// Plays the program's output on `screen`, which is a terminal emulator, until that shows `text`.
-fn wait_for(terminal: net.Conn, edit screen: tui.Pane, text: Str) {
-  while not screen.frame(0).text().contains(text) {
-    output = tasks.limit_waits(10s, () => terminal.next()) catch _ { none }
-    _ = screen.push(output else panic("it didn't show {text}, but {screen.frame(0).text()}"))
-  }
-}
-
 fn main() {
-  program = settings.program("PROGRAM") else panic("PROGRAM isn't set")
-  options = exec.Start {
-    input: :terminal,
-    output: :terminal,
-    rows: 24,
-    columns: 80,
-    input_permit: exec.any_input(),
-  }
-
-  :started(child) = exec.start("{program} report.json", options) else panic("it didn't start")
-  terminal = Exec.stream(child, :input) else panic("it has no terminal")
-  var screen = tui.Pane.new(80, 24, 0)
-  wait_for(terminal, edit screen, "Waiting")
+  var program = Driver.start()
+  program.wait_for("Waiting")
   io.save("report.json", first_build)
-  wait_for(terminal, edit screen, "54.2 kB left")
+  program.wait_for("54.2 kB left")
   io.save("report.json", with_moment[..900])
-  wait_for(terminal, edit screen, "Keeping build 1")
+  program.wait_for("Keeping build 1")
   io.save("report.json", with_moment)
-  wait_for(terminal, edit screen, "src/delivery.js → moment/moment.js")
-  terminal.add("i".bytes)
-  wait_for(terminal, edit screen, "Every import of /checkout")
-  terminal.add("q".bytes)
-
-  // Read to the end, since it can't end while the terminal's buffer is full.
-  while tasks.limit_waits(10s, () => terminal.next()) is not none {}
-  if not exec.wait_for_end(child) is :exited(0) { panic("it didn't end cleanly") }
+  program.wait_for("src/delivery.js → moment/moment.js")
+  program.press("i")
+  program.wait_for("Every import of /checkout")
+  program.quit()
 }

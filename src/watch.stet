@@ -26,6 +26,14 @@ spec fn Watch.shows_if_complete(self, contents: [u8]) -> Bool {
   if report.parse(contents) returns build { @history is some(kept) and kept.latest.value == build }
 }
 
+// This is kept apart from `last_saw`, so that a slip there can't change the claims too.
+spec fn Watch.remembers(self, contents: [u8]) -> Bool {
+  match @last_look {
+    :nothing => false
+    :fresh(seen) | :settled(seen) => seen.value == contents
+  }
+}
+
 pub fn Watch.new() -> Watch { Watch {} }
 
 fn Watch.last_saw(self, contents: [u8]) -> Bool {
@@ -37,12 +45,12 @@ pub fn Watch.see(edit self, take contents: List<u8>) -> Bool {
   // Only a report that has held still and is complete changes the builds.
   claim result or @history == old @history
   claim if result {
-    (old self).last_saw(old contents) and report.parse(old contents) returns _
+    (old self).remembers(old contents) and report.parse(old contents) returns _
   }
 
   // And such a report is always shown.
-  claim @last_saw(old contents)
-  claim if (old self).last_saw(old contents) { @shows_if_complete(old contents) }
+  claim @remembers(old contents)
+  claim if (old self).remembers(old contents) { @shows_if_complete(old contents) }
 
   if not @last_saw(contents) {
     @last_look = :fresh(Frozen.of(contents))
@@ -65,7 +73,7 @@ pub fn Watch.see(edit self, take contents: List<u8>) -> Bool {
 
 // Takes the reason why the file couldn't be read.
 pub fn Watch.miss(edit self, reason: Str) {
-  claim @history == old @history
+  claim @history == old @history and @last_look is :nothing
 
   @last_look = :nothing
   @trouble = reason

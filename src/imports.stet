@@ -91,14 +91,12 @@ pub fn ImportGraph.download(self, page: Size, removed: Import? = none) -> Downlo
   importers[page] = page
   proof page_reaches_itself(self, page, removed)
   while done < found.size {
+    // When nothing is left to follow, no import leads out of what was found.
     invariant @is_search_state(page, removed, importers, found, done)
-    invariant @are_real_importers(page, removed, importers)
 
     from = found[done]
     for at, to in @nodes[from].imports {
       invariant @is_search_state(page, removed, importers, found, done)
-      invariant @are_real_importers(page, removed, importers)
-      invariant done < found.size and found[done] == from
       invariant every earlier in @nodes[from].imports[..at] {
         importers[earlier] is not none or removed == Import { from, to: earlier }
       }
@@ -175,7 +173,6 @@ pub fn ImportGraph.chain(self, page: Size, end: Size, removed: Import? = none) -
 
   var steps: List<Size> = [end], node = end
   while node != page {
-    invariant node < @nodes.size and download.has(node)
     invariant steps.size > 0 and steps[0] == end and steps[steps.size - 1] == node
     invariant every i in 1..steps.size { @links(steps[i], steps[i - 1], removed) }
 

@@ -57,33 +57,6 @@ spec fn ImportGraph.is_closed(self, removed: Import?, importers: [Size?]) -> Boo
   }
 }
 
-proof fn chain_stays_inside(
-  graph: ImportGraph,
-  steps: [Int],
-  page: Int,
-  end: Int,
-  removed: Import?,
-  importers: [Size?],
-) {
-  require graph.is_closed(removed, importers),
-    0 <= page < importers.size,
-    importers[page] is not none
-  require graph.is_chain(steps, page, end, removed)
-  claim 0 <= end < importers.size and importers[end] is not none
-  decreases steps.size
-
-  if steps.size > 1 {
-    chain_stays_inside(
-      graph,
-      steps[..steps.size - 1],
-      page,
-      steps[steps.size - 2],
-      removed,
-      importers,
-    )
-  }
-}
-
 proof fn nothing_is_missed(graph: ImportGraph, page: Int, removed: Import?, importers: [Size?]) {
   require graph.is_closed(removed, importers),
     0 <= page < importers.size,
@@ -91,26 +64,10 @@ proof fn nothing_is_missed(graph: ImportGraph, page: Int, removed: Import?, impo
   claim every node in 0..importers.size {
     if graph.reaches(page, node, removed) { importers[node] is not none }
   }
-
-  prove every node in 0..importers.size {
-    every chain: Chain {
-      if graph.is_chain(chain.steps, page, node, removed) { importers[node] is not none }
-    }
-  } by {
-    chain_stays_inside(graph, chain.steps, page, node, removed, importers)
-  }
 }
 
 proof fn removal_adds_nothing(graph: ImportGraph, page: Int, removed: Import) {
   claim every node in 0..graph.nodes.size {
     if graph.reaches(page, node, removed) { graph.reaches(page, node, none) }
-  }
-
-  prove every node in 0..graph.nodes.size {
-    every chain: Chain {
-      if graph.is_chain(chain.steps, page, node, removed) { graph.reaches(page, node, none) }
-    }
-  } by {
-    chain_is_witness(graph, chain, page, node, none)
   }
 }

@@ -13,3 +13,16 @@
 4. Every byte by which a page changed is explained once, and new code is pinned on the import that brought it in, never on an innocent one.
 5. The chain shown is a real chain of imports, from the page down.
 6. The allowance shown is the page's budget less its size, and a page that's over by one byte says so.
+
+## Other rules that a user would notice
+- The report is read every 200 ms, so builds that follow each other faster than that count as one. A writer that stalls for longer on a report that's valid and whole in itself can't be told from one that has finished.
+- A report that's missing, unreadable, has no pages, or whose sizes add up to over 2^56 is treated like a half-written one. The screen says why, and the program keeps watching.
+- A rebuild with the same pages and modules, in whatever order, isn't a new build, and the last explanation stays.
+- Pages and modules are matched between builds by name, so a renamed module is one that left and one that's new. A page that leaves the report leaves the screen.
+- A lump is pinned on the import that leads from the page's old code into the new. All of a new page is pinned on its entries.
+- An import that only closes a cycle is never blamed. Several lines that import the same module from one file are one import.
+- An import's saving can be more than the growth that's pinned on it, if old code is now reached only through it.
+- After a rebuild, the page that gained the most new code is selected. If none gained more than the selected one, the selection stays.
+- Pages are in order of name. All bars share one scale, and a kB is 1,000 bytes.
+- Nothing is saved, so the first build after a start has nothing to be compared with.
+- Keys wait while a new build is analyzed. That takes time in proportion to pages times modules: up to about 2 s for 500 pages in 50,000 modules, and 16 s if 200 pages each reach all 50,000.

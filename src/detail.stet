@@ -31,11 +31,12 @@ pub fn Detail.of(comparison: Comparison, page: Size, growth: Growth, finding: Fi
 
 fn import_detail(build: Build, page: Size, growth: Growth, line: Import) -> Detail {
   chain = steps(build, growth, chain_to(build, page, line.from) + [line.to])
-  if build.graph.chain(page, line.to, line) is some(detour) {
+  saving = build.graph.saving(page, line)
+  if saving.modules.is_empty() {
+    detour = build.graph.chain(page, line.to, line) else panic("the module is still on the page")
     return :one_way_of_several(chain, detour[detour.size - 2])
   }
 
-  saving = build.graph.saving(page, line)
   :only_way(chain, saving.bytes, largest_first(build, saving.modules))
 }
 

@@ -1,4 +1,5 @@
 // A Session runs the view with no terminal.
+import json
 import ./model { Edge, report_of }
 
 const first_build: [u8] = embed "../demo/1.json"
@@ -174,4 +175,62 @@ test "whatever is pressed or rebuilt, the row and the box below it agree" (actio
 
     expect promised == if analysis.detail is some(:only_way(_, saving, _)) { saving } else { 0 }
   }
+}
+
+// ## Who is blamed for new code that's shared
+
+// A module's name, its bytes, and the names that it imports, with spaces between them.
+type Listed = (Text, Int, Text)
+
+const lone_app: List<Listed> = [("app", 1000, "")]
+
+// Each page is its name and its entries.
+fn report_with(modules: [Listed], pages: List<(Text, Text)> = [("/", "app")]) -> Text {
+  listed_pages = pages.map(((name, entries)) => {
+    json.object().put("name", name).put("entries", names_in(entries)).finish()
+  })
+
+  listed_modules = modules.map(((name, bytes, imported)) => {
+    json.object().put("name", name).put("bytes", bytes).put("imports", names_in(imported)).finish()
+  })
+
+  "\{\"pages\": [{listed_pages.join(", ")}], \"modules\": [{listed_modules.join(", ")}]}"
+}
+
+fn names_in(text: Str) -> List<Text> { text.words().map(name => copy name) }
+
+// A screen that's tall enough for every row.
+fn Screen.comparing(before: Str, after: Str) -> Screen {
+  var screen = Screen.new(rows: 40)
+  screen.rebuild(before)
+  screen.rebuild(after)
+  screen
+}
+
+// The rows of the box below the pages, without the pointer.
+fn rows_shown(shown: Str) -> List<Text> {
+  box = shown.split_text("╭").get(2) else return []
+  cells = box.replace("▸", "").lines().filter_map(line => line.split_text("│").get(1))
+  cells.map(cell => cell.words().list().join(" ")).filter(cell => not cell.is_empty())
+}
+
+fn with_shared_helpers() -> Text {
+  helpers = List<Listed>.filled_by(12, at => ("h{at}", 800, ""))
+  names = helpers.map(helper => helper.0).join(" ")
+  users: List<Listed> = [
+    ("app", 1000, "debounce merge"),
+    ("debounce", 500, names),
+    ("merge", 500, names),
+  ]
+  report_with(users + helpers)
+}
+
+test "helpers that two new libraries share are pinned on the lines that import the libraries" {
+  var screen = Screen.comparing(report_with(lone_app), with_shared_helpers())
+  expect rows_shown(screen.press()) == [
+    "+9.6 kB app → debounce saves 500 B",
+    "also by app → merge saves 500 B",
+    "+500 B app → debounce saves 500 B",
+    "+500 B app → merge saves 500 B",
+  ]
 }

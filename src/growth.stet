@@ -92,6 +92,11 @@ pub fn Comparison.growth(self, page: Size) -> Growth {
 // through it to an import that was there before. Each child of that node in the dominator tree then
 // heads a lump.
 fn find_lumps(build: Build, page: Size, is_new: [Bool]) -> List<Lump> {
+  // No growth is pinned on an import that's written in the new code.
+  claim every lump in result {
+    every from in lump.importers { from < is_new.size and not is_new[from] }
+  }
+
   routes = Routes.of(build.graph, page)
   importers = Graph.filled_by(is_new.size, (edges, node) => {
     if is_new[node] {

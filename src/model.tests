@@ -52,3 +52,29 @@ pub fn report_of(edges: [Edge], padding: Int = 0) -> Text {
 fn imported_names(edges: [Edge], from: Int) -> List<Text> {
   edges.filter(edge => edge.0 == from).map(edge => "m{edge.1}")
 }
+
+// Whether the page can only get to the importer by way of the module that it imports.
+fn only_closes_cycle(edges: [Edge], line: Edge) -> Bool {
+  not reached(edges.filter(edge => edge.1 != line.1)).has(line.0)
+}
+
+// Each lump's bytes and its imports, largest first. No two lumps here can be the same size.
+pub fn lumps(before: [Edge], after: [Edge]) -> List<(Int, List<Edge>)> {
+  old_code = reached(before).intersection(reached(after))
+  new_code = reached(after).difference(old_code)
+  into_new_code = Set.of(after)
+    .keys()
+    .sorted()
+    .filter(edge => new_code.has(edge.1) and not only_closes_cycle(after, edge))
+  inside = into_new_code.filter(edge => new_code.has(edge.0))
+
+  var bytes_by_imports = Map<List<Edge>, Int>()
+  for node in new_code {
+    imports = into_new_code.filter(
+      edge => old_code.has(edge.0) and reached(inside + [(0, edge.1)]).has(node)
+    )
+    bytes_by_imports.get_or_insert(imports, 0) += bytes_of(node)
+  }
+
+  bytes_by_imports.map((imports, bytes) => (bytes, copy imports)).sorted_by(lump => -lump.0)
+}

@@ -2,7 +2,7 @@
 
 ## Open questions about the spec
 - **Which report format?** SPEC.md names no bundler, so the program reads a small JSON format of its own, which README.md gives. A real bundler needs a plugin or a script to write it.
-- **Who is responsible when several imports bring in the same new code?** SPEC.md asks for "the single import", but then removing any one of them saves nothing. The lump is counted once, and all of them are named.
+- **Does an import that only closes a cycle pass blame on, if it's between two new modules?** TICKET.md says that an import brings in whatever it reaches through new modules alone, but in its case 6 `old → lib` doesn't bring in `wrap`, which `lib` imports. So such an import is neither blamed nor followed.
 - **Where does a page's allowance come from?** From the page's `budget` in the report, or else from `--budget`, which is 250 kB unless it's given.
 - **Growth since when?** Since the build before. One key switches to the first build that the program saw, so that the next save doesn't hide a lump for good.
 
@@ -13,14 +13,18 @@
 4. Every byte by which a page changed is explained once, and new code is pinned on the import that brought it in, never on an innocent one.
 5. The chain shown is a real chain of imports, from the page down.
 6. The allowance shown is the page's budget less its size, and a page that's over by one byte says so.
+7. No growth is pinned on an import that lies wholly inside the new code.
+8. Every new byte is in exactly one lump, and each import named for a lump brings in all of it.
 
 ## Other rules that a user would notice
 - The report is read every 200 ms, so builds that follow each other faster than that count as one. A writer that stalls for longer on a report that's valid and whole in itself can't be told from one that has finished.
 - A report that's missing, unreadable, has no pages, or whose sizes add up to over 2^56 is treated like a half-written one. The screen says why, and the program keeps watching.
 - A rebuild with the same pages and modules, in whatever order, isn't a new build, and the last explanation stays.
 - Pages and modules are matched between builds by name, so a renamed module is one that left and one that's new. A page that leaves the report leaves the screen.
-- A lump is pinned on the import that leads from the page's old code into the new. All of a new page is pinned on its entries.
-- An import that only closes a cycle is never blamed. Several lines that import the same module from one file are one import.
+- Only an import from the page's old code, or a page's entry, into a module that's new to the page can be blamed. It brings in each new module that it reaches through new modules alone.
+- New modules that are brought in by exactly the same imports are one lump, which is counted once and names all of them. So an import may be in several lumps, and has its own saving and chain in each.
+- A lump's imports are in order of the importer's full name, and then of the imported module's. Lumps are largest first. Ties go by the module that their first import names, and then by their own first module's name.
+- An import only closes a cycle if the page can't reach the importer except through the module that it imports. It's never blamed, and brings nothing in. Several lines that import the same module from one file are one import.
 - An import's saving can be more than the growth that's pinned on it, if old code is now reached only through it.
 - After a rebuild, the page that gained the most new code is selected. If none gained more than the selected one, the selection stays.
 - Pages are in order of name. All bars share one scale, and a kB is 1,000 bytes.

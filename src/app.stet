@@ -31,7 +31,7 @@ fn Analysis.new(take comparison: Comparison, default_budget: Size, followed: Str
   pages = List.filled_by(build.page_count(), page => {
     growth = comparison.growth(page)
     size = PageSize.of(build, page, default_budget)
-    PageSummary { size, change: growth.change(), new_bytes: growth.new_bytes() }
+    PageSummary { size, change: growth.change(), new_bytes: growth.new_bytes }
   })
 
   // The page that gained the most new code is opened, so that its culprit shows without a key.

@@ -45,8 +45,7 @@ fn chain_to(build: Build, page: Size, node: Size) -> List<Size> {
 }
 
 fn steps(build: Build, growth: Growth, chain: [Size]) -> List<Step> {
-  new_modules = Set.of(growth.lumps.flat_map(lump => lump.modules))
-  chain.map(node => Step { name: build.name(node), is_new: new_modules.has(node) })
+  chain.map(node => Step { name: build.name(node), is_new: growth.is_new[node] })
 }
 
 fn largest_first(build: Build, modules: [Size]) -> List<Size> {

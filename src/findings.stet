@@ -1,4 +1,5 @@
 // The rows that explain one page.
+import ./blame { Blame }
 import ./growth { Growth, Resize }
 import ./imports { Import }
 import ./report { Build }
@@ -17,10 +18,11 @@ pub type Finding =
 
 pub fn changes(build: Build, page: Size, growth: Growth) -> List<Finding> {
   routes = Routes.of(build.graph, page)
+  blame = Blame.of(build, routes, growth.is_new)
   var rows = List<Finding>()
-  for lump in growth.lumps {
-    for at, from in lump.importers {
-      line = Import { from, to: lump.head }
+  for lump in blame.lumps {
+    for at, entrance in lump.culprits.list() {
+      line = blame.entrances[entrance]
       added = if at == 0 { lump.bytes } else { none }
       rows.push(:culprit(Culprit { line, added, saving: routes.saving(line) }))
     }

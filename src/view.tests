@@ -234,3 +234,87 @@ test "helpers that two new libraries share are pinned on the lines that import t
     "+500 B app → merge saves 500 B",
   ]
 }
+
+fn rows_after(modules: [Listed], before: List<Listed> = lone_app) -> List<Text> {
+  var screen = Screen.comparing(report_with(before), report_with(modules))
+  rows_shown(screen.press())
+}
+
+test "an import is named in each lump that it brings in, with its own saving" {
+  expect rows_after([
+    ("app", 1000, "a b c"),
+    ("a", 10, "x y"),
+    ("b", 20, "x y z"),
+    ("c", 30, "y z"),
+    ("x", 400, ""),
+    ("y", 200, ""),
+    ("z", 100, ""),
+  ])
+    == [
+      "+400 B app → a saves 10 B",
+      "also by app → b saves 20 B",
+      "+200 B app → a saves 10 B",
+      "also by app → b saves 20 B",
+      "also by app → c saves 30 B",
+      "+100 B app → b saves 20 B",
+      "also by app → c saves 30 B",
+      "+30 B app → c saves 30 B",
+      "+20 B app → b saves 20 B",
+      "+10 B app → a saves 10 B",
+    ]
+}
+
+const with_picker: List<Listed> = [
+  ("app", 1000, "moment picker"),
+  ("moment", 700, ""),
+  ("picker", 100, "moment"),
+]
+
+test "an import between two new modules isn't blamed, but is still in the list of every import" {
+  var screen = Screen.comparing(report_with(lone_app), report_with(with_picker))
+  expect rows_shown(screen.press()) == [
+    "+700 B app → moment saves 0 B",
+    "also by app → picker saves 100 B",
+    "+100 B app → picker saves 100 B",
+  ]
+  expect rows_shown(screen.press("i")).has("picker → moment saves 0 B")
+}
+
+test "what a new page's entries share is pinned on all of them" {
+  modules = lone_app + [("a", 10, "x y"), ("b", 20, "x y"), ("x", 300, ""), ("y", 200, "")]
+  after = report_with(modules, pages: [("/", "app"), ("/new", "a b")])
+  var screen = Screen.comparing(report_with(lone_app), after)
+  expect rows_shown(screen.press()) == [
+    "+500 B /new → a saves 10 B",
+    "also by /new → b saves 20 B",
+    "+20 B /new → b saves 20 B",
+    "+10 B /new → a saves 10 B",
+  ]
+}
+
+test "new modules that import each other are one lump" {
+  expect rows_after([("app", 1000, "a b"), ("a", 10, "b"), ("b", 20, "a")])
+    == ["+30 B app → a saves 0 B", "also by app → b saves 0 B"]
+}
+
+test "blame doesn't travel along an import that only closes a cycle" {
+  expect rows_after(
+    [("app", 1000, "wrap"), ("wrap", 10, "old"), ("old", 50, "lib"), ("lib", 300, "wrap")],
+    before: [("app", 1000, "old"), ("old", 50, "")],
+  ) == ["+300 B old → lib saves 300 B", "+10 B app → wrap saves 360 B"]
+}
+
+test "a lump's imports are in order of name, even if one is a page's entry" {
+  before = report_with(lone_app, pages: [("home", "app")])
+  modules: List<Listed> = [("app", 1000, "b"), ("a", 0, "b"), ("b", 20, "")]
+  var screen = Screen.comparing(before, report_with(modules, pages: [("home", "app a")]))
+  expect rows_shown(screen.press())
+    == ["+20 B app → b saves 0 B", "also by home → a saves 0 B", "home → a saves 0 B"]
+}
+
+test "lumps of one size are in order of the module that's imported" {
+  expect rows_after(
+    [("app", 1000, "old y"), ("old", 50, "x"), ("x", 10, ""), ("y", 5, "a"), ("a", 5, "")],
+    before: [("app", 1000, "old"), ("old", 50, "")],
+  ) == ["+10 B old → x saves 10 B", "+10 B app → y saves 10 B"]
+}

@@ -24,6 +24,7 @@
 - Only an import from the page's old code, or a page's entry, into a module that's new to the page can be blamed. It brings in each new module that it reaches through new modules alone.
 - New modules that are brought in by exactly the same imports are one lump, which is counted once and names all of them. So an import may be in several lumps, and has its own saving and chain in each.
 - A lump's imports are in order of the importer's full name, and then of the imported module's. Lumps are largest first. Ties go by the module that their first import names, and then by their own first module's name.
+- A row of a lump that has several imports has a third box, with that lump's size and its modules, largest first. The box beside it still has just what removing the one import would save.
 - An import only closes a cycle if the page can't reach the importer except through the module that it imports. It's never blamed, and brings nothing in. Several lines that import the same module from one file are one import.
 - An import's saving can be more than the growth that's pinned on it, if old code is now reached only through it.
 - After a rebuild, the page that gained the most new code is selected. If none gained more than the selected one, the selection stays.

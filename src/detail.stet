@@ -1,4 +1,5 @@
 // What's shown below the selected row: how the page gets there, and what would change without it.
+import ./blame { Lump }
 import ./findings { Finding }
 import ./growth { Comparison, Growth }
 import ./imports { Import }
@@ -6,12 +7,15 @@ import ./report { Build }
 
 pub data Step { name: Text, is_new: Bool }
 
+// A lump that has several imports. It isn't what removing one of them would save.
+pub data SharedLump { bytes: Int, modules: List<Size> }
+
 // Lists of modules have the largest first.
 pub type Detail =
   // An import, and the modules that would go with it.
-  | only_way(chain: List<Step>, saving: Int, modules: List<Size>)
+  | only_way(chain: List<Step>, saving: Int, modules: List<Size>, lump: SharedLump?)
   // An import whose module would still come in through `other`.
-  | one_way_of_several(chain: List<Step>, other: Size)
+  | one_way_of_several(chain: List<Step>, other: Size, lump: SharedLump?)
   | resized(chain: List<Step>, was: Int, now: Int)
   // These are nodes of the earlier build.
   | dropped(modules: List<Size>)
@@ -19,8 +23,9 @@ pub type Detail =
 pub fn Detail.of(comparison: Comparison, page: Size, growth: Growth, finding: Finding) -> Detail {
   build = comparison.after
   match finding {
-    :culprit(culprit) => import_detail(build, page, growth, culprit.line)
-    :candidate(line, _) => import_detail(build, page, growth, line)
+    :culprit(culprit) =>
+      import_detail(build, page, growth, culprit.line, if_shared(build, culprit.lump))
+    :candidate(line, _) => import_detail(build, page, growth, line, none)
     :resized(resize) => {
       now = build.bytes(resize.node)
       :resized(steps(build, growth, chain_to(build, page, resize.node)), now - resize.change, now)
@@ -29,15 +34,26 @@ pub fn Detail.of(comparison: Comparison, page: Size, growth: Growth, finding: Fi
   }
 }
 
-fn import_detail(build: Build, page: Size, growth: Growth, line: Import) -> Detail {
+fn if_shared(build: Build, lump: Lump) -> SharedLump? {
+  if lump.culprits.count() == 1 { return none }
+  SharedLump { bytes: lump.bytes, modules: largest_first(build, lump.modules) }
+}
+
+fn import_detail(
+  build: Build,
+  page: Size,
+  growth: Growth,
+  line: Import,
+  take lump: SharedLump?,
+) -> Detail {
   chain = steps(build, growth, chain_to(build, page, line.from) + [line.to])
   saving = build.graph.saving(page, line)
   if saving.modules.is_empty() {
     detour = build.graph.chain(page, line.to, line) else panic("the module is still on the page")
-    return :one_way_of_several(chain, detour[detour.size - 2])
+    return :one_way_of_several(chain, detour[detour.size - 2], lump)
   }
 
-  :only_way(chain, saving.bytes, largest_first(build, saving.modules))
+  :only_way(chain, saving.bytes, largest_first(build, saving.modules), lump)
 }
 
 fn chain_to(build: Build, page: Size, node: Size) -> List<Size> {

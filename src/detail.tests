@@ -3,7 +3,7 @@ import ./model { Edge, report_of }
 // The model's number for a page or a module, which is in its name.
 fn number(name: Str) -> Int { name[1..].to_int() else 0 }
 
-test "each row's chain is real, and its saving is the model's" (
+test "each row's chain is real, and its saving and shared lump are the model's" (
   before: List<Edge>,
   added: List<Edge>,
 ) {
@@ -12,9 +12,9 @@ test "each row's chain is real, and its saving is the model's" (
   comparison = Comparison.new(Frozen.of(report.parse(report_of(before))), build)
   growth = comparison.growth(0)
   for finding in findings.changes(build, 0, growth) + findings.candidates(build, 0) {
-    (chain, saving) = match Detail.of(comparison, 0, growth, finding) {
-      :only_way(chain, saving, _) => (chain, saving)
-      :one_way_of_several(chain, _) => (chain, 0)
+    (chain, saving, shared) = match Detail.of(comparison, 0, growth, finding) {
+      :only_way(chain, saving, _, lump) => (chain, saving, lump)
+      :one_way_of_several(chain, _, lump) => (chain, 0, lump)
       :resized(_, _, _) | :dropped(_) => panic("imports were only added")
     }
 
@@ -25,5 +25,13 @@ test "each row's chain is real, and its saving is the model's" (
 
     without_last_link = after.filter(edge => edge != links[links.size - 1])
     expect saving == model.reached_bytes(after) - model.reached_bytes(without_last_link)
+
+    if shared is some(lump) {
+      sizes = lump.modules.map(node => build.bytes(node))
+      expect sizes.sum() == lump.bytes and sizes.reversed().is_sorted()
+      expect model.lumps(before, after).any(((bytes, imports)) => {
+        bytes == lump.bytes and imports.size > 1 and imports.any(edge => edge == links.last())
+      })
+    }
   }
 }

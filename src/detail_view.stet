@@ -1,7 +1,7 @@
 // The boxes below the selected row.
 import extra/term_ui as ui
 import extra/tui { Style }
-import ./detail { Detail, Step }
+import ./detail { Detail, SharedLump, Step }
 import ./growth { Comparison }
 import ./page_size { PageSize }
 import ./report { Build }
@@ -10,14 +10,14 @@ import ./words
 pub fn show(detail: Detail, comparison: Comparison, size: PageSize) {
   build = comparison.after
   match detail {
-    :only_way(chain, saving, modules) => beside_chain(chain, "Without this import", () => {
+    :only_way(chain, saving, modules, lump) => import_boxes(build, chain, lump, () => {
       smaller = PageSize { ..size, bytes: size.bytes - saving }
       count = modules.size.with_noun("module", "modules")
       ui.text("Saves {words.exact_size(saving)} in {count}.", style: Style { bold: true })
       ui.text("{words.allowance(size.allowance())} → {words.allowance(smaller.allowance())}")
       module_list(build, modules)
     })
-    :one_way_of_several(chain, other) => beside_chain(chain, "Without this import", () => {
+    :one_way_of_several(chain, other, lump) => import_boxes(build, chain, lump, () => {
       ui.text("Saves nothing by itself.", style: Style { bold: true })
       ui.text("It would still come in through {build.name(other)}.")
     })
@@ -30,14 +30,31 @@ pub fn show(detail: Detail, comparison: Comparison, size: PageSize) {
   }
 }
 
+// A shared lump has a box of its own, so that it can't be taken for what the import would save.
+fn import_boxes(build: Build, chain: [Step], lump: SharedLump?, without_import: fn()) {
+  shared = lump else return beside_chain(chain, "Without this import", without_import)
+  chain_box(chain)
+
+  // This is the widest, so that its sentences fit on a screen of 80 columns.
+  ui.panel("Without this import", width: :percent(40), height: :fill, without_import)
+  ui.panel("Shared lump", width: :fill, height: :fill, () => ui.component("lump", () => {
+    count = shared.modules.size.with_noun("module", "modules")
+    ui.text("{words.size(shared.bytes)} in {count}", style: Style { bold: true })
+    module_list(build, shared.modules)
+  }))
+}
+
 fn beside_chain(chain: [Step], title: Str, children: fn()) {
+  chain_box(chain)
+  ui.panel(title, width: :fill, height: :fill, children)
+}
+
+fn chain_box(chain: [Step]) {
   ui.panel("Chain", width: :fill, height: :fill, () => {
     ui.scroll_list("chain", chain.size, follows_end: true, at => {
       chain_step(chain[at], is_first: at == 0, is_last: at == chain.size - 1)
     })
   })
-
-  ui.panel(title, width: :fill, height: :fill, children)
 }
 
 // The name is in full here, since two copies of a library have the same short name.

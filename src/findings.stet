@@ -1,5 +1,5 @@
 // The rows that explain one page.
-import ./blame { Blame }
+import ./blame { Blame, Lump }
 import ./growth { Growth, Resize }
 import ./imports { Import }
 import ./report { Build }
@@ -7,7 +7,7 @@ import ./routes { Routes }
 
 // One of the imports that bring in a lump. Only the first has the lump's bytes, so that the rows
 // add up to the page's change.
-pub data Culprit { line: Import, added: Int?, saving: Int }
+pub data Culprit { line: Import, lump: Frozen<Lump>, added: Int?, saving: Int }
 
 pub type Finding =
   | culprit(Culprit)
@@ -20,11 +20,11 @@ pub fn changes(build: Build, page: Size, growth: Growth) -> List<Finding> {
   routes = Routes.of(build.graph, page)
   blame = Blame.of(build, routes, growth.is_new)
   var rows = List<Finding>()
-  for lump in blame.lumps {
+  for lump in blame.lumps.map(pinned => Frozen.of(pinned)) {
     for at, entrance in lump.culprits.list() {
       line = blame.entrances[entrance]
       added = if at == 0 { lump.bytes } else { none }
-      rows.push(:culprit(Culprit { line, added, saving: routes.saving(line) }))
+      rows.push(:culprit(Culprit { line, lump, added, saving: routes.saving(line) }))
     }
   }
 

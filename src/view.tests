@@ -8,6 +8,7 @@ const with_lodash: [u8] = embed "../demo/3.json"
 
 const up = "\x1b[A"
 const down = "\x1b[B"
+const end = "\x1b[F"
 
 type Screen { app: App, session: ui.Session }
 
@@ -102,18 +103,19 @@ test "i lists every import, as does a page that hasn't changed" {
   expect screen.press(up).contains("Every import of /account")
 }
 
-// The lines of the box that's headed "Chain".
-fn chain_lines(shown: Str) -> List<Text> {
+// The lines of the box with this title, which is one of those below the rows.
+fn box_lines(shown: Str, title: Str) -> List<Text> {
   lines = shown.lines()
-  top = lines.find_where(line => line.contains("╭ Chain")) else return []
-  cells = lines[top + 1..].filter_map(line => line.split_text("│").get(1))
+  top = lines.find_where(line => line.contains("╭ {title}")) else return []
+  column = 2 * lines[top].cut_text("╭ {title}").0.count("╭") + 1
+  cells = lines[top + 1..].filter_map(line => line.split_text("│").get(column))
   cells.map(cell => cell.words().list().join(" ")).filter(cell => not cell.is_empty())
 }
 
 test "the selected import has its chain, its exact saving and what would go" {
   var screen = Screen.after([first_build, with_moment])
   shown = screen.press()
-  expect chain_lines(shown) == [
+  expect box_lines(shown, "Chain") == [
     "/checkout",
     "→ src/pages/checkout.js",
     "→ src/cart.js",
@@ -125,7 +127,8 @@ test "the selected import has its chain, its exact saving and what would go" {
   expect shown.contains("8.2 kB moment/locale/ru.js")
 
   resized = screen.press("\t{down}")
-  expect chain_lines(resized).last() == "→ src/delivery.js" and resized.contains("was 2,100 bytes")
+  expect box_lines(resized, "Chain").last() == "→ src/delivery.js"
+    and resized.contains("was 2,100 bytes")
 }
 
 test "a shared import names the other way in, and what left the page is listed" {
@@ -173,7 +176,7 @@ test "whatever is pressed or rebuilt, the row and the box below it agree" (actio
       :resized(_) | :dropped(_, _) => 0
     }
 
-    expect promised == if analysis.detail is some(:only_way(_, saving, _)) { saving } else { 0 }
+    expect promised == if analysis.detail is some(:only_way(_, saving, _, _)) { saving } else { 0 }
   }
 }
 
@@ -317,4 +320,35 @@ test "lumps of one size are in order of the module that's imported" {
     [("app", 1000, "old y"), ("old", 50, "x"), ("x", 10, ""), ("y", 5, "a"), ("a", 5, "")],
     before: [("app", 1000, "old"), ("old", 50, "")],
   ) == ["+10 B old → x saves 10 B", "+10 B app → y saves 10 B"]
+}
+
+test "each row of a shared lump shows the lump's modules, apart from what the import would save" {
+  var screen = Screen.comparing(report_with(lone_app), with_shared_helpers())
+  helpers = List.filled_by(12, at => "800 B h{at}").sorted()
+  for (keys, library) in [("\t", "debounce"), (down, "merge")] {
+    shown = screen.press(keys)
+    expect box_lines(shown, "Chain") == ["/", "→ app", "→ {library} new"]
+    expect box_lines(shown, "Without this import")
+      == ["Saves 500 bytes in 1 module.", "238.4 kB left → 238.9 kB left", "500 B {library}"]
+    expect box_lines(shown, "Shared lump") == ["9.6 kB in 12 modules"] + helpers
+  }
+
+  // A lump with one import has no such box, and nor does a row in the list of every import.
+  expect not screen.press(down).contains("Shared lump")
+  expect not screen.press("i").contains("Shared lump")
+}
+
+test "a shared lump's modules are largest first, even beside an import that saves nothing" {
+  modules: List<Listed> = [("app", 1000, "a b"), ("a", 10, "b"), ("b", 20, "a")]
+  var screen = Screen.comparing(report_with(lone_app), report_with(modules))
+  shown = screen.press()
+  expect box_lines(shown, "Shared lump") == ["30 B in 2 modules", "20 B b", "10 B a"]
+  expect box_lines(shown, "Without this import").first() == "Saves nothing by itself."
+}
+
+test "a shared lump that doesn't fit can be scrolled" {
+  var screen = Screen.after([report_with(lone_app).bytes, with_shared_helpers().bytes])
+  expect not screen.press().contains("h9")
+  shown = screen.press("\t\t\t\t{end}")
+  expect shown.contains("800 B h9") and shown.contains("500 B debounce")
 }

@@ -2,7 +2,7 @@
 //
 // It's copied for each event, so whatever grows with the report is Frozen.
 import ./detail { Detail }
-import ./findings { Finding }
+import ./findings { Rows }
 import ./growth { Comparison, Growth }
 import ./page_size { PageSize }
 import ./report { Build }
@@ -13,7 +13,7 @@ pub data PageSummary { size: PageSize, change: Int, new_bytes: Int }
 pub type Listing = changes | imports
 
 // The selected page, and the rows that explain it.
-pub data OpenPage { page: Size, growth: Growth, listing: Listing, rows: List<Finding> }
+pub data OpenPage { page: Size, growth: Growth, listing: Listing, rows: Rows }
 
 // All that the screen says about the latest build.
 pub type Analysis {

@@ -16,27 +16,51 @@ pub type Finding =
   // An import that's listed for what it would save, whether or not it's new.
   | candidate(line: Import, saving: Int)
 
-pub fn changes(build: Build, page: Size, growth: Growth) -> List<Finding> {
-  routes = Routes.of(build.graph, page)
-  blame = Blame.of(build, routes, growth.is_new)
-  var rows = List<Finding>()
-  for lump in blame.lumps.map(pinned => Frozen.of(pinned)) {
-    for at, entrance in lump.culprits.list() {
-      line = blame.entrances[entrance]
-      added = if at == 0 { lump.bytes } else { none }
-      rows.push(:culprit(Culprit { line, lump, added, saving: routes.saving(line) }))
-    }
-  }
-
-  for resize in growth.resizes { rows.push(:resized(resize)) }
-  if not growth.dropped.is_empty() {
-    rows.push(:dropped(growth.dropped_bytes, growth.dropped.size))
-  }
-
-  rows
+// A page can have as many rows as lumps times imports, so a lump's are only made when they're asked
+// for.
+pub type Rows {
+  entrances: List<Import> = [],
+  // What each of those would save.
+  savings: List<Int> = [],
+  lumps: List<Frozen<Lump>> = [],
+  // The row at which each lump starts, and then the row at which `others` do.
+  starts: List<Size> = [0],
+  others: List<Finding>,
 }
 
-pub fn candidates(build: Build, page: Size) -> List<Finding> {
+pub fn Rows.count(self) -> Size { @starts[@lumps.size] + @others.size }
+
+pub fn Rows.get(self, row: Size) -> Finding? {
+  part = @starts.partition_point(start => start <= row) - 1
+  offset = row - @starts[part]
+  lump = @lumps.get(part) else return @others.get(offset)
+  entrance = lump.culprits.iter().get(offset) else panic("a lump has a row for each import")
+  added = if offset == 0 { lump.bytes } else { none }
+  :culprit(Culprit { line: @entrances[entrance], lump, added, saving: @savings[entrance] })
+}
+
+pub fn changes(build: Build, page: Size, growth: Growth) -> Rows {
   routes = Routes.of(build.graph, page)
-  routes.ranked_imports(build.graph).map(line => Finding.candidate(line, routes.saving(line)))
+  blame = Blame.of(build, routes, growth.is_new)
+  var starts: List<Size> = [0]
+  for at, lump in blame.lumps { starts.push(starts[at] + lump.culprits.count()) }
+
+  var others = growth.resizes.map(resize => Finding.resized(resize))
+  if not growth.dropped.is_empty() {
+    others.push(:dropped(growth.dropped_bytes, growth.dropped.size))
+  }
+
+  Rows {
+    entrances: blame.entrances,
+    savings: blame.entrances.map(line => routes.saving(line)),
+    lumps: blame.lumps.map(lump => Frozen.of(lump)),
+    starts,
+    others,
+  }
+}
+
+pub fn candidates(build: Build, page: Size) -> Rows {
+  routes = Routes.of(build.graph, page)
+  ranked = routes.ranked_imports(build.graph)
+  Rows { others: ranked.map(line => Finding.candidate(line, routes.saving(line))) }
 }

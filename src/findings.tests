@@ -9,8 +9,9 @@ fn check_rows(before: [Edge], after: [Edge]) {
   build = Frozen.of(report.parse(report_of(after)))
   growth = Comparison.new(Frozen.of(report.parse(report_of(before))), build).growth(0)
   var lumps = List<(Int, List<Edge>)>()
-  for finding in changes(build, 0, growth) {
-    :culprit(culprit) = finding else continue
+  rows = changes(build, 0, growth)
+  for row in 0..rows.count() {
+    some(:culprit(culprit)) = rows.get(row) else continue
     line: Edge = (number(build, culprit.line.from), number(build, culprit.line.to))
     if culprit.added is some(bytes) { lumps.push((bytes, [])) }
     lumps[lumps.size - 1].1.push(line)
@@ -19,6 +20,7 @@ fn check_rows(before: [Edge], after: [Edge]) {
     expect culprit.saving == model.reached_bytes(after) - left
   }
 
+  expect rows.get(rows.count()) is none
   expect lumps == model.lumps(before, after)
 }
 

@@ -116,9 +116,9 @@ fn findings_title(analysis: Analysis) -> Text {
 fn finding_list(edit analysis: Analysis) {
   build = analysis.build()
   rows = analysis.open.rows
-  selected = ui.list("findings", rows.size, analysis.selected_row, at => ui.row(gap: 1, () => {
+  selected = ui.list("findings", rows.count(), analysis.selected_row, at => ui.row(gap: 1, () => {
     pointer(at == analysis.selected_row)
-    finding_cells(build, rows[at])
+    finding_cells(build, rows.get(at) else panic("the list only asks for rows that it has"))
   }))
 
   analysis.select_row(selected)

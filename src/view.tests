@@ -352,3 +352,19 @@ test "a shared lump that doesn't fit can be scrolled" {
   shown = screen.press("\t\t\t\t{end}")
   expect shown.contains("800 B h9") and shown.contains("500 B debounce")
 }
+
+// Each module of a chain is a lump, which names the import of it and of each one before it.
+test "the last of two million rows is the right one" {
+  names = List.filled_by(2000, at => "m{at.zero_pad(4)}")
+  chain = List<Listed>.filled_by(2000, at => (names[at], 2000 - at, names.get(at + 1) else ""))
+  after = report_with([("app", 1000, names.join(" "))] + chain)
+  var screen = Screen.comparing(report_with(lone_app), after)
+  expect screen.app.analysis?.open.rows.count() == 2000 * 2001 / 2
+  expect rows_shown(screen.press()).first_items(3).map(row => row.trim_suffix("┃")) == [
+    "+2.0 kB app → m0000 saves 2.0 kB",
+    "+2.0 kB app → m0000 saves 2.0 kB",
+    "also by app → m0001 saves 0 B",
+  ]
+  expect has_line(screen.press("\t{end}"), ["▸", "also by app → m1999"])
+  expect box_lines(screen.press(), "Shared lump") == ["1 B in 1 module", "1 B m1999"]
+}

@@ -1,14 +1,14 @@
 // Pins a page's new code on the imports that lead to it from the old.
-import bitset { BitSet }
 import graph { Graph }
 import ./imports { Import }
 import ./report { Build }
 import ./routes { Routes }
+import ./sparse_set { SparseSet }
 
 // New modules that are all brought in by exactly the same imports.
 pub data Lump {
   // Those imports, as positions in `Blame.entrances`.
-  culprits: BitSet,
+  culprits: SparseSet,
   modules: List<Size>,
   bytes: Int,
 }
@@ -47,7 +47,7 @@ pub fn Blame.of(build: Build, routes: Routes, is_new: [Bool]) -> Blame {
   }
 
   lumps.sort_by(lump => {
-    first = lump.culprits.first_from(0) else panic("some import brings in each new module")
+    first = lump.culprits.get(0) else panic("some import brings in each new module")
     (-lump.bytes, entrances[first].to, lump.modules[0])
   })
 
@@ -84,7 +84,7 @@ fn trace_culprits(
   routes: Routes,
   is_new: [Bool],
   entrances: [Import],
-) -> (List<BitSet>, List<Size?>) {
+) -> (List<SparseSet>, List<Size?>) {
   var entrances_into = List.filled(is_new.size, List<Size>())
   for at, line in entrances { entrances_into[line.to].push(at) }
 
@@ -97,23 +97,22 @@ fn trace_culprits(
   })
 
   groups = new_importers.strongly_connected_components()
-  var sets = Map<List<u64>, BitSet>(), set_numbers = List<Size?>.filled(is_new.size, none)
+  var sets = Map<SparseSet, ()>(), set_numbers = List<Size?>.filled(is_new.size, none)
   for group in 0..groups.count {
     members = groups.members(group)
     if not is_new[members[0]] { continue }
 
-    var culprits = BitSet.new()
+    var culprits = SparseSet.of(members.flat_map(node => entrances_into[node]))
     for node in members {
-      for at in entrances_into[node] { culprits.add(at) }
       for from in new_importers.successors(node) {
         // An importer in this same group has no set yet.
-        if set_numbers[from] is some(number) { culprits.add_all(sets.value_at(number)) }
+        if set_numbers[from] is some(number) { culprits = culprits.union(sets.key_at(number)) }
       }
     }
 
-    number = sets.position_or_insert(culprits.key(), culprits)
+    number = sets.position_or_insert(culprits, ())
     for node in members { set_numbers[node] = number }
   }
 
-  (sets.values(), set_numbers)
+  (sets.keys(), set_numbers)
 }

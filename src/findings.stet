@@ -34,7 +34,7 @@ pub fn Rows.get(self, row: Size) -> Finding? {
   part = @starts.partition_point(start => start <= row) - 1
   offset = row - @starts[part]
   lump = @lumps.get(part) else return @others.get(offset)
-  entrance = lump.culprits.iter().get(offset) else panic("a lump has a row for each import")
+  entrance = lump.culprits.get(offset) else panic("a lump has a row for each import")
   added = if offset == 0 { lump.bytes } else { none }
   :culprit(Culprit { line: @entrances[entrance], lump, added, saving: @savings[entrance] })
 }

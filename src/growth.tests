@@ -12,7 +12,9 @@ fn blame_of(comparison: Comparison) -> Blame {
 }
 
 fn imports_of(pinned: Blame, lump: Lump) -> List<Import> {
-  lump.culprits.list().map(at => pinned.entrances[at])
+  List.filled_by(lump.culprits.count(), at => {
+    pinned.entrances[lump.culprits.get(at) else panic("it has that many")]
+  })
 }
 
 // Describes each lump as its imports and its bytes.

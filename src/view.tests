@@ -368,3 +368,19 @@ test "the last of two million rows is the right one" {
   expect has_line(screen.press("\t{end}"), ["▸", "also by app → m1999"])
   expect box_lines(screen.press(), "Shared lump") == ["1 B in 1 module", "1 B m1999"]
 }
+
+test "a long chain that 200 imports share is one lump, which names them all" {
+  names = List.filled_by(200, at => "m{at.zero_pad(3)}")
+  users = List<Listed>.filled_by(200, at => (names[at], 10, "c0"))
+  chain = List<Listed>.filled_by(20_000, at => {
+    ("c{at}", 100, if at < 19_999 { "c{at + 1}" } else { "" })
+  })
+
+  var screen = Screen.new(rows: 820)
+  screen.rebuild(report_with(lone_app))
+  screen.rebuild(report_with([("app", 1000, names.join(" "))] + users + chain))
+  expect rows_shown(screen.press())
+    == ["+2.0 MB app → m000 saves 10 B"]
+      + names[1..].map(name => "also by app → {name} saves 10 B")
+      + names.map(name => "+10 B app → {name} saves 10 B")
+}

@@ -1,14 +1,11 @@
 // Gives the built program 20 pages that each reach 100,000 modules, through one long chain and then
 // through a tangle, and checks that it still finds the one new import.
 import io
-import json { Json }
+import json
 import ./driver { Driver }
+import ./reports { Listed, Page, Report }
 
 const module_count = 100_000
-
-data Report is Json { pages: List<Page>, modules: List<Listed> }
-data Page { name: Text, entries: List<Text> }
-data Listed { name: Text, bytes: Int, imports: List<Text> }
 
 // Each module imports the next, the last imports the first, and each has `shortcuts` more imports.
 fn ring(shortcuts: Int) -> Report {

@@ -30,4 +30,4 @@
 - After a rebuild, the page that gained the most new code is selected. If none gained more than the selected one, the selection stays.
 - Pages are in order of name. All bars share one scale, and a kB is 1,000 bytes.
 - Nothing is saved, so the first build after a start has nothing to be compared with.
-- Keys wait while a new build is analyzed. That takes time in proportion to pages times modules: up to about 2 s for 500 pages in 50,000 modules, and 16 s if 200 pages each reach all 50,000.
+- Keys wait while a new build is analyzed. That takes time in proportion to pages times modules: a second or so if 200 pages each reach 50,000 modules. Opening a page also takes time and memory in proportion to its rows, which only shows if there are billions: 9 s and 5.5 GB if old code imports every module of a new chain of 100,000.

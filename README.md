@@ -26,6 +26,22 @@ Why the Page Grew  report.json                                 build 2 against 1
 
 In a bar, `█` was there before, `▓` is growth, `▒` is over the budget, and `·` is the allowance that's left.
 
+Only an import from the page's old code, or one of its entries, is blamed. New code that several of them bring in is one lump, which is counted once and names them all. Its modules are in a box of their own, apart from what removing the selected import would save:
+
+```text
+╭ Why / grew by 10.6 kB ───────────────────────────────────────────────────────╮
+│▸   +9.6 kB app → debounce                                        saves 500 B │
+│    also by app → merge                                           saves 500 B │
+│     +500 B app → debounce                                        saves 500 B │
+│     +500 B app → merge                                           saves 500 B │
+╰──────────────────────────────────────────────────────────────────────────────╯
+╭ Chain ───────────────╮╭ Without this import ─────────╮╭ Shared lump ─────────╮
+│/                     ││Saves 500 bytes in 1 module.  ││9.6 kB in 12 modules  │
+│→ app                 ││238.4 kB left → 238.9 kB left ││   800 B h0          ┃│
+│→ debounce        new ││   500 B debounce             ││   800 B h1           │
+╰──────────────────────╯╰──────────────────────────────╯╰──────────────────────╯
+```
+
 ## Running it
 
     stet build -o tmp/grew
@@ -66,6 +82,8 @@ Have each build write this JSON. `budget` is optional, other fields are ignored,
 
 - A page's size counts each module that it reaches once, and no others.
 - The saving that's worked out for the selected import is exactly the bytes that would become unreachable, and the modules that would go are exactly those.
+- Given which modules are new to a page, each import that can be blamed leads from code that isn't new into a module that is.
+- Each of those new modules is in exactly one lump, no other module is in any, and a lump's bytes are those of its modules.
 - The search for a chain finds one whenever there is one, and each link is a real import.
 - The allowance is the budget less the size.
 - A report replaces the last one only if it was the same on two looks in a row and the reader accepts it, and such a report always becomes the latest build.
@@ -73,6 +91,6 @@ Have each build write this JSON. `budget` is optional, other fields are ignored,
 ## What's only tested
 
 - The reader: that it builds the right graph, and refuses a report that's cut off at any byte, names a module that it doesn't list, or lists one twice.
-- Which import is blamed, and that the lumps, edits and removals add up to a page's change. These are compared with a plain model on generated builds.
-- The savings in the list of imports, which come from a faster method. They're compared with the proved one and with the model.
-- Looking at the file, the keys, and putting all of these answers on the screen. Scripts run the built program too, on up to 100,000 modules.
+- Which modules are new, which of them share a lump, that a lump names just the imports that bring in all of it, and that the lumps, edits and removals add up to a page's change. These are compared with a plain model on generated builds.
+- The savings in the rows, which come from a faster method. They're compared with the proved one and with the model.
+- Looking at the file, the keys, and putting all of these answers on the screen. Scripts run the built program too, on up to 100,000 modules, and check that a lump of 20,000 modules and 200 imports shows within two seconds.

@@ -29,5 +29,6 @@
 - An import's saving can be more than the growth that's pinned on it, if old code is now reached only through it.
 - After a rebuild, the page that gained the most new code is selected. If none gained more than the selected one, the selection stays.
 - Pages are in order of name. All bars share one scale, and a kB is 1,000 bytes.
+- On a narrow screen a page's row gives up its bar, its change, its size and its name, in that order, so that the allowance always shows. Below 16 columns that may be just `over` or `left`, which needs 7. The help for the keys takes at most four lines.
 - Nothing is saved, so the first build after a start has nothing to be compared with.
 - Keys wait while a new build is analyzed. That takes time in proportion to pages times modules: a second or so if 200 pages each reach 50,000 modules. Opening a page also takes time and memory in proportion to its rows, which only shows if there are billions: 9 s and 5.5 GB if old code imports every module of a new chain of 100,000.

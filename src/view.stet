@@ -6,6 +6,7 @@ import ./bar
 import ./detail_view { name_cell }
 import ./findings { Finding }
 import ./imports { Import }
+import ./page_row { Widths }
 import ./page_size { Allowance }
 import ./report { Build }
 import ./words
@@ -35,7 +36,9 @@ pub fn show(edit app: App, file_name: Str) {
   since = if app.baseline is :previous { "since start" } else { "since last build" }
   if ui.is_pressed(:char('s'), help: since) { app.switch_baseline() }
   if ui.is_pressed(:char('q'), help: "quit") { ui.quit() }
-  ui.row(gap: 2, () => {
+
+  // On a narrow screen the help wraps, and would otherwise crowd out the pages.
+  ui.row(height: :at_most(4), gap: 2, () => {
     ui.label("↑↓ select  Tab next box", style: muted)
     ui.key_help()
   })
@@ -70,18 +73,29 @@ fn page_list(edit analysis: Analysis) {
     name_width = max(name_width, min(tui.display_width(build.name(at)), max_page_name_width))
   }
 
-  selected = ui.list("pages", pages.size, analysis.open.page, at => ui.row(gap: 1, () => {
-    page = pages[at]
-    pointer(at == analysis.open.page)
-    ui.label(words.keep_end(build.name(at), name_width), width: :fixed(name_width))
-    ui.canvas(height: :fixed(1), (edit frame) => {
-      frame.put_row(0, 0, bar.draw(page.size, page.change, scale, frame.columns))
-    })
+  selected = ui.list("pages", pages.size, analysis.open.page, at => {
+    ui.with_size(height: :fixed(1), (columns, _) => ui.row(gap: 1, () => {
+      page = pages[at]
+      widths = Widths.of(columns, name_width)
+      if widths.pointer > 0 { pointer(at == analysis.open.page) }
+      if widths.name > 0 {
+        ui.label(words.keep_end(build.name(at), widths.name), width: :fixed(widths.name))
+      }
 
-    ui.label(words.size(page.size.bytes), align: :right, width: :fixed(8))
-    change_label(page.change)
-    allowance_label(page.size.allowance())
-  }))
+      if widths.bar > 0 {
+        ui.canvas(width: :fixed(widths.bar), height: :fixed(1), (edit frame) => {
+          frame.put_row(0, 0, bar.draw(page.size, page.change, scale, frame.columns))
+        })
+      }
+
+      if widths.size > 0 {
+        ui.label(words.size(page.size.bytes), align: :right, width: :fixed(widths.size))
+      }
+
+      if widths.change > 0 { change_label(page.change, widths.change) }
+      allowance_label(page.size.allowance(), widths.allowance)
+    }))
+  })
 
   analysis.select_page(selected)
 }
@@ -90,15 +104,15 @@ fn pointer(is_selected: Bool) {
   ui.label(if is_selected { "▸" } else { " " }, style: Style { color: :cyan })
 }
 
-fn change_label(change: Int) {
+fn change_label(change: Int, columns: Size = 9) {
   style = Style { color: if change > 0 { :yellow } else { :green } }
   text = if change == 0 { "" } else { words.change(change) }
-  ui.label(text, style: style, align: :right, width: :fixed(9))
+  ui.label(text, style: style, align: :right, width: :fixed(columns))
 }
 
-fn allowance_label(allowance: Allowance) {
+fn allowance_label(allowance: Allowance, columns: Size) {
   style = if allowance is :over(_) { Style { color: :red, bold: true } } else { Style {} }
-  ui.label(words.allowance(allowance), style: style, align: :right, width: :fixed(14))
+  ui.label(words.fit_allowance(allowance, columns), style: style, align: :right, width: :fill)
 }
 
 // ## The selected page

@@ -152,6 +152,55 @@ test "a screen of any size can be drawn" (columns: u8, rows: u8) {
   _ = screen.press("\t{down}i")
 }
 
+// The rows of the box of pages, without the pointer.
+fn pages_shown(shown: Str) -> List<Text> {
+  box = shown.split_text("╭").get(1) else return []
+  cells =
+    box.replace("▸", "").replace("┃", "").lines().filter_map(line => line.split_text("│").get(1))
+  cells.map(cell => cell.words().list().join(" "))
+}
+
+test "a narrow screen leaves out whole figures, and keeps the allowance" {
+  for (columns, checkout) in [
+    (50, "/checkout ▒ 239.5 kB +73.7 kB 19.5 kB over"),
+    (40, "/checkout ▒ 239.5 kB 19.5 kB over"),
+    (24, "…out 19.5 kB over"),
+    (12, "over"),
+  ] {
+    var screen = Screen.new(columns)
+    screen.rebuild(first_build)
+    screen.rebuild(with_moment)
+    expect pages_shown(screen.press())[2] == checkout
+  }
+}
+
+// The longest allowance is that of /broke, and the pages have a scroll bar if `rows` is 12.
+test "at every width, each page says whether it's over, and no figure is cut short" {
+  pages = `
+    {"name": "/a/page/with/a/very/long/name", "entries": ["app"], "budget": 999899},
+    {"name": "/broke", "entries": ["app"], "budget": 0},
+    {"name": "/exact", "entries": ["app"], "budget": 999900},
+    {"name": "/roomy", "entries": ["app"], "budget": 1019400},
+    {"name": "/void", "entries": [], "budget": 0}
+    `
+  allowances = [("1 B", "over"), ("999.9 kB", "over"), ("0 B", "left"), ("19.5 kB", "left")]
+  var screen = Screen.new()
+  for bytes in [0, 999_900] {
+    modules = "[\{\"name\": \"app\", \"bytes\": {bytes}, \"imports\": []}]"
+    screen.rebuild("\{\"pages\": [{pages}], \"modules\": {modules}}")
+  }
+
+  rows = each(12, 24)
+  for columns in 7..=120 {
+    screen.session.resize((columns, rows))
+    shown = pages_shown(screen.press())
+    for at, (amount, word) in allowances.first_items(if rows == 12 { 2 } else { 4 }) {
+      expect shown[at].ends_with(if columns >= 16 { "{amount} {word}" } else { word })
+      expect not shown[at].trim_prefix("…").contains("…")
+    }
+  }
+}
+
 type Action = rebuild(List<Edge>, padding: u8) | event(u8) | move_down
 type Actions = List<Action> where it.size <= 12
 

@@ -17,6 +17,15 @@ pub fn allowance(balance: Allowance) -> Text {
 expect allowance(:left(12_340)) == "12.3 kB left"
 expect allowance(:over(1)) == "1 B over"
 
+// Where there's no room for the amount, it's the word that stays.
+pub fn fit_allowance(balance: Allowance, columns: Size) -> Text {
+  claim result.ends_with(if balance is :over(_) { "over" } else { "left" })
+  claim result.size <= max(columns, 4)
+
+  whole = allowance(balance)
+  if whole.size <= columns { whole } else if balance is :over(_) { "over" } else { "left" }
+}
+
 pub fn change(bytes: Int) -> Text {
   if bytes < 0 { "-{size(-bytes)}" } else { "+{size(bytes)}" }
 }

@@ -9,6 +9,17 @@ data ListedModule { name: Text, bytes: Size, imports: List<Text> }
 // A complete report. Its pages are the graph's first nodes, and its modules are the rest.
 pub type Build { pub readonly graph: ImportGraph, pub readonly budgets: List<Size?> }
   claim 1 <= @budgets.size <= @graph.nodes.size
+  // A page has no bytes of its own, and nothing imports one.
+  claim every page in 0..@budgets.size { @graph.nodes[page].bytes == 0 }
+  claim every node in @graph.nodes {
+    every target in node.imports { target >= @budgets.size }
+  }
+  // No page is there twice, and nor is any module.
+  claim every a in 0..@graph.nodes.size {
+    every b in 0..a {
+      if (a < @budgets.size) == (b < @budgets.size) { @graph.nodes[a].name != @graph.nodes[b].name }
+    }
+  }
 
 pub fn Build.page_count(self) -> Size { @budgets.size }
 
@@ -46,24 +57,64 @@ pub fn parse(contents: [u8]) -> Build {
     fail if e.cause is :not_json { Problem.not_json } else { Problem.wrong_shape("{e}") }
   }
 
-  if report.pages.is_empty() { fail Problem.no_pages }
   report.pages.sort_by(page => page.name[..])
   report.modules.sort_by(listed => listed.name[..])
+  Build.of(report)
+}
+
+fn Build.of(report: Report) -> Build {
+  // Each page and each module has a node, with just what the report says of it.
+  claim if succeeds {
+    result.budgets.size == report.pages.size
+      and result.graph.nodes.size == report.pages.size + report.modules.size
+  }
+
+  claim if succeeds {
+    every at, page in report.pages {
+      result.budgets[at] == page.budget
+        and report.describes(result.graph.nodes[at], page.name, 0, page.entries)
+    }
+  }
+
+  claim if succeeds {
+    every at, listed in report.modules {
+      report.describes(
+        result.graph.nodes[report.pages.size + at],
+        listed.name,
+        listed.bytes,
+        listed.imports,
+      )
+    }
+  }
+
+  if report.pages.is_empty() { fail Problem.no_pages }
   check_total(report.modules)
   _ = number_names(report.pages.map(page => page.name[..]), 0)
   ids = number_names(report.modules.map(listed => listed.name[..]), report.pages.size)
 
-  var nodes = List<Node>()
-  for page in report.pages {
-    nodes.push(Node { name: page.name, bytes: 0, imports: resolve(page.name, page.entries, ids) })
-  }
+  prove report.is_numbered_by(ids)
 
+  var nodes = List<Node>()
+  for page in report.pages { nodes.push(report.node(page.name, 0, page.entries, ids)) }
   for listed in report.modules {
-    targets = resolve(listed.name, listed.imports, ids)
-    nodes.push(Node { name: listed.name, bytes: listed.bytes, imports: targets })
+    nodes.push(report.node(listed.name, listed.bytes, listed.imports, ids))
   }
 
   Build { graph: ImportGraph.new(nodes), budgets: report.pages.map(page => page.budget) }
+}
+
+// Whether the node has this name and size, and imports the modules of these names and no others.
+spec fn Report.describes(self, node: Node, name: Str, bytes: Int, imported: [Text]) -> Bool {
+  node.name == name
+    and node.bytes == bytes
+    and (every target in node.imports {
+      @modules.get(target - @pages.size) is some(listed) and imported.has(listed.name)
+    })
+    and every wanted in imported {
+      any target in node.imports {
+        @modules.get(target - @pages.size) is some(listed) and listed.name == wanted
+      }
+    }
 }
 
 // After this, no sum of a build's modules can overflow.
@@ -75,6 +126,14 @@ fn check_total(modules: [ListedModule]) {
 }
 
 fn number_names(names: [Str], first: Size) -> Map<Text, Size> {
+  claim if succeeds {
+    every at, name in names { result.get(name) is some(id) and id == first + at }
+  }
+
+  claim if succeeds {
+    every name, id in result { names.get(id - first) is some(listed) and listed == name }
+  }
+
   var ids = Map<Text, Size>()
   for at, name in names {
     if ids.has(name) { fail Problem.listed_twice(name) }
@@ -84,7 +143,30 @@ fn number_names(names: [Str], first: Size) -> Map<Text, Size> {
   ids
 }
 
+spec fn Report.is_numbered_by(self, ids: Map<Text, Size>) -> Bool {
+  every name, id in ids {
+    @modules.get(id - @pages.size) is some(listed) and listed.name == name
+  }
+}
+
+fn Report.node(self, name: Str, bytes: Size, imported: [Text], ids: Map<Text, Size>) -> Node {
+  proved require @is_numbered_by(ids)
+  claim if succeeds { @describes(result, name, bytes, imported) }
+
+  Node { name, bytes, imports: resolve(name, imported, ids) }
+}
+
 fn resolve(importer: Str, names: [Text], ids: Map<Text, Size>) -> List<Size> {
+  claim if succeeds {
+    every name in names { ids.get(name) is some(id) and result.has(id) }
+  }
+
+  claim if succeeds {
+    every id in result {
+      any name in names { ids.get(name) == id }
+    }
+  }
+
   var targets = names.map(name => ids.get(name) else fail Problem.unlisted(importer, name))
   targets.sort()
   targets.dedup()

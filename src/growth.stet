@@ -1,6 +1,8 @@
 // Explains how a page changed between two builds.
 import ./report { Build }
 
+part proofs/growth
+
 // A module that was on the page already, and whose own size changed.
 pub data Resize { node: Size, change: Int }
 
@@ -31,30 +33,148 @@ pub type Comparison {
   // For each node of `after`, the same one in `before`.
   earlier_nodes: List<Size?>,
 }
+  claim @earlier_nodes.size == @after.graph.nodes.size
+  claim every node, found in @earlier_nodes { is_match(@after, node, @before, found) }
 
 pub fn Comparison.new(before: Frozen<Build>, after: Frozen<Build>) -> Comparison {
+  claim result.before == before and result.after == after
+
   var ids = Map<(Bool, Text), Size>()
-  for id, node in before.graph.nodes { ids[(id < before.page_count(), node.name)] = id }
+  for id, node in before.graph.nodes {
+    invariant lists_first_nodes(ids, before, id)
+
+    ids[(id < before.page_count(), node.name)] = id
+  }
 
   var earlier_nodes = List<Size?>()
   for id, node in after.graph.nodes {
+    invariant earlier_nodes.size == id
+    invariant every at, found in earlier_nodes { is_match(after, at, before, found) }
+
     earlier_nodes.push(ids.get((id < after.page_count(), node.name)))
   }
 
   Comparison { before, after, earlier_nodes }
 }
 
+// ## What the claims mean by "new", "kept" and "gone"
+
+// Whether these are pages of one name, or modules of one name.
+pub spec fn are_same(build: Build, node: Int, other: Build, other_node: Int) -> Bool {
+  0 <= node < build.graph.nodes.size
+    and 0 <= other_node < other.graph.nodes.size
+    and (node < build.budgets.size) == (other_node < other.budgets.size)
+    and build.graph.nodes[node].name == other.graph.nodes[other_node].name
+}
+
+// Whether the page had this node of the earlier build.
+pub spec fn Comparison.had(self, page: Int, earlier: Int) -> Bool {
+  any earlier_page in 0..@before.budgets.size {
+    are_same(@after, page, @before, earlier_page)
+      and @before.graph.reaches(earlier_page, earlier, none)
+  }
+}
+
+// Whether these are the same module, and it's on the page in both builds.
+pub spec fn Comparison.is_kept(self, page: Int, node: Int, earlier: Int) -> Bool {
+  are_same(@after, node, @before, earlier)
+    and @after.graph.reaches(page, node, none)
+    and @had(page, earlier)
+}
+
+pub spec fn Comparison.is_new(self, page: Int, node: Int) -> Bool {
+  node != page
+    and @after.graph.reaches(page, node, none)
+    and not any earlier in 0..@before.graph.nodes.size { @is_kept(page, node, earlier) }
+}
+
+pub spec fn Comparison.is_gone(self, page: Int, earlier: Int) -> Bool {
+  @had(page, earlier)
+    and not any node in 0..@after.graph.nodes.size { @is_kept(page, node, earlier) }
+}
+
+// Whether the module was kept, and its size changed by just this much.
+pub spec fn Comparison.is_resized(self, page: Int, node: Int, change: Int) -> Bool {
+  change != 0 and any earlier in 0..@before.graph.nodes.size {
+    @is_kept(page, node, earlier)
+      and change == @after.graph.nodes[node].bytes - @before.graph.nodes[earlier].bytes
+  }
+}
+
+// Whether each of the first `count` nodes is listed once, if it was kept and its size changed.
+spec fn Comparison.lists_each_resize(self, page: Int, resizes: [Resize], count: Int) -> Bool {
+  every node in 0..count {
+    every earlier, was in @before.graph.nodes {
+      if @is_kept(page, node, earlier) and @after.graph.nodes[node].bytes != was.bytes {
+        resizes.count(resize => resize.node == node) == 1
+      }
+    }
+  }
+}
+
+// ## Comparing one page
+
 // `page` is a page of the later build.
 pub fn Comparison.growth(self, page: Size) -> Growth {
+  require page < @after.page_count()
+
+  // Just the new modules are marked, and each is counted once.
+  claim result.is_new.size == @after.graph.nodes.size
+  claim every node, is_new in result.is_new { is_new == @is_new(page, node) }
+  claim result.new_bytes == @after.graph.bytes_where(node => @is_new(page, node))
+
+  // Just the modules that were kept and changed their size are listed, each once.
+  claim every resize in result.resizes { @is_resized(page, resize.node, resize.change) }
+  claim @lists_each_resize(page, result.resizes, @after.graph.nodes.size)
+
+  // Just the modules that are gone are listed, and each is counted once.
+  claim result.dropped
+    == range_list(0, @before.graph.nodes.size).filter(earlier => @is_gone(page, earlier))
+  claim result.dropped_bytes == @before.graph.bytes_where(earlier => @is_gone(page, earlier))
+
+  // Every byte by which the page changed is explained, and none twice.
+  claim result.change()
+    == @after.graph.page_bytes(page) - @before.graph.bytes_where(earlier => @had(page, earlier))
+
+  claim result.is_new_page
+    == not any earlier in 0..@before.budgets.size { are_same(@after, page, @before, earlier) }
+
   now = @after.graph.download(page)
   was = @earlier_nodes[page].map(earlier_page => @before.graph.download(earlier_page))
+  prove every earlier in 0..@before.graph.nodes.size {
+    (was?.has(earlier) == true) == @had(page, earlier)
+  }
 
   var is_new = List.filled(@earlier_nodes.size, false), new_bytes = 0, resizes = List<Resize>()
   var has_stayed = List.filled(@before.graph.nodes.size, false)
   for node, earlier_node in @earlier_nodes {
+    invariant is_new.size == @earlier_nodes.size and has_stayed.size == @before.graph.nodes.size
+    invariant every at, flag in is_new { flag == (at < node and @is_new(page, at)) }
+    invariant every earlier, flag in has_stayed {
+      flag == any at in 0..node { @is_kept(page, at, earlier) }
+    }
+
+    invariant new_bytes == range_list(0, node)
+      .sum(at => if @is_new(page, at) { @after.graph.nodes[at].bytes } else { 0 })
+    invariant every resize in resizes {
+      resize.node < node and @is_resized(page, resize.node, resize.change)
+    }
+
+    invariant @lists_each_resize(page, resizes, node)
+
+    // The nodes so far have the bytes of those that stayed, and whatever was added.
+    invariant new_bytes + resizes.sum(resize => resize.change) + marked_bytes(@before, has_stayed)
+      == range_list(0, node).sum(at => if @after.graph.reaches(page, at, none) {
+        @after.graph.nodes[at].bytes
+      } else {
+        0
+      })
+
     if not now.has(node) { continue }
 
     if earlier_node is some(earlier) and was?.has(earlier) == true {
+      prove not has_stayed[earlier]
+      proof one_more_mark(@before, has_stayed, earlier)
       has_stayed[earlier] = true
       change = @after.bytes(node) - @before.bytes(earlier)
       if change != 0 { resizes.push(Resize { node, change }) }
@@ -64,8 +184,19 @@ pub fn Comparison.growth(self, page: Size) -> Growth {
     }
   }
 
+  prove every earlier, stayed in has_stayed {
+    @is_gone(page, earlier) == (not stayed and @had(page, earlier))
+      and if stayed { @had(page, earlier) }
+  }
+
+  prove @before.graph.bytes_where(earlier => @had(page, earlier))
+    == marked_bytes(@before, has_stayed)
+      + @before.graph.bytes_where(earlier => @is_gone(page, earlier))
+
   var dropped = List<Size>()
   for earlier, stayed in has_stayed {
+    invariant dropped == range_list(0, earlier).filter(at => @is_gone(page, at))
+
     if not stayed and was?.has(earlier) == true { dropped.push(earlier) }
   }
 

@@ -56,6 +56,11 @@ pub spec fn ImportGraph.needs(self, page: Int, node: Int, removed: Import) -> Bo
   @reaches(page, node, none) and not @reaches(page, node, removed)
 }
 
+// The bytes of the nodes that pass the test, each counted once.
+pub spec fn ImportGraph.bytes_where(self, counts: fn(Int) -> Bool) -> Int {
+  range_list(0, @nodes.size).sum(node => if counts(node) { @nodes[node].bytes } else { 0 })
+}
+
 // ## Following the imports
 
 // Everything that one page downloads.

@@ -56,6 +56,13 @@ pub spec fn ImportGraph.needs(self, page: Int, node: Int, removed: Import) -> Bo
   @reaches(page, node, none) and not @reaches(page, node, removed)
 }
 
+// Whether the page can get to the node without passing through `avoided`.
+pub spec fn ImportGraph.reaches_around(self, page: Int, node: Int, avoided: Int) -> Bool {
+  any chain: Chain {
+    @is_chain(chain.steps, page, node, none) and not chain.steps.has(avoided)
+  }
+}
+
 // The bytes of the nodes that pass the test, each counted once.
 pub spec fn ImportGraph.bytes_where(self, counts: fn(Int) -> Bool) -> Int {
   range_list(0, @nodes.size).sum(node => if counts(node) { @nodes[node].bytes } else { 0 })

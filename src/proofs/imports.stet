@@ -27,7 +27,13 @@ spec fn ImportGraph.is_search_state(
     }
 }
 
-proof fn chain_is_witness(graph: ImportGraph, chain: Chain, page: Int, end: Int, removed: Import?) {
+pub proof fn chain_is_witness(
+  graph: ImportGraph,
+  chain: Chain,
+  page: Int,
+  end: Int,
+  removed: Import?,
+) {
   require graph.is_chain(chain.steps, page, end, removed)
   claim graph.reaches(page, end, removed)
 }

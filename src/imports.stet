@@ -51,6 +51,11 @@ pub spec fn ImportGraph.reaches(self, page: Int, node: Int, removed: Import?) ->
   any chain: Chain { @is_chain(chain.steps, page, node, removed) }
 }
 
+// Whether this is a real import, which is written in the page or in something that it reaches.
+pub spec fn ImportGraph.is_on_page(self, page: Int, line: Import) -> Bool {
+  @links(line.from, line.to, none) and @reaches(page, line.from, none)
+}
+
 // Whether the page reaches the node only through that import.
 pub spec fn ImportGraph.needs(self, page: Int, node: Int, removed: Import) -> Bool {
   @reaches(page, node, none) and not @reaches(page, node, removed)
@@ -61,6 +66,12 @@ pub spec fn ImportGraph.reaches_around(self, page: Int, node: Int, avoided: Int)
   any chain: Chain {
     @is_chain(chain.steps, page, node, none) and not chain.steps.has(avoided)
   }
+}
+
+// Whether this is an import by which the page can first arrive at `to`. One that isn't is either
+// off the page, or only closes a cycle.
+pub spec fn ImportGraph.is_way_in(self, page: Int, from: Int, to: Int) -> Bool {
+  @links(from, to, none) and @reaches_around(page, from, to)
 }
 
 // The bytes of the nodes that pass the test, each counted once.

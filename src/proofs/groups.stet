@@ -1,7 +1,7 @@
 // Facts about paths, and why the check in `Groups.checked` is enough.
 part of groups
 
-proof fn path_is_witness(edges: [List<Size>], path: Chain, start: Int, end: Int) {
+pub proof fn path_is_witness(edges: [List<Size>], path: Chain, start: Int, end: Int) {
   require is_path(edges, path.steps, start, end)
   claim leads(edges, start, end)
 }

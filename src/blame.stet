@@ -74,6 +74,34 @@ pub spec fn new_code(routes: Routes, is_new: [Bool]) -> NewCode {
   NewCode { graph: routes.graph(), page: routes.page(), is_new }
 }
 
+// Whoever removes all the imports that bring in a module is rid of it, since however the page gets
+// there, one of them is on the way.
+pub proof fn no_culprit_is_missed(code: NewCode, steps: [Int], node: Int) {
+  require code.graph.is_chain(steps, code.page, node, none), code.has(node), not code.has(code.page)
+  claim any i in 1..steps.size { code.brings_in(steps[i - 1], steps[i], node) }
+  decreases steps.size
+
+  earlier = steps[..steps.size - 1]
+  if earlier.find(node) is some(at) {
+    no_culprit_is_missed(code, steps[..at + 1], node)
+  } else {
+    importer = steps[steps.size - 2]
+    imports.detour_is_witness(code.graph, Chain { steps: earlier }, code.page, importer, node)
+    if code.has(importer) {
+      no_culprit_is_missed(code, earlier, importer)
+      prove every i in 1..earlier.size {
+        if code.brings_in(steps[i - 1], steps[i], importer) {
+          code.brings_in(steps[i - 1], steps[i], node)
+        }
+      } by {
+        blame_passes_on(code, steps[i - 1], steps[i], importer, node)
+      }
+    } else {
+      chain_is_witness(code, Chain { steps: [node] }, importer, node, node)
+    }
+  }
+}
+
 // ## Finding the lumps
 
 // `is_new` says which nodes are modules that are new to the page.

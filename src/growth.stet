@@ -1,4 +1,5 @@
 // Explains how a page changed between two builds.
+import ./imports
 import ./report { Build }
 
 part proofs/growth
@@ -109,6 +110,24 @@ spec fn Comparison.lists_each_resize(self, page: Int, resizes: [Resize], count: 
         resizes.count(resize => resize.node == node) == 1
       }
     }
+  }
+}
+
+// Nobody is blamed for a line that was there before. The earlier build has no import that now leads
+// from the page's old code into a new module.
+pub proof fn entrance_was_added(comparison: Comparison, page: Int, from: Int, to: Int) {
+  require 0 <= page < comparison.after.budgets.size,
+    comparison.after.graph.is_way_in(page, from, to)
+  require comparison.is_new(page, to), not comparison.is_new(page, from)
+  claim every was_from in 0..comparison.before.graph.nodes.size {
+    every was_to in 0..comparison.before.graph.nodes.size {
+      if are_same(comparison.after, from, comparison.before, was_from)
+          and are_same(comparison.after, to, comparison.before, was_to) {
+        not comparison.before.graph.links(was_from, was_to, none)
+      }
+    }
+  } by {
+    old_imports_are_old(comparison, page, from, was_from, was_to)
   }
 }
 

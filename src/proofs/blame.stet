@@ -14,6 +14,17 @@ proof fn chain_is_witness(code: NewCode, chain: Chain, from: Int, to: Int, node:
   }
 }
 
+proof fn blame_passes_on(code: NewCode, from: Int, to: Int, importer: Int, node: Int) {
+  require code.brings_in(from, to, importer), code.is_inside(importer, node)
+  claim code.brings_in(from, to, node)
+
+  prove every chain: Chain {
+    if code.is_chain(chain.steps, to, importer) { code.brings_in(from, to, node) }
+  } by {
+    chain_is_witness(code, Chain { steps: chain.steps + [node] }, from, to, node)
+  }
+}
+
 proof fn path_is_chain(code: NewCode, importers: [List<Size>], from: Int, to: Int, node: Int) {
   require are_new_importers(code, importers), code.is_entrance(from, to)
   claim code.brings_in(from, to, node) == leads(importers, node, to)

@@ -129,7 +129,13 @@ pub proof fn holds_around(graph: ImportGraph, page: Int, avoided: Int, holds: fn
   }
 }
 
-proof fn detour_is_witness(graph: ImportGraph, chain: Chain, page: Int, end: Int, avoided: Int) {
+pub proof fn detour_is_witness(
+  graph: ImportGraph,
+  chain: Chain,
+  page: Int,
+  end: Int,
+  avoided: Int,
+) {
   require graph.is_chain(chain.steps, page, end, none), not chain.steps.has(avoided)
   claim graph.reaches_around(page, end, avoided)
 }

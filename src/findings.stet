@@ -1,5 +1,5 @@
 // The rows that explain one page.
-import ./blame { Blame, Lump }
+import ./blame { Blame, Lump, NewCode }
 import ./growth { Growth, Resize }
 import ./imports { Import }
 import ./report { Build }
@@ -16,9 +16,29 @@ pub type Finding =
   // An import that's listed for what it would save, whether or not it's new.
   | candidate(line: Import, saving: Int)
 
+// Whether all that a row says about an import is true of the page.
+pub spec fn Finding.is_true_of(self, code: NewCode) -> Bool {
+  match self {
+    :culprit(culprit) => is_exact_saving(code, culprit.line, culprit.saving)
+      and code.is_entrance(culprit.line.from, culprit.line.to)
+      and (every node in culprit.lump.modules {
+        code.brings_in(culprit.line.from, culprit.line.to, node)
+      })
+      and (culprit.added is none or culprit.added == culprit.lump.bytes)
+    :candidate(line, saving) => is_exact_saving(code, line, saving)
+    :resized(_) | :dropped(_, _) => true
+  }
+}
+
+spec fn is_exact_saving(code: NewCode, line: Import, saving: Int) -> Bool {
+  code.graph.is_on_page(code.page, line)
+    and saving == code.graph.bytes_where(node => code.graph.needs(code.page, node, line))
+}
+
 // A page can have as many rows as lumps times imports, so a lump's are only made when they're asked
 // for.
 pub type Rows {
+  pub readonly subject: ProofOnly<NewCode>,
   entrances: List<Import> = [],
   // What each of those would save.
   savings: List<Int> = [],
@@ -27,19 +47,32 @@ pub type Rows {
   starts: List<Size> = [0],
   others: List<Finding>,
 }
+  claim @savings.size == @entrances.size
+  claim every at, line in @entrances {
+    @subject.is_entrance(line.from, line.to) and is_exact_saving(@subject, line, @savings[at])
+  }
+  claim every lump in @lumps {
+    every node in lump.modules { @subject.are_culprits(@entrances, lump.culprits, node) }
+  }
+  claim every finding in @others { finding.is_true_of(@subject) }
 
 pub fn Rows.count(self) -> Size { @starts[@lumps.size] + @others.size }
 
 pub fn Rows.get(self, row: Size) -> Finding? {
+  claim if result is some(finding) { finding.is_true_of(@subject) }
+
   part = @starts.partition_point(start => start <= row) - 1
   offset = row - @starts[part]
   lump = @lumps.get(part) else return @others.get(offset)
   entrance = lump.culprits.get(offset) else panic("a lump has a row for each import")
+  prove lump.culprits.members().has(entrance)
   added = if offset == 0 { lump.bytes } else { none }
   :culprit(Culprit { line: @entrances[entrance], lump, added, saving: @savings[entrance] })
 }
 
 pub fn changes(build: Build, page: Size, growth: Growth) -> Rows {
+  claim result.subject == NewCode { graph: build.graph, page, is_new: growth.is_new }
+
   routes = Routes.of(build.graph, page)
   blame = Blame.of(build, routes, growth.is_new)
   var starts: List<Size> = [0]
@@ -51,6 +84,7 @@ pub fn changes(build: Build, page: Size, growth: Growth) -> Rows {
   }
 
   Rows {
+    subject: proof_only(NewCode { graph: build.graph, page, is_new: growth.is_new }),
     entrances: blame.entrances,
     savings: blame.entrances.map(line => routes.saving(line)),
     lumps: blame.lumps.map(lump => Frozen.of(lump)),
@@ -60,7 +94,12 @@ pub fn changes(build: Build, page: Size, growth: Growth) -> Rows {
 }
 
 pub fn candidates(build: Build, page: Size) -> Rows {
+  claim result.subject.graph == build.graph and result.subject.page == page
+
   routes = Routes.of(build.graph, page)
   ranked = routes.ranked_imports(build.graph)
-  Rows { others: ranked.map(line => Finding.candidate(line, routes.saving(line))) }
+  Rows {
+    subject: proof_only(NewCode { graph: build.graph, page, is_new: [] }),
+    others: ranked.map(line => Finding.candidate(line, routes.saving(line))),
+  }
 }

@@ -15,6 +15,15 @@ pub type Listing = changes | imports
 // The selected page, and the rows that explain it.
 pub data OpenPage { page: Size, growth: Growth, listing: Listing, rows: Rows }
 
+// Whether the growth and the rows are those of this page, in these builds.
+spec fn OpenPage.is_of(self, comparison: Comparison) -> Bool {
+  @rows.subject.graph == comparison.after.graph
+    and @rows.subject.page == @page
+    and (@listing is :imports or @rows.subject.is_new == @growth.is_new)
+    and @growth.is_new.size == comparison.after.graph.nodes.size
+    and every node, is_new in @growth.is_new { is_new == comparison.is_new(@page, node) }
+}
+
 // All that the screen says about the latest build.
 pub type Analysis {
   pub readonly comparison: Frozen<Comparison>,
@@ -22,7 +31,21 @@ pub type Analysis {
   pub readonly open: Frozen<OpenPage>,
   pub readonly selected_row: Size = 0,
   // This is none for a page with no imports, which has no rows.
-  pub readonly detail: Frozen<Detail>? = none,
+  pub readonly detail: Frozen<Detail>?,
+}
+  // Nothing that's shown about the open page is left over from another page, row or build.
+  claim @open.is_of(@comparison)
+  claim is_detail_of(@detail, @comparison, @open, @selected_row)
+
+spec fn is_detail_of(
+  detail: Frozen<Detail>?,
+  comparison: Comparison,
+  open: OpenPage,
+  row: Size,
+) -> Bool {
+  if open.rows.get(row) returns some(finding) {
+    detail is some(shown) and shown.explains(comparison.after, open.page, open.growth, finding)
+  }
 }
 
 // `followed` is the name of the page that was selected.
@@ -39,13 +62,14 @@ fn Analysis.new(take comparison: Comparison, default_budget: Size, followed: Str
   worst = pages.find_max_by(summary => summary.new_bytes) else panic("a build has a page")
   page = if pages[worst].new_bytes > pages[stay].new_bytes { worst } else { stay }
   open = Frozen.of(open_page(comparison, page, :changes))
-  var analysis = Analysis { comparison: Frozen.of(comparison), pages: Frozen.of(pages), open }
-  analysis.open_row(0)
-  analysis
+  detail = open_row(comparison, open, 0)
+  Analysis { comparison: Frozen.of(comparison), pages: Frozen.of(pages), open, detail }
 }
 
 // A page that hasn't changed lists its imports, whichever is wanted.
 fn open_page(comparison: Comparison, page: Size, wanted: Listing) -> OpenPage {
+  claim result.page == page and result.is_of(comparison)
+
   growth = comparison.growth(page)
   if wanted is :changes and not growth.is_empty() {
     rows = findings.changes(comparison.after, page, growth)
@@ -68,17 +92,22 @@ pub fn Analysis.switch_listing(edit self) {
 
 fn Analysis.reopen(edit self, page: Size, wanted: Listing) {
   @open = Frozen.of(open_page(@comparison, page, wanted))
-  @open_row(0)
+  @selected_row = 0
+  @detail = open_row(@comparison, @open, 0)
 }
 
 pub fn Analysis.select_row(edit self, row: Size) {
-  if row != @selected_row { @open_row(row) }
+  if row == @selected_row { return }
+
+  @selected_row = row
+  @detail = open_row(@comparison, @open, row)
 }
 
-fn Analysis.open_row(edit self, row: Size) {
-  @selected_row = row
-  @detail = @open.rows.get(row)
-    .map(finding => Frozen.of(Detail.of(@comparison, @open.page, @open.growth, finding)))
+fn open_row(comparison: Comparison, open: OpenPage, row: Size) -> Frozen<Detail>? {
+  proved require open.is_of(comparison)
+  claim is_detail_of(result, comparison, open, row)
+
+  Frozen.of(Detail.of(comparison, open.page, open.growth, try open.rows.get(row)))
 }
 
 // The build that the latest is compared with.

@@ -2,7 +2,7 @@
 import ./blame { Lump }
 import ./findings { Finding }
 import ./growth { Comparison, Growth }
-import ./imports { Import }
+import ./imports { Chain, Import }
 import ./report { Build }
 
 pub data Step { name: Text, is_new: Bool }
@@ -20,7 +20,89 @@ pub type Detail =
   // These are nodes of the earlier build.
   | dropped(modules: List<Size>)
 
+// ## What the claims mean by a true detail
+
+// Whether the steps name these nodes, which are a real chain of imports from the page down to
+// `end`.
+spec fn spells_chain(
+  chain: [Step],
+  nodes: [Int],
+  build: Build,
+  page: Int,
+  growth: Growth,
+  end: Int,
+) -> Bool {
+  build.graph.is_chain(nodes, page, end, none)
+    and nodes.size == chain.size
+    and every at, step in chain {
+      build.graph.nodes.get(nodes[at]) is some(node)
+        and step.name == node.name
+        and step.is_new == growth.is_new.get(nodes[at])
+    }
+}
+
+spec fn is_chain_to(chain: [Step], build: Build, page: Int, growth: Growth, end: Int) -> Bool {
+  any nodes: Chain { spells_chain(chain, nodes.steps, build, page, growth, end) }
+}
+
+// The same, where the last link is this import.
+spec fn is_chain_through(
+  chain: [Step],
+  build: Build,
+  page: Int,
+  growth: Growth,
+  line: Import,
+) -> Bool {
+  any nodes: Chain {
+    spells_chain(chain, nodes.steps, build, page, growth, line.to)
+      and nodes.steps.get(nodes.steps.size - 2) == line.from
+  }
+}
+
+spec fn Detail.explains_import(
+  self,
+  build: Build,
+  page: Int,
+  growth: Growth,
+  line: Import,
+) -> Bool {
+  graph = build.graph
+  match self {
+    :only_way(chain, saving, modules, _) => is_chain_through(chain, build, page, growth, line)
+      and saving == graph.bytes_where(node => graph.needs(page, node, line))
+      and every node in 0..graph.nodes.size { modules.has(node) == graph.needs(page, node, line) }
+    :one_way_of_several(chain, other, _) => is_chain_through(chain, build, page, growth, line)
+      and other != line.from
+      and graph.is_on_page(page, Import { from: other, to: line.to })
+      and every node in 0..graph.nodes.size { not graph.needs(page, node, line) }
+    :resized(_, _, _) | :dropped(_) => false
+  }
+}
+
+pub spec fn Detail.explains(
+  self,
+  build: Build,
+  page: Int,
+  growth: Growth,
+  finding: Finding,
+) -> Bool {
+  match finding {
+    :culprit(culprit) => @explains_import(build, page, growth, culprit.line)
+    :candidate(line, _) => @explains_import(build, page, growth, line)
+    :resized(resize) => self is :resized(chain, was, now)
+      and is_chain_to(chain, build, page, growth, resize.node)
+      and build.graph.nodes.get(resize.node)?.bytes == now
+      and now - was == resize.change
+    :dropped(_, _) => self is :dropped(modules) and is_permutation(modules, growth.dropped)
+  }
+}
+
+// ## Working it out
+
 pub fn Detail.of(comparison: Comparison, page: Size, growth: Growth, finding: Finding) -> Detail {
+  proved require if finding.line() is some(line) { comparison.after.graph.is_on_page(page, line) }
+  claim result.explains(comparison.after, page, growth, finding)
+
   build = comparison.after
   match finding {
     :culprit(culprit) =>
@@ -28,7 +110,7 @@ pub fn Detail.of(comparison: Comparison, page: Size, growth: Growth, finding: Fi
     :candidate(line, _) => import_detail(build, page, growth, line, none)
     :resized(resize) => {
       now = build.bytes(resize.node)
-      :resized(steps(build, growth, chain_to(build, page, resize.node)), now - resize.change, now)
+      :resized(chain_to(build, page, growth, resize.node), now - resize.change, now)
     }
     :dropped(_, _) => :dropped(largest_first(comparison.before, growth.dropped))
   }
@@ -46,17 +128,49 @@ fn import_detail(
   line: Import,
   take lump: SharedLump?,
 ) -> Detail {
-  chain = steps(build, growth, chain_to(build, page, line.from) + [line.to])
+  proved require build.graph.is_on_page(page, line)
+  claim result.explains_import(build, page, growth, line)
+
+  chain = chain_through(build, page, growth, line)
   saving = build.graph.saving(page, line)
   if saving.modules.is_empty() {
     detour = build.graph.chain(page, line.to, line) else panic("the module is still on the page")
-    return :one_way_of_several(chain, detour[detour.size - 2], lump)
+    other = detour[detour.size - 2]
+    proof imports.chain_is_witness(
+      build.graph,
+      Chain { steps: detour[..detour.size - 1] },
+      page,
+      other,
+      none,
+    )
+    return :one_way_of_several(chain, other, lump)
   }
 
   :only_way(chain, saving.bytes, largest_first(build, saving.modules), lump)
 }
 
-fn chain_to(build: Build, page: Size, node: Size) -> List<Size> {
+fn chain_to(build: Build, page: Size, growth: Growth, end: Size) -> List<Step> {
+  claim is_chain_to(result, build, page, growth, end)
+
+  nodes = nodes_to(build, page, end)
+  chain = steps(build, growth, nodes)
+  spec witness = Chain { steps: nodes }
+  prove spells_chain(chain, witness.steps, build, page, growth, end)
+  chain
+}
+
+fn chain_through(build: Build, page: Size, growth: Growth, line: Import) -> List<Step> {
+  proved require build.graph.is_on_page(page, line)
+  claim is_chain_through(result, build, page, growth, line)
+
+  nodes = nodes_to(build, page, line.from) + [line.to]
+  chain = steps(build, growth, nodes)
+  spec witness = Chain { steps: nodes }
+  prove spells_chain(chain, witness.steps, build, page, growth, line.to)
+  chain
+}
+
+fn nodes_to(build: Build, page: Size, node: Size) -> List<Size> {
   build.graph.chain(page, node) else panic("a finding is about a module on its page")
 }
 

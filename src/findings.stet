@@ -16,6 +16,15 @@ pub type Finding =
   // An import that's listed for what it would save, whether or not it's new.
   | candidate(line: Import, saving: Int)
 
+// The import that a row is about, if any.
+pub spec fn Finding.line(self) -> Import? {
+  match self {
+    :culprit(culprit) => culprit.line
+    :candidate(line, _) => line
+    :resized(_) | :dropped(_, _) => none
+  }
+}
+
 // Whether all that a row says about an import is true of the page.
 pub spec fn Finding.is_true_of(self, code: NewCode) -> Bool {
   match self {

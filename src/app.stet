@@ -10,6 +10,14 @@ import ./watch { Watch }
 
 pub data PageSummary { size: PageSize, change: Int, new_bytes: Int }
 
+// Whether this has the page's size now, and how far that is from its size before.
+spec fn PageSummary.is_of(self, comparison: Comparison, page: Int) -> Bool {
+  now = comparison.after.graph
+  @size.bytes == now.bytes_where(node => now.reaches(page, node, none))
+    and @change
+      == @size.bytes - comparison.before.graph.bytes_where(earlier => comparison.had(page, earlier))
+}
+
 pub type Listing = changes | imports
 
 // The selected page, and the rows that explain it.
@@ -33,9 +41,12 @@ pub type Analysis {
   // This is none for a page with no imports, which has no rows.
   pub readonly detail: Frozen<Detail>?,
 }
-  // Nothing that's shown about the open page is left over from another page, row or build.
+  // Nothing that's shown is left over from another page, row or build.
+  claim @pages.size == @comparison.after.budgets.size
+  claim every page, summary in @pages.value { summary.is_of(@comparison, page) }
   claim @open.is_of(@comparison)
   claim is_detail_of(@detail, @comparison, @open, @selected_row)
+  claim every method { @comparison == old @comparison and @pages == old @pages }
 
 spec fn is_detail_of(
   detail: Frozen<Detail>?,
@@ -50,6 +61,11 @@ spec fn is_detail_of(
 
 // `followed` is the name of the page that was selected.
 fn Analysis.new(take comparison: Comparison, default_budget: Size, followed: Str?) -> Analysis {
+  claim result.comparison.value == old comparison
+  claim every page, summary in result.pages.value {
+    summary.size.budget == (result.comparison.after.budgets[page] else default_budget)
+  }
+
   build = comparison.after
   pages = List.filled_by(build.page_count(), page => {
     growth = comparison.growth(page)
@@ -120,16 +136,38 @@ pub type App {
   pub analysis: Analysis? = none,
 }
 
-pub fn App.new(default_budget: Size) -> App { App { default_budget } }
+// Whether the analysis is of the latest complete build, against the one that was chosen.
+spec fn App.is_up_to_date(self) -> Bool {
+  if @watch.history is some(history) {
+    @analysis is some(shown)
+      and shown.comparison.after == history.latest
+      and shown.comparison.before
+        == if @baseline is :first { history.first } else { history.previous }
+  }
+}
+
+pub fn App.new(default_budget: Size) -> App {
+  claim result.is_up_to_date()
+
+  App { default_budget }
+}
 
 // Takes what the report's file holds now.
 pub fn App.see(edit self, take contents: List<u8>) {
+  claim if (old self).is_up_to_date() { @is_up_to_date() }
+
   if @watch.see(contents) { @analyze() }
 }
 
-pub fn App.miss(edit self, reason: Str) { @watch.miss(reason) }
+pub fn App.miss(edit self, reason: Str) {
+  claim if (old self).is_up_to_date() { @is_up_to_date() }
+
+  @watch.miss(reason)
+}
 
 pub fn App.switch_baseline(edit self) {
+  claim @is_up_to_date()
+
   @baseline = if @baseline is :previous { :first } else { :previous }
   @analyze()
 }

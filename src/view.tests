@@ -1,6 +1,7 @@
 // A Session runs the view with no terminal.
 import json
 import ./model { Edge, report_of }
+import ./sites
 
 const first_build: [u8] = embed "../demo/1.json"
 const with_moment: [u8] = embed "../demo/2.json"
@@ -8,6 +9,7 @@ const with_lodash: [u8] = embed "../demo/3.json"
 
 const up = "\x1b[A"
 const down = "\x1b[B"
+const home = "\x1b[H"
 const end = "\x1b[F"
 
 type Screen { app: App, session: ui.Session }
@@ -432,4 +434,48 @@ test "a long chain that 200 imports share is one lump, which names them all" {
     == ["+2.0 MB app → m000 saves 10 B"]
       + names[1..].map(name => "also by app → {name} saves 10 B")
       + names.map(name => "+10 B app → {name} saves 10 B")
+}
+
+// ## Generated sites
+
+// Their sizes are all under 1 kB, so the screen has them to the byte.
+test "the screen has the model's figures for each page, whatever was half-written since" (
+  seed: u64,
+) {
+  builds = sites.builds(seed, 2)
+  (before, after, next) = (builds[0], builds[1], builds[2].report())
+  var screen = Screen.new(rows: 300)
+  for contents in [before.report(), after.report(), copy next[..next.size - 1]] {
+    screen.rebuild(contents)
+  }
+
+  _ = screen.press(home)
+  for at, page in after.page_names() {
+    shown = screen.press(if at == 0 { "" } else { down })
+    bytes = after.bytes(after.modules_of(page))
+    change = bytes - before.bytes(before.modules_of(page))
+    left = (after.budget(page) else 250_000) - bytes
+    figures = [
+      "{bytes} B",
+      if change == 0 { "" } else if change > 0 { "+{change} B" } else { "{change} B" },
+      if left < 0 { "{-left} B over" } else { "{words.size(left)} left" },
+    ]
+
+    row = pages_shown(shown)[at]
+    expect row.starts_with("{page} ")
+      and row.ends_with(" {figures.filter(part => part != "").join(" ")}")
+
+    var expected = List<Text>()
+    for lump in after.lumps_since(before, page) {
+      added = after.bytes(lump.modules)
+      for position, line in lump.lines {
+        lead = if position > 0 { "also by " } else if added > 0 { "+{added} B " } else { "" }
+        expected.push(
+          "{lead}{line.0} → {line.1} saves {after.bytes(after.lost_without(page, line))} B"
+        )
+      }
+    }
+
+    expect rows_shown(shown).first_items(expected.size) == expected
+  }
 }

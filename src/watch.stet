@@ -52,6 +52,11 @@ pub fn Watch.see(edit self, take contents: List<u8>) -> Bool {
   claim @remembers(old contents)
   claim if (old self).remembers(old contents) { @shows_if_complete(old contents) }
 
+  // The build that it replaces becomes the one before, and the first is never forgotten.
+  claim if result and old @history is some(was) {
+    @history is some(kept) and kept.previous == was.latest and kept.first == was.first
+  }
+
   if not @last_saw(contents) {
     @last_look = :fresh(Frozen.of(contents))
     return false

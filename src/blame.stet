@@ -175,7 +175,6 @@ fn gather_lumps(
   }
 
   for node in 0..is_new.size {
-    invariant follow_sets(lumps, old culprit_sets, set_numbers)
     invariant every other in 0..is_new.size {
       lumps.sum(lump => lump.modules.count(member => member == other))
         == if other < node and is_new[other] { 1 } else { 0 }
@@ -318,13 +317,7 @@ fn with_sets_of(
   }
 
   var culprits = take own
-  for done, node in nodes {
-    invariant every at: Size {
-      culprits.has(at)
-        == ((old own).has(at)
-          or any earlier in nodes[..done] { is_named(sets_of(sets), set_numbers, earlier, at) })
-    }
-
+  for node in nodes {
     if set_numbers[node] is some(number) { culprits = culprits.union(sets.key_at(number)) }
   }
 

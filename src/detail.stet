@@ -154,8 +154,6 @@ fn chain_to(build: Build, page: Size, growth: Growth, end: Size) -> List<Step> {
 
   nodes = nodes_to(build, page, end)
   chain = steps(build, growth, nodes)
-  spec witness = Chain { steps: nodes }
-  prove spells_chain(chain, witness.steps, build, page, growth, end)
   chain
 }
 

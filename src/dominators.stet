@@ -93,13 +93,9 @@ fn semidominators(walk: Walk, importers: [List<Size>]) -> List<Size> {
   for rank in reverse 1..walk.nodes.size {
     invariant semis.size == walk.nodes.size
     invariant every other, semi in semis { dominators_are_at_most(walk, other, other, semi) }
-    invariant are_shortcuts(walk, shortcuts, lowest, rank)
 
     var semi = semis[rank]
     for importer in importers[rank] {
-      invariant are_shortcuts(walk, shortcuts, lowest, rank)
-        and dominators_are_at_most(walk, rank, rank, semi)
-
       proof importer_shares_dominators(walk, importer, rank)
       var at = importer
       while at > rank {
@@ -134,7 +130,6 @@ fn build_tree(walk: Walk, semis: [Size]) -> Tree {
   claim result.parents.size == walk.nodes.size and has_every_dominator(walk, result.parents)
 
   var tree = Tree.new()
-  proof dominators_come_first(walk)
   for rank in 1..walk.nodes.size {
     invariant tree.parents.size == rank and has_every_dominator(walk, tree.parents)
 

@@ -74,7 +74,6 @@ pub fn Rows.get(self, row: Size) -> Finding? {
   offset = row - @starts[part]
   lump = @lumps.get(part) else return @others.get(offset)
   entrance = lump.culprits.get(offset) else panic("a lump has a row for each import")
-  prove lump.culprits.members().has(entrance)
   added = if offset == 0 { lump.bytes } else { none }
   :culprit(Culprit { line: @entrances[entrance], lump, added, saving: @savings[entrance] })
 }

@@ -85,11 +85,7 @@ fn Groups.reversed_inside(self, edges: [List<Size>]) -> List<List<Size>> {
 
   var backward = List.filled(edges.size, List<Size>())
   for from, targets in edges {
-    invariant are_reversed(backward, edges)
-
     for to in targets {
-      invariant are_reversed(backward, edges)
-
       if @labels[to] == @labels[from] { backward[to].push(from) }
     }
   }
@@ -105,8 +101,6 @@ fn Groups.first_leads_to_all(self, edges: [List<Size>]) -> Bool {
 
   var is_found = List.filled(edges.size, false), pending = List<Size>()
   for group in @members {
-    invariant @are_led_to(edges, is_found, pending)
-
     first = group.first() else continue
     proof leads_to_itself(edges, first)
     is_found[first] = true
@@ -117,8 +111,6 @@ fn Groups.first_leads_to_all(self, edges: [List<Size>]) -> Bool {
     invariant @are_led_to(edges, is_found, pending)
 
     for to in edges[from] {
-      invariant @are_led_to(edges, is_found, pending)
-
       if not is_found[to] and @labels[to] == @labels[from] {
         proof path_extends(edges, @members[@labels[from]][0], from, to)
         is_found[to] = true

@@ -49,9 +49,6 @@ pub fn Comparison.new(before: Frozen<Build>, after: Frozen<Build>) -> Comparison
 
   var earlier_nodes = List<Size?>()
   for id, node in after.graph.nodes {
-    invariant earlier_nodes.size == id
-    invariant every at, found in earlier_nodes { is_match(after, at, before, found) }
-
     earlier_nodes.push(ids.get((id < after.page_count(), node.name)))
   }
 

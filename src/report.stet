@@ -92,8 +92,6 @@ fn Build.of(report: Report) -> Build {
   _ = number_names(report.pages.map(page => page.name[..]), 0)
   ids = number_names(report.modules.map(listed => listed.name[..]), report.pages.size)
 
-  prove report.is_numbered_by(ids)
-
   var nodes = List<Node>()
   for page in report.pages { nodes.push(report.node(page.name, 0, page.entries, ids)) }
   for listed in report.modules {

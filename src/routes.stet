@@ -70,7 +70,6 @@ pub fn Routes.saving(self, removed: Import) -> Int {
     return @dominators.bytes_behind(removed.to)
   }
 
-  prove if importers.size > 1 { importers[0] != importers[1] }
   proof spare_way_saves_nothing(@graph(), @page(), removed)
   0
 }

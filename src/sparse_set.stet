@@ -26,7 +26,6 @@ pub fn SparseSet.of(numbers: [Size]) -> SparseSet {
   for at, number in sorted {
     invariant every other: Size { set.has(other) == sorted[..at].has(other) }
 
-    proof single_bit(number % 64)
     set.append(Word { index: number / 64, bits: u64(1 << (number % 64)) })
   }
 
@@ -38,8 +37,6 @@ pub fn SparseSet.union(self, other: SparseSet) -> SparseSet {
 
   var both = SparseSet {}, done = 0
   for at, word in other.words {
-    invariant 0 <= done <= @words.size and is_union(both, @words[..done], other.words[..at])
-
     while @words.get(done) is some(earlier) and earlier.index <= word.index {
       invariant 0 <= done <= @words.size and is_union(both, @words[..done], other.words[..at])
 
@@ -58,7 +55,6 @@ pub fn SparseSet.union(self, other: SparseSet) -> SparseSet {
 fn SparseSet.append(edit self, word: Word) {
   claim every number: Size { @has(number) == ((old self).has(number) or word.has(number)) }
 
-  proof if @words.last() is some(last) { either_bit(last.bits, word.bits) }
   if @words.last()?.index == word.index {
     @words[@words.size - 1].bits |= word.bits
   } else {

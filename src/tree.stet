@@ -52,8 +52,6 @@ pub fn Tree.ancestor_up_to(self, node: Size, limit: Size) -> Size {
 
   var at = node
   while at > limit {
-    invariant at <= node and climb(@parents, at, limit) == climb(@parents, node, limit)
-
     proof climbs_join(@parents, at, @jumps[at], limit)
     at = if @jumps[at] >= limit { @jumps[at] } else { @parents[at] }
   }
@@ -71,9 +69,7 @@ pub fn Tree.totals(self, values: [Int]) -> List<Int> {
   }
 
   var totals = copy values
-  proof nothing_is_gathered_at_first(@parents, values)
   for node in reverse 1..values.size {
-    invariant totals.size == values.size
     invariant every upper, total in totals {
       total == gathered(@parents, values, upper, max(upper, node - 1))
     }

@@ -33,7 +33,6 @@ proof fn path_is_chain(code: NewCode, importers: [List<Size>], from: Int, to: In
     if groups.is_path(importers, path.steps, node, to) { code.brings_in(from, to, node) }
   } by {
     prove code.is_chain(path.steps.reversed(), to, node)
-    chain_is_witness(code, Chain { steps: path.steps.reversed() }, from, to, node)
   }
 
   prove every chain: Chain {
@@ -180,18 +179,12 @@ proof fn group_is_fed(
     groups.paths_join(importers, node, from, end)
   }
 
-  prove every from in feeders { leads(importers, from, from) } by {
-    groups.leads_to_itself(importers, from)
-  }
-
   prove every from in feeders {
     every a in 0..importers.size {
       every b in 0..importers.size {
         if leads(importers, from, a) and is_edge(importers, a, b) { leads(importers, from, b) }
       }
     }
-  } by {
-    groups.path_extends(importers, from, a, b)
   }
 
   groups.holds_of_all_led_to(importers, node, end => is_fed(importers, cycles, group, feeders, end))
@@ -222,14 +215,6 @@ proof fn group_has_its_set(
 
   group_is_fed(importers, cycles, group, feeders, node)
   prove every from in feeders { from < importers.size and cycles.labels[from] <= group }
-  prove every from in feeders {
-    every at: Size {
-      is_named(sets, set_numbers, from, at)
-        == (cycles.labels[from] != group
-          and entrances.get(at) is some(line)
-          and leads(importers, from, line.to))
-    }
-  }
 }
 
 proof fn one_more_group(

@@ -47,7 +47,6 @@ proof fn old_imports_are_old(
     imports.page_reaches_itself(comparison.before.graph, was_from, none)
   }
 
-  prove comparison.had(page, was_from)
   prove every earlier_page in 0..comparison.before.budgets.size {
     if comparison.before.graph.reaches(earlier_page, was_from, none)
         and comparison.before.graph.links(was_from, was_to, none) {

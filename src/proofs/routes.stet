@@ -77,7 +77,6 @@ proof fn spare_way_saves_nothing(graph: ImportGraph, page: Int, removed: Import)
     }
   } by {
     imports.detour_extends(graph, page, from, to, removed.to)
-    if graph.links(from, to, removed) { imports.chain_extends(graph, page, from, to, removed) }
   }
 
   imports.holds_of_all_reached(graph, page, none, node => is_safe(graph, page, removed, node))

@@ -12,17 +12,6 @@ spec fn is_union(set: SparseSet, some_words: [Word], more_words: [Word]) -> Bool
   }
 }
 
-proof fn single_bit(position: Int) {
-  require 0 <= position < 64
-  claim every other in 0..64 { has_bit(u64(1 << position), other) == (other == position) }
-}
-
-proof fn either_bit(a: u64, b: u64) {
-  claim every position in 0..64 {
-    has_bit(a | b, position) == (has_bit(a, position) or has_bit(b, position))
-  }
-}
-
 spec fn Word.members(self) -> [Int] {
   claim result.size == @bits.count_ones()
   claim every number: Size { result.has(number) == @has(number) }

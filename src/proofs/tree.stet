@@ -21,10 +21,6 @@ spec fn gathered(parents: [Size], values: [Int], upper: Int, limit: Int) -> Int 
     .sum(node => if climb(parents, node, limit) == upper { values[node] } else { 0 })
 }
 
-proof fn nothing_is_gathered_at_first(parents: [Size], values: [Int]) {
-  claim every upper, value in values { gathered(parents, values, upper, values.size - 1) == value }
-}
-
 // Lowering the limit past `node` moves all that had gathered there to its parent.
 proof fn gather_one_more(parents: [Size], values: [Int], node: Int) {
   require 0 < node < parents.size, parents[node] < node

@@ -153,3 +153,9 @@ fn check_rebuilds(builds: [Site]) {
 test "every page's summary, rows and details are the model's, after each rebuild" (seed: u64) {
   check_rebuilds(sites.builds(seed, 3))
 }
+
+// A generated test may be given only a few seeds, and some cases are one in dozens.
+test "the same holds for 60 fixed seeds" {
+  set_time_limit(120s)
+  check_rebuilds(sites.builds(u64(each(0..60)), 3))
+}

@@ -373,6 +373,21 @@ test "lumps of one size are in order of the module that's imported" {
   ) == ["+10 B old → x saves 10 B", "+10 B app → y saves 10 B"]
 }
 
+test "edits are largest first, and a module of no bytes that leaves is still listed" {
+  before: List<Listed> = [
+    ("app", 1000, "a b empty"),
+    ("a", 10, ""),
+    ("b", 10, ""),
+    ("empty", 0, ""),
+  ]
+  expect rows_after([("app", 999, "a b"), ("a", 15, ""), ("b", 30, "")], before) == [
+    "+20 B b its own code",
+    "+5 B a its own code",
+    "-1 B app its own code",
+    "1 module left the page",
+  ]
+}
+
 test "each row of a shared lump shows the lump's modules, apart from what the import would save" {
   var screen = Screen.comparing(report_with(lone_app), with_shared_helpers())
   helpers = List.filled_by(12, at => "800 B h{at}").sorted()

@@ -1,5 +1,6 @@
 // Gives the built program 20 pages that each reach 100,000 modules, through one long chain and then
-// through a tangle, and checks that it still finds the one new import.
+// through a tangle, and checks that it still finds the one new import. Then it adds a page, to
+// which all of them are new.
 import io
 import json
 import ./driver { Driver }
@@ -31,6 +32,11 @@ fn main() {
     io.save("report.json", json.encode(report))
     program.wait_for("+71.2 kB m99999 → library")
     program.wait_for("Saves 71,234 bytes in 1 module.")
+
+    report.pages.push(Page { name: "/new", entries: ["m0"] })
+    io.save("report.json", json.encode(report))
+    program.wait_for("+1.1 MB /new → m0")
+    program.wait_for("Saves 1,071,234 bytes in 100,001")
     program.quit()
   }
 }

@@ -2,7 +2,7 @@
 
 ## Open questions about the spec
 - **Which report format?** SPEC.md names no bundler, so the program reads a small JSON format of its own, which README.md gives. A real bundler needs a plugin or a script to write it.
-- **Does an import that only closes a cycle pass blame on, if it's between two new modules?** TICKET.md says that an import brings in whatever it reaches through new modules alone, but in its case 6 `old → lib` doesn't bring in `wrap`, which `lib` imports. So such an import is neither blamed nor followed.
+- **Does an import that only closes a cycle pass blame on, if it's between two new modules?** The ticket on shared new code says that an import brings in whatever it reaches through new modules alone, but in its case 6 `old → lib` doesn't bring in `wrap`, which `lib` imports. So such an import is neither blamed nor followed.
 - **Where does a page's allowance come from?** From the page's `budget` in the report, or else from `--budget`, which is 250 kB unless it's given.
 - **Growth since when?** Since the build before. One key switches to the first build that the program saw, so that the next save doesn't hide a lump for good.
 

@@ -80,17 +80,32 @@ Have each build write this JSON. `budget` is optional, other fields are ignored,
 
 ## What's proved
 
-- A page's size counts each module that it reaches once, and no others.
-- The saving that's worked out for the selected import is exactly the bytes that would become unreachable, and the modules that would go are exactly those.
-- Given which modules are new to a page, each import that can be blamed leads from code that isn't new into a module that is.
-- Each of those new modules is in exactly one lump, no other module is in any, and a lump's bytes are those of its modules.
-- The search for a chain finds one whenever there is one, and each link is a real import.
-- The allowance is the budget less the size.
-- A report replaces the last one only if it was the same on two looks in a row and the reader accepts it, and such a report always becomes the latest build.
+The proofs start from the report's decoded JSON, and stop at the figures and names that are handed to the widgets. They're about calls that return, so they don't rule out a panic.
+
+- **The build** has just the pages, budgets, modules, sizes and imports that the report lists, and no page or module twice.
+- **A page's size** counts each module that it reaches once, and no others. Its change is that size less the one before.
+- **The saving** for the selected import is exactly the bytes that would become unreachable, and the modules that would go are exactly those. The saving in each row is exact too, given the first check below.
+- **What changed.** The modules that are found to be new to a page, edited or gone are exactly those that are, by name. Their bytes add up to the page's change.
+- **Who is blamed,** given both checks below:
+  - The imports that can be blamed are exactly the real ones from old code into new, apart from those that only close a cycle. None of them was in the earlier build.
+  - Each new module is in exactly one lump, and no other is in any. A lump's bytes are its modules', and the lumps add up to the new code.
+  - Each import that a lump names brings in all of it, and no other brings in any of it. Every chain from the page to one of its modules passes through an import that it names.
+  - The import in a lump's row brings in all of that lump.
+- **The chain** is a real chain of imports from the page down. It ends in the selected row's import or module, and marks just the new modules.
+- **The allowance** is the budget less the size. Its text ends in `over` just if the page is over, and the row's other parts leave room for it.
+- **A report** replaces the last one only if it was the same on two looks in a row and the reader accepts it. Such a report always becomes the latest build, and is analyzed against the chosen earlier one. The sizes, the savings and the chain are never left over from another build, page or row.
+
+## What's checked on every call
+
+Two steps test their own answer, and panic if it's wrong. It's proved that an answer which passes is right. That they always pass is only tested.
+
+1. The dominator tree, from which the rows' savings come, and which says what only closes a cycle. It's proved to have every real dominator, and checked to have no others.
+2. The groups of new modules that import each other, which come from the graph library.
 
 ## What's only tested
 
-- The reader: that it builds the right graph, and refuses a report that's cut off at any byte, names a module that it doesn't list, or lists one twice.
-- Which modules are new, which of them share a lump, that a lump names just the imports that bring in all of it, and that the lumps, edits and removals add up to a page's change. These are compared with a plain model on generated builds.
-- The savings in the rows, which come from a faster method. They're compared with the proved one and with the model.
-- Looking at the file, the keys, and putting all of these answers on the screen. Scripts run the built program too, on up to 100,000 modules, and check that a lump of 20,000 modules and 200 imports shows within two seconds.
+- Decoding the JSON, and that the reader accepts a whole report in any order and refuses one that's cut off at any byte.
+- That modules with the same imports share one lump, and that each lump, import, edit and removal gets one row with the right amount, in the right order. These are compared with plain models, on generated sites of up to four pages and 16 modules, in which pages, modules and imports come and go.
+- What the box of a shared lump lists, that a chain takes a shortest way, the bars, and which page is selected.
+- Looking at the file, the keys, rounding sizes, and putting all of these answers on the screen. The drawn figures are compared with the model, and `over` or `left` is looked for at every width from 7 to 120 columns.
+- Speed. Scripts run the built program on up to 100,000 modules, and check that a lump of 20,000 modules and 200 imports shows within two seconds.

@@ -52,6 +52,9 @@ pub fn Tree.ancestor_up_to(self, node: Size, limit: Size) -> Size {
 
   var at = node
   while at > limit {
+    // A jump that doesn't pass the limit leaves the answer as it was.
+    invariant at <= node and climb(@parents, at, limit) == climb(@parents, node, limit)
+
     proof climbs_join(@parents, at, @jumps[at], limit)
     at = if @jumps[at] >= limit { @jumps[at] } else { @parents[at] }
   }

@@ -156,11 +156,18 @@ pub fn App.new(default_budget: Size) -> App {
 pub fn App.see(edit self, take contents: List<u8>) {
   claim if (old self).is_up_to_date() { @is_up_to_date() }
 
+  // A complete report that has held still is shown, and nothing else changes the builds.
+  claim @watch.remembers(old contents)
+  claim if (old @watch).remembers(old contents) { @watch.shows_if_complete(old contents) }
+  claim @watch.history == old @watch.history
+    or ((old @watch).remembers(old contents) and report.parse(old contents) returns _)
+
   if @watch.see(contents) { @analyze() }
 }
 
 pub fn App.miss(edit self, reason: Str) {
   claim if (old self).is_up_to_date() { @is_up_to_date() }
+  claim @watch.history == old @watch.history
 
   @watch.miss(reason)
 }

@@ -22,12 +22,12 @@ pub type Watch {
   // Once a complete report has settled, it's the one that's shown.
   claim if @last_look is :settled(contents) { @shows_if_complete(contents.value) }
 
-spec fn Watch.shows_if_complete(self, contents: [u8]) -> Bool {
+pub spec fn Watch.shows_if_complete(self, contents: [u8]) -> Bool {
   if report.parse(contents) returns build { @history is some(kept) and kept.latest.value == build }
 }
 
 // This is kept apart from `last_saw`, so that a slip there can't change the claims too.
-spec fn Watch.remembers(self, contents: [u8]) -> Bool {
+pub spec fn Watch.remembers(self, contents: [u8]) -> Bool {
   match @last_look {
     :nothing => false
     :fresh(seen) | :settled(seen) => seen.value == contents

@@ -153,16 +153,16 @@ pub fn App.new(default_budget: Size) -> App {
 }
 
 // Takes what the report's file holds now.
-pub fn App.see(edit self, take contents: List<u8>) {
+pub fn App.see(edit self, take contents: List<u8>, now: MonotonicTime) {
   claim if (old self).is_up_to_date() { @is_up_to_date() }
 
   // A complete report that has held still is shown, and nothing else changes the builds.
   claim @watch.remembers(old contents)
-  claim if (old @watch).remembers(old contents) { @watch.shows_if_complete(old contents) }
+  claim if (old @watch).has_held_still(old contents, now) { @watch.shows_if_complete(old contents) }
   claim @watch.history == old @watch.history
-    or ((old @watch).remembers(old contents) and report.parse(old contents) returns _)
+    or ((old @watch).has_held_still(old contents, now) and report.parse(old contents) returns _)
 
-  if @watch.see(contents) { @analyze() }
+  if @watch.see(contents, now) { @analyze() }
 }
 
 pub fn App.miss(edit self, reason: Str) {

@@ -136,7 +136,7 @@ fn check_every_page(take shown: Analysis, before: Site, after: Site) {
 fn check_rebuilds(builds: [Site]) {
   var app = App.new(default_budget), before = builds[0], latest = builds[0]
   for site in builds {
-    for _ in 0..2 { app.see(site.report()) }
+    for delay in [0s, 1s] { app.see(site.report(), Clock.monotonic() + delay) }
 
     // A rebuild that changes nothing keeps the last comparison.
     if report.parse(site.report()) != report.parse(latest.report()) {

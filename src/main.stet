@@ -28,7 +28,8 @@ fn look(path: Path, edit app: App) {
   {
     // Reading a named pipe would hold up the screen for as long as nothing wrote to it.
     if io.stat(path) is some(stat) and stat.kind != :file { fail io.error(path, :not_file) }
-    app.see(io.read(path))
+    contents = io.read(path)
+    app.see(contents, Clock.monotonic())
   } catch e {
     app.miss("{e.reason}")
   }

@@ -19,7 +19,7 @@ fn Screen.new(columns: Int = 80, rows: Int = 24) -> Screen {
 }
 
 fn Screen.rebuild(edit self, contents: [u8]) {
-  for _ in 0..2 { @app.see(copy contents) }
+  for delay in [0s, 1s] { @app.see(copy contents, Clock.monotonic() + delay) }
 }
 
 fn Screen.after(builds: [[u8]]) -> Screen {

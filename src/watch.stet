@@ -10,8 +10,8 @@ pub data History {
 }
 
 // What the last look found. A report can be valid JSON while it's being overwritten in place, so
-// it's read only once it has been the same twice running.
-type Look = nothing | fresh(Frozen<List<u8>>) | settled(Frozen<List<u8>>)
+// it's read only once it has held still.
+type Look = nothing | fresh(Frozen<List<u8>>, since: MonotonicTime) | settled(Frozen<List<u8>>)
 
 pub type Watch {
   pub readonly history: History? = none,
@@ -30,27 +30,41 @@ pub spec fn Watch.shows_if_complete(self, contents: [u8]) -> Bool {
 pub spec fn Watch.remembers(self, contents: [u8]) -> Bool {
   match @last_look {
     :nothing => false
-    :fresh(seen) | :settled(seen) => seen.value == contents
+    :fresh(seen, _) | :settled(seen) => seen.value == contents
   }
+}
+
+// Whether every look has found these contents, since one that was at least 200 ms before `now`.
+pub spec fn Watch.has_held_still(self, contents: [u8], now: MonotonicTime) -> Bool {
+  @remembers(contents) and if @last_look is :fresh(_, since) { now - since >= 200ms }
 }
 
 pub fn Watch.new() -> Watch { Watch {} }
 
 fn Watch.last_saw(self, contents: [u8]) -> Bool {
-  @last_look is :fresh(seen) | :settled(seen) and seen.value == contents
+  @last_look is :fresh(seen, _) | :settled(seen) and seen.value == contents
 }
 
 // Takes what the file holds now, and returns whether that's a new build.
-pub fn Watch.see(edit self, take contents: List<u8>) -> Bool {
+pub fn Watch.see(edit self, take contents: List<u8>, now: MonotonicTime) -> Bool {
   // Only a report that has held still and is complete changes the builds.
   claim result or @history == old @history
   claim if result {
-    (old self).remembers(old contents) and report.parse(old contents) returns _
+    (old self).has_held_still(old contents, now) and report.parse(old contents) returns _
   }
 
   // And such a report is always shown.
   claim @remembers(old contents)
-  claim if (old self).remembers(old contents) { @shows_if_complete(old contents) }
+  claim if (old self).has_held_still(old contents, now) { @shows_if_complete(old contents) }
+
+  // The wait starts at the first look that finds it, and later ones neither shorten nor restart it.
+  claim if not (old self).remembers(old contents) {
+    @last_look is :fresh(_, since) and since == now
+  }
+
+  claim if (old self).remembers(old contents) and not (old self).has_held_still(old contents, now) {
+    @last_look == old @last_look
+  }
 
   // The build that it replaces becomes the one before, and the first is never forgotten.
   claim if result and old @history is some(was) {
@@ -58,7 +72,7 @@ pub fn Watch.see(edit self, take contents: List<u8>) -> Bool {
   }
 
   if not @last_saw(contents) {
-    @last_look = :fresh(Frozen.of(contents))
+    @last_look = :fresh(Frozen.of(contents), now)
     return false
   }
 

@@ -1,10 +1,18 @@
+import tasks
+
 fn report_of(bytes: Int) -> Text {
   pages = `"pages": [{"name": "/", "entries": ["a.js"]}]`
   "\{{pages}, \"modules\": [\{\"name\": \"a.js\", \"bytes\": {bytes}, \"imports\": []}]}"
 }
 
+// Takes the next look, 200 ms after the last.
+fn Watch.look(edit self, contents: [u8]) -> Bool {
+  _ = tasks.sleep(200ms)
+  @see(copy contents, Clock.monotonic())
+}
+
 fn Watch.see_twice(edit self, text: Str) {
-  for _ in 0..2 { _ = @see(copy text.bytes) }
+  for _ in 0..2 { _ = @look(text) }
 }
 
 // The page's size in the first, the previous and the latest build.
@@ -15,11 +23,11 @@ fn Watch.sizes(self) -> List<Int> {
 
 test "a report is shown once it has held still" {
   var watch = Watch.new()
-  expect not watch.see(report_of(1).into_bytes()) and watch.sizes().is_empty()
-  expect watch.see(report_of(1).into_bytes()) and watch.sizes() == [1, 1, 1]
+  expect not watch.look(report_of(1)) and watch.sizes().is_empty()
+  expect watch.look(report_of(1)) and watch.sizes() == [1, 1, 1]
 
   // Half of 22 overwritten by 33 is valid JSON too.
-  expect not watch.see(report_of(32).into_bytes())
+  expect not watch.look(report_of(32))
   watch.see_twice(report_of(33))
   expect watch.sizes() == [1, 1, 33]
 }
@@ -49,8 +57,8 @@ test "the builds are the complete reports that were seen twice running" (states:
   var watch = Watch.new(), builds = List<Int>()
   for at, state in states {
     match state {
-      :whole(bytes) => _ = watch.see(report_of(bytes).into_bytes())
-      :half(bytes) => _ = watch.see(copy report_of(bytes).bytes[..90])
+      :whole(bytes) => _ = watch.look(report_of(bytes))
+      :half(bytes) => _ = watch.look(report_of(bytes)[..90])
       :missing => watch.miss("it's missing")
     }
 

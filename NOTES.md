@@ -17,7 +17,7 @@
 8. Every new byte is in exactly one lump, and each import named for a lump brings in all of it.
 
 ## Other rules that a user would notice
-- The report is read every 200 ms, so builds that follow each other faster than that count as one. A writer that stalls for longer on a report that's valid and whole in itself can't be told from one that has finished.
+- The report is read every 210 ms, and counts once it has been seen to stay the same for 200 ms. So one that's overwritten within about half a second may be missed. A writer that stalls for longer than 200 ms on a report that's valid and whole in itself can't be told from one that has finished.
 - A report that's missing, unreadable, has no pages, or whose sizes add up to over 2^56 is treated like a half-written one. The screen says why, and the program keeps watching.
 - A rebuild with the same pages and modules, in whatever order, isn't a new build, and the last explanation stays.
 - Pages and modules are matched between builds by name, so a renamed module is one that left and one that's new. A page that leaves the report leaves the screen.

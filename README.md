@@ -93,7 +93,7 @@ The proofs start from the report's decoded JSON, and stop at the figures and nam
   - The import in a lump's row brings in all of that lump.
 - **The chain** is a real chain of imports from the page down. It ends in the selected row's import or module, and marks just the new modules.
 - **The allowance** is the budget less the size. Its text ends in `over` just if the page is over, and the row's other parts leave room for it.
-- **A report** replaces the last one only if it was the same on two looks in a row and the reader accepts it. Such a report always becomes the latest build, and is analyzed against the chosen earlier one. The sizes, the savings and the chain are never left over from another build, page or row.
+- **A report** replaces the last one only if it was the same on every look for at least 200 ms and the reader accepts it. Such a report always becomes the latest build, and is analyzed against the chosen earlier one. The sizes, the savings and the chain are never left over from another build, page or row.
 
 ## What's checked on every call
 

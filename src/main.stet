@@ -9,6 +9,7 @@ import terminal
 import extra/term_ui as ui
 import ./app { App }
 import ./view
+import ./watch
 
 // Watches a build report, and names the import that made each page grow.
 data Options {
@@ -18,7 +19,8 @@ data Options {
 
 Options is cli.Cli { report as "REPORT", budget as "--budget SIZE" }
 
-const look_interval = 200ms
+// With this margin, a report has usually settled by the second look at it.
+const look_interval = watch.settling_time + 10ms
 
 // How long the program has to finish after a signal such as SIGTERM.
 const time_to_stop = 5s

@@ -1,6 +1,8 @@
 // Decides, from one look at the report's file after another, which builds to show.
 import ./report { Build }
 
+pub const settling_time = 200ms
+
 // The complete builds that are worth keeping. Before the first rebuild, all three are the same.
 pub data History {
   first: Frozen<Build>,
@@ -76,7 +78,9 @@ pub fn Watch.see(edit self, take contents: List<u8>, now: MonotonicTime) -> Bool
     return false
   }
 
-  if @last_look is :settled(_) { return false }
+  // Two looks can come at almost the same time, if the first was late.
+  :fresh(_, since) = @last_look else return false
+  if now - since < settling_time { return false }
 
   build = report.parse(contents) catch problem {
     @trouble = problem.message()

@@ -494,3 +494,12 @@ test "the screen has the model's figures for each page, whatever was half-writte
     expect rows_shown(shown).first_items(expected.size) == expected
   }
 }
+
+// ## Awkward names
+
+test "a long name with a tab in it doesn't stop a build from being shown" {
+  name = "data:text/javascript,{"x".repeat(60)}\\t{"y".repeat(each(0..8))}"
+  after = report_with([("app", 1000, "inline"), ("inline", 500, "")]).replace("inline", name)
+  var screen = Screen.comparing(report_with(lone_app), after)
+  expect has_line(screen.press(), ["▸", "+500 B app → …xxx", "saves 500 B"])
+}

@@ -1,6 +1,8 @@
 // A Session runs the view with no terminal.
 import json
+import random
 import ./model { Edge, report_of }
+import ./names as awkward_names
 import ./sites
 
 const first_build: [u8] = embed "../demo/1.json"
@@ -502,4 +504,23 @@ test "a long name with a tab in it doesn't stop a build from being shown" {
   after = report_with([("app", 1000, "inline"), ("inline", 500, "")]).replace("inline", name)
   var screen = Screen.comparing(report_with(lone_app), after)
   expect has_line(screen.press(), ["▸", "+500 B app → …xxx", "saves 500 B"])
+}
+
+test "whatever the names, each row is drawn with its figures" (seed: u64) {
+  var rng = random.new(seed)
+  for columns in 40..=100 by 5 {
+    var before = report_with([("APP", 1000, "")], pages: [("PAGE", "APP")])
+    var after = report_with([("APP", 1000, "LIB"), ("LIB", 500, "")], pages: [("PAGE", "APP")])
+    for at, marker in ["PAGE", "APP", "LIB"] {
+      name = json.encode("{at}{awkward_names.awkward(edit rng)}")
+      before = before.replace("\"{marker}\"", name)
+      after = after.replace("\"{marker}\"", name)
+    }
+
+    var screen = Screen.new(columns)
+    screen.rebuild(before)
+    screen.rebuild(after)
+    shown = screen.press()
+    expect has_line(shown, ["248.5 kB left"]) and has_line(shown, ["+500 B", "→", "saves 500 B"])
+  }
 }

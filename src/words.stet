@@ -40,13 +40,16 @@ expect short_name("src/cart.js") == "src/cart.js"
 
 // Fits a path in `columns` by cutting off its start, since its end says more.
 pub fn keep_end(name: Str, columns: Size) -> Text {
-  if tui.display_width(name) <= columns { return name }
+  // A tab's width would depend on where the name is drawn.
+  whole = name.replace("\t", " ")
+  if tui.display_width(whole) <= columns { return whole }
   if columns == 0 { return "" }
 
+  // The ellipsis is measured too, since a mark that follows it can change its width.
   var kept = ""
-  for char in reverse name.char_list() {
+  for char in reverse whole.char_list() {
     longer = "{char}{kept}"
-    if tui.display_width(longer) >= columns { break }
+    if tui.display_width("…{longer}") > columns { break }
     kept = longer
   }
 
@@ -62,7 +65,7 @@ test keep_end {
 
 // Fits the short names of an import's two ends in `columns` between them.
 pub fn fit_pair(from: Str, to: Str, columns: Size) -> (Text, Text) {
-  spare = columns - tui.display_width(short_name(from))
+  spare = columns - tui.display_width(keep_end(short_name(from), columns))
   end = keep_end(short_name(to), max(spare, columns / 2))
   (keep_end(short_name(from), columns - tui.display_width(end)), end)
 }

@@ -524,3 +524,10 @@ test "whatever the names, each row is drawn with its figures" (seed: u64) {
     expect has_line(shown, ["248.5 kB left"]) and has_line(shown, ["+500 B", "→", "saves 500 B"])
   }
 }
+
+test "a refused report with a very long name leaves the last build on the screen" {
+  var screen = Screen.after([first_build, with_moment])
+  screen.rebuild(report_with([("app", 1000, "data:image/png;base64,{"A".repeat(4000)}")]))
+  shown = screen.press()
+  expect shown.contains("Keeping build 2") and has_line(shown, ["/checkout", "19.5 kB over"])
+}

@@ -531,3 +531,25 @@ test "a refused report with a very long name leaves the last build on the screen
   shown = screen.press()
   expect shown.contains("Keeping build 2") and has_line(shown, ["/checkout", "19.5 kB over"])
 }
+
+test "whatever a warning quotes, the pages and the culprit stay on the screen" (seed: u64) {
+  var rng = random.new(seed)
+  for columns in 60..=120 by 10 {
+    var screen = Screen.new(columns)
+    for contents in [first_build, with_moment] { screen.rebuild(contents) }
+
+    name = awkward_names.awkward(edit rng, max_pieces: 2000)
+    screen.app.miss(name)
+    expect_checkout_grew(screen.press())
+    for refused in [report_with([("app", 1, "X")]), report_with([("X", 1, ""), ("X", 1, "")])] {
+      screen.rebuild(refused.replace(`"X"`, json.encode("x{name}")))
+      expect_checkout_grew(screen.press())
+    }
+  }
+}
+
+fn expect_checkout_grew(shown: Str) {
+  expect shown.contains("Keeping build 2") and pages_shown(shown).size == 4
+  expect has_line(shown, ["/checkout", "19.5 kB over"]) and has_line(shown, ["+73.6 kB", "saves"])
+  expect box_lines(shown, "Chain").any(line => line.contains("moment"))
+}

@@ -18,7 +18,7 @@
 
 ## Other rules that a user would notice
 - The report is read every 210 ms, and counts once it has been seen to stay the same for 200 ms. So one that's overwritten within about half a second may be missed. A writer that stalls for longer than 200 ms on a report that's valid and whole in itself can't be told from one that has finished.
-- A report that's missing, unreadable, has no pages, or whose sizes add up to over 2^56 is treated like a half-written one. The screen says why, and the program keeps watching.
+- A report that's missing, unreadable, has no pages, or whose sizes add up to over 2^56 is treated like a half-written one. The screen says why in at most three lines, and the program keeps watching.
 - A rebuild with the same pages and modules, in whatever order, isn't a new build, and the last explanation stays.
 - Pages and modules are matched between builds by name, so a renamed module is one that left and one that's new. A page that leaves the report leaves the screen.
 - Only an import from the page's old code, or a page's entry, into a module that's new to the page can be blamed. It brings in each new module that it reaches through new modules alone.

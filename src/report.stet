@@ -39,13 +39,14 @@ pub type Problem =
   | unlisted(importer: Text, name: Text)
   | too_many_bytes
 
+// What's wrong comes before any name, since the screen cuts a long message short.
 pub fn Problem.message(self) -> Text {
   match self {
     :not_json => "it's half-written, or isn't JSON"
     :wrong_shape(reason) => reason
     :no_pages => "it lists no pages"
-    :listed_twice(name) => "it lists {name} twice"
-    :unlisted(importer, name) => "{importer} imports {name}, which it doesn't list"
+    :listed_twice(name) => "it repeats {name}"
+    :unlisted(importer, name) => "it doesn't list {name}, which {importer} imports"
     :too_many_bytes => "its sizes add up to more than can be counted"
   }
 }

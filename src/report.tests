@@ -45,11 +45,11 @@ test "a report that's cut off at any byte is refused" {
 test "valid JSON that isn't a whole report is refused, with the reason" {
   expect refusal(`{"pages": [], "modules": []}`) == "it lists no pages"
   expect refusal(`{"pages": [{"name": "/", "entries": ["a.js"]}], "modules": []}`)
-    == "/ imports a.js, which it doesn't list"
+    == "it doesn't list a.js, which / imports"
   expect refusal(sample.replace(`"name": "ui.js"`, `"name": "x.js"`))
-    == "home.js imports ui.js, which it doesn't list"
-  expect refusal(sample.replace(`"name": "home.js"`, `"name": "ui.js"`)) == "it lists ui.js twice"
-  expect refusal(sample.replace(`"/shop"`, `"/"`)) == "it lists / twice"
+    == "it doesn't list ui.js, which home.js imports"
+  expect refusal(sample.replace(`"name": "home.js"`, `"name": "ui.js"`)) == "it repeats ui.js"
+  expect refusal(sample.replace(`"/shop"`, `"/"`)) == "it repeats /"
   expect refusal(`{"pages": []}`).contains("modules")
   expect refusal(sample.replace(`, "imports": []`, "")).contains("modules[2].imports")
 }

@@ -58,7 +58,11 @@ fn header(app: App, file_name: Str) {
 
   if app.watch.trouble is some(reason) {
     lead = if app.watch.history is some(kept) { "Keeping build {kept.count}. " } else { "" }
-    ui.text("{lead}Can't use the report: {reason}.", style: Style { color: :yellow })
+
+    // The reason may quote a name of any length, which mustn't crowd out the last build.
+    ui.column(height: :at_most(3), () => {
+      ui.text("{lead}Can't use the report: {reason}.", style: Style { color: :yellow })
+    })
   }
 }
 

@@ -360,6 +360,16 @@ test "blame doesn't travel along an import that only closes a cycle" {
   ) == ["+300 B old → lib saves 300 B", "+10 B app → wrap saves 360 B"]
 }
 
+test "the chain to a blamed import doesn't take a shortcut through the module that it brings in" {
+  detour: List<Listed> = [("x", 1, "y"), ("y", 1, "old")]
+  before: List<Listed> = [("app", 1000, "x"), ("old", 50, "")]
+  after: List<Listed> = [("app", 1000, "x lib"), ("old", 50, "lib"), ("lib", 900, "old")]
+  var screen = Screen.comparing(report_with(before + detour), report_with(after + detour))
+  shown = screen.press("\t{down}")
+  expect has_line(shown, ["▸", "also by old → lib"])
+  expect box_lines(shown, "Chain") == ["/", "→ app", "→ x", "→ y", "→ old", "→ lib new"]
+}
+
 test "a lump's imports are in order of name, even if one is a page's entry" {
   before = report_with(lone_app, pages: [("home", "app")])
   modules: List<Listed> = [("app", 1000, "b"), ("a", 0, "b"), ("b", 20, "")]

@@ -67,7 +67,12 @@ fn Expected.check_chain(self, chain: [Step]) -> Line {
 
   new_code = @after.modules_not_in(@before, @page)
   expect chain.all(step => step.is_new == new_code.has(step.name))
-  links[links.size - 1]
+
+  // A module comes up twice only if the last link can't be reached without it.
+  last = links[links.size - 1]
+  repeats = chain.size - Set.of(chain.map(step => step.name)).size
+  expect repeats == if @after.only_closes_cycle(@page, last) { 1 } else { 0 }
+  last
 }
 
 fn Expected.check_detail(self, analysis: Analysis, finding: Finding) {

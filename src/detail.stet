@@ -45,7 +45,8 @@ spec fn is_chain_to(chain: [Step], build: Build, page: Int, growth: Growth, end:
   any nodes: Chain { spells_chain(chain, nodes.steps, build, page, growth, end) }
 }
 
-// The same, where the last link is this import.
+// The same, where the last link is this import. Unless that only closes a cycle, it's how the chain
+// first arrives at the module.
 spec fn is_chain_through(
   chain: [Step],
   build: Build,
@@ -56,6 +57,9 @@ spec fn is_chain_through(
   any nodes: Chain {
     spells_chain(chain, nodes.steps, build, page, growth, line.to)
       and nodes.steps.get(nodes.steps.size - 2) == line.from
+      and if build.graph.is_way_in(page, line.from, line.to) {
+        not nodes.steps[..nodes.steps.size - 1].has(line.to)
+      }
   }
 }
 

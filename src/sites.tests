@@ -122,14 +122,16 @@ pub fn Site.modules_not_in(self, other: Site, page: Str) -> List<Text> {
 
 pub data Lump { lines: List<Line>, modules: List<Text> }
 
+// Whether the page can only get to the importer by way of the module that it imports.
+pub fn Site.only_closes_cycle(self, page: Str, line: Line) -> Bool {
+  not reached(@lines(page).filter(other => other.1 != line.1), page).has(line.0)
+}
+
 // These are in the order that NOTES.md gives.
 pub fn Site.lumps_since(self, before: Site, page: Str) -> List<Lump> {
   new_code = @modules_not_in(before, page)
-  lines = @lines(page)
-  into_new_code = lines.filter(line => {
-    new_code.has(line.1) and reached(lines.filter(other => other.1 != line.1), page).has(line.0)
-  })
-
+  into_new_code =
+    @lines(page).filter(line => new_code.has(line.1) and not @only_closes_cycle(page, line))
   inside = into_new_code.filter(line => new_code.has(line.0))
   entrances = into_new_code.filter(line => not new_code.has(line.0))
   var modules_by_lines = Map<List<Line>, List<Text>>()

@@ -165,11 +165,19 @@ fn chain_through(build: Build, page: Size, growth: Growth, line: Import) -> List
   proved require build.graph.is_on_page(page, line)
   claim is_chain_through(result, build, page, growth, line)
 
-  nodes = nodes_to(build, page, line.from) + [line.to]
+  nodes = nodes_to_importer(build, page, line) + [line.to]
   chain = steps(build, growth, nodes)
   spec witness = Chain { steps: nodes }
   prove spells_chain(chain, witness.steps, build, page, growth, line.to)
   chain
+}
+
+// The shortest way to the importer may be through the very module that it imports, which wouldn't
+// show how this import brings that in.
+fn nodes_to_importer(build: Build, page: Size, line: Import) -> List<Size> {
+  shortest = nodes_to(build, page, line.from)
+  if not shortest.has(line.to) { return shortest }
+  build.graph.chain_around(page, line.from, line.to) else shortest
 }
 
 fn nodes_to(build: Build, page: Size, node: Size) -> List<Size> {

@@ -205,3 +205,19 @@ pub fn ImportGraph.chain(self, page: Size, end: Size, removed: Import? = none) -
 
   steps.reversed()
 }
+
+// A shortest chain from the page to `end` that doesn't pass through `avoided`.
+pub fn ImportGraph.chain_around(self, page: Size, end: Size, avoided: Size) -> List<Size>? {
+  require page < @nodes.size, end < @nodes.size, avoided < @nodes.size
+  claim (result is not none) == @reaches_around(page, end, avoided)
+  claim if result is some(steps) { @is_chain(steps, page, end, none) and not steps.has(avoided) }
+
+  if end == avoided { return none }
+
+  // No chain can pass through a node that imports nothing.
+  var nodes = copy @nodes
+  nodes[avoided].imports.clear()
+  with_dead_end = ImportGraph { nodes }
+  proof dead_end_is_avoided(self, with_dead_end, page, end, avoided)
+  with_dead_end.chain(page, end)
+}

@@ -563,3 +563,26 @@ fn expect_checkout_grew(shown: Str) {
   expect has_line(shown, ["/checkout", "19.5 kB over"]) and has_line(shown, ["+73.6 kB", "saves"])
   expect box_lines(shown, "Chain").any(line => line.contains("moment"))
 }
+
+// ## Boxes that were scrolled
+
+// The app imports each library, which is a chain of 20 modules, largest first.
+fn with_libraries(libraries: [Str], last_bytes: Int = 1) -> Text {
+  var modules: List<Listed> = [("app", 1000, libraries.map(library => "{library}0").join(" "))]
+  for library in libraries {
+    for at in 0..19 {
+      modules.push(("{library}{at}", 900 - at, "{library}{at + 1}"))
+    }
+
+    modules.push(("{library}19", last_bytes, ""))
+  }
+
+  report_with(modules)
+}
+
+test "a new build's largest module is shown, though the last build's box was scrolled" {
+  var screen = Screen.after([with_libraries([]).bytes, with_libraries(["a"]).bytes])
+  expect not screen.press("\t\t\t{end}").contains("900 B a0")
+  screen.rebuild(with_libraries(["a", "b"]))
+  expect screen.press().contains("900 B b0")
+}

@@ -586,3 +586,23 @@ test "a new build's largest module is shown, though the last build's box was scr
   screen.rebuild(with_libraries(["a", "b"]))
   expect screen.press().contains("900 B b0")
 }
+
+// Builds 1 to 4 add a library each, and the later ones edit the end of each chain.
+test "after a rebuild or s, the boxes are as on a screen that was never scrolled" (seed: u64) {
+  var rng = random.new(seed), screen = Screen.after([with_libraries([]).bytes])
+  for build in 1..=8 {
+    for _ in 0..3 {
+      _ = screen.press("\t".repeat(1 + rng.below(3)) + [home, end][rng.below(2)])
+    }
+
+    if rng.below(3) == 0 {
+      _ = screen.press("s")
+    } else {
+      libraries: List<Str> = ["a", "b", "c", "d"]
+      screen.rebuild(with_libraries(libraries.first_items(build), last_bytes: max(build, 4)))
+    }
+
+    var unscrolled = Screen { ..Screen.new(), app: screen.app }
+    expect screen.press() == unscrolled.press()
+  }
+}

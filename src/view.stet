@@ -19,12 +19,13 @@ const max_page_name_width = 24
 
 pub fn show(edit app: App, file_name: Str) {
   header(app, file_name)
+  builds = "{app.watch.history?.count else 0} {app.baseline}"
   if edit app.analysis is some(analysis) {
     ui.with_size((_, rows) => {
       height = ui.Length.fixed(min(analysis.pages.size, max(rows / 3, 1)) + 2)
       ui.panel("Pages", height: height, () => page_list(edit analysis))
       ui.panel(findings_title(analysis), height: :fill, () => finding_list(edit analysis))
-      selected_detail(analysis)
+      selected_detail(analysis, builds)
     })
 
     if ui.is_pressed(:char('i'), help: "imports/changes") { analysis.switch_listing() }
@@ -142,13 +143,14 @@ fn finding_list(edit analysis: Analysis) {
   analysis.select_row(selected)
 }
 
-fn selected_detail(analysis: Analysis) {
+// `builds` is different for each pair of builds that's compared.
+fn selected_detail(analysis: Analysis, builds: Str) {
   detail = analysis.detail else return
 
   // With a name for each row, a box that was scrolled starts afresh for the next.
   open = analysis.open
   ui.component(
-    "{open.page} {open.listing} {analysis.selected_row}",
+    "{builds} {open.page} {open.listing} {analysis.selected_row}",
     () => ui.row(height: :fill, () => {
       detail_view.show(detail, analysis.comparison, analysis.pages.value[open.page].size)
     }),

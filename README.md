@@ -84,14 +84,14 @@ The proofs start from the report's decoded JSON, and stop at the figures and nam
 
 - **The build** has just the pages, budgets, modules, sizes and imports that the report lists, and no page or module twice.
 - **A page's size** counts each module that it reaches once, and no others. Its change is that size less the one before.
-- **The saving** for the selected import is exactly the bytes that would become unreachable, and the modules that would go are exactly those. The saving in each row is exact too, given the first check below.
+- **The saving** for the selected import is exactly the bytes that would become unreachable, and the modules that would go are exactly those. If none would, the importer that's named instead is still on the page without it. The saving in each row is exact too, given the first check below.
 - **What changed.** The modules that are found to be new to a page, edited or gone are exactly those that are, by name. Their bytes add up to the page's change.
 - **Who is blamed,** given both checks below:
   - The imports that can be blamed are exactly the real ones from old code into new, apart from those that only close a cycle. None of them was in the earlier build.
   - Each new module is in exactly one lump, and no other is in any. A lump's bytes are its modules', and the lumps add up to the new code.
   - Each import that a lump names brings in all of it, and no other brings in any of it. Every chain from the page to one of its modules passes through an import that it names.
   - The import in a lump's row brings in all of that lump.
-- **The chain** is a real chain of imports from the page down. It ends in the selected row's import or module, and marks just the new modules.
+- **The chain** is a real chain of imports from the page down. It ends in the selected row's import or module, and marks just the new modules. It doesn't pass through the imported module on the way, unless the import only closes a cycle.
 - **The allowance** is the budget less the size. Its text ends in `over` just if the page is over, and the row's other parts leave room for it.
 - **A report** replaces the last one only if it was the same on every look for at least 200 ms and the reader accepts it. Such a report always becomes the latest build, and is analyzed against the chosen earlier one. The sizes, the savings and the chain are never left over from another build, page or row.
 

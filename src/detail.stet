@@ -77,7 +77,8 @@ spec fn Detail.explains_import(
       and every node in 0..graph.nodes.size { modules.has(node) == graph.needs(page, node, line) }
     :one_way_of_several(chain, other, _) => is_chain_through(chain, build, page, growth, line)
       and other != line.from
-      and graph.is_on_page(page, Import { from: other, to: line.to })
+      and graph.links(other, line.to, none)
+      and graph.reaches(page, other, line)
       and every node in 0..graph.nodes.size { not graph.needs(page, node, line) }
     :resized(_, _, _) | :dropped(_) => false
   }
@@ -145,7 +146,7 @@ fn import_detail(
       Chain { steps: detour[..detour.size - 1] },
       page,
       other,
-      none,
+      line,
     )
     return :one_way_of_several(chain, other, lump)
   }

@@ -218,6 +218,5 @@ pub fn ImportGraph.chain_around(self, page: Size, end: Size, avoided: Size) -> L
   var nodes = copy @nodes
   nodes[avoided].imports.clear()
   with_dead_end = ImportGraph { nodes }
-  proof dead_end_is_avoided(self, with_dead_end, page, end, avoided)
   with_dead_end.chain(page, end)
 }

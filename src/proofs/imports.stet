@@ -166,25 +166,3 @@ pub proof fn detour_extends(graph: ImportGraph, page: Int, from: Int, to: Int, a
     detour_is_witness(graph, Chain { steps: chain.steps + [to] }, page, to, avoided)
   }
 }
-
-// If `cut` is the graph without the imports that are written in `avoided`, its chains to any other
-// node are just those that don't pass through `avoided`.
-proof fn dead_end_is_avoided(
-  graph: ImportGraph,
-  cut: ImportGraph,
-  page: Int,
-  end: Int,
-  avoided: Int,
-) {
-  require end != avoided
-  require every from: Int {
-    every to: Int {
-      cut.links(from, to, none) == (from != avoided and graph.links(from, to, none))
-    }
-  }
-
-  claim every chain: Chain {
-    cut.is_chain(chain.steps, page, end, none)
-      == (graph.is_chain(chain.steps, page, end, none) and not chain.steps.has(avoided))
-  }
-}

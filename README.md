@@ -66,7 +66,7 @@ Then play the bundler from another terminal, a line at a time:
 
 ## The report
 
-Have each build write this JSON. `budget` is optional, other fields are ignored, and sizes are in bytes. List only the imports that load with the page, so leave out lazy ones.
+Have each build write this JSON. `budget` is optional, other fields are ignored, and sizes are in bytes. List only the imports that load with the page, so leave out lazy ones. Every module that's imported has to be listed, once. It's safest to write the report under another name and then rename it.
 
 ```json
 {
@@ -80,7 +80,7 @@ Have each build write this JSON. `budget` is optional, other fields are ignored,
 
 ## What's proved
 
-The proofs start from the report's decoded JSON, and stop at the figures and names that are handed to the widgets. They're about calls that return, so they don't rule out a panic.
+The proofs start from the report's decoded and sorted JSON, and stop at the figures and names that are handed to the widgets. They're about calls that return, so they don't rule out a panic, which would leave the build before on the screen with a warning.
 
 - **The build** has just the pages, budgets, modules, sizes and imports that the report lists, and no page or module twice.
 - **A page's size** counts each module that it reaches once, and no others. Its change is that size less the one before.
@@ -104,8 +104,8 @@ Two steps test their own answer, and panic if it's wrong. It's proved that an an
 
 ## What's only tested
 
-- Decoding the JSON, and that the reader accepts a whole report in any order and refuses one that's cut off at any byte.
+- Decoding and sorting the JSON, and that the reader accepts a whole report in any order and refuses one that's cut off at any byte.
 - That modules with the same imports share one lump, and that each lump, import, edit and removal gets one row with the right amount, in the right order. These are compared with plain models, on generated sites of up to four pages and 16 modules, in which pages, modules and imports come and go.
-- What the box of a shared lump lists, that a chain takes a shortest way, the bars, and which page is selected.
-- Looking at the file, the keys, rounding sizes, and putting all of these answers on the screen. The drawn figures are compared with the model, and `over` or `left` is looked for at every width from 7 to 120 columns.
+- What the box of a shared lump lists, that a chain takes the shortest way that it may, the bars, and which page is selected.
+- Looking at the file on time, the keys, scrolling, rounding sizes, cutting long names and warnings, and putting all of these answers on the screen. The drawn figures are compared with the model, and `over` or `left` is looked for at every width from 7 to 120 columns.
 - Speed. Scripts run the built program on up to 100,000 modules, and check that a lump of 20,000 modules and 200 imports shows within two seconds.

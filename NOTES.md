@@ -2,11 +2,6 @@
 
 ## Open questions about the spec
 - **Which report format?** SPEC.md names no bundler, so the program reads a small JSON format of its own, which README.md gives. A real bundler needs a plugin or a script to write it.
-- **Does an import that only closes a cycle pass blame on, if it's between two new modules?** The ticket on shared new code says that an import brings in whatever it reaches through new modules alone, but in its case 6 `old → lib` doesn't bring in `wrap`, which `lib` imports. So such an import is neither blamed nor followed.
-- **Where does a page's allowance come from?** From the page's `budget` in the report, or else from `--budget`, which is 250 kB unless it's given.
-- **Growth since when?** Since the build before. One key switches to the first build that the program saw, so that the next save doesn't hide a lump for good.
-- **May a complete report be missed?** It counts only once it has held still, since one that's being overwritten in place can be valid JSON. So if the next build spoils it within about half a second, the screen may keep an older one. If every writer saved by renaming, a report could count at first sight.
-- **How large a site has to be quick?** Each page costs time for every page and module in the report, even those that it doesn't reach. A rebuild takes 2 s with 10,000 small pages and 12 s with 30,000, and keys wait meanwhile. Making it depend only on what each page reaches means reworking the proved searches.
 - **Does it have to work in a short pane?** The pages come first. With many of them, the chain has two lines on a screen of 16 rows, and none at 12. A key could give one box the whole screen.
 - **Do long page names have to be told apart in their rows?** A row has the last 24 columns of the name on any screen, so `/en/…` and `/de/…` can look alike. The chain has the selected page's whole name.
 
@@ -19,20 +14,25 @@
 6. The allowance shown is the page's budget less its size, and a page that's over by one byte says so.
 7. No growth is pinned on an import that lies wholly inside the new code.
 8. Every new byte is in exactly one lump, and each import named for a lump brings in all of it.
+9. From 80 columns by 12 rows up, each new build shows its selected page, its row and that row's boxes, whatever was pressed before.
+10. Neither `z` nor the size of the screen changes a figure, or which page and row are selected.
 
 ## Other rules that a user would notice
-- The report is read every 210 ms, and counts once it has been seen to stay the same for 200 ms. So one that's overwritten within about half a second may be missed. A writer that stalls for longer than 200 ms on a report that's valid and whole in itself can't be told from one that has finished.
+- The report is read every 210 ms, and counts once it has been seen to stay the same for 200 ms. That goes for every report, even one that's saved by renaming, so one that's overwritten within about half a second may be missed. A writer that stalls for longer than 200 ms on a report that's valid and whole in itself can't be told from one that has finished.
 - A report that's missing, unreadable, has no pages, lists a page or a module twice, imports a module that it doesn't list, or whose sizes add up to over 2^56 is treated like a half-written one. The screen says why in at most three lines, and the program keeps watching.
 - A rebuild with the same pages and modules, in whatever order, isn't a new build, and the last explanation stays.
+- A page's allowance comes from its `budget` in the report, or else from `--budget`. Growth is since the build before, or with `s` since the first that the program saw.
 - Pages and modules are matched between builds by name, so a renamed module is one that left and one that's new. A page that leaves the report leaves the screen.
 - Only an import from the page's old code, or a page's entry, into a module that's new to the page can be blamed. It brings in each new module that it reaches through new modules alone.
 - New modules that are brought in by exactly the same imports are one lump, which is counted once and names all of them. So an import may be in several lumps, and has its own saving and chain in each.
 - A lump's imports are in order of the importer's full name, and then of the imported module's. Lumps are largest first. Ties go by the module that their first import names, and then by their own first module's name.
 - A row of a lump that has several imports has a third box, with that lump's size and its modules, largest first. The box beside it still has just what removing the one import would save.
-- An import only closes a cycle if the page can't reach the importer except through the module that it imports. It's never blamed, and brings nothing in. Several lines that import the same module from one file are one import.
+- An import only closes a cycle if the page can't reach the importer except through the module that it imports. It's neither blamed nor followed, even between two new modules. Several lines that import the same module from one file are one import.
 - An import's saving can be more than the growth that's pinned on it, if old code is now reached only through it.
 - After a rebuild or `s`, the page that gained the most new code is selected. If none gained more than the selected one, the selection stays. Either way its first row is selected, and the boxes below start afresh.
+- `z` gives the box that has the focus all the room between the top line, with any warning, and the key help. The room goes with the focus, and Tab reaches every box, even one whose text fits. A second `z` brings back the others, with the same page, row and focus.
+- A new build or `s` also brings back all the boxes. A report that's refused, or that's the same build again, doesn't. Before the first build, `z` does nothing.
 - Pages are in order of name. All bars share one scale, and a kB is 1,000 bytes.
 - On a narrow screen a page's row gives up its bar, its change, its size and its name, in that order, so that the allowance always shows. Below 16 columns that may be just `over` or `left`, which needs 7. The help for the keys takes at most four lines.
 - Nothing is saved, so the first build after a start has nothing to be compared with.
-- Keys wait while a new build is analyzed. That takes time in proportion to pages times the size of the report: a second or so if 200 pages each reach 50,000 modules. Opening a page also takes time and memory in proportion to its rows, which only shows if there are billions: up to 9 s and 5.5 GB if old code imports every module of a new chain of 100,000.
+- Keys wait while a new build is analyzed. That takes time in proportion to pages times the size of the report: a second or so if 200 pages each reach 50,000 modules, 2 s with 10,000 small pages and 12 s with 30,000. The owner accepts that. Opening a page also takes time and memory in proportion to its rows, which only shows if there are billions: up to 9 s and 5.5 GB if old code imports every module of a new chain of 100,000.

@@ -113,7 +113,8 @@ fn box_lines(shown: Str, title: Str) -> List<Text> {
   top = lines.find_where(line => line.contains("╭ {title}")) else return []
   column = 2 * lines[top].cut_text("╭ {title}").0.count("╭") + 1
   cells = lines[top + 1..].filter_map(line => line.split_text("│").get(column))
-  cells.map(cell => cell.words().list().join(" ")).filter(cell => not cell.is_empty())
+  texts = cells.map(cell => cell.replace("┃", "").words().list().join(" "))
+  texts.filter(text => not text.is_empty())
 }
 
 test "the selected import has its chain, its exact saving and what would go" {
@@ -605,4 +606,65 @@ test "after a rebuild or s, the boxes are as on a screen that was never scrolled
     var unscrolled = Screen { ..Screen.new(), app: screen.app }
     expect screen.press() == unscrolled.press()
   }
+}
+
+// ## A short pane
+
+// Each page imports the shell, and /p17 reaches the cart through the modules in `detour`. In build
+// 2, the cart imports moment.
+fn shop(build: Int, first_page: Size = 0, page_count: Size = 30, detour: List<Text> = []) -> Text {
+  moment = "node_modules/moment/moment.js"
+  var modules: List<Listed> = [
+    ("src/shell.js", 100_000, ""),
+    ("src/cart.js", 2000, if build == 2 { moment } else { "" }),
+  ]
+  if build == 2 { modules.push((moment, 60_000, "")) }
+
+  route = detour + ["src/cart.js"]
+  for at, name in detour { modules.push((name, 100, route[at + 1])) }
+
+  var pages = List<(Text, Text)>()
+  for number in first_page..first_page + page_count {
+    entry = "src/p{number.zero_pad(2)}.js"
+    pages.push(("/p{number.zero_pad(2)}", entry))
+    modules.push(
+      (entry, 1000, if number == 17 { "src/shell.js {route[0]}" } else { "src/shell.js" })
+    )
+  }
+
+  report_with(modules, pages)
+}
+
+fn Screen.pane(before: Str = shop(1), after: Str = shop(2), rows: Int = 12) -> Screen {
+  var screen = Screen.comparing(before, after)
+  screen.session.resize((80, rows))
+  screen
+}
+
+fn expect_p17_is_selected(shown: Str) {
+  expect has_line(shown, ["▸ /p17", "163.0 kB", "+60.0 kB", "87.0 kB left"])
+  expect has_line(shown, ["▸", "src/cart.js → moment/moment.js"])
+}
+
+fn expect_moment_is_explained(shown: Str) {
+  expect_p17_is_selected(shown)
+  expect box_lines(shown, "Chain").last_items(2)
+    == ["→ src/cart.js", "→ node_modules/moment/moment.js new"]
+  expect box_lines(shown, "Without this import").first_items(2)
+    == ["Saves 60,000 bytes in 1 module.", "87.0 kB left → 147.0 kB left"]
+}
+
+test "a short pane shows the culprit's chain and saving" {
+  (first, count) = each((0, 30), (14, 4))
+  var screen = Screen.pane(shop(1, first, count), shop(2, first, count), rows: each(12..=15))
+  expect_moment_is_explained(screen.press())
+}
+
+test "in a short pane, a long warning leaves the selected page and row" {
+  var screen = Screen.pane()
+  _ = screen.press()
+  screen.rebuild(report_with([("app", 1000, "x".repeat(5000))]))
+  shown = screen.press()
+  expect shown.contains("Keeping build 2. Can't use the report")
+  expect_p17_is_selected(shown)
 }

@@ -668,3 +668,82 @@ test "in a short pane, a long warning leaves the selected page and row" {
   expect shown.contains("Keeping build 2. Can't use the report")
   expect_p17_is_selected(shown)
 }
+
+// The titles of the boxes, from top to bottom and from left to right.
+fn titles(shown: Str) -> List<Text> {
+  shown.split_text("╭ ").list()[1..].map(rest => copy rest.cut_text(" ─").0)
+}
+
+// The selected page's row, and the selected row under it.
+fn selection(shown: Str) -> List<Text> {
+  shown.lines().filter(line => line.contains("▸")).map(line => line.replace("┃", " "))
+}
+
+// The same state, on a new screen that has room for all of it.
+fn Screen.at_full_height(self, columns: Int) -> Text {
+  var tall = Screen { ..Screen.new(columns, rows: 100), app: @app }
+  tall.press()
+}
+
+fn expect_row_and_boxes(shown: Str, in_full: Str) {
+  expect selection(shown) == selection(in_full) and titles(shown) == titles(in_full)
+  for title in titles(in_full)[2..] {
+    (lines, all_lines) = (box_lines(shown, title), box_lines(in_full, title))
+    expect lines.size >= min(all_lines.size, 2) and lines.all(line => all_lines.has(line))
+  }
+}
+
+// A generated site and its rebuilds, with up to 30 more pages that are empty.
+fn crowded_builds(seed: u64, count: Size) -> List<Text> {
+  extra =
+    List.filled_by(Int(seed % 31), at => sites.Page { name: "/x{at}", entries: [], budget: none })
+  sites.builds(seed, count)
+    .map(site => sites.Site { ..site, pages: site.pages + extra }.report().utf8_lossy())
+}
+
+test "from 80 by 12 up, any row shows with its page and two lines of each box" (seed: u64) {
+  var rng = random.new(seed)
+  builds = crowded_builds(seed, 1)
+  for rows in 12..=20 {
+    columns = [80, 80 + rng.below(100)][rng.below(2)]
+    var screen = Screen {
+      ..Screen.comparing(builds[0], builds[1]),
+      session: ui.Session.new((columns, rows), theme),
+    }
+
+    for keys in ["", "\t{down}", end, "i"] {
+      expect_row_and_boxes(screen.press(keys), screen.at_full_height(columns))
+    }
+
+    screen.app.miss("x".repeat(rng.below(4 * columns)))
+    shown = screen.press()
+    expect shown.contains("Can't use")
+      and selection(shown) == selection(screen.at_full_height(columns))
+  }
+}
+
+// The rows that each box takes with its frame, from top to bottom.
+fn box_heights(shown: Str) -> List<Int> {
+  var heights = List<Int>()
+  for line in shown.lines() {
+    if line.starts_with("╭") { heights.push(0) }
+    if ["╭", "│", "╰"].any(mark => line.starts_with(mark)) { heights[heights.size - 1] += 1 }
+  }
+
+  heights
+}
+
+test "from 16 rows up, the pages have up to a third of the room, and the others share the rest" {
+  page_count = each(1, 4, 30)
+  var screen = Screen.pane(shop(1, 17, page_count), shop(2, 17, page_count))
+  for warning_lines in 0..=3 {
+    if warning_lines > 0 { screen.app.miss("x".repeat(80 * warning_lines - 79)) }
+    for rows in 16..=40 {
+      screen.session.resize((80, rows))
+      room = rows - 2 - warning_lines
+      pages = min(page_count, room / 3) + 2
+      findings = (room - pages) / 2
+      expect box_heights(screen.press()) == [pages, findings, room - pages - findings]
+    }
+  }
+}

@@ -2,7 +2,6 @@
 
 ## Open questions about the spec
 - **Which report format?** SPEC.md names no bundler, so the program reads a small JSON format of its own, which README.md gives. A real bundler needs a plugin or a script to write it.
-- **Does it have to work in a short pane?** The pages come first. With many of them, the chain has two lines on a screen of 16 rows, and none at 12. A key could give one box the whole screen.
 - **Do long page names have to be told apart in their rows?** A row has the last 24 columns of the name on any screen, so `/en/…` and `/de/…` can look alike. The chain has the selected page's whole name.
 
 ## Rules that must always hold
@@ -30,6 +29,7 @@
 - An import only closes a cycle if the page can't reach the importer except through the module that it imports. It's neither blamed nor followed, even between two new modules. Several lines that import the same module from one file are one import.
 - An import's saving can be more than the growth that's pinned on it, if old code is now reached only through it.
 - After a rebuild or `s`, the page that gained the most new code is selected. If none gained more than the selected one, the selection stays. Either way its first row is selected, and the boxes below start afresh.
+- The pages take up to a third of the room. On a screen of at least 80 columns and 12 to 15 rows, they give up all but the selected one's row if they have to, so that the selected row under it shows, with two lines of each box below. A warning may take lines from those boxes, but never the two rows.
 - `z` gives the box that has the focus all the room between the top line, with any warning, and the key help. The room goes with the focus, and Tab reaches every box, even one whose text fits. A second `z` brings back the others, with the same page, row and focus.
 - A new build or `s` also brings back all the boxes. A report that's refused, or that's the same build again, doesn't. Before the first build, `z` does nothing.
 - Pages are in order of name. All bars share one scale, and a kB is 1,000 bytes.

@@ -6,6 +6,7 @@ import ./bar
 import ./detail_view { name_cell }
 import ./findings { Finding }
 import ./imports { Import }
+import ./layout
 import ./page_row { Widths }
 import ./page_size { Allowance }
 import ./report { Build }
@@ -18,11 +19,15 @@ const muted = Style { dim: true }
 const max_page_name_width = 24
 
 pub fn show(edit app: App, file_name: Str) {
+  ui.with_size((columns, rows) => show_sized(edit app, file_name, columns, rows))
+}
+
+fn show_sized(edit app: App, file_name: Str, columns: Size, rows: Size) {
   header(app, file_name)
   builds = "{app.watch.history?.count else 0} {app.baseline}"
   if edit app.analysis is some(analysis) {
-    ui.with_size((_, rows) => {
-      height = ui.Length.fixed(min(analysis.pages.size, max(rows / 3, 1)) + 2)
+    ui.with_size((_, room) => {
+      height = ui.Length.fixed(layout.pages_height(analysis.pages.size, room, columns, rows))
       ui.panel("Pages", height: height, () => page_list(edit analysis))
       ui.panel(findings_title(analysis), height: :fill, () => finding_list(edit analysis))
       selected_detail(analysis, builds)

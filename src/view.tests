@@ -179,7 +179,7 @@ test "a narrow screen leaves out whole figures, and keeps the allowance" {
   }
 }
 
-// The longest allowance is that of /broke, and the pages have a scroll bar if `rows` is 12.
+// The longest allowance is that of /broke, and the pages have a scroll bar if `rows` isn't 24.
 test "at every width, each page says whether it's over, and no figure is cut short" {
   pages = `
     {"name": "/a/page/with/a/very/long/name", "entries": ["app"], "budget": 999899},
@@ -195,11 +195,12 @@ test "at every width, each page says whether it's over, and no figure is cut sho
     screen.rebuild("\{\"pages\": [{pages}], \"modules\": {modules}}")
   }
 
-  rows = each(12, 24)
+  rows = each(12, 13, 24)
   for columns in 7..=120 {
     screen.session.resize((columns, rows))
     shown = pages_shown(screen.press())
-    for at, (amount, word) in allowances.first_items(if rows == 12 { 2 } else { 4 }) {
+    listed = if rows == 24 { 4 } else if rows == 12 and columns >= 80 { 1 } else { 2 }
+    for at, (amount, word) in allowances.first_items(listed) {
       expect shown[at].ends_with(if columns >= 16 { "{amount} {word}" } else { word })
       expect not shown[at].trim_prefix("…").contains("…")
     }
@@ -689,7 +690,12 @@ fn expect_row_and_boxes(shown: Str, in_full: Str) {
   expect selection(shown) == selection(in_full) and titles(shown) == titles(in_full)
   for title in titles(in_full)[2..] {
     (lines, all_lines) = (box_lines(shown, title), box_lines(in_full, title))
-    expect lines.size >= min(all_lines.size, 2) and lines.all(line => all_lines.has(line))
+    expect lines.size >= min(all_lines.size, 2)
+
+    // A box that has more to show may end in an ellipsis.
+    for line in lines {
+      expect all_lines.any(whole => whole.starts_with(line.trim_suffix("…").trim()))
+    }
   }
 }
 

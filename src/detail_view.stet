@@ -3,6 +3,7 @@ import extra/term_ui as ui
 import extra/tui { Style }
 import ./detail { Detail, SharedLump, Step }
 import ./growth { Comparison }
+import ./layout { BoxId }
 import ./page_size { PageSize }
 import ./report { Build }
 import ./words
@@ -15,17 +16,21 @@ pub fn show(detail: Detail, comparison: Comparison, size: PageSize) {
       count = modules.size.with_noun("module", "modules")
       ui.text("Saves {words.exact_size(saving)} in {count}.", style: Style { bold: true })
       ui.text("{words.allowance(size.allowance())} → {words.allowance(smaller.allowance())}")
-      module_list(build, modules)
+      module_list(:outcome, build, modules)
     })
     :one_way_of_several(chain, other, lump) => import_boxes(build, chain, lump, () => {
-      ui.text("Saves nothing by itself.", style: Style { bold: true })
-      ui.text("It would still come in through {build.name(other)}.")
+      sentences(() => {
+        ui.text("Saves nothing by itself.", style: Style { bold: true })
+        ui.text("It would still come in through {build.name(other)}.")
+      })
     })
     :resized(chain, was, now) => beside_chain(chain, "Its own code", () => {
-      ui.text("It was {words.exact_size(was)}, and is now {words.exact_size(now)}.")
+      sentences(
+        () => ui.text("It was {words.exact_size(was)}, and is now {words.exact_size(now)}.")
+      )
     })
     :dropped(modules) => ui.panel("No longer downloaded", width: :fill, height: :fill, () => {
-      module_list(comparison.before, modules)
+      module_list(:outcome, comparison.before, modules)
     })
   }
 }
@@ -37,11 +42,11 @@ fn import_boxes(build: Build, chain: [Step], lump: SharedLump?, without_import: 
 
   // This is the widest, so that its sentences fit on a screen of 80 columns.
   ui.panel("Without this import", width: :percent(40), height: :fill, without_import)
-  ui.panel("Shared lump", width: :fill, height: :fill, () => ui.component("lump", () => {
+  ui.panel("Shared lump", width: :fill, height: :fill, () => {
     count = shared.modules.size.with_noun("module", "modules")
     ui.text("{words.size(shared.bytes)} in {count}", style: Style { bold: true })
-    module_list(build, shared.modules)
-  }))
+    module_list(:lump, build, shared.modules)
+  })
 }
 
 fn beside_chain(chain: [Step], title: Str, children: fn()) {
@@ -51,7 +56,7 @@ fn beside_chain(chain: [Step], title: Str, children: fn()) {
 
 fn chain_box(chain: [Step]) {
   ui.panel("Chain", width: :fill, height: :fill, () => {
-    ui.scroll_list("chain", chain.size, follows_end: true, at => {
+    ui.scroll_list(BoxId.chain.name, chain.size, follows_end: true, at => {
       chain_step(chain[at], is_first: at == 0, is_last: at == chain.size - 1)
     })
   })
@@ -67,8 +72,11 @@ fn chain_step(step: Step, is_first: Bool, is_last: Bool) {
   })
 }
 
-fn module_list(build: Build, modules: [Size]) {
-  ui.scroll_list("modules", modules.size, at => ui.row(gap: 1, () => {
+// A box with no list needs a control of its own, or Tab would pass it by.
+fn sentences(children: fn()) { ui.control(BoxId.outcome.name, _ => children()) }
+
+fn module_list(box: BoxId, build: Build, modules: [Size]) {
+  ui.scroll_list(box.name, modules.size, at => ui.row(gap: 1, () => {
     node = modules[at]
     ui.label(words.size(build.bytes(node)), align: :right, width: :fixed(8))
     name_cell(build.name(node))

@@ -1,5 +1,9 @@
 // How the screen's rows are divided among the boxes.
 
+// Each box holds one control, which has the box's name. The outcome is what's said about the
+// selected row, such as what removing its import would save.
+pub type BoxId = pages | findings | chain | outcome | lump
+
 const frame_rows = 2
 
 // The selected row, and two lines of the boxes below it.

@@ -6,7 +6,7 @@ import ./bar
 import ./detail_view { name_cell }
 import ./findings { Finding }
 import ./imports { Import }
-import ./layout
+import ./layout { BoxId }
 import ./page_row { Widths }
 import ./page_size { Allowance }
 import ./report { Build }
@@ -83,7 +83,7 @@ fn page_list(edit analysis: Analysis) {
     name_width = max(name_width, min(tui.display_width(build.name(at)), max_page_name_width))
   }
 
-  selected = ui.list("pages", pages.size, analysis.open.page, at => {
+  selected = ui.list(BoxId.pages.name, pages.size, analysis.open.page, at => {
     ui.with_size(height: :fixed(1), (columns, _) => ui.row(gap: 1, () => {
       page = pages[at]
       widths = Widths.of(columns, name_width)
@@ -140,10 +140,12 @@ fn findings_title(analysis: Analysis) -> Text {
 fn finding_list(edit analysis: Analysis) {
   build = analysis.build()
   rows = analysis.open.rows
-  selected = ui.list("findings", rows.count(), analysis.selected_row, at => ui.row(gap: 1, () => {
-    pointer(at == analysis.selected_row)
-    finding_cells(build, rows.get(at) else panic("the list only asks for rows that it has"))
-  }))
+  selected = ui.list(BoxId.findings.name, rows.count(), analysis.selected_row, at => {
+    ui.row(gap: 1, () => {
+      pointer(at == analysis.selected_row)
+      finding_cells(build, rows.get(at) else panic("the list only asks for rows that it has"))
+    })
+  })
 
   analysis.select_row(selected)
 }

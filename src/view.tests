@@ -753,3 +753,40 @@ test "from 16 rows up, the pages have up to a third of the room, and the others 
     }
   }
 }
+
+// ## The focus
+
+const shift_tab = "\x1b[Z"
+
+table box_titled(title: Str) -> BoxId {
+  "Pages"       => :pages
+  "Chain"       => :chain
+  "Without this import" or "Its own code" or "No longer downloaded" => :outcome
+  "Shared lump" => :lump
+  else          => :findings
+}
+
+test "Tab reaches every box in turn, whatever it holds" (seed: u64) {
+  builds = crowded_builds(seed, 1)
+  for rows in [12, 40] {
+    var screen = Screen.pane(builds[0], builds[1], rows)
+    for _ in 0..6 {
+      for title in titles(screen.press()) {
+        expect screen.session.focused_name() == box_titled(title).name
+        _ = screen.press("\t")
+      }
+
+      expect screen.session.focused_name() == "pages"
+      _ = screen.press("\t{down}{shift_tab}")
+    }
+  }
+}
+
+test "Tab reaches a box that's only a sentence, and one that's empty" {
+  var screen = Screen.after([first_build, with_moment])
+  expect screen.press("\t{down}\t\t").contains("Its own code")
+  expect screen.session.focused_name() == "outcome"
+
+  screen = Screen.after([report_with(lone_app, pages: [("/", "")]).bytes])
+  expect rows_shown(screen.press("\t")).is_empty() and screen.session.focused_name() == "findings"
+}

@@ -61,8 +61,11 @@ Then play the bundler from another terminal, a line at a time:
 | ↑ ↓, Page Up, Page Down, Home, End | Select a page or a row, or scroll |
 | Tab, Shift-Tab | Go to the next box, or the one before |
 | i | Switch between the page's changes and all of its imports, by what each would save |
+| z | Give the box that has the focus all the room, or bring back the others. A new build or `s` brings them back too |
 | s | Compare with the first build since starting, or again with the build before |
 | q | Quit |
+
+A pane of 80 columns by 12 rows is enough for the selected page, the selected row under it, and two lines of each box below. For the whole chain, Tab to it and press `z`.
 
 ## The report
 

@@ -40,6 +40,9 @@ pub type Analysis {
   pub readonly selected_row: Size = 0,
   // This is none for a page with no imports, which has no rows.
   pub readonly detail: Frozen<Detail>?,
+  // Whether the box that has the focus has all the room. It's kept here, so that it ends with the
+  // builds that it was asked for.
+  pub readonly is_zoomed: Bool = false,
 }
   // Nothing that's shown is left over from another page, row or build.
   claim @pages.size == @comparison.after.budgets.size
@@ -61,7 +64,7 @@ spec fn is_detail_of(
 
 // `followed` is the name of the page that was selected.
 fn Analysis.new(take comparison: Comparison, default_budget: Size, followed: Str?) -> Analysis {
-  claim result.comparison.value == old comparison
+  claim result.comparison.value == old comparison and not result.is_zoomed
   claim every page, summary in result.pages.value {
     summary.size.budget == (result.comparison.after.budgets[page] else default_budget)
   }
@@ -106,6 +109,15 @@ pub fn Analysis.switch_listing(edit self) {
   @reopen(@open.page, if @open.listing is :changes { :imports } else { :changes })
 }
 
+pub fn Analysis.switch_zoom(edit self) {
+  claim @is_zoomed != old @is_zoomed
+
+  // It changes no figure, nor which page and row are selected.
+  claim @open == old @open and @selected_row == old @selected_row and @detail == old @detail
+
+  @is_zoomed = not @is_zoomed
+}
+
 fn Analysis.reopen(edit self, page: Size, wanted: Listing) {
   @open = Frozen.of(open_page(@comparison, page, wanted))
   @selected_row = 0
@@ -146,6 +158,8 @@ spec fn App.is_up_to_date(self) -> Bool {
   }
 }
 
+spec fn App.shows_every_box(self) -> Bool { @analysis is some(shown) and not shown.is_zoomed }
+
 pub fn App.new(default_budget: Size) -> App {
   claim result.is_up_to_date()
 
@@ -162,18 +176,26 @@ pub fn App.see(edit self, take contents: List<u8>, now: MonotonicTime) {
   claim @watch.history == old @watch.history
     or ((old @watch).has_held_still(old contents, now) and report.parse(old contents) returns _)
 
+  // A new build brings back all the boxes, and any other report leaves the screen as it was.
+  claim if @watch.history == old @watch.history {
+    @analysis == old @analysis
+  } else {
+    @shows_every_box()
+  }
+
   if @watch.see(contents, now) { @analyze() }
 }
 
 pub fn App.miss(edit self, reason: Str) {
   claim if (old self).is_up_to_date() { @is_up_to_date() }
-  claim @watch.history == old @watch.history
+  claim @watch.history == old @watch.history and @analysis == old @analysis
 
   @watch.miss(reason)
 }
 
 pub fn App.switch_baseline(edit self) {
   claim @is_up_to_date()
+  claim if @watch.history is not none { @shows_every_box() }
 
   @baseline = if @baseline is :previous { :first } else { :previous }
   @analyze()

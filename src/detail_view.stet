@@ -8,54 +8,64 @@ import ./page_size { PageSize }
 import ./report { Build }
 import ./words
 
-pub fn show(detail: Detail, comparison: Comparison, size: PageSize) {
+pub fn show(detail: Detail, comparison: Comparison, size: PageSize, is_zoomed: Bool) {
   build = comparison.after
   match detail {
-    :only_way(chain, saving, modules, lump) => import_boxes(build, chain, lump, () => {
+    :only_way(chain, saving, modules, lump) => import_boxes(build, chain, lump, is_zoomed, () => {
       smaller = PageSize { ..size, bytes: size.bytes - saving }
       count = modules.size.with_noun("module", "modules")
       ui.text("Saves {words.exact_size(saving)} in {count}.", style: Style { bold: true })
       ui.text("{words.allowance(size.allowance())} → {words.allowance(smaller.allowance())}")
       module_list(:outcome, build, modules)
     })
-    :one_way_of_several(chain, other, lump) => import_boxes(build, chain, lump, () => {
+    :one_way_of_several(chain, other, lump) => import_boxes(build, chain, lump, is_zoomed, () => {
       sentences(() => {
         ui.text("Saves nothing by itself.", style: Style { bold: true })
         ui.text("It would still come in through {build.name(other)}.")
       })
     })
-    :resized(chain, was, now) => beside_chain(chain, "Its own code", () => {
+    :resized(chain, was, now) => beside_chain(chain, "Its own code", is_zoomed, () => {
       sentences(
         () => ui.text("It was {words.exact_size(was)}, and is now {words.exact_size(now)}.")
       )
     })
-    :dropped(modules) => ui.panel("No longer downloaded", width: :fill, height: :fill, () => {
+    :dropped(modules) => panel(:outcome, "No longer downloaded", :fill, is_zoomed, () => {
       module_list(:outcome, comparison.before, modules)
     })
   }
 }
 
 // A shared lump has a box of its own, so that it can't be taken for what the import would save.
-fn import_boxes(build: Build, chain: [Step], lump: SharedLump?, without_import: fn()) {
-  shared = lump else return beside_chain(chain, "Without this import", without_import)
-  chain_box(chain)
+fn import_boxes(
+  build: Build,
+  chain: [Step],
+  lump: SharedLump?,
+  is_zoomed: Bool,
+  without_import: fn(),
+) {
+  shared = lump else return beside_chain(chain, "Without this import", is_zoomed, without_import)
+  chain_box(chain, is_zoomed)
 
   // This is the widest, so that its sentences fit on a screen of 80 columns.
-  ui.panel("Without this import", width: :percent(40), height: :fill, without_import)
-  ui.panel("Shared lump", width: :fill, height: :fill, () => {
+  panel(:outcome, "Without this import", :percent(40), is_zoomed, without_import)
+  panel(:lump, "Shared lump", :fill, is_zoomed, () => {
     count = shared.modules.size.with_noun("module", "modules")
     ui.text("{words.size(shared.bytes)} in {count}", style: Style { bold: true })
     module_list(:lump, build, shared.modules)
   })
 }
 
-fn beside_chain(chain: [Step], title: Str, children: fn()) {
-  chain_box(chain)
-  ui.panel(title, width: :fill, height: :fill, children)
+fn beside_chain(chain: [Step], title: Str, is_zoomed: Bool, children: fn()) {
+  chain_box(chain, is_zoomed)
+  panel(:outcome, title, :fill, is_zoomed, children)
 }
 
-fn chain_box(chain: [Step]) {
-  ui.panel("Chain", width: :fill, height: :fill, () => {
+fn panel(box: BoxId, title: Str, width: ui.Length, is_zoomed: Bool, children: fn()) {
+  ui.panel(title, width: layout.length([box], width, is_zoomed), height: :fill, children)
+}
+
+fn chain_box(chain: [Step], is_zoomed: Bool) {
+  panel(:chain, "Chain", :fill, is_zoomed, () => {
     ui.scroll_list(BoxId.chain.name, chain.size, follows_end: true, at => {
       chain_step(chain[at], is_first: at == 0, is_last: at == chain.size - 1)
     })

@@ -1,4 +1,5 @@
-// How the screen's rows are divided among the boxes.
+// How the screen is divided among the boxes.
+import extra/term_ui as ui
 
 // Each box holds one control, which has the box's name. The outcome is what's said about the
 // selected row, such as what removing its import would save.
@@ -27,4 +28,11 @@ pub fn pages_height(page_count: Size, room: Size, columns: Size, rows: Size) -> 
   }
 
   min(page_count, max(lines, 1)) + frame_rows
+}
+
+// The length of a part of the screen that holds these boxes. One that's hidden by the zoom is still
+// drawn, with no room, so that it keeps its state and Tab reaches it.
+pub fn length(boxes: [BoxId], usual: ui.Length, is_zoomed: Bool) -> ui.Length {
+  if not is_zoomed { return usual }
+  if boxes.any(box => ui.has_focus(box.name)) { :fill } else { :fixed(0) }
 }

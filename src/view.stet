@@ -27,13 +27,12 @@ fn show_sized(edit app: App, file_name: Str, columns: Size, rows: Size) {
   builds = "{app.watch.history?.count else 0} {app.baseline}"
   if edit app.analysis is some(analysis) {
     ui.with_size((_, room) => {
-      height = ui.Length.fixed(layout.pages_height(analysis.pages.size, room, columns, rows))
-      ui.panel("Pages", height: height, () => page_list(edit analysis))
-      ui.panel(findings_title(analysis), height: :fill, () => finding_list(edit analysis))
-      selected_detail(analysis, builds)
+      boxes(edit analysis, builds, layout.pages_height(analysis.pages.size, room, columns, rows))
     })
 
     if ui.is_pressed(:char('i'), help: "imports/changes") { analysis.switch_listing() }
+    zoom = if analysis.is_zoomed { "back" } else { "zoom" }
+    if ui.is_pressed(:char('z'), help: zoom) { analysis.switch_zoom() }
   } else {
     ui.text("Waiting for a complete build report.")
     ui.spacer()
@@ -42,10 +41,16 @@ fn show_sized(edit app: App, file_name: Str, columns: Size, rows: Size) {
   since = if app.baseline is :previous { "since start" } else { "since last build" }
   if ui.is_pressed(:char('s'), help: since) { app.switch_baseline() }
   if ui.is_pressed(:char('q'), help: "quit") { ui.quit() }
+  key_help(columns)
+}
 
-  // On a narrow screen the help wraps, and would otherwise crowd out the pages.
+// On a narrow screen the help is shorter and wraps, and would otherwise crowd out the pages.
+fn key_help(columns: Size) {
   ui.row(height: :at_most(4), gap: 2, () => {
-    ui.label("↑↓ select  Tab next box", style: muted)
+    ui.label(
+      if columns >= 80 { "↑↓ select  Tab next box" } else { "↑↓ or Tab moves" },
+      style: muted,
+    )
     ui.key_help()
   })
 }
@@ -70,6 +75,16 @@ fn header(app: App, file_name: Str) {
       ui.text("{lead}Can't use the report: {reason}.", style: Style { color: :yellow })
     })
   }
+}
+
+// `builds` is different for each pair of builds that's compared.
+fn boxes(edit analysis: Analysis, builds: Str, pages_height: Size) {
+  top = layout.length([:pages], :fixed(pages_height), analysis.is_zoomed)
+  ui.panel("Pages", height: top, () => page_list(edit analysis))
+
+  middle = layout.length([:findings], :fill, analysis.is_zoomed)
+  ui.panel(findings_title(analysis), height: middle, () => finding_list(edit analysis))
+  selected_detail(analysis, builds)
 }
 
 // ## The pages
@@ -150,16 +165,17 @@ fn finding_list(edit analysis: Analysis) {
   analysis.select_row(selected)
 }
 
-// `builds` is different for each pair of builds that's compared.
 fn selected_detail(analysis: Analysis, builds: Str) {
   detail = analysis.detail else return
+  height = layout.length([:chain, :outcome, :lump], :fill, analysis.is_zoomed)
 
   // With a name for each row, a box that was scrolled starts afresh for the next.
   open = analysis.open
   ui.component(
     "{builds} {open.page} {open.listing} {analysis.selected_row}",
-    () => ui.row(height: :fill, () => {
-      detail_view.show(detail, analysis.comparison, analysis.pages.value[open.page].size)
+    () => ui.row(height: height, () => {
+      size = analysis.pages.value[open.page].size
+      detail_view.show(detail, analysis.comparison, size, analysis.is_zoomed)
     }),
   )
 }

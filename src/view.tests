@@ -790,3 +790,136 @@ test "Tab reaches a box that's only a sentence, and one that's empty" {
   screen = Screen.after([report_with(lone_app, pages: [("/", "")]).bytes])
   expect rows_shown(screen.press("\t")).is_empty() and screen.session.focused_name() == "findings"
 }
+
+// ## The zoom
+
+const shop_titles: List<Text> = [
+  "Pages",
+  "Why /p17 grew by 60.0 kB",
+  "Chain",
+  "Without this import",
+]
+
+test "z gives the chain the room, which then goes with the focus" {
+  detour: List<Text> = ["src/a.js", "src/b.js", "src/c.js"]
+  var screen = Screen.pane(shop(1, detour: detour), shop(2, detour: detour))
+  expect screen.press().contains("z zoom")
+  expect box_lines(screen.press("\t\tz"), "Chain") == [
+    "/p17",
+    "→ src/p17.js",
+    "→ src/a.js",
+    "→ src/b.js",
+    "→ src/c.js",
+    "→ src/cart.js",
+    "→ node_modules/moment/moment.js new",
+  ]
+
+  beside = screen.press("\t")
+  expect titles(beside) == ["Without this import"]
+  expect beside.contains("86.7 kB left → 146.7 kB left")
+
+  restored = screen.press("z")
+  expect titles(restored) == shop_titles and screen.session.focused_name() == "outcome"
+  expect has_line(restored, ["▸ /p17"]) and has_line(restored, ["▸", "src/cart.js → moment"])
+}
+
+test "the zoom outlasts a refused report and the same build, but not a new one" {
+  var screen = Screen.pane()
+  _ = screen.press()
+  zoomed = screen.press("z")
+  expect pages_shown(zoomed).size == 8 and has_line(zoomed, ["▸ /p17"])
+
+  screen.rebuild(shop(2).first_bytes(200))
+  warned = screen.press()
+  expect warned.contains("Keeping build 2") and has_line(warned, ["▸ /p17"])
+  expect titles(warned) == ["Pages"] and warned.lines()[10].starts_with("╰")
+
+  screen.rebuild(shop(2))
+  again = screen.press()
+  expect not again.contains("Keeping") and box_heights(again) == [10]
+
+  screen.rebuild(shop(1))
+  expect titles(screen.press()) == ["Pages", "Why /p17 shrank by 60.0 kB", "No longer downloaded"]
+}
+
+test "s brings back all the boxes" {
+  var screen = Screen.pane()
+  expect titles(screen.press("\t\tz")) == ["Chain"]
+  expect_moment_is_explained(screen.press("s"))
+}
+
+test "z does nothing before the first build" {
+  var screen = Screen.new()
+  waiting = screen.press()
+  expect screen.press("z") == waiting
+  screen.rebuild(with_moment)
+  expect titles(screen.press()).size == 4
+}
+
+test "the help names z, and has room for it without another line" {
+  (keys, one_line_from) = each(("", 65), ("s", 70))
+  var screen = Screen.pane()
+  _ = screen.press(keys)
+  for columns in 40..=100 {
+    screen.session.resize((columns, 24))
+    shown = screen.press()
+    expect shown.contains("zoom") and shown.contains("quit")
+    expect box_heights(shown).sum() == if columns >= one_line_from { 22 } else { 21 }
+  }
+}
+
+// What's selected, which is all that the figures depend on once the builds are chosen.
+fn Screen.place(self) -> (Size, Size, Bool)? {
+  @app.analysis.map(shown => (shown.open.page, shown.selected_row, shown.open.listing is :changes))
+}
+
+test "a zoomed or resized screen follows the keys just as a plain one does" (seed: u64) {
+  var rng = random.new(seed)
+  builds = crowded_builds(seed, 1)
+  var plain = Screen.comparing(builds[0], builds[1]), screen = Screen.pane(builds[0], builds[1])
+  var is_zoomed = false
+  for _ in 0..30 {
+    if rng.below(4) == 0 {
+      is_zoomed = not is_zoomed
+      _ = screen.press("z")
+    }
+
+    (columns, rows) = (rng.below(160), rng.below(30))
+    screen.session.resize((columns, rows))
+    keys = ["\t", "\t", shift_tab, up, down, home, end, "i"][rng.below(8)]
+    (in_full, shown) = (plain.press(keys), screen.press(keys))
+    expect screen.place() == plain.place()
+    expect screen.session.focused_name() == plain.session.focused_name()
+
+    if is_zoomed and columns >= 80 and rows >= 12 {
+      focused =
+        titles(in_full).filter(title => box_titled(title).name == plain.session.focused_name())
+      expect titles(shown) == focused and box_heights(shown) == [rows - 2]
+      expect tui.display_width(shown.lines()[1]) == columns
+      if screen.session.focused_name() == "pages" { expect has_line(shown, ["▸ /"]) }
+    }
+  }
+}
+
+test "whatever was pressed before, a new build or s shows the page, the row and its boxes" (
+  seed: u64,
+) {
+  var rng = random.new(seed)
+  (columns, rows) = (80 + 40 * rng.below(2), 12 + rng.below(6))
+  var screen = Screen.new(columns, rows)
+  for contents in crowded_builds(seed, 6) {
+    _ = screen.press()
+    for _ in 0..rng.below(12) {
+      events = screen.session.active_events()
+      screen.session.send_event(events[rng.below(events.size)])
+      _ = screen.press(["", "", "z"][rng.below(3)])
+    }
+
+    count = screen.app.watch.history?.count
+    screen.rebuild(contents)
+    is_same_build = screen.app.watch.history?.count == count
+    shown = screen.press(if is_same_build { "s" } else { "" })
+    expect_row_and_boxes(shown, screen.at_full_height(columns))
+    expect box_heights(shown).size >= 2 and has_line(shown, ["▸ /"])
+  }
+}

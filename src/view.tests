@@ -923,3 +923,36 @@ test "whatever was pressed before, a new build or s shows the page, the row and 
     expect box_heights(shown).size >= 2 and has_line(shown, ["▸ /"])
   }
 }
+
+// ## Long page names
+
+// The names in the pages' rows, if none has a space in it.
+fn names_shown(pages: [Text], columns: Int) -> List<Text> {
+  var screen = Screen.new(columns, rows: 40)
+  screen.rebuild(report_with(lone_app, pages.map(name => (name, "app"))))
+  pages_shown(screen.press()).map(row => copy row.cut(' ').0)
+}
+
+fn translated_pages() -> List<Text> {
+  var pages = List<Text>()
+  for language in ["de", "en", "fr"] {
+    for path in [
+      "account/orders/[id]/return-request", "cart", "docs/getting-started/installation",
+    ] {
+      pages.push("/{language}/{path}")
+    }
+  }
+
+  pages
+}
+
+test "a wide screen has long page names whole" {
+  expect names_shown(translated_pages(), each(120, 160)) == translated_pages()
+}
+
+test "a page's name that's too long keeps its start and its end" {
+  names = names_shown(translated_pages(), 80)
+  expect names.first_items(3)
+    == ["/de/ac…d]/return-request", "/de/cart", "/de/do…rted/installation"]
+  expect Set.of(names).size == 9
+}

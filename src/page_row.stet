@@ -23,6 +23,15 @@ pub fn Widths.of(columns: Size, longest_name: Size) -> Widths {
     result.name == longest_name and result.bar > 0 and result.size > 0 and result.change > 0
   }
 
+  // A name is cut only once it has 24 columns, and half of what it shares with the bar.
+  claim result.name <= longest_name
+  claim if columns >= 70 and result.name < longest_name {
+    result.name >= 24 and result.name >= result.bar - 1
+  }
+
+  // It doesn't take more than that from the bar, or anything from the figures.
+  claim if result.name > 24 { result.name <= result.bar and result.size > 0 and result.change > 0 }
+
   allowance = min(allowance_width, columns)
   var room: Size = columns - allowance
   pointer = all_or_none(edit room, pointer_width)

@@ -956,3 +956,24 @@ test "a page's name that's too long keeps its start and its end" {
     == ["/de/ac…d]/return-request", "/de/cart", "/de/do…rted/installation"]
   expect Set.of(names).size == 9
 }
+
+// Of a row's columns, 40 go to the frame, the figures and the gaps.
+test "pages look alike only if they differ where a name has to be cut" (seed: u64) {
+  var rng = random.new(seed)
+  for columns in 80..=200 by 15 {
+    // The names differ from each other in one place, which may be anywhere.
+    length = 2 + rng.below(100)
+    pages = Set.of(List.filled_by(8, _ => {
+      at = rng.below(length - 1)
+      "/{"a".repeat(at)}b{"a".repeat(length - 2 - at)}"
+    }))
+      .keys()
+      .sorted()
+
+    room = max((columns - 40) / 2, 24)
+    (start, tail) = (room / 4, room - room / 4 - 1)
+    expect names_shown(pages, columns) == pages.map(name => {
+      if length <= room { name } else { "{name.first_bytes(start)}…{name.last_bytes(tail)}" }
+    })
+  }
+}

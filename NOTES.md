@@ -2,7 +2,6 @@
 
 ## Open questions about the spec
 - **Which report format?** SPEC.md names no bundler, so the program reads a small JSON format of its own, which README.md gives. A real bundler needs a plugin or a script to write it.
-- **Do long page names have to be told apart in their rows?** A row has the last 24 columns of the name on any screen, so `/en/…` and `/de/…` can look alike. The chain has the selected page's whole name.
 
 ## Rules that must always hold
 1. A module counts once per page, however many paths reach it, and not at all if none does.
@@ -33,6 +32,7 @@
 - `z` gives the box that has the focus all the room between the top line, with any warning, and the key help. The room goes with the focus, and Tab reaches every box, even one whose text fits. A second `z` brings back the others, with the same page, row and focus.
 - A new build or `s` also brings back all the boxes. A report that's refused, or that's the same build again, doesn't. Before the first build, `z` does nothing.
 - Pages are in order of name. All bars share one scale, and a kB is 1,000 bytes.
-- On a narrow screen a page's row gives up its bar, its change, its size and its name, in that order, so that the allowance always shows. Below 16 columns that may be just `over` or `left`, which needs 7. The help for the keys takes at most four lines.
+- Pages' names get 24 columns, or half of what they share with the bars if that's more, but no more than the longest needs. One that's too long keeps a quarter of its columns, rounded down, for its start, then `…`, and whatever is left for its end. No character is split, nor an accent parted from its letter. Elsewhere a name that's cut keeps its end, even a page's in the row of its entry.
+- On a narrow screen a page's row gives up its bar, its change, its size and its name, in that order, so that the allowance always shows. Below 16 columns that may be just `over` or `left`, which needs 7. The help for the keys takes at most four lines, and is shorter below 80 columns.
 - Nothing is saved, so the first build after a start has nothing to be compared with.
 - Keys wait while a new build is analyzed. That takes time in proportion to pages times the size of the report: a second or so if 200 pages each reach 50,000 modules, 2 s with 10,000 small pages and 12 s with 30,000. The owner accepts that. Opening a page also takes time and memory in proportion to its rows, which only shows if there are billions: up to 9 s and 5.5 GB if old code imports every module of a new chain of 100,000.

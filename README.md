@@ -26,6 +26,8 @@ Why the Page Grew  report.json                                 build 2 against 1
 
 In a bar, `█` was there before, `▓` is growth, `▒` is over the budget, and `·` is the allowance that's left.
 
+A page's name that's too long for its row loses its middle, as in `/de/do…rted/installation`. Names that differ only in the part that's cut still look alike. A wider screen shows more of them, and the chain starts with the selected page's whole name.
+
 Only an import from the page's old code, or one of its entries, is blamed. New code that several of them bring in is one lump, which is counted once and names them all. Its modules are in a box of their own, apart from what removing the selected import would save:
 
 ```text

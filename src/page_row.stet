@@ -5,6 +5,9 @@ const size_width = 8
 const change_width = 9
 const allowance_width = 14
 
+// A name gets this much before the bar or the size gets any.
+const usual_name_width = 24
+
 // The columns for each part, from left to right. A part that gets none is left out, and there's a
 // blank column between the others.
 pub data Widths { pointer: Size, name: Size, bar: Size, size: Size, change: Size, allowance: Size }
@@ -30,15 +33,21 @@ pub fn Widths.of(columns: Size, longest_name: Size) -> Widths {
   }
 
   // It doesn't take more than that from the bar, or anything from the figures.
-  claim if result.name > 24 { result.name <= result.bar and result.size > 0 and result.change > 0 }
+  claim if result.name > 24 {
+    result.name <= result.bar and result.size > 0 and result.change > 0
+  }
 
   allowance = min(allowance_width, columns)
   var room: Size = columns - allowance
   pointer = all_or_none(edit room, pointer_width)
-  name = up_to(edit room, longest_name)
+  usual_name = up_to(edit room, min(longest_name, usual_name_width))
   size = all_or_none(edit room, size_width)
   change = all_or_none(edit room, change_width)
-  Widths { pointer, name, bar: max(room - 1, 0), size, change, allowance }
+
+  // A longer name can have half of the columns that it shares with the bar.
+  shared = usual_name + max(room - 1, 0)
+  name = max(usual_name, min(longest_name, shared / 2))
+  Widths { pointer, name, bar: shared - name, size, change, allowance }
 }
 
 spec fn Widths.before_allowance(self) -> Int {

@@ -16,7 +16,6 @@ import ./words
 pub const theme = ui.Theme { selection: Style { bold: true }, inactive_selection: Style {} }
 
 const muted = Style { dim: true }
-const max_page_name_width = 24
 
 pub fn show(edit app: App, file_name: Str) {
   ui.with_size((columns, rows) => show_sized(edit app, file_name, columns, rows))
@@ -92,19 +91,19 @@ fn boxes(edit analysis: Analysis, builds: Str, pages_height: Size) {
 fn page_list(edit analysis: Analysis) {
   build = analysis.build()
   pages = analysis.pages.value
-  var scale: Size = 0, name_width: Size = 0
+  var scale: Size = 0, longest_name: Size = 0
   for at, page in pages {
     scale = max(scale, max(page.size.bytes, page.size.budget))
-    name_width = max(name_width, min(tui.display_width(build.name(at)), max_page_name_width))
+    longest_name = max(longest_name, words.width(build.name(at)))
   }
 
   selected = ui.list(BoxId.pages.name, pages.size, analysis.open.page, at => {
     ui.with_size(height: :fixed(1), (columns, _) => ui.row(gap: 1, () => {
       page = pages[at]
-      widths = Widths.of(columns, name_width)
+      widths = Widths.of(columns, longest_name)
       if widths.pointer > 0 { pointer(at == analysis.open.page) }
       if widths.name > 0 {
-        ui.label(words.keep_end(build.name(at), widths.name), width: :fixed(widths.name))
+        ui.label(words.keep_both_ends(build.name(at), widths.name), width: :fixed(widths.name))
       }
 
       if widths.bar > 0 {

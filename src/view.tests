@@ -169,7 +169,7 @@ test "a narrow screen leaves out whole figures, and keeps the allowance" {
   for (columns, checkout) in [
     (50, "/checkout ▒ 239.5 kB +73.7 kB 19.5 kB over"),
     (40, "/checkout ▒ 239.5 kB 19.5 kB over"),
-    (24, "…out 19.5 kB over"),
+    (24, "/…ut 19.5 kB over"),
     (12, "over"),
   ] {
     var screen = Screen.new(columns)
@@ -202,7 +202,12 @@ test "at every width, each page says whether it's over, and no figure is cut sho
     listed = if rows == 24 { 4 } else if rows == 12 and columns >= 80 { 1 } else { 2 }
     for at, (amount, word) in allowances.first_items(listed) {
       expect shown[at].ends_with(if columns >= 16 { "{amount} {word}" } else { word })
-      expect not shown[at].trim_prefix("…").contains("…")
+
+      // Only a name may be cut, and not at its end.
+      (first, rest) = shown[at].cut(' ')
+      is_name = first.starts_with("/") or first.starts_with("…")
+      expect not (if is_name { rest else "" } else { shown[at] }).contains("…")
+      expect first == "…" or not first.ends_with("…")
     }
   }
 }

@@ -1,5 +1,6 @@
 // How sizes and names are written on the screen.
 import printf
+import unicode
 import extra/tui
 import ./page_size { Allowance }
 
@@ -38,10 +39,46 @@ pub fn short_name(name: Str) -> Str { name.split_text("node_modules/").last() el
 expect short_name("node_modules/.pnpm/qs@6.1/node_modules/qs/index.js") == "qs/index.js"
 expect short_name("src/cart.js") == "src/cart.js"
 
+// A tab's width would depend on where the name is drawn.
+fn without_tabs(name: Str) -> Text { name.replace("\t", " ") }
+
+// The columns that a name needs if it isn't to be cut.
+pub fn width(name: Str) -> Size { tui.display_width(without_tabs(name)) }
+
+// Fits a page's name in `columns` by cutting out its middle. The start gets a quarter of them.
+pub fn keep_both_ends(name: Str, columns: Size) -> Text {
+  whole = without_tabs(name)
+  if tui.display_width(whole) <= columns { return whole }
+  if columns == 0 { return "" }
+
+  // This ends in the ellipsis.
+  start = tui.truncate(whole, columns / 4 + 1)
+  var kept_from = whole.size
+  while kept_from > 0 {
+    earlier = unicode.grapheme_start(whole, kept_from - 1)
+    if tui.display_width("{start}{whole[earlier..]}") > columns { break }
+    kept_from = earlier
+  }
+
+  "{start}{whole[kept_from..]}"
+}
+
+test keep_both_ends {
+  "/de/docs/start", 14              => "/de/docs/start"
+  "/de/docs/start", 12              => "/de…cs/start"
+  "/de/docs/start", 3               => "…rt"
+  "/de/docs/start", 1               => "…"
+  "/de/docs/start", 0               => ""
+  "/a bcdefghijklm", 12             => "/a …fghijklm"
+  "/購入/購入/購入", 8              => "/…/購入"
+  "🇩🇪/cart/🇩🇪🇫🇷", 4                 => "…🇫🇷"
+  "/e\u{301}/cart/e\u{301}abcd", 8  => "/e\u{301}…e\u{301}abcd"
+  "/e\u{301}/cart/e\u{301}abcde", 8 => "/e\u{301}…abcde"
+}
+
 // Fits a path in `columns` by cutting off its start, since its end says more.
 pub fn keep_end(name: Str, columns: Size) -> Text {
-  // A tab's width would depend on where the name is drawn.
-  whole = name.replace("\t", " ")
+  whole = without_tabs(name)
   if tui.display_width(whole) <= columns { return whole }
   if columns == 0 { return "" }
 

@@ -33,6 +33,11 @@ fn main() {
     program.wait_for("+71.2 kB m99999 → library")
     program.wait_for("Saves 71,234 bytes in 1 module.")
 
+    // The chain gets the room, and then the new page takes it back.
+    program.press("\t\tz")
+    program.wait_for("z back")
+    program.wait_for("╭ Chain {"─".repeat(71)}╮")
+
     report.pages.push(Page { name: "/new", entries: ["m0"] })
     io.save("report.json", json.encode(report))
     program.wait_for("+1.1 MB /new → m0")

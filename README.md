@@ -99,6 +99,8 @@ The proofs start from the report's decoded and sorted JSON, and stop at the figu
 - **The chain** is a real chain of imports from the page down. It ends in the selected row's import or module, and marks just the new modules. It doesn't pass through the imported module on the way, unless the import only closes a cycle.
 - **The allowance** is the budget less the size. Its text ends in `over` just if the page is over, and the row's other parts leave room for it.
 - **A report** replaces the last one only if it was the same on every look for at least 200 ms and the reader accepts it. Such a report always becomes the latest build, and is analyzed against the chosen earlier one. The sizes, the savings and the chain are never left over from another build, page or row.
+- **The zoom** changes no figure, nor which page and row are selected. A new build or `s` ends it, and no other report does.
+- **The room for the pages.** From 80 columns and 12 to 15 rows, their box leaves seven rows for the others, unless it's down to one line. From 70 columns in a row, a page's name has all the room that it needs, or at least 24 columns and half of what it shares with the bar. Measuring the names is only tested.
 
 ## What's checked on every call
 
@@ -113,4 +115,5 @@ Two steps test their own answer, and panic if it's wrong. It's proved that an an
 - That modules with the same imports share one lump, and that each lump, import, edit and removal gets one row with the right amount, in the right order. These are compared with plain models, on generated sites of up to four pages and 16 modules, in which pages, modules and imports come and go.
 - What the box of a shared lump lists, that a chain takes the shortest way that it may, the bars, and which page is selected.
 - Looking at the file on time, the keys, scrolling, rounding sizes, cutting long names and warnings, and putting all of these answers on the screen. The drawn figures are compared with the model, and `over` or `left` is looked for at every width from 7 to 120 columns.
+- That a short pane really shows the selected page, its row and two lines of each box, whatever was pressed before a build. That Tab reaches every box, that `z` gives the room to the one with the focus, and that resizing leaves the selection alone. These are tried on generated sites of up to 34 pages.
 - Speed. Scripts run the built program on up to 100,000 modules, and check that a lump of 20,000 modules and 200 imports shows within two seconds.

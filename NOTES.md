@@ -1,7 +1,7 @@
 # Notes
 
 ## Open questions about the spec
-- **Which report format?** SPEC.md names no bundler, so the program reads a small JSON format of its own, which README.md gives. A real bundler needs a plugin or a script to write it.
+- **Is a metafile a new build if it only takes away a report's budgets?** A metafile that leaves every page the same isn't one, but the allowances would then be those of a report that's gone. So here it is one.
 
 ## Rules that must always hold
 1. A module counts once per page, however many paths reach it, and not at all if none does.
@@ -14,13 +14,20 @@
 8. Every new byte is in exactly one lump, and each import named for a lump brings in all of it.
 9. From 80 columns by 12 rows up, each new build shows its selected page, its row and that row's boxes, whatever was pressed before.
 10. Neither `z` nor the size of the screen changes a figure, or which page and row are selected.
+11. From a metafile, a page's size is exactly the `bytes` of its files, each counted once, and its rows add up to its change. Every figure uses the sizes on its own page.
 
 ## Other rules that a user would notice
 - The report is read every 210 ms, and counts once it has been seen to stay the same for 200 ms. That goes for every report, even one that's saved by renaming, so one that's overwritten within about half a second may be missed. A writer that stalls for longer than 200 ms on a report that's valid and whole in itself can't be told from one that has finished.
 - A report that's missing, unreadable, has no pages, lists a page or a module twice, imports a module that it doesn't list, or whose sizes add up to over 2^56 is treated like a half-written one. The screen says why in at most three lines, and the program keeps watching.
-- A rebuild with the same pages and modules, in whatever order, isn't a new build, and the last explanation stays.
-- A page's allowance comes from its `budget` in the report, or else from `--budget`. Growth is since the build before, or with `s` since the first that the program saw.
-- Pages and modules are matched between builds by name, so a renamed module is one that left and one that's new. A page that leaves the report leaves the screen.
+- A report with `inputs` and `outputs`, and no `pages`, is a metafile. It's also refused if it has two pages of one name, names an input or an output that it doesn't list, or has an output whose modules add up to more than its `bytes`. That goes for lazy code too. Imports that are marked `external` are ignored.
+- In a metafile, imports of every kind count, except a `dynamic-import` of a lazy output's `entryPoint`. A module that's reached is on the page even at 0 bytes, and if it later gains some, that's its own code.
+- Each module that has bytes in a page's files, and that its `entryPoint` doesn't reach, is one more entry of that page, even if another such module imports it.
+- The rest of those files is the bundler's own code, which is in no saving or lump, and isn't new code. Its change, if any, is the page's last row. A new page had none of it, and nor does a report that isn't a metafile.
+- A rebuild with the same pages and modules, in whatever order, isn't a new build, and the last explanation stays. If either of the two is a metafile, only what's on the pages counts: their modules, imports, sizes and budgets, and the bundler's own code.
+- The last `--budget NAME=SIZE` for a name wins, and so does the last `--budget SIZE`. The name ends at the last `=`. An empty name or a bad size is refused at the start, even if a later budget would win.
+- While the latest build lacks a page that a budget names, and there's no other warning, one line says so for the first such name given.
+- A page's allowance comes from `--budget NAME=SIZE`, or else from its `budget` in the report, or else from `--budget SIZE`. Growth is since the build before, or with `s` since the first that the program saw.
+- Pages and modules are matched between builds by name, even if the format changes, so a renamed module is one that left and one that's new. A page that leaves the report leaves the screen.
 - Only an import from the page's old code, or a page's entry, into a module that's new to the page can be blamed. It brings in each new module that it reaches through new modules alone.
 - New modules that are brought in by exactly the same imports are one lump, which is counted once and names all of them. So an import may be in several lumps, and has its own saving and chain in each.
 - A lump's imports are in order of the importer's full name, and then of the imported module's. Lumps are largest first. Ties go by the module that their first import names, and then by their own first module's name.

@@ -13,9 +13,9 @@ pub data PageSummary { size: PageSize, change: Int, new_bytes: Int }
 // Whether this has the page's size now, and how far that is from its size before.
 spec fn PageSummary.is_of(self, comparison: Comparison, page: Int) -> Bool {
   now = comparison.after.graph
-  @size.bytes == now.bytes_where(node => now.reaches(page, node, none))
+  @size.bytes == now.bytes_where(page, node => now.reaches(page, node, none))
     and @change
-      == @size.bytes - comparison.before.graph.bytes_where(earlier => comparison.had(page, earlier))
+      == @size.bytes - comparison.bytes_before(page, earlier => comparison.had(page, earlier))
 }
 
 pub type Listing = changes | imports

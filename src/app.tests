@@ -99,7 +99,7 @@ fn Expected.check_detail(self, analysis: Analysis, finding: Finding) {
       expect finding is :resized(resize) and build.name(resize.node) == name
       expect was == @before.bytes([name]) and now == @after.bytes([name])
     }
-    :dropped(modules) => {
+    :dropped(_, modules) => {
       expect finding is :dropped(_, _)
       expect names_of(analysis.comparison.before, modules) == @before.modules_not_in(@after, @page)
     }

@@ -119,8 +119,12 @@ pub fn Blame.of(build: Build, routes: Routes, is_new: [Bool]) -> Blame {
   }
 
   // A lump's bytes are those of its modules, and all the lumps have all the new bytes.
-  claim every lump in result.lumps { lump.bytes == lump.modules.sum(node => build.bytes(node)) }
-  claim result.lumps.sum(lump => lump.bytes) == build.graph.bytes_where(node => is_new[node])
+  claim every lump in result.lumps {
+    lump.bytes == lump.modules.sum(node => build.graph.size_on(routes.page(), node))
+  }
+
+  claim result.lumps.sum(lump => lump.bytes)
+    == build.graph.bytes_where(routes.page(), node => is_new[node])
 
   // Each import that a lump names brings in all of it, and no other import brings in any of it.
   claim every lump in result.lumps {
@@ -139,7 +143,7 @@ pub fn Blame.of(build: Build, routes: Routes, is_new: [Bool]) -> Blame {
     paths_are_chains(code, importers, node)
   }
 
-  var lumps = gather_lumps(build, is_new, culprit_sets, set_numbers)
+  var lumps = gather_lumps(build, routes.page(), is_new, culprit_sets, set_numbers)
   lumps.sort_by(lump => {
     first = lump.culprits.get(0) else panic("some import brings in each new module")
     (-lump.bytes, entrances[first].to, lump.modules[0])
@@ -150,6 +154,7 @@ pub fn Blame.of(build: Build, routes: Routes, is_new: [Bool]) -> Blame {
 
 fn gather_lumps(
   build: Build,
+  page: Size,
   is_new: [Bool],
   take culprit_sets: List<SparseSet>,
   set_numbers: [Size?],
@@ -160,8 +165,11 @@ fn gather_lumps(
       == if is_new[node] { 1 } else { 0 }
   }
 
-  claim every lump in result { lump.bytes == lump.modules.sum(node => build.bytes(node)) }
-  claim result.sum(lump => lump.bytes) == build.graph.bytes_where(node => is_new[node])
+  claim every lump in result {
+    lump.bytes == lump.modules.sum(node => build.graph.size_on(page, node))
+  }
+
+  claim result.sum(lump => lump.bytes) == build.graph.bytes_where(page, node => is_new[node])
   claim follow_sets(result, old culprit_sets, set_numbers)
 
   var lumps = List<Lump>()
@@ -183,7 +191,7 @@ fn gather_lumps(
     if is_new[node] {
       edit lump = lumps[set_numbers[node] else panic("each new module was traced")]
       lump.modules.push(node)
-      lump.bytes += build.bytes(node)
+      lump.bytes += build.bytes(page, node)
     }
   }
 

@@ -18,7 +18,7 @@ pub type Detail =
   | one_way_of_several(chain: List<Step>, other: Size, lump: SharedLump?)
   | resized(chain: List<Step>, was: Int, now: Int)
   // These are nodes of the earlier build.
-  | dropped(modules: List<Size>)
+  | dropped(earlier_page: Size, modules: List<Size>)
 
 // ## What the claims mean by a true detail
 
@@ -73,14 +73,14 @@ spec fn Detail.explains_import(
   graph = build.graph
   match self {
     :only_way(chain, saving, modules, _) => is_chain_through(chain, build, page, growth, line)
-      and saving == graph.bytes_where(node => graph.needs(page, node, line))
+      and saving == graph.bytes_where(page, node => graph.needs(page, node, line))
       and every node in 0..graph.nodes.size { modules.has(node) == graph.needs(page, node, line) }
     :one_way_of_several(chain, other, _) => is_chain_through(chain, build, page, growth, line)
       and other != line.from
       and graph.links(other, line.to, none)
       and graph.reaches(page, other, line)
       and every node in 0..graph.nodes.size { not graph.needs(page, node, line) }
-    :resized(_, _, _) | :dropped(_) => false
+    :resized(_, _, _) | :dropped(_, _) => false
   }
 }
 
@@ -96,9 +96,9 @@ pub spec fn Detail.explains(
     :candidate(line, _) => @explains_import(build, page, growth, line)
     :resized(resize) => self is :resized(chain, was, now)
       and is_chain_to(chain, build, page, growth, resize.node)
-      and build.graph.nodes.get(resize.node)?.bytes == now
+      and build.graph.size_on(page, resize.node) == now
       and now - was == resize.change
-    :dropped(_, _) => self is :dropped(modules) and is_permutation(modules, growth.dropped)
+    :dropped(_, _) => self is :dropped(_, modules) and is_permutation(modules, growth.dropped)
   }
 }
 
@@ -111,19 +111,22 @@ pub fn Detail.of(comparison: Comparison, page: Size, growth: Growth, finding: Fi
   build = comparison.after
   match finding {
     :culprit(culprit) =>
-      import_detail(build, page, growth, culprit.line, if_shared(build, culprit.lump))
+      import_detail(build, page, growth, culprit.line, if_shared(build, page, culprit.lump))
     :candidate(line, _) => import_detail(build, page, growth, line, none)
     :resized(resize) => {
-      now = build.bytes(resize.node)
+      now = build.bytes(page, resize.node)
       :resized(chain_to(build, page, growth, resize.node), now - resize.change, now)
     }
-    :dropped(_, _) => :dropped(largest_first(comparison.before, growth.dropped))
+    :dropped(_, _) => {
+      earlier_page = comparison.earlier_page(page) else panic("nothing has left a new page")
+      :dropped(earlier_page, largest_first(comparison.before, earlier_page, growth.dropped))
+    }
   }
 }
 
-fn if_shared(build: Build, lump: Lump) -> SharedLump? {
+fn if_shared(build: Build, page: Size, lump: Lump) -> SharedLump? {
   if lump.culprits.count() == 1 { return none }
-  SharedLump { bytes: lump.bytes, modules: largest_first(build, lump.modules) }
+  SharedLump { bytes: lump.bytes, modules: largest_first(build, page, lump.modules) }
 }
 
 fn import_detail(
@@ -151,7 +154,7 @@ fn import_detail(
     return :one_way_of_several(chain, other, lump)
   }
 
-  :only_way(chain, saving.bytes, largest_first(build, saving.modules), lump)
+  :only_way(chain, saving.bytes, largest_first(build, page, saving.modules), lump)
 }
 
 fn chain_to(build: Build, page: Size, growth: Growth, end: Size) -> List<Step> {
@@ -189,6 +192,6 @@ fn steps(build: Build, growth: Growth, chain: [Size]) -> List<Step> {
   chain.map(node => Step { name: build.name(node), is_new: growth.is_new[node] })
 }
 
-fn largest_first(build: Build, modules: [Size]) -> List<Size> {
-  modules.sorted_by(node => -build.bytes(node))
+fn largest_first(build: Build, page: Size, modules: [Size]) -> List<Size> {
+  modules.sorted_by(node => -build.bytes(page, node))
 }

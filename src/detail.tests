@@ -21,7 +21,7 @@ test "each row's chain is real, and its saving and shared lump are the model's" 
     (chain, saving, shared) = match Detail.of(comparison, 0, growth, finding) {
       :only_way(chain, saving, _, lump) => (chain, saving, lump)
       :one_way_of_several(chain, _, lump) => (chain, 0, lump)
-      :resized(_, _, _) | :dropped(_) => panic("imports were only added")
+      :resized(_, _, _) | :dropped(_, _) => panic("imports were only added")
     }
 
     nodes = chain.map(step => number(step.name))
@@ -33,7 +33,7 @@ test "each row's chain is real, and its saving and shared lump are the model's" 
     expect saving == model.reached_bytes(after) - model.reached_bytes(without_last_link)
 
     if shared is some(lump) {
-      sizes = lump.modules.map(node => build.bytes(node))
+      sizes = lump.modules.map(node => build.bytes(0, node))
       expect sizes.sum() == lump.bytes and sizes.reversed().is_sorted()
       expect model.lumps(before, after).any(((bytes, imports)) => {
         bytes == lump.bytes and imports.size > 1 and imports.any(edge => edge == links.last())

@@ -8,36 +8,57 @@ import ./page_size { PageSize }
 import ./report { Build }
 import ./words
 
-pub fn show(detail: Detail, comparison: Comparison, size: PageSize, is_zoomed: Bool) {
+pub fn show(detail: Detail, comparison: Comparison, page: Size, size: PageSize, is_zoomed: Bool) {
   build = comparison.after
   match detail {
-    :only_way(chain, saving, modules, lump) => import_boxes(build, chain, lump, is_zoomed, () => {
-      smaller = PageSize { ..size, bytes: size.bytes - saving }
-      count = modules.size.with_noun("module", "modules")
-      ui.text("Saves {words.exact_size(saving)} in {count}.", style: Style { bold: true })
-      ui.text("{words.allowance(size.allowance())} → {words.allowance(smaller.allowance())}")
-      module_list(:outcome, build, modules)
-    })
-    :one_way_of_several(chain, other, lump) => import_boxes(build, chain, lump, is_zoomed, () => {
-      sentences(() => {
-        ui.text("Saves nothing by itself.", style: Style { bold: true })
-        ui.text("It would still come in through {build.name(other)}.")
-      })
-    })
+    :only_way(chain, saving, modules, lump) => import_boxes(
+      build,
+      page,
+      chain,
+      lump,
+      is_zoomed,
+      () => {
+        smaller = PageSize { ..size, bytes: size.bytes - saving }
+        count = modules.size.with_noun("module", "modules")
+        ui.text("Saves {words.exact_size(saving)} in {count}.", style: Style { bold: true })
+        ui.text("{words.allowance(size.allowance())} → {words.allowance(smaller.allowance())}")
+        module_list(:outcome, build, page, modules)
+      },
+    )
+    :one_way_of_several(chain, other, lump) => import_boxes(
+      build,
+      page,
+      chain,
+      lump,
+      is_zoomed,
+      () => {
+        sentences(() => {
+          ui.text("Saves nothing by itself.", style: Style { bold: true })
+          ui.text("It would still come in through {build.name(other)}.")
+        })
+      },
+    )
     :resized(chain, was, now) => beside_chain(chain, "Its own code", is_zoomed, () => {
       sentences(
         () => ui.text("It was {words.exact_size(was)}, and is now {words.exact_size(now)}.")
       )
     })
-    :dropped(modules) => panel(:outcome, "No longer downloaded", :fill, is_zoomed, () => {
-      module_list(:outcome, comparison.before, modules)
-    })
+    :dropped(earlier_page, modules) => panel(
+      :outcome,
+      "No longer downloaded",
+      :fill,
+      is_zoomed,
+      () => {
+        module_list(:outcome, comparison.before, earlier_page, modules)
+      },
+    )
   }
 }
 
 // A shared lump has a box of its own, so that it can't be taken for what the import would save.
 fn import_boxes(
   build: Build,
+  page: Size,
   chain: [Step],
   lump: SharedLump?,
   is_zoomed: Bool,
@@ -51,7 +72,7 @@ fn import_boxes(
   panel(:lump, "Shared lump", :fill, is_zoomed, () => {
     count = shared.modules.size.with_noun("module", "modules")
     ui.text("{words.size(shared.bytes)} in {count}", style: Style { bold: true })
-    module_list(:lump, build, shared.modules)
+    module_list(:lump, build, page, shared.modules)
   })
 }
 
@@ -85,10 +106,10 @@ fn chain_step(step: Step, is_first: Bool, is_last: Bool) {
 // A box with no list needs a control of its own, or Tab would pass it by.
 fn sentences(children: fn()) { ui.control(BoxId.outcome.name, _ => children()) }
 
-fn module_list(box: BoxId, build: Build, modules: [Size]) {
+fn module_list(box: BoxId, build: Build, page: Size, modules: [Size]) {
   ui.scroll_list(box.name, modules.size, at => ui.row(gap: 1, () => {
     node = modules[at]
-    ui.label(words.size(build.bytes(node)), align: :right, width: :fixed(8))
+    ui.label(words.size(build.bytes(page, node)), align: :right, width: :fixed(8))
     name_cell(build.name(node))
   }))
 }

@@ -16,8 +16,9 @@ pub type Dominators { pub readonly walk: Walk, tree: Tree, totals: List<Int> }
 // The bytes that the page can only reach through this node, including its own.
 pub spec fn dominated_bytes(walk: Walk, upper: Int) -> Int {
   walk.graph.bytes_where(
+    walk.page,
     node => walk.graph.reaches(walk.page, node, none)
-      and not walk.graph.reaches_around(walk.page, node, upper)
+      and not walk.graph.reaches_around(walk.page, node, upper),
   )
 }
 
@@ -31,7 +32,7 @@ pub fn Dominators.of(graph: ImportGraph, page: Size) -> Dominators {
   if not is_entered_from_above(tree, importers) { panic("the dominator tree is wrong") }
 
   proof tree_has_no_others(walk, importers, tree)
-  bytes = walk.nodes.map(node => Int(graph.nodes[node].bytes))
+  bytes = walk.nodes.map(node => Int(graph.nodes[node].sizes.on(page)))
   totals = tree.totals(bytes)
   prove every rank, total in totals { total == dominated_bytes(walk, walk.nodes[rank]) } by {
     totals_are_dominated_bytes(walk, tree, bytes, rank)

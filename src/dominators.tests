@@ -2,9 +2,14 @@ import graph { Graph }
 import random
 import ./imports { Node }
 import ./model { graph_of }
+import ./sizes { Sizes }
 
 fn graph_from(targets: [List<Size>]) -> ImportGraph {
-  ImportGraph.new(targets.map(imported => Node { name: "", bytes: 1, imports: imported }))
+  ImportGraph.new(targets.map(imported => Node {
+    name: "",
+    sizes: Sizes.everywhere(1),
+    imports: imported,
+  }))
 }
 
 test "a node dominates what can't be reached around it" {

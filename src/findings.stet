@@ -41,7 +41,7 @@ pub spec fn Finding.is_true_of(self, code: NewCode) -> Bool {
 
 spec fn is_exact_saving(code: NewCode, line: Import, saving: Int) -> Bool {
   code.graph.is_on_page(code.page, line)
-    and saving == code.graph.bytes_where(node => code.graph.needs(code.page, node, line))
+    and saving == code.graph.bytes_where(code.page, node => code.graph.needs(code.page, node, line))
 }
 
 // A page can have as many rows as lumps times imports, so a lump's are only made when they're asked

@@ -55,6 +55,9 @@ pub fn Comparison.new(before: Frozen<Build>, after: Frozen<Build>) -> Comparison
   Comparison { before, after, earlier_nodes }
 }
 
+// The same page in the earlier build, unless it's new.
+pub fn Comparison.earlier_page(self, page: Size) -> Size? { @earlier_nodes[page] }
+
 // ## What the claims mean by "new", "kept" and "gone"
 
 // Whether these are pages of one name, or modules of one name.
@@ -71,6 +74,21 @@ pub spec fn Comparison.had(self, page: Int, earlier: Int) -> Bool {
     are_same(@after, page, @before, earlier_page)
       and @before.graph.reaches(earlier_page, earlier, none)
   }
+}
+
+// The bytes that this node of the earlier build had on the page. A new page had none.
+pub spec fn Comparison.size_before(self, page: Int, earlier: Int) -> Int {
+  if @earlier_nodes.get(page) is some(some(earlier_page)) {
+    @before.graph.size_on(earlier_page, earlier)
+  } else {
+    0
+  }
+}
+
+// The sum of those, for the nodes that pass the test.
+pub spec fn Comparison.bytes_before(self, page: Int, counts: fn(Int) -> Bool) -> Int {
+  range_list(0, @before.graph.nodes.size)
+    .sum(earlier => if counts(earlier) { @size_before(page, earlier) } else { 0 })
 }
 
 // Whether these are the same module, and it's on the page in both builds.
@@ -95,15 +113,16 @@ pub spec fn Comparison.is_gone(self, page: Int, earlier: Int) -> Bool {
 pub spec fn Comparison.is_resized(self, page: Int, node: Int, change: Int) -> Bool {
   change != 0 and any earlier in 0..@before.graph.nodes.size {
     @is_kept(page, node, earlier)
-      and change == @after.graph.nodes[node].bytes - @before.graph.nodes[earlier].bytes
+      and change == @after.graph.size_on(page, node) - @size_before(page, earlier)
   }
 }
 
 // Whether each of the first `count` nodes is listed once, if it was kept and its size changed.
 spec fn Comparison.lists_each_resize(self, page: Int, resizes: [Resize], count: Int) -> Bool {
   every node in 0..count {
-    every earlier, was in @before.graph.nodes {
-      if @is_kept(page, node, earlier) and @after.graph.nodes[node].bytes != was.bytes {
+    every earlier in 0..@before.graph.nodes.size {
+      if @is_kept(page, node, earlier)
+          and @after.graph.size_on(page, node) != @size_before(page, earlier) {
         resizes.count(resize => resize.node == node) == 1
       }
     }
@@ -137,7 +156,7 @@ pub fn Comparison.growth(self, page: Size) -> Growth {
   // Just the new modules are marked, and each is counted once.
   claim result.is_new.size == @after.graph.nodes.size
   claim every node, is_new in result.is_new { is_new == @is_new(page, node) }
-  claim result.new_bytes == @after.graph.bytes_where(node => @is_new(page, node))
+  claim result.new_bytes == @after.graph.bytes_where(page, node => @is_new(page, node))
 
   // Just the modules that were kept and changed their size are listed, each once.
   claim every resize in result.resizes { @is_resized(page, resize.node, resize.change) }
@@ -146,11 +165,11 @@ pub fn Comparison.growth(self, page: Size) -> Growth {
   // Just the modules that are gone are listed, and each is counted once.
   claim result.dropped
     == range_list(0, @before.graph.nodes.size).filter(earlier => @is_gone(page, earlier))
-  claim result.dropped_bytes == @before.graph.bytes_where(earlier => @is_gone(page, earlier))
+  claim result.dropped_bytes == @bytes_before(page, earlier => @is_gone(page, earlier))
 
   // Every byte by which the page changed is explained, and none twice.
   claim result.change()
-    == @after.graph.page_bytes(page) - @before.graph.bytes_where(earlier => @had(page, earlier))
+    == @after.graph.page_bytes(page) - @bytes_before(page, earlier => @had(page, earlier))
 
   claim result.is_new_page
     == not any earlier in 0..@before.budgets.size { are_same(@after, page, @before, earlier) }
@@ -171,7 +190,7 @@ pub fn Comparison.growth(self, page: Size) -> Growth {
     }
 
     invariant new_bytes == range_list(0, node)
-      .sum(at => if @is_new(page, at) { @after.graph.nodes[at].bytes } else { 0 })
+      .sum(at => if @is_new(page, at) { @after.graph.size_on(page, at) } else { 0 })
     invariant every resize in resizes {
       resize.node < node and @is_resized(page, resize.node, resize.change)
     }
@@ -179,24 +198,24 @@ pub fn Comparison.growth(self, page: Size) -> Growth {
     invariant @lists_each_resize(page, resizes, node)
 
     // The nodes so far have the bytes of those that stayed, and whatever was added.
-    invariant new_bytes + resizes.sum(resize => resize.change) + marked_bytes(@before, has_stayed)
+    invariant new_bytes + resizes.sum(resize => resize.change) + @marked_bytes(page, has_stayed)
       == range_list(0, node).sum(at => if @after.graph.reaches(page, at, none) {
-        @after.graph.nodes[at].bytes
+        @after.graph.size_on(page, at)
       } else {
         0
       })
 
     if not now.has(node) { continue }
 
-    if earlier_node is some(earlier) and was?.has(earlier) == true {
+    if earlier_node is some(earlier) and was is some(then) and then.has(earlier) {
       prove not has_stayed[earlier]
-      proof one_more_mark(@before, has_stayed, earlier)
+      proof one_more_mark(self, page, has_stayed, earlier)
       has_stayed[earlier] = true
-      change = @after.bytes(node) - @before.bytes(earlier)
+      change = @after.bytes(page, node) - @before.bytes(then.page, earlier)
       if change != 0 { resizes.push(Resize { node, change }) }
     } else if node != page {
       is_new[node] = true
-      new_bytes += @after.bytes(node)
+      new_bytes += @after.bytes(page, node)
     }
   }
 
@@ -205,9 +224,8 @@ pub fn Comparison.growth(self, page: Size) -> Growth {
       and if stayed { @had(page, earlier) }
   }
 
-  prove @before.graph.bytes_where(earlier => @had(page, earlier))
-    == marked_bytes(@before, has_stayed)
-      + @before.graph.bytes_where(earlier => @is_gone(page, earlier))
+  prove @bytes_before(page, earlier => @had(page, earlier))
+    == @marked_bytes(page, has_stayed) + @bytes_before(page, earlier => @is_gone(page, earlier))
 
   var dropped = List<Size>()
   for earlier, stayed in has_stayed {
@@ -221,7 +239,11 @@ pub fn Comparison.growth(self, page: Size) -> Growth {
     new_bytes,
     resizes: resizes.sorted_by(resize => -resize.change),
     dropped,
-    dropped_bytes: dropped.sum(earlier => @before.bytes(earlier)),
+    dropped_bytes: if was is some(then) {
+      dropped.sum(earlier => @before.bytes(then.page, earlier))
+    } else {
+      0
+    },
     is_new_page: was is none,
   }
 }

@@ -1,8 +1,10 @@
 // Who imports whom, and what a page downloads as a result.
+import ./sizes { Sizes }
+
 part proofs/imports
 
 // A module, or a page. A page is a node of no bytes that imports its entry modules.
-pub data Node { name: Text, bytes: Size, imports: List<Size> }
+pub data Node { name: Text, sizes: Sizes, imports: List<Size> }
 
 // The node `from` imports the node `to`, on however many lines.
 pub data Import { from: Size, to: Size }
@@ -74,9 +76,13 @@ pub spec fn ImportGraph.is_way_in(self, page: Int, from: Int, to: Int) -> Bool {
   @links(from, to, none) and @reaches_around(page, from, to)
 }
 
-// The bytes of the nodes that pass the test, each counted once.
-pub spec fn ImportGraph.bytes_where(self, counts: fn(Int) -> Bool) -> Int {
-  range_list(0, @nodes.size).sum(node => if counts(node) { @nodes[node].bytes } else { 0 })
+pub spec fn ImportGraph.size_on(self, page: Int, node: Int) -> Int {
+  if 0 <= node < @nodes.size { @nodes[node].sizes.of_page(page) } else { 0 }
+}
+
+// The bytes that the nodes which pass the test have on this page, each counted once.
+pub spec fn ImportGraph.bytes_where(self, page: Int, counts: fn(Int) -> Bool) -> Int {
+  range_list(0, @nodes.size).sum(node => if counts(node) { @size_on(page, node) } else { 0 })
 }
 
 // ## Following the imports
@@ -144,12 +150,12 @@ pub fn ImportGraph.page_bytes(self, page: Size) -> Int {
 
   // Each module that the page reaches counts once, and no other counts.
   claim result == range_list(0, @nodes.size)
-    .sum(node => if @reaches(page, node, none) { @nodes[node].bytes } else { 0 })
+    .sum(node => if @reaches(page, node, none) { @size_on(page, node) } else { 0 })
 
   download = @download(page)
   var bytes = 0
   for node in 0..@nodes.size {
-    if download.has(node) { bytes += @nodes[node].bytes }
+    if download.has(node) { bytes += @nodes[node].sizes.on(page) }
   }
 
   bytes
@@ -164,19 +170,19 @@ pub fn ImportGraph.saving(self, page: Size, removed: Import) -> Saving {
   // These are exactly the modules that would become unreachable, and exactly their bytes.
   claim every node in 0..@nodes.size { result.modules.has(node) == @needs(page, node, removed) }
   claim result.bytes == range_list(0, @nodes.size)
-    .sum(node => if @needs(page, node, removed) { @nodes[node].bytes } else { 0 })
+    .sum(node => if @needs(page, node, removed) { @size_on(page, node) } else { 0 })
 
   // Whoever deletes the import gets what they were promised: the page shrinks by just that much.
   claim @page_bytes(page) - result.bytes
     == range_list(0, @nodes.size)
-      .sum(node => if @reaches(page, node, removed) { @nodes[node].bytes } else { 0 })
+      .sum(node => if @reaches(page, node, removed) { @size_on(page, node) } else { 0 })
 
   before = @download(page)
   after = @download(page, removed)
   var saving = Saving { bytes: 0, modules: [] }
   for node in 0..@nodes.size {
     if before.has(node) and not after.has(node) {
-      saving.bytes += @nodes[node].bytes
+      saving.bytes += @nodes[node].sizes.on(page)
       saving.modules.push(node)
     }
   }

@@ -30,6 +30,21 @@ test "a saving is what the model loses when the import is deleted" (edges: List<
   }
 }
 
+test "a page's size and its savings use the sizes on that page" {
+  var library = Sizes.everywhere(700)
+  library.set_from(1, 300)
+  graph = ImportGraph.new([
+    Node { name: "/a", sizes: Sizes.everywhere(0), imports: [2] },
+    Node { name: "/b", sizes: Sizes.everywhere(0), imports: [2] },
+    Node { name: "library", sizes: library, imports: [] },
+  ])
+
+  for page, bytes in [700, 300] {
+    expect graph.page_bytes(page) == bytes
+    expect graph.saving(page, Import { from: page, to: 2 }).bytes == bytes
+  }
+}
+
 test "a chain takes the shortest way that's left" {
   graph = graph_of([(0, 1), (1, 2), (2, 3), (3, 4), (1, 4)])
   expect graph.chain(0, 4) is some([0, 1, 4])

@@ -1,6 +1,7 @@
 // Small graphs for generated tests, and a slow, plain model of what a page reaches.
 import json
 import ./imports { ImportGraph, Node }
+import ./sizes { Sizes }
 
 // With so few nodes, generated imports often make diamonds and cycles. Node 0 is the page.
 pub const node_count = 7
@@ -16,7 +17,7 @@ pub fn bytes_of(node: Int) -> Size {
 pub fn graph_of(edges: [Edge]) -> ImportGraph {
   ImportGraph.new(List.filled_by(node_count, node => Node {
     name: "m{node}",
-    bytes: bytes_of(node),
+    sizes: Sizes.everywhere(bytes_of(node)),
     imports: edges.filter(edge => edge.0 == node).map(edge => Size(edge.1)),
   }))
 }

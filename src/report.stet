@@ -1,6 +1,7 @@
 // Reads a build report, and refuses one that isn't whole.
 import json { Json }
 import ./imports { ImportGraph, Node }
+import ./sizes { Sizes }
 
 data Report is Json { pages: List<ListedPage>, modules: List<ListedModule> }
 data ListedPage { name: Text, entries: List<Text>, budget: Size? }
@@ -10,7 +11,7 @@ data ListedModule { name: Text, bytes: Size, imports: List<Text> }
 pub type Build { pub readonly graph: ImportGraph, pub readonly budgets: List<Size?> }
   claim 1 <= @budgets.size <= @graph.nodes.size
   // A page has no bytes of its own, and nothing imports one.
-  claim every page in 0..@budgets.size { @graph.nodes[page].bytes == 0 }
+  claim every page in 0..@budgets.size { @graph.size_on(page, page) == 0 }
   claim every node in @graph.nodes {
     every target in node.imports { target >= @budgets.size }
   }
@@ -25,7 +26,7 @@ pub fn Build.page_count(self) -> Size { @budgets.size }
 
 pub fn Build.name(self, node: Size) -> Str { @graph.nodes[node].name }
 
-pub fn Build.bytes(self, node: Size) -> Size { @graph.nodes[node].bytes }
+pub fn Build.bytes(self, page: Size, node: Size) -> Size { @graph.nodes[node].sizes.on(page) }
 
 pub fn Build.find_page(self, name: Str) -> Size? {
   @graph.nodes[..@page_count()].find_where(page => page.name == name)
@@ -102,10 +103,11 @@ fn Build.of(report: Report) -> Build {
   Build { graph: ImportGraph.new(nodes), budgets: report.pages.map(page => page.budget) }
 }
 
-// Whether the node has this name and size, and imports the modules of these names and no others.
+// Whether the node has this name, has this size on every page, and imports the modules of these
+// names and no others.
 spec fn Report.describes(self, node: Node, name: Str, bytes: Int, imported: [Text]) -> Bool {
   node.name == name
-    and node.bytes == bytes
+    and (every page: Int { node.sizes.of_page(page) == bytes })
     and (every target in node.imports {
       @modules.get(target - @pages.size) is some(listed) and imported.has(listed.name)
     })
@@ -152,7 +154,7 @@ fn Report.node(self, name: Str, bytes: Size, imported: [Text], ids: Map<Text, Si
   proved require @is_numbered_by(ids)
   claim if succeeds { @describes(result, name, bytes, imported) }
 
-  Node { name, bytes, imports: resolve(name, imported, ids) }
+  Node { name, sizes: Sizes.everywhere(bytes), imports: resolve(name, imported, ids) }
 }
 
 fn resolve(importer: Str, names: [Text], ids: Map<Text, Size>) -> List<Size> {

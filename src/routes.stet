@@ -17,7 +17,7 @@ pub type Routes {
 
 pub spec fn Routes.graph(self) -> ImportGraph { @dominators.walk.graph }
 
-pub spec fn Routes.page(self) -> Size { @dominators.walk.page }
+pub fn Routes.page(self) -> Size { @dominators.walk.page }
 
 pub fn Routes.of(modules: ImportGraph, page: Size) -> Routes {
   require page < modules.nodes.size
@@ -62,7 +62,7 @@ pub spec fn is_rising(numbers: [Size]) -> Bool {
 
 pub fn Routes.saving(self, removed: Import) -> Int {
   // This is exactly the bytes that would become unreachable without the import.
-  claim result == @graph().bytes_where(node => @graph().needs(@page(), node, removed))
+  claim result == @graph().bytes_where(@page(), node => @graph().needs(@page(), node, removed))
 
   importers = @importers(removed.to)
   if importers is [only] and only == removed.from {

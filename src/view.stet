@@ -174,7 +174,7 @@ fn selected_detail(analysis: Analysis, builds: Str) {
     "{builds} {open.page} {open.listing} {analysis.selected_row}",
     () => ui.row(height: height, () => {
       size = analysis.pages.value[open.page].size
-      detail_view.show(detail, analysis.comparison, size, analysis.is_zoomed)
+      detail_view.show(detail, analysis.comparison, open.page, size, analysis.is_zoomed)
     }),
   )
 }

@@ -214,9 +214,9 @@ spec fn is_counted(walk: Walk, upper: Int, count: Int, node: Int) -> Bool {
 
 proof fn sum_by_rank(walk: Walk, bytes: [Int], upper: Int, count: Int) {
   require 0 <= count <= walk.nodes.size, bytes.size == walk.nodes.size
-  require every rank, node in walk.nodes { bytes[rank] == walk.graph.nodes[node].bytes }
+  require every rank, node in walk.nodes { bytes[rank] == walk.graph.size_on(walk.page, node) }
   claim range_list(0, count).sum(rank => if dominates(walk, upper, rank) { bytes[rank] } else { 0 })
-    == walk.graph.bytes_where(node => is_counted(walk, upper, count, node))
+    == walk.graph.bytes_where(walk.page, node => is_counted(walk, upper, count, node))
   decreases count
 
   if count > 0 {
@@ -224,9 +224,13 @@ proof fn sum_by_rank(walk: Walk, bytes: [Int], upper: Int, count: Int) {
     sum_differs_at(
       range_list(0, walk.graph.nodes.size),
       walk.nodes[count - 1],
-      node => if is_counted(walk, upper, count, node) { walk.graph.nodes[node].bytes } else { 0 },
+      node => if is_counted(walk, upper, count, node) {
+        walk.graph.size_on(walk.page, node)
+      } else {
+        0
+      },
       node => if is_counted(walk, upper, count - 1, node) {
-        walk.graph.nodes[node].bytes
+        walk.graph.size_on(walk.page, node)
       } else {
         0
       },
@@ -236,7 +240,7 @@ proof fn sum_by_rank(walk: Walk, bytes: [Int], upper: Int, count: Int) {
 
 proof fn totals_are_dominated_bytes(walk: Walk, tree: Tree, bytes: [Int], upper: Int) {
   require is_dominator_tree(walk, tree), 0 <= upper < walk.nodes.size, bytes.size == walk.nodes.size
-  require every rank, node in walk.nodes { bytes[rank] == walk.graph.nodes[node].bytes }
+  require every rank, node in walk.nodes { bytes[rank] == walk.graph.size_on(walk.page, node) }
   claim range_list(0, bytes.size)
       .sum(lower => if tree.is_above(upper, lower) { bytes[lower] } else { 0 })
     == dominated_bytes(walk, walk.nodes[upper])

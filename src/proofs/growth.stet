@@ -19,14 +19,16 @@ spec fn lists_first_nodes(ids: Map<(Bool, Text), Size>, build: Build, count: Int
     }
 }
 
-spec fn marked_bytes(build: Build, marks: [Bool]) -> Int {
-  build.graph.bytes_where(node => marks.get(node) == true)
+spec fn Comparison.marked_bytes(self, page: Int, marks: [Bool]) -> Int {
+  @bytes_before(page, earlier => marks.get(earlier) == true)
 }
 
-proof fn one_more_mark(build: Build, marks: [Bool], node: Int) {
-  require 0 <= node < marks.size, marks.size == build.graph.nodes.size, not marks[node]
-  claim marked_bytes(build, marks.with_item_at(node, true))
-    == marked_bytes(build, marks) + build.graph.nodes[node].bytes
+proof fn one_more_mark(comparison: Comparison, page: Int, marks: [Bool], earlier: Int) {
+  require 0 <= earlier < marks.size,
+    marks.size == comparison.before.graph.nodes.size,
+    not marks[earlier]
+  claim comparison.marked_bytes(page, marks.with_item_at(earlier, true))
+    == comparison.marked_bytes(page, marks) + comparison.size_before(page, earlier)
 }
 
 // If old code imported a module before, the page had that module too.

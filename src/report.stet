@@ -1,7 +1,9 @@
 // Reads a build report, and refuses one that isn't whole.
-import json { Json }
+import json { Json, RawJson }
 import ./imports { ImportGraph, Node }
 import ./sizes { Sizes }
+
+part metafile
 
 data Report is Json { pages: List<ListedPage>, modules: List<ListedModule> }
 data ListedPage { name: Text, entries: List<Text>, budget: Size? }
@@ -38,6 +40,8 @@ pub type Problem =
   | no_pages
   | listed_twice(Text)
   | unlisted(importer: Text, name: Text)
+  | unlisted_part(output: Text, name: Text)
+  | overfull(output: Text)
   | too_many_bytes
 
 // What's wrong comes before any name, since the screen cuts a long message short.
@@ -48,20 +52,32 @@ pub fn Problem.message(self) -> Text {
     :no_pages => "it lists no pages"
     :listed_twice(name) => "it repeats {name}"
     :unlisted(importer, name) => "it doesn't list {name}, which {importer} imports"
+    :unlisted_part(output, name) => "it doesn't list {name}, which {output} names"
+    :overfull(output) => "the modules add up to more than the bytes of {output}"
     :too_many_bytes => "its sizes add up to more than can be counted"
   }
 }
 
-// Everything is sorted, so that a bundler which lists the same modules in another order gives an
-// equal Build.
 pub fn parse(contents: [u8]) -> Build {
-  var report = json.decode<Report>(contents) catch e {
-    fail if e.cause is :not_json { Problem.not_json } else { Problem.wrong_shape("{e}") }
+  report = decode<Report>(contents) catch problem {
+    if problem is :not_json or not is_metafile(contents) { fail problem }
+    return Build.of_metafile(decode<Metafile>(contents))
   }
 
-  report.pages.sort_by(page => page.name[..])
-  report.modules.sort_by(listed => listed.name[..])
-  Build.of(report)
+  Build.of(report.sorted())
+}
+
+fn decode<T: Json + Owned>(contents: [u8]) -> T {
+  json.decode<T>(contents) catch e {
+    fail if e.cause is :not_json { Problem.not_json } else { Problem.wrong_shape("{e}") }
+  }
+}
+
+// A bundler that lists the same modules in another order then gives an equal Build.
+fn Report.sorted(take self) -> Report {
+  @pages.sort_by(page => page.name[..])
+  @modules.sort_by(listed => listed.name[..])
+  self
 }
 
 fn Build.of(report: Report) -> Build {

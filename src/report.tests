@@ -1,3 +1,5 @@
+import ./bundles { Bundle, store, store_json }
+
 const sample = `
   {
     "bundler": "any other field is skipped",
@@ -59,4 +61,121 @@ test "a size that's negative, a fraction or too large to add up is refused" {
   expect refusal(sample.replace("4000", "1.5")).contains("modules[3].bytes")
   expect refusal(sample.replace("5000", "-1")).contains("pages[0].budget")
   expect parse(sample.replace("4000", "{1 << 56}")) fails :too_many_bytes
+}
+
+// ## Metafiles
+
+// Each module on the page, with its size there.
+fn modules_on(bundle: Bundle, page_name: Str) -> List<Text> {
+  build = parse(bundle.report())
+  page = build.find_page(page_name) else return []
+  download = build.graph.download(page)
+  var modules = List<Text>()
+  for node in build.page_count()..build.graph.nodes.size {
+    if download.has(node) { modules.push("{build.name(node)} {build.bytes(page, node)}") }
+  }
+
+  modules
+}
+
+fn bundle_refusal(bundle: Bundle) -> Text { refusal(json.encode(bundle)) }
+
+test "a metafile's pages have their styles and chunks, but no lazy code, images or source maps" {
+  expect parse(store_json).page_count() == 2 and parse(store_json) == parse(store().report())
+  expect modules_on(store(), "src/home.js")
+    == ["src/home.css 3000", "src/home.js 2000", "src/logo.png 0", "src/shell.js 50000"]
+  expect modules_on(store(), "src/pay.js") == ["src/pay.js 4000", "src/shell.js 50000"]
+}
+
+test "a module's size is its own on each page, and is the sum over that page's files" {
+  var bundle = bundles.two_users()
+  bundle.outputs["out/b.js"].css_bundle = "out/b.css"
+  bundle.hold("out/b.css", "lib/wait.js", 4)
+  expect modules_on(bundle, "a.js")
+    == ["a.js 100", "lib/index.js 0", "lib/merge.js 0", "lib/wait.js 700"]
+  expect modules_on(bundle, "b.js")
+    == ["b.js 100", "lib/index.js 0", "lib/merge.js 9000", "lib/wait.js 304"]
+}
+
+test "each module with bytes that the entry doesn't reach is one more entry" {
+  var bundle = store()
+  bundle.list("shim", ["helper", "unused"])
+  for (name, bytes) in [("helper", 5), ("unused", 0), ("stray", 0)] {
+    bundle.list(name)
+    bundle.hold("out/pay.js", name, bytes)
+  }
+
+  bundle.hold("out/pay.js", "shim", 600)
+  build = parse(bundle.report())
+  expect build.graph.nodes[1].imports.map(node => build.name(node))
+    == ["helper", "shim", "src/pay.js"]
+  expect modules_on(bundle, "src/pay.js")
+    == ["helper 5", "shim 600", "src/pay.js 4000", "src/shell.js 50000", "unused 0"]
+}
+
+test "an entry that's also loaded lazily isn't a page, unless that import is external" {
+  var bundle = store()
+  external = each(false, true)
+  bundle.outputs["out/home.js"].imports.push(bundles.Link {
+    path: "out/pay.js",
+    kind: "dynamic-import",
+    external,
+  })
+
+  expect modules_on(bundle, "src/pay.js").is_empty() != external
+}
+
+test "only a report with inputs and outputs, and no pages, is a metafile" {
+  expect parse(sample.replace(`"bundler"`, `"inputs": {}, "outputs": {}, "bundler"`))
+    == parse(sample)
+  expect parse(store_json.replace(`}, "outputs"`, `}, "modules": 3, "outputs"`))
+    == parse(store_json)
+  expect refusal(`{"inputs": {}}`) == `"pages": is needed`
+  expect refusal(`{"inputs": {}, "outputs": {}, "pages": null}`).contains("pages")
+  expect refusal(`{"inputs": {}, "outputs": {}}`) == "it lists no pages"
+}
+
+test "a metafile that's cut off at any byte is refused" {
+  for size in 0..store_json.trim().size { expect parse(store_json[..size]) fails :not_json }
+}
+
+test "a metafile that names an input or an output that it doesn't list is refused" {
+  for name in store().inputs.keys()
+      + ["out/chunk.js", "out/home.css", "out/logo.png", "out/chart.js"] {
+    var bundle = store()
+    _ = bundle.inputs.swap_remove(name)
+    _ = bundle.outputs.swap_remove(name)
+    expect bundle_refusal(bundle).starts_with("it doesn't list {name}, which out/")
+  }
+
+  var bundle = store()
+  bundle.list("src/unused.js", ["gone.js"])
+  expect bundle_refusal(bundle) == "it doesn't list gone.js, which src/unused.js imports"
+}
+
+test "a metafile with two pages of one name, or a module twice, is refused" {
+  var bundle = store()
+  bundle.outputs["out/pay.js"].entry_point = "src/home.js"
+  expect bundle_refusal(bundle) == "it repeats src/home.js"
+
+  twice = store_json.replace(`"src/logo.png": {"bytes": 7,`, `"src/shell.js": {"bytes": 7,`)
+  expect refusal(twice.utf8_lossy()).ends_with("appears twice")
+}
+
+test "an output can be full of modules, but no more than full" {
+  var bundle = store()
+  bundle.outputs["out/chart.js"].bytes = 81_000
+  expect bundle_refusal(bundle) == "accepted"
+  bundle.outputs["out/chart.js"].bytes = 80_999
+  expect bundle_refusal(bundle) == "the modules add up to more than the bytes of out/chart.js"
+}
+
+test "a metafile's sizes can't be negative or too large to add up, but an input's isn't read" {
+  var bundle = store()
+  bundle.inputs["src/shell.js"].bytes = -1
+  expect parse(bundle.report()) == parse(store_json)
+  bundle.hold("out/chunk.js", "src/shell.js", -1)
+  expect bundle_refusal(bundle).contains("bytesInOutput")
+  bundle.hold("out/chunk.js", "src/shell.js", (1 << 56) - 200)
+  expect parse(bundle.report()) fails :too_many_bytes
 }

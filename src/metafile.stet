@@ -1,0 +1,166 @@
+// Reads esbuild's metafile.
+//
+// It's taken as two reports with the same pages. In one they import its inputs, and in the other
+// its outputs, which are the files that they download. A module's size comes from those files.
+part of report
+
+data Metafile is Json { inputs: Map<Text, Input>, outputs: Map<Text, Output> }
+data Input { imports: List<Link> }
+data Link { path: Text, kind: Text, external: Bool = false }
+
+data Output {
+  bytes: Size,
+  entry_point: Text?,
+  css_bundle: Text?,
+  imports: List<Link>,
+  inputs: Map<Text, Contribution>,
+}
+
+data Contribution { bytes_in_output: Size }
+
+Output is Json { casing = :camel }
+Contribution is Json { casing = :camel }
+
+// The members that tell the two formats apart.
+data Outline is Json { pages: RawJson?, inputs: RawJson?, outputs: RawJson? }
+
+fn is_metafile(contents: [u8]) -> Bool {
+  outline = json.decode<Outline>(contents) catch _ { return false }
+  outline.pages is none and outline.inputs is not none and outline.outputs is not none
+}
+
+fn Build.of_metafile(metafile: Metafile) -> Build {
+  for name, output in metafile.outputs { metafile.check_output(name, output) }
+
+  lazy = metafile.lazy_outputs()
+  files = Build.of(metafile.file_report(lazy))
+  unsized = Build.of(metafile.module_report(lazy))
+  unsized.with_sizes(files, metafile.shares(files, unsized))
+}
+
+fn Metafile.check_output(self, name: Str, output: Output) {
+  for link in output.imports {
+    if not link.external and not @outputs.has(link.path) { fail Problem.unlisted(name, link.path) }
+  }
+
+  if output.css_bundle is some(path) and not @outputs.has(path) {
+    fail Problem.unlisted_part(name, path)
+  }
+
+  if output.entry_point is some(path) and not @inputs.has(path) {
+    fail Problem.unlisted_part(name, path)
+  }
+
+  var room = output.bytes
+  for path, contribution in output.inputs {
+    if not @inputs.has(path) { fail Problem.unlisted_part(name, path) }
+    room = Size.of(room - contribution.bytes_in_output) else fail Problem.overfull(name)
+  }
+}
+
+// ## The two reports
+
+fn Link.is_dynamic(self) -> Bool { not @external and @kind == "dynamic-import" }
+
+fn Metafile.lazy_outputs(self) -> Set<Text> {
+  var lazy = Set<Text>()
+  for _, output in @outputs {
+    for link in output.imports {
+      if link.is_dynamic() { lazy.add(link.path) }
+    }
+  }
+
+  lazy
+}
+
+fn Metafile.file_report(self, lazy: Set<Text>) -> Report {
+  var report = Report { pages: [], modules: [] }
+  for name, output in @outputs {
+    loaded = output.imports.filter(link => not link.external and link.kind == "import-statement")
+    report.modules.push(ListedModule {
+      name,
+      bytes: output.bytes,
+      imports: loaded.map(link => link.path),
+    })
+
+    if output.entry_point is some(entry) and not lazy.has(name) {
+      entries: List<Text> = if output.css_bundle is some(styles) { [name, styles] } else { [name] }
+      report.pages.push(ListedPage { name: entry, entries, budget: none })
+    }
+  }
+
+  report.sorted()
+}
+
+// Its modules have no bytes yet.
+fn Metafile.module_report(self, lazy: Set<Text>) -> Report {
+  var report = Report { pages: [], modules: [] }, lazy_entries = Set<Text>()
+  for name, output in @outputs {
+    entry = output.entry_point else continue
+    if lazy.has(name) {
+      lazy_entries.add(entry)
+    } else {
+      report.pages.push(ListedPage { name: entry, entries: [entry], budget: none })
+    }
+  }
+
+  for name, input in @inputs {
+    counted = input.imports.filter(
+      link => not link.external and not (link.is_dynamic() and lazy_entries.has(link.path))
+    )
+    report.modules.push(ListedModule { name, bytes: 0, imports: counted.map(link => link.path) })
+  }
+
+  report.sorted()
+}
+
+// ## The sizes on each page
+
+// The bytes that a module has in one file.
+data Share { node: Size, bytes: Size }
+
+// For each node of `files`, the nodes of `modules` that it holds.
+fn Metafile.shares(self, files: Build, modules: Build) -> List<List<Share>> {
+  first = modules.page_count()
+  ids = number_names(modules.graph.nodes[first..].map(node => node.name[..]), first)
+  List.filled_by(files.graph.nodes.size, file => {
+    if file < files.page_count() { return [] }
+
+    output = @outputs.get(files.name(file)) else panic("each file is an output")
+    output.inputs.map((path, contribution) => Share {
+      node: ids.get(path) else panic("what an output holds is listed"),
+      bytes: contribution.bytes_in_output,
+    })
+  })
+}
+
+fn Build.with_sizes(self, files: Build, shares: [List<Share>]) -> Build {
+  var nodes = copy @graph.nodes
+  for page in 0..@page_count() {
+    sizes = sizes_in(files, page, shares, nodes.size)
+    for node, bytes in sizes { nodes[node].sizes.set_from(page, bytes) }
+
+    // Some code is bundled though nothing imports it, such as a shim that's injected.
+    reached = @graph.download(page)
+    for node, bytes in sizes {
+      if bytes > 0 and not reached.has(node) { nodes[page].imports.push(node) }
+    }
+
+    nodes[page].imports.sort()
+  }
+
+  Build { graph: ImportGraph.new(nodes), budgets: @budgets }
+}
+
+// The bytes that each node has in the page's files.
+fn sizes_in(files: Build, page: Size, shares: [List<Share>], node_count: Size) -> List<Size> {
+  var sizes = List<Size>.filled(node_count, 0)
+  download = files.graph.download(page)
+  for file, held in shares {
+    if not download.has(file) { continue }
+
+    for share in held { sizes[share.node] += share.bytes }
+  }
+
+  sizes
+}

@@ -29,6 +29,7 @@ fn Analysis.describe(self, finding: Finding) -> Text {
     }
     :resized(resize) => "{resize.change} in {build.name(resize.node)}"
     :dropped(bytes, count) => "{bytes} went with {count}"
+    :bundler(change) => "{change} by the bundler"
     :candidate(line, saving) => "{line_of(build, line)} saves {saving}"
   }
 }
@@ -80,7 +81,7 @@ fn Expected.check_detail(self, analysis: Analysis, finding: Finding) {
   row_line = match finding {
     :culprit(culprit) => line_of(build, culprit.line)
     :candidate(line, _) => line_of(build, line)
-    :resized(_) | :dropped(_, _) => none
+    :resized(_) | :dropped(_, _) | :bundler(_) => none
   }
 
   match analysis.detail else panic("a row has a detail") {
@@ -103,6 +104,7 @@ fn Expected.check_detail(self, analysis: Analysis, finding: Finding) {
       expect finding is :dropped(_, _)
       expect names_of(analysis.comparison.before, modules) == @before.modules_not_in(@after, @page)
     }
+    :bundler(_, _) => panic("only a metafile has any")
   }
 }
 

@@ -19,6 +19,7 @@ pub type Detail =
   | resized(chain: List<Step>, was: Int, now: Int)
   // These are nodes of the earlier build.
   | dropped(earlier_page: Size, modules: List<Size>)
+  | bundler(was: Int, now: Int)
 
 // ## What the claims mean by a true detail
 
@@ -80,7 +81,7 @@ spec fn Detail.explains_import(
       and graph.links(other, line.to, none)
       and graph.reaches(page, other, line)
       and every node in 0..graph.nodes.size { not graph.needs(page, node, line) }
-    :resized(_, _, _) | :dropped(_, _) => false
+    :resized(_, _, _) | :dropped(_, _) | :bundler(_, _) => false
   }
 }
 
@@ -99,6 +100,8 @@ pub spec fn Detail.explains(
       and build.graph.size_on(page, resize.node) == now
       and now - was == resize.change
     :dropped(_, _) => self is :dropped(_, modules) and is_permutation(modules, growth.dropped)
+    :bundler(change) =>
+      self is :bundler(was, now) and build.graph.size_on(page, page) == now and now - was == change
   }
 }
 
@@ -120,6 +123,10 @@ pub fn Detail.of(comparison: Comparison, page: Size, growth: Growth, finding: Fi
     :dropped(_, _) => {
       earlier_page = comparison.earlier_page(page) else panic("nothing has left a new page")
       :dropped(earlier_page, largest_first(comparison.before, earlier_page, growth.dropped))
+    }
+    :bundler(change) => {
+      now = build.bytes(page, page)
+      :bundler(now - change, now)
     }
   }
 }

@@ -21,7 +21,7 @@ test "each row's chain is real, and its saving and shared lump are the model's" 
     (chain, saving, shared) = match Detail.of(comparison, 0, growth, finding) {
       :only_way(chain, saving, _, lump) => (chain, saving, lump)
       :one_way_of_several(chain, _, lump) => (chain, 0, lump)
-      :resized(_, _, _) | :dropped(_, _) => panic("imports were only added")
+      :resized(_, _, _) | :dropped(_, _) | :bundler(_, _) => panic("imports were only added")
     }
 
     nodes = chain.map(step => number(step.name))

@@ -11,38 +11,23 @@ import ./words
 pub fn show(detail: Detail, comparison: Comparison, page: Size, size: PageSize, is_zoomed: Bool) {
   build = comparison.after
   match detail {
-    :only_way(chain, saving, modules, lump) => import_boxes(
-      build,
-      page,
-      chain,
-      lump,
-      is_zoomed,
-      () => {
+    :only_way(chain, saving, modules, lump) => {
+      import_boxes(build, page, chain, lump, is_zoomed, () => {
         smaller = PageSize { ..size, bytes: size.bytes - saving }
         count = modules.size.with_noun("module", "modules")
         ui.text("Saves {words.exact_size(saving)} in {count}.", style: Style { bold: true })
         ui.text("{words.allowance(size.allowance())} → {words.allowance(smaller.allowance())}")
         module_list(:outcome, build, page, modules)
-      },
-    )
-    :one_way_of_several(chain, other, lump) => import_boxes(
-      build,
-      page,
-      chain,
-      lump,
-      is_zoomed,
-      () => {
-        sentences(() => {
-          ui.text("Saves nothing by itself.", style: Style { bold: true })
-          ui.text("It would still come in through {build.name(other)}.")
-        })
-      },
-    )
-    :resized(chain, was, now) => beside_chain(chain, "Its own code", is_zoomed, () => {
-      sentences(
-        () => ui.text("It was {words.exact_size(was)}, and is now {words.exact_size(now)}.")
-      )
-    })
+      })
+    }
+    :one_way_of_several(chain, other, lump) => {
+      import_boxes(build, page, chain, lump, is_zoomed, () => sentences(() => {
+        ui.text("Saves nothing by itself.", style: Style { bold: true })
+        ui.text("It would still come in through {build.name(other)}.")
+      }))
+    }
+    :resized(chain, was, now) =>
+      beside_chain(chain, "Its own code", is_zoomed, () => { before_and_now(was, now) })
     :dropped(earlier_page, modules) => panel(
       :outcome,
       "No longer downloaded",
@@ -52,6 +37,9 @@ pub fn show(detail: Detail, comparison: Comparison, page: Size, size: PageSize, 
         module_list(:outcome, comparison.before, earlier_page, modules)
       },
     )
+    :bundler(was, now) => panel(:outcome, "The bundler's own code", :fill, is_zoomed, () => {
+      before_and_now(was, now)
+    })
   }
 }
 
@@ -105,6 +93,10 @@ fn chain_step(step: Step, is_first: Bool, is_last: Bool) {
 
 // A box with no list needs a control of its own, or Tab would pass it by.
 fn sentences(children: fn()) { ui.control(BoxId.outcome.name, _ => children()) }
+
+fn before_and_now(was: Int, now: Int) {
+  sentences(() => ui.text("It was {words.exact_size(was)}, and is now {words.exact_size(now)}."))
+}
 
 fn module_list(box: BoxId, build: Build, page: Size, modules: [Size]) {
   ui.scroll_list(box.name, modules.size, at => ui.row(gap: 1, () => {

@@ -13,6 +13,7 @@ pub type Finding =
   | culprit(Culprit)
   | resized(Resize)
   | dropped(bytes: Int, count: Size)
+  | bundler(change: Int)
   // An import that's listed for what it would save, whether or not it's new.
   | candidate(line: Import, saving: Int)
 
@@ -21,7 +22,7 @@ pub spec fn Finding.line(self) -> Import? {
   match self {
     :culprit(culprit) => culprit.line
     :candidate(line, _) => line
-    :resized(_) | :dropped(_, _) => none
+    :resized(_) | :dropped(_, _) | :bundler(_) => none
   }
 }
 
@@ -35,7 +36,7 @@ pub spec fn Finding.is_true_of(self, code: NewCode) -> Bool {
       })
       and (culprit.added is none or culprit.added == culprit.lump.bytes)
     :candidate(line, saving) => is_exact_saving(code, line, saving)
-    :resized(_) | :dropped(_, _) => true
+    :resized(_) | :dropped(_, _) | :bundler(_) => true
   }
 }
 
@@ -90,6 +91,8 @@ pub fn changes(build: Build, page: Size, growth: Growth) -> Rows {
   if not growth.dropped.is_empty() {
     others.push(:dropped(growth.dropped_bytes, growth.dropped.size))
   }
+
+  if growth.bundler_change != 0 { others.push(:bundler(growth.bundler_change)) }
 
   Rows {
     subject: proof_only(NewCode { graph: build.graph, page, is_new: growth.is_new }),

@@ -16,15 +16,17 @@ pub data Growth {
   // The modules that have left the page, as nodes of the earlier build.
   dropped: List<Size>,
   dropped_bytes: Int,
+  // The change in the bundler's own code.
+  bundler_change: Int,
   is_new_page: Bool,
 }
 
 pub fn Growth.is_empty(self) -> Bool {
-  not @is_new.has(true) and @resizes.is_empty() and @dropped.is_empty()
+  not @is_new.has(true) and @resizes.is_empty() and @dropped.is_empty() and @bundler_change == 0
 }
 
 pub fn Growth.change(self) -> Int {
-  @new_bytes + @resizes.sum(resize => resize.change) - @dropped_bytes
+  @new_bytes + @resizes.sum(resize => resize.change) - @dropped_bytes + @bundler_change
 }
 
 // Two builds, whose pages and modules are matched by name.
@@ -91,6 +93,15 @@ pub spec fn Comparison.bytes_before(self, page: Int, counts: fn(Int) -> Bool) ->
     .sum(earlier => if counts(earlier) { @size_before(page, earlier) } else { 0 })
 }
 
+// The bytes of the bundler's own code that the page had.
+pub spec fn Comparison.bundler_before(self, page: Int) -> Int {
+  if @earlier_nodes.get(page) is some(some(earlier_page)) {
+    @size_before(page, earlier_page)
+  } else {
+    0
+  }
+}
+
 // Whether these are the same module, and it's on the page in both builds.
 pub spec fn Comparison.is_kept(self, page: Int, node: Int, earlier: Int) -> Bool {
   are_same(@after, node, @before, earlier)
@@ -111,17 +122,19 @@ pub spec fn Comparison.is_gone(self, page: Int, earlier: Int) -> Bool {
 
 // Whether the module was kept, and its size changed by just this much.
 pub spec fn Comparison.is_resized(self, page: Int, node: Int, change: Int) -> Bool {
-  change != 0 and any earlier in 0..@before.graph.nodes.size {
+  node != page and change != 0 and any earlier in 0..@before.graph.nodes.size {
     @is_kept(page, node, earlier)
       and change == @after.graph.size_on(page, node) - @size_before(page, earlier)
   }
 }
 
-// Whether each of the first `count` nodes is listed once, if it was kept and its size changed.
+// Whether each module among the first `count` nodes is listed once, if it was kept and its size
+// changed.
 spec fn Comparison.lists_each_resize(self, page: Int, resizes: [Resize], count: Int) -> Bool {
   every node in 0..count {
     every earlier in 0..@before.graph.nodes.size {
-      if @is_kept(page, node, earlier)
+      if node != page
+          and @is_kept(page, node, earlier)
           and @after.graph.size_on(page, node) != @size_before(page, earlier) {
         resizes.count(resize => resize.node == node) == 1
       }
@@ -167,6 +180,8 @@ pub fn Comparison.growth(self, page: Size) -> Growth {
     == range_list(0, @before.graph.nodes.size).filter(earlier => @is_gone(page, earlier))
   claim result.dropped_bytes == @bytes_before(page, earlier => @is_gone(page, earlier))
 
+  claim result.bundler_change == @after.graph.size_on(page, page) - @bundler_before(page)
+
   // Every byte by which the page changed is explained, and none twice.
   claim result.change()
     == @after.graph.page_bytes(page) - @bytes_before(page, earlier => @had(page, earlier))
@@ -181,7 +196,7 @@ pub fn Comparison.growth(self, page: Size) -> Growth {
   }
 
   var is_new = List.filled(@earlier_nodes.size, false), new_bytes = 0, resizes = List<Resize>()
-  var has_stayed = List.filled(@before.graph.nodes.size, false)
+  var has_stayed = List.filled(@before.graph.nodes.size, false), bundler_change = 0
   for node, earlier_node in @earlier_nodes {
     invariant is_new.size == @earlier_nodes.size and has_stayed.size == @before.graph.nodes.size
     invariant every at, flag in is_new { flag == (at < node and @is_new(page, at)) }
@@ -196,9 +211,14 @@ pub fn Comparison.growth(self, page: Size) -> Growth {
     }
 
     invariant @lists_each_resize(page, resizes, node)
+    invariant bundler_change
+      == if page < node { @after.graph.size_on(page, page) - @bundler_before(page) } else { 0 }
 
     // The nodes so far have the bytes of those that stayed, and whatever was added.
-    invariant new_bytes + resizes.sum(resize => resize.change) + @marked_bytes(page, has_stayed)
+    invariant new_bytes
+        + bundler_change
+        + resizes.sum(resize => resize.change)
+        + @marked_bytes(page, has_stayed)
       == range_list(0, node).sum(at => if @after.graph.reaches(page, at, none) {
         @after.graph.size_on(page, at)
       } else {
@@ -212,8 +232,14 @@ pub fn Comparison.growth(self, page: Size) -> Growth {
       proof one_more_mark(self, page, has_stayed, earlier)
       has_stayed[earlier] = true
       change = @after.bytes(page, node) - @before.bytes(then.page, earlier)
-      if change != 0 { resizes.push(Resize { node, change }) }
-    } else if node != page {
+      if node == page {
+        bundler_change = change
+      } else if change != 0 {
+        resizes.push(Resize { node, change })
+      }
+    } else if node == page {
+      bundler_change = @after.bytes(page, node)
+    } else {
       is_new[node] = true
       new_bytes += @after.bytes(page, node)
     }
@@ -244,6 +270,7 @@ pub fn Comparison.growth(self, page: Size) -> Growth {
     } else {
       0
     },
+    bundler_change,
     is_new_page: was is none,
   }
 }

@@ -3,7 +3,7 @@ import ./sizes { Sizes }
 
 part proofs/imports
 
-// A module, or a page. A page is a node of no bytes that imports its entry modules.
+// A module, or a page. A page imports its entry modules, and its bytes are the bundler's own code.
 pub data Node { name: Text, sizes: Sizes, imports: List<Size> }
 
 // The node `from` imports the node `to`, on however many lines.

@@ -152,7 +152,7 @@ fn Build.with_sizes(self, files: Build, shares: [List<Share>]) -> Build {
   Build { graph: ImportGraph.new(nodes), budgets: @budgets }
 }
 
-// The bytes that each node has in the page's files.
+// The bytes that each node has in the page's files. The page's own are what its modules leave over.
 fn sizes_in(files: Build, page: Size, shares: [List<Share>], node_count: Size) -> List<Size> {
   var sizes = List<Size>.filled(node_count, 0)
   download = files.graph.download(page)
@@ -162,5 +162,6 @@ fn sizes_in(files: Build, page: Size, shares: [List<Share>], node_count: Size) -
     for share in held { sizes[share.node] += share.bytes }
   }
 
+  sizes[page] = files.graph.page_bytes(page) - sizes.sum()
   sizes
 }

@@ -12,8 +12,7 @@ data ListedModule { name: Text, bytes: Size, imports: List<Text> }
 // A complete report. Its pages are the graph's first nodes, and its modules are the rest.
 pub type Build { pub readonly graph: ImportGraph, pub readonly budgets: List<Size?> }
   claim 1 <= @budgets.size <= @graph.nodes.size
-  // A page has no bytes of its own, and nothing imports one.
-  claim every page in 0..@budgets.size { @graph.size_on(page, page) == 0 }
+  // Nothing imports a page.
   claim every node in @graph.nodes {
     every target in node.imports { target >= @budgets.size }
   }

@@ -200,6 +200,10 @@ fn finding_cells(build: Build, finding: Finding) {
       change_label(-bytes)
       ui.label("{count.with_noun("module", "modules")} left the page")
     }
+    :bundler(change) => {
+      change_label(change)
+      ui.label("the bundler's own code")
+    }
   }
 }
 

@@ -1,6 +1,7 @@
 // A Session runs the view with no terminal.
 import json
 import random
+import ./bundles { Bundle, Link, Output, store, store_json }
 import ./model { Edge, report_of }
 import ./names as awkward_names
 import ./sites
@@ -233,7 +234,7 @@ test "whatever is pressed or rebuilt, the row and the box below it agree" (actio
     promised = match analysis.open.rows.get(analysis.selected_row) else continue {
       :culprit(culprit) => culprit.saving
       :candidate(_, saving) => saving
-      :resized(_) | :dropped(_, _) => 0
+      :resized(_) | :dropped(_, _) | :bundler(_) => 0
     }
 
     expect promised == if analysis.detail is some(:only_way(_, saving, _, _)) { saving } else { 0 }
@@ -980,5 +981,124 @@ test "pages look alike only if they differ where a name has to be cut" (seed: u6
     expect names_shown(pages, columns) == pages.map(name => {
       if length <= room { name } else { "{name.first_bytes(start)}…{name.last_bytes(tail)}" }
     })
+  }
+}
+
+// ## Metafiles
+
+fn Screen.bundling(builds: [Bundle]) -> Screen {
+  var screen = Screen.new(120, 40)
+  for bundle in builds { screen.rebuild(bundle.report()) }
+  screen
+}
+
+test "a metafile's pages have the bytes of their files, and the bundler's are in no saving" {
+  var screen = Screen.new(120, 40)
+  screen.rebuild(store_json)
+  shown = screen.press()
+  expect pages_shown(shown).size == 2
+  expect has_line(shown, ["▸ src/home.js", "55.3 kB", "194.7 kB left"])
+  expect has_line(shown, ["src/pay.js", "54.3 kB"])
+  expect has_line(shown, ["▸ src/home.js → src/home.js"])
+  expect shown.contains("Saves 55,000 bytes in 4 modules.")
+
+  styles = screen.press("\t{down}{down}")
+  expect has_line(styles, ["▸ src/home.js → src/home.css"])
+  expect styles.contains("Saves 3,000 bytes in 2 modules.")
+  expect rows_shown(screen.press("{shift_tab}{down}"))
+    == ["src/pay.js → src/pay.js saves 54.0 kB", "src/pay.js → src/shell.js saves 50.0 kB"]
+}
+
+// `kind` is that of the import in the inputs.
+fn with_eager_chart(kind: Str = "import-statement") -> Bundle {
+  var bundle = store()
+  bundle.inputs["src/pay.js"].imports[1].kind = kind
+  _ = bundle.outputs.swap_remove("out/chart.js")
+  _ = bundle.outputs["out/pay.js"].imports.pop()
+  bundle.hold("out/pay.js", "src/chart.js", 1000)
+  bundle.hold("out/pay.js", "node_modules/d3/d3.js", 80_000)
+  bundle.outputs["out/pay.js"].bytes = 85_200
+  bundle
+}
+
+test "code that stops being lazy is pinned on its import, and the bundler's change comes last" {
+  var screen =
+    Screen.bundling([store(), with_eager_chart(each("import-statement", "dynamic-import"))])
+  shown = screen.press()
+  expect has_line(shown, ["▸ src/pay.js", "135.4 kB", "+81.1 kB"])
+  expect rows_shown(shown)
+    == ["+81.0 kB src/pay.js → src/chart.js saves 81.0 kB", "+100 B the bundler's own code"]
+  expect box_lines(shown, "Without this import").first_items(2)
+    == ["Saves 81,000 bytes in 2 modules.", "114.6 kB left → 195.6 kB left"]
+
+  last = screen.press("\t{down}\t")
+  expect titles(last)[2..] == ["The bundler's own code"]
+  expect box_lines(last, "The bundler's") == ["It was 300 bytes, and is now 400 bytes."]
+  expect screen.session.focused_name() == "outcome"
+  expect titles(screen.press("z")) == ["The bundler's own code"]
+}
+
+test "what left a page has the sizes that it had there, and the bundler's row is after it" {
+  var without_home = store()
+  _ = without_home.outputs.swap_remove("out/home.js")
+  var screen = Screen.bundling([with_eager_chart(), without_home])
+  shown = screen.press()
+  expect rows_shown(shown) == ["-81.0 kB 2 modules left the page", "-100 B the bundler's own code"]
+  expect box_lines(shown, "No longer downloaded") == ["80.0 kB d3/d3.js", "1.0 kB src/chart.js"]
+}
+
+test "a new page had none of the bundler's code" {
+  var before = store()
+  _ = before.outputs.swap_remove("out/pay.js")
+  var screen = Screen.bundling([before, store()])
+  shown = screen.press("\t{down}")
+  expect shown.contains("src/pay.js is a new page of 54.3 kB")
+  expect rows_shown(shown)
+    == ["+54.0 kB src/pay.js → src/pay.js saves 54.0 kB", "+300 B the bundler's own code"]
+  expect shown.contains("It was 0 bytes, and is now 300 bytes.")
+}
+
+test "code that's imported both ways is pinned on the import that isn't lazy" {
+  var bundle = store()
+  bundle.list("src/sum.js", ["src/chart.js"])
+  bundle.inputs["src/pay.js"].imports.push(Link { path: "src/sum.js" })
+  bundle.hold("out/pay.js", "src/sum.js", 500)
+  bundle.hold("out/two.js", "src/chart.js", 1000)
+  bundle.hold("out/two.js", "node_modules/d3/d3.js", 80_000)
+  bundle.outputs["out/chart.js"] = Output { bytes: 100, entry_point: "src/chart.js" }
+  for file in ["out/pay.js", "out/chart.js"] {
+    bundle.outputs[file].imports.push(Link { path: "out/two.js" })
+  }
+
+  var screen = Screen.bundling([store(), bundle])
+  shown = screen.press()
+  expect has_line(shown, ["▸ src/pay.js", "135.8 kB"])
+  expect rows_shown(shown) == ["+81.5 kB src/pay.js → src/sum.js saves 81.5 kB"]
+  expect shown.contains("Saves 81,500 bytes in 3 modules.")
+}
+
+test "a module has its own size on each page, and bytes that it gains there are its own code" {
+  var bundle = bundles.two_users(), screen = Screen.bundling([bundle])
+  expect rows_shown(screen.press()).has("lib/index.js → lib/wait.js saves 700 B")
+  expect rows_shown(screen.press(down)).has("lib/index.js → lib/wait.js saves 300 B")
+
+  _ = screen.press(up)
+  bundle.hold("out/a.js", "lib/merge.js", 9000)
+  screen.rebuild(bundle.report())
+  shown = screen.press()
+  expect rows_shown(shown) == ["+9.0 kB lib/merge.js its own code"]
+  expect box_lines(shown, "Chain") == ["a.js", "→ a.js", "→ lib/index.js", "→ lib/merge.js"]
+  expect screen.press(down).contains("Every import of b.js")
+}
+
+test "code that nothing imports is pinned on each page that has it" {
+  var bundle = store()
+  bundle.list("src/shim.js")
+  bundle.hold("out/chunk.js", "src/shim.js", 600)
+  var screen = Screen.bundling([store(), bundle])
+  for (keys, page, size) in [("", "src/home.js", "55.9 kB"), (down, "src/pay.js", "54.9 kB")] {
+    shown = screen.press(keys)
+    expect has_line(shown, ["▸ {page}", size])
+    expect rows_shown(shown) == ["+600 B {page} → src/shim.js saves 600 B"]
   }
 }

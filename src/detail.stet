@@ -121,7 +121,7 @@ pub fn Detail.of(comparison: Comparison, page: Size, growth: Growth, finding: Fi
       :resized(chain_to(build, page, growth, resize.node), now - resize.change, now)
     }
     :dropped(_, _) => {
-      earlier_page = comparison.earlier_page(page) else panic("nothing has left a new page")
+      earlier_page = comparison.earlier_node(page) else panic("nothing has left a new page")
       :dropped(earlier_page, largest_first(comparison.before, earlier_page, growth.dropped))
     }
     :bundler(change) => {

@@ -57,8 +57,8 @@ pub fn Comparison.new(before: Frozen<Build>, after: Frozen<Build>) -> Comparison
   Comparison { before, after, earlier_nodes }
 }
 
-// The same page in the earlier build, unless it's new.
-pub fn Comparison.earlier_page(self, page: Size) -> Size? { @earlier_nodes[page] }
+// The page or the module of the same name in the earlier build, if that has one.
+pub fn Comparison.earlier_node(self, node: Size) -> Size? { @earlier_nodes[node] }
 
 // ## What the claims mean by "new", "kept" and "gone"
 

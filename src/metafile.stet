@@ -24,7 +24,7 @@ Contribution is Json { casing = :camel }
 // The members that tell the two formats apart.
 data Outline is Json { pages: RawJson?, inputs: RawJson?, outputs: RawJson? }
 
-fn is_metafile(contents: [u8]) -> Bool {
+fn has_metafile_outline(contents: [u8]) -> Bool {
   outline = json.decode<Outline>(contents) catch _ { return false }
   outline.pages is none and outline.inputs is not none and outline.outputs is not none
 }
@@ -149,7 +149,7 @@ fn Build.with_sizes(self, files: Build, shares: [List<Share>]) -> Build {
     nodes[page].imports.sort()
   }
 
-  Build { graph: ImportGraph.new(nodes), budgets: @budgets }
+  Build { graph: ImportGraph.new(nodes), budgets: @budgets, is_metafile: true }
 }
 
 // The bytes that each node has in the page's files. The page's own are what its modules leave over.

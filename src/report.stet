@@ -10,7 +10,11 @@ data ListedPage { name: Text, entries: List<Text>, budget: Size? }
 data ListedModule { name: Text, bytes: Size, imports: List<Text> }
 
 // A complete report. Its pages are the graph's first nodes, and its modules are the rest.
-pub type Build { pub readonly graph: ImportGraph, pub readonly budgets: List<Size?> }
+pub type Build {
+  pub readonly graph: ImportGraph,
+  pub readonly budgets: List<Size?>,
+  pub readonly is_metafile: Bool = false,
+}
   claim 1 <= @budgets.size <= @graph.nodes.size
   // Nothing imports a page.
   claim every node in @graph.nodes {
@@ -59,7 +63,7 @@ pub fn Problem.message(self) -> Text {
 
 pub fn parse(contents: [u8]) -> Build {
   report = decode<Report>(contents) catch problem {
-    if problem is :not_json or not is_metafile(contents) { fail problem }
+    if problem is :not_json or not has_metafile_outline(contents) { fail problem }
     return Build.of_metafile(decode<Metafile>(contents))
   }
 

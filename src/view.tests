@@ -1102,3 +1102,40 @@ test "code that nothing imports is pinned on each page that has it" {
     expect rows_shown(shown) == ["+600 B {page} → src/shim.js saves 600 B"]
   }
 }
+
+test "renamed outputs and more lazy code are no new build, and nor is a broken metafile" {
+  var screen = Screen.bundling([store()]), lazier = store()
+  first = screen.press()
+  lazier.hold("out/chart.js", "node_modules/d3/d3.js", 85_000)
+  screen.rebuild(lazier.report().replace("out/", "out/4f2a-"))
+  expect screen.press() == first and first.lines()[0].ends_with("build 1")
+
+  var no_chunk = store(), no_shell = store(), overfull = store()
+  _ = no_chunk.outputs.swap_remove("out/chunk.js")
+  _ = no_shell.inputs.swap_remove("src/shell.js")
+  overfull.outputs["out/chunk.js"].bytes = 49_999
+  for (contents, reason) in [
+    (copy store_json[..500], "it's half-written, or isn't JSON"),
+    (no_chunk.report(), "it doesn't list out/chunk.js, which out/home.js imports"),
+    (no_shell.report(), "it doesn't list src/shell.js, which out/chunk.js names"),
+    (overfull.report(), "the modules add up to more than the bytes of out/chunk.js"),
+  ] {
+    screen.rebuild(contents)
+    shown = screen.press()
+    expect shown.lines()[1] == "Keeping build 1. Can't use the report: {reason}."
+    expect pages_shown(shown) == pages_shown(first)
+  }
+}
+
+test "pages and modules are matched by name when the format changes" {
+  listed = report_with(
+    [("src/pay.js", 4000, "src/shell.js"), ("src/shell.js", 49_000, "")],
+    pages: [("src/pay.js", "src/pay.js")],
+  )
+  var screen = Screen.comparing(listed, store_json.utf8_lossy())
+  expect rows_shown(screen.press(down))
+    == ["+1.0 kB src/shell.js its own code", "+300 B the bundler's own code"]
+  screen.rebuild(listed)
+  expect rows_shown(screen.press())
+    == ["-1.0 kB src/shell.js its own code", "-300 B the bundler's own code"]
+}

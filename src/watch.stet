@@ -1,4 +1,5 @@
 // Decides, from one look at the report's file after another, which builds to show.
+import ./repeats
 import ./report { Build }
 
 pub const settling_time = 200ms
@@ -25,7 +26,9 @@ pub type Watch {
   claim if @last_look is :settled(contents) { @shows_if_complete(contents.value) }
 
 pub spec fn Watch.shows_if_complete(self, contents: [u8]) -> Bool {
-  if report.parse(contents) returns build { @history is some(kept) and kept.latest.value == build }
+  if report.parse(contents) returns build {
+    @history is some(kept) and repeats.stands_for(kept.latest, build)
+  }
 }
 
 // This is kept apart from `last_saw`, so that a slip there can't change the claims too.
@@ -106,7 +109,7 @@ pub fn Watch.miss(edit self, reason: Str) {
 fn record(edit history: History?, take build: Build) -> Bool {
   latest = Frozen.of(build)
   if history is some(kept) {
-    if kept.latest == latest { return false }
+    if repeats.is_repeat(kept.latest, latest) { return false }
     history = History { ..kept, previous: kept.latest, latest, count: kept.count + 1 }
   } else {
     history = History { first: latest, previous: latest, latest, count: 1 }

@@ -1,6 +1,7 @@
 // The state of the interface: the builds, what has been worked out from them, and the selection.
 //
 // It's copied for each event, so whatever grows with the report is Frozen.
+import ./budgets { Budgets }
 import ./detail { Detail }
 import ./findings { Rows }
 import ./growth { Comparison, Growth }
@@ -36,6 +37,8 @@ spec fn OpenPage.is_of(self, comparison: Comparison) -> Bool {
 pub type Analysis {
   pub readonly comparison: Frozen<Comparison>,
   pub readonly pages: Frozen<List<PageSummary>>,
+  // A name that was given a budget, and that no page has.
+  pub readonly unknown_page: Text?,
   pub readonly open: Frozen<OpenPage>,
   pub readonly selected_row: Size = 0,
   // This is none for a page with no imports, which has no rows.
@@ -63,16 +66,16 @@ spec fn is_detail_of(
 }
 
 // `followed` is the name of the page that was selected.
-fn Analysis.new(take comparison: Comparison, default_budget: Size, followed: Str?) -> Analysis {
+fn Analysis.new(take comparison: Comparison, budgets: Budgets, followed: Str?) -> Analysis {
   claim result.comparison.value == old comparison and not result.is_zoomed
   claim every page, summary in result.pages.value {
-    summary.size.budget == (result.comparison.after.budgets[page] else default_budget)
+    budgets.allow(result.comparison.after, page, summary.size.budget)
   }
 
   build = comparison.after
   pages = List.filled_by(build.page_count(), page => {
     growth = comparison.growth(page)
-    size = PageSize.of(build, page, default_budget)
+    size = PageSize.of(build, page, budgets)
     PageSummary { size, change: growth.change(), new_bytes: growth.new_bytes }
   })
 
@@ -82,7 +85,14 @@ fn Analysis.new(take comparison: Comparison, default_budget: Size, followed: Str
   page = if pages[worst].new_bytes > pages[stay].new_bytes { worst } else { stay }
   open = Frozen.of(open_page(comparison, page, :changes))
   detail = open_row(comparison, open, 0)
-  Analysis { comparison: Frozen.of(comparison), pages: Frozen.of(pages), open, detail }
+  unknown_page = budgets.unknown_page(build)
+  Analysis {
+    comparison: Frozen.of(comparison),
+    pages: Frozen.of(pages),
+    unknown_page,
+    open,
+    detail,
+  }
 }
 
 // A page that hasn't changed lists its imports, whichever is wanted.
@@ -142,7 +152,7 @@ fn open_row(comparison: Comparison, open: OpenPage, row: Size) -> Frozen<Detail>
 pub type Baseline = previous | first
 
 pub type App {
-  default_budget: Size,
+  budgets: Budgets,
   pub readonly watch: Watch = Watch.new(),
   pub readonly baseline: Baseline = :previous,
   pub analysis: Analysis? = none,
@@ -160,10 +170,10 @@ spec fn App.is_up_to_date(self) -> Bool {
 
 spec fn App.shows_every_box(self) -> Bool { @analysis is some(shown) and not shown.is_zoomed }
 
-pub fn App.new(default_budget: Size) -> App {
+pub fn App.new(take budgets: Budgets) -> App {
   claim result.is_up_to_date()
 
-  App { default_budget }
+  App { budgets }
 }
 
 // Takes what the report's file holds now.
@@ -205,5 +215,5 @@ fn App.analyze(edit self) {
   history = @watch.history else return
   before = if @baseline is :previous { history.previous } else { history.first }
   followed = @analysis.map(shown => copy shown.comparison.after.name(shown.open.page))
-  @analysis = Analysis.new(Comparison.new(before, history.latest), @default_budget, followed)
+  @analysis = Analysis.new(Comparison.new(before, history.latest), @budgets, followed)
 }

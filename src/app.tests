@@ -141,7 +141,7 @@ fn check_every_page(take shown: Analysis, before: Site, after: Site) {
 }
 
 fn check_rebuilds(builds: [Site]) {
-  var app = App.new(default_budget), before = builds[0], latest = builds[0]
+  var app = App.new(Budgets { fallback: default_budget }), before = builds[0], latest = builds[0]
   for site in builds {
     for delay in [0s, 1s] { app.see(site.report(), Clock.monotonic() + delay) }
 

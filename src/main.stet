@@ -1,23 +1,23 @@
-// grew REPORT [--budget SIZE]
+// grew REPORT [--budget SIZE] [--budget NAME=SIZE]...
 //
 // Watches a build report, and shows each page's size and which import made it grow.
 import cli
 import io
 import screen_io { ScreenIo }
-import settings
 import terminal
 import extra/term_ui as ui
 import ./app { App }
+import ./budgets { Budgets }
 import ./view
 import ./watch
 
 // Watches a build report, and names the import that made each page grow.
 data Options {
-  report: cli.File,        // the JSON file that each build writes
-  budget: Text = "250kB",  // the size allowed for a page that has no budget in the report
+  report: cli.File,     // the JSON report, or esbuild's metafile, that each build writes
+  budgets: List<Text>,  // the size allowed for NAME, or for pages with no budget (250kB by default)
 }
 
-Options is cli.Cli { report as "REPORT", budget as "--budget SIZE" }
+Options is cli.Cli { report as "REPORT", budgets as "--budget [NAME=]SIZE" }
 
 // With this margin, a report has usually settled by the second look at it.
 const look_interval = watch.settling_time + 10ms
@@ -51,14 +51,13 @@ fn run_on_screen(path: Path, file_name: Str, edit app: App) -> ui.Ending {
   ending
 }
 
-fn parse_budget(text: Str) -> Size? { Size.of(try settings.SizeBase.decimal.parse_size(text)) }
-
 fn main() -> u8 {
   options = cli.read<Options>("grew") catch e { return cli.report(e) }
-  budget = parse_budget(options.budget)
-    else return cli.report(cli.invalid("grew", "--budget has to be a size, such as 170kB"))
+  budgets = Budgets.parse(options.budgets) catch mistake {
+    return cli.report(cli.invalid("grew", mistake.message))
+  }
 
-  var app = App.new(budget)
+  var app = App.new(budgets)
   look(options.report.path(), edit app)
   ending = run_on_screen(options.report.path(), "{options.report}", edit app) catch e {
     return io.report(1, "grew: can't use the terminal: {e}")

@@ -4,6 +4,7 @@ import system { FakeDisk, FakeEnv, FakeLog, FakeStdin, FakeStdout }
 import tasks
 import unix { FakeTerminal }
 import extra/tui
+import ./bundles { store_json }
 
 const first_build: [u8] = embed "../demo/1.json"
 const with_moment: [u8] = embed "../demo/2.json"
@@ -69,9 +70,29 @@ test "--budget is for the pages that have none" {
   })
 }
 
-test "a budget that isn't a size is refused" {
+test "a page's own budget is the last with its name, and a name that no page has is told" {
+  budgets: List<Text> = ["src/pay.js=1kB", "src/pay.js=54kB", "60kB", "src/cart.js=9kB"]
+  Env.arguments = ["report.json"]
+  for budget in budgets { Env.arguments += ["--budget", budget] }
+  while_running(() => {
+    shown = after_writing(store_json)
+    expect shown.contains("4.7 kB left") and shown.contains("300 B over")
+    expect shown.contains("No page is called src/cart.js.")
+  })
+}
+
+test "a budget's name ends at the last =, and it beats the report's budget" {
+  Env.arguments = ["report.json", "--budget", "/s?q=1=3kB"]
+  page = `{"name": "/s?q=1", "entries": ["s.js"], "budget": 500}`
+  listed = `{"name": "s.js", "bytes": 1000, "imports": []}`
+  while_running(() => {
+    expect after_writing("\{\"pages\": [{page}], \"modules\": [{listed}]}").contains("2.0 kB left")
+  })
+}
+
+test "a budget that isn't a size, or has an empty name, is refused" {
   run_as_written()
-  Env.arguments = ["report.json", "--budget={each("lots", "-1", "")}"]
+  Env.arguments = ["report.json", "--budget={each("lots", "-1", "", "=3kB", "src/pay.js=big")}"]
   expect main() == 2 and Log.lines.any(line => line.contains("--budget"))
 }
 

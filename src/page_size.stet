@@ -1,16 +1,17 @@
 // How a page measures up to its budget.
+import ./budgets { Budgets }
 import ./report { Build }
 
 pub type Allowance = left(Int) | over(Int)
 
 pub data PageSize { bytes: Size, budget: Size }
 
-pub fn PageSize.of(build: Build, page: Size, default_budget: Size) -> PageSize {
+pub fn PageSize.of(build: Build, page: Size, budgets: Budgets) -> PageSize {
   require page < build.page_count()
   claim result.bytes == build.graph.page_bytes(page)
-  claim result.budget == (build.budgets[page] else default_budget)
+  claim budgets.allow(build, page, result.budget)
 
-  PageSize { bytes: build.graph.page_bytes(page), budget: build.budgets[page] else default_budget }
+  PageSize { bytes: build.graph.page_bytes(page), budget: budgets.of_page(build, page) }
 }
 
 pub fn PageSize.allowance(self) -> Allowance {

@@ -73,6 +73,8 @@ fn header(app: App, file_name: Str) {
     ui.column(height: :at_most(3), () => {
       ui.text("{lead}Can't use the report: {reason}.", style: Style { color: :yellow })
     })
+  } else if app.analysis?.unknown_page is some(name) {
+    ui.label("No page is called {name}.", style: Style { color: :yellow })
   }
 }
 

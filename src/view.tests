@@ -1,6 +1,7 @@
 // A Session runs the view with no terminal.
 import json
 import random
+import ./budgets { Budgets }
 import ./bundles { Bundle, Link, Output, store, store_json }
 import ./model { Edge, report_of }
 import ./names as awkward_names
@@ -18,7 +19,7 @@ const end = "\x1b[F"
 type Screen { app: App, session: ui.Session }
 
 fn Screen.new(columns: Int = 80, rows: Int = 24) -> Screen {
-  Screen { app: App.new(250_000), session: ui.Session.new((columns, rows), theme) }
+  Screen { app: App.new(Budgets {}), session: ui.Session.new((columns, rows), theme) }
 }
 
 fn Screen.rebuild(edit self, contents: [u8]) {
@@ -1138,4 +1139,37 @@ test "pages and modules are matched by name when the format changes" {
   screen.rebuild(listed)
   expect rows_shown(screen.press())
     == ["-1.0 kB src/shell.js its own code", "-300 B the bundler's own code"]
+}
+
+// ## Budgets by name
+
+fn Screen.with_budgets(options: List<Text>, columns: Int = 120, rows: Int = 40) -> Screen {
+  Screen { ..Screen.new(columns, rows), app: App.new(Budgets.parse(options)) }
+}
+
+test "a budget's unknown name is told while the latest build lacks it, and nothing else is wrong" {
+  var screen = Screen.with_budgets(["src/pay.js=1kB", "src/cart.js=9kB"]), only_home = store()
+  expect not screen.press().contains("No page")
+  screen.rebuild(store_json)
+  expect screen.press().lines()[1] == "No page is called src/cart.js."
+
+  screen.rebuild(store_json[..500])
+  expect screen.press().contains("Keeping build 1") and not screen.press().contains("No page")
+
+  only_home.outputs["out/pay.js"].entry_point = none
+  screen.rebuild(only_home.report())
+  expect screen.press().lines()[1] == "No page is called src/pay.js."
+
+  screen.rebuild(store_json.replace("src/home.js", "src/cart.js"))
+  expect not screen.press().contains("No page") and not screen.press("s").contains("No page")
+}
+
+test "whatever the unknown name, it takes one line, and leaves a short pane its rows" (seed: u64) {
+  var rng = random.new(seed)
+  name = awkward_names.awkward(edit rng, max_pieces: 200)
+  var screen = Screen.with_budgets(["x{name}\n=1"], columns: 80, rows: 12)
+  for build in 1..=2 { screen.rebuild(shop(build)) }
+  shown = screen.press()
+  expect shown.lines()[1].starts_with("No page is called x") and box_heights(shown) == [3, 3, 3]
+  expect_p17_is_selected(shown)
 }

@@ -1,4 +1,6 @@
-// What the interface holds about each page of a generated site, against the model in sites.tests.
+// What the interface holds about each page of a generated site, against the models in sites.tests
+// and bundles.tests.
+import ./bundles { Bundle }
 import ./detail { Step }
 import ./findings { Finding }
 import ./imports { Import }
@@ -7,9 +9,22 @@ import ./sites { Line, Site }
 const default_budget = 100
 
 // One page, in the two builds that should be compared.
-data Expected { before: Site, after: Site, page: Text }
+data Expected {
+  before: Site,
+  after: Site,
+  page: Text,
+  bundler_before: Int = 0,
+  bundler_now: Int = 0,
+}
 
-fn line_of(build: Build, line: Import) -> Line { (build.name(line.from), build.name(line.to)) }
+fn importer_name(build: Build, node: Size) -> Text {
+  name = build.name(node)
+  if build.is_metafile and node < build.page_count() { sites.label(name) } else { name }
+}
+
+fn line_of(build: Build, line: Import) -> Line {
+  (importer_name(build, line.from), build.name(line.to))
+}
 
 fn names_of(build: Build, nodes: [Size]) -> List<Text> {
   nodes.map(node => copy build.name(node)).sorted()
@@ -53,6 +68,10 @@ fn Expected.changes(self) -> List<Text> {
 
   gone = @before.modules_not_in(@after, @page)
   if not gone.is_empty() { rows.push("{@before.bytes(gone)} went with {gone.size}") }
+  if @bundler_now != @bundler_before {
+    rows.push("{@bundler_now - @bundler_before} by the bundler")
+  }
+
   rows
 }
 
@@ -63,15 +82,17 @@ fn Expected.imports(self) -> List<Text> {
 
 // Checks that the chain is real and starts at the page, and returns its last link.
 fn Expected.check_chain(self, chain: [Step]) -> Line {
-  links = List<Line>.filled_by(chain.size - 1, at => (chain[at].name, chain[at + 1].name))
-  expect chain[0].name == @page and Set.of(@after.lines(@page)).has_all(Set.of(links))
+  names = [@page] + chain[1..].map(step => step.name)
+  links = List<Line>.filled_by(chain.size - 1, at => (names[at], names[at + 1]))
+  expect chain[0].name == sites.without_mark(@page)
+    and Set.of(@after.lines(@page)).has_all(Set.of(links))
 
   new_code = @after.modules_not_in(@before, @page)
-  expect chain.all(step => step.is_new == new_code.has(step.name))
+  expect chain.map(step => step.is_new) == names.map(name => new_code.has(name))
 
   // A module comes up twice only if the last link can't be reached without it.
   last = links[links.size - 1]
-  repeats = chain.size - Set.of(chain.map(step => step.name)).size
+  repeats = chain.size - Set.of(names).size
   expect repeats == if @after.only_closes_cycle(@page, last) { 1 } else { 0 }
   last
 }
@@ -93,18 +114,23 @@ fn Expected.check_detail(self, analysis: Analysis, finding: Finding) {
     :one_way_of_several(chain, other, _) => {
       line = @check_chain(chain)
       expect line == row_line and @after.lost_without(@page, line).is_empty()
-      expect build.name(other) != line.0 and @after.lines(@page).has((build.name(other), line.1))
+      importer = importer_name(build, other)
+      expect importer != line.0 and @after.lines(@page).has((importer, line.1))
     }
     :resized(chain, was, now) => {
       (_, name) = @check_chain(chain)
       expect finding is :resized(resize) and build.name(resize.node) == name
       expect was == @before.bytes([name]) and now == @after.bytes([name])
     }
-    :dropped(_, modules) => {
+    :dropped(earlier_page, modules) => {
+      earlier = analysis.comparison.before
       expect finding is :dropped(_, _)
-      expect names_of(analysis.comparison.before, modules) == @before.modules_not_in(@after, @page)
+      expect modules.map(node => earlier.bytes(earlier_page, node))
+        == modules.map(node => @before.bytes([earlier.name(node)])).sorted().reversed()
+      expect names_of(earlier, modules) == @before.modules_not_in(@after, @page)
     }
-    :bundler(_, _) => panic("only a metafile has any")
+    :bundler(was, now) =>
+      expect finding is :bundler(_) and was == @bundler_before and now == @bundler_now
   }
 }
 
@@ -116,27 +142,27 @@ fn Expected.check_rows(self, edit analysis: Analysis, rows: [Text]) {
   }
 }
 
+fn Expected.check_page(self, edit analysis: Analysis, page: Size) {
+  summary = analysis.pages.value[page]
+  bytes = @after.bytes(@after.modules_of(@page)) + @bundler_now
+  expect analysis.build().name(page) == sites.without_mark(@page)
+  expect summary.size == PageSize { bytes, budget: @after.budget(@page) else default_budget }
+  expect summary.change == bytes - @before.bytes(@before.modules_of(@page)) - @bundler_before
+  expect summary.new_bytes == @after.bytes(@after.modules_not_in(@before, @page))
+
+  changes = @changes()
+  analysis.select_page(page)
+  expect analysis.open.growth.is_new_page != @before.page_names().has(@page)
+  @check_rows(edit analysis, if changes.is_empty() { @imports() } else { changes })
+  analysis.switch_listing()
+  @check_rows(edit analysis, @imports())
+}
+
 fn check_every_page(take shown: Analysis, before: Site, after: Site) {
   var analysis = take shown
   expect analysis.pages.size == after.pages.size
   for page, name in after.page_names() {
-    summary = analysis.pages.value[page]
-    bytes = after.bytes(after.modules_of(name))
-    expect analysis.build().name(page) == name
-    expect summary.size == PageSize { bytes, budget: after.budget(name) else default_budget }
-    expect summary.change == bytes - before.bytes(before.modules_of(name))
-    expect summary.new_bytes == after.bytes(after.modules_not_in(before, name))
-
-    expected = Expected { before, after, page: name }
-    changes = expected.changes()
-    analysis.select_page(page)
-    expect analysis.open.growth.is_new_page != before.page_names().has(name)
-    expected.check_rows(
-      edit analysis,
-      if changes.is_empty() { expected.imports() } else { changes },
-    )
-    analysis.switch_listing()
-    expected.check_rows(edit analysis, expected.imports())
+    Expected { before, after, page: name }.check_page(edit analysis, page)
   }
 }
 
@@ -165,4 +191,55 @@ test "every page's summary, rows and details are the model's, after each rebuild
 test "the same holds for 60 fixed seeds" {
   set_time_limit(120s)
   check_rebuilds(sites.builds(u64(each(0..60)), 3))
+}
+
+// ## Metafiles
+
+fn check_every_bundled_page(take shown: Analysis, before: Bundle, after: Bundle) {
+  var analysis = take shown
+  expect analysis.pages.size == after.page_names().size
+  for page, name in after.page_names() {
+    summary = analysis.pages.value[page]
+    expect summary.size.bytes == after.file_bytes(name)
+    expect summary.change == after.file_bytes(name) - before.file_bytes(name)
+
+    expected = Expected {
+      before: before.site_of(name),
+      after: after.site_of(name),
+      page: sites.label(name),
+      bundler_before: before.bundler_bytes(name),
+      bundler_now: after.bundler_bytes(name),
+    }
+
+    expected.check_page(edit analysis, page)
+  }
+}
+
+fn check_rebundles(builds: [Bundle]) {
+  var app = App.new(Budgets { fallback: default_budget })
+  var before = builds[0], latest = builds[0], count = 1
+  for bundle in builds {
+    for delay in [0s, 1s] { app.see(bundle.report(), Clock.monotonic() + delay) }
+    if not bundle.has_pages_of(latest) {
+      (before, latest) = (latest, bundle)
+      count += 1
+    }
+
+    expect app.watch.trouble is none and app.watch.history?.count == count
+    check_every_bundled_page(app.analysis else panic("it has a build"), before, latest)
+  }
+
+  app.switch_baseline()
+  check_every_bundled_page(app.analysis else panic("it has a build"), builds[0], latest)
+}
+
+test "a metafile's pages, rows and details are the model's, and so is whether it's new" (
+  seed: u64,
+) {
+  check_rebundles(bundles.builds(seed, 3))
+}
+
+test "the same holds for 60 fixed seeds of metafiles" {
+  set_time_limit(120s)
+  check_rebundles(bundles.builds(u64(each(0..60)), 3))
 }

@@ -10,6 +10,11 @@ pub data Site is Json { pages: List<Page>, modules: List<Module> }
 // The importer's name, which may be a page's, and the imported module's.
 pub type Line = (Text, Text)
 
+// A metafile's page has the name of a module, so here it's told apart by a mark.
+pub fn label(page: Str) -> Text { "#{page}" }
+
+pub fn without_mark(name: Str) -> Str { name.trim_prefix("#") }
+
 // ## Making them
 
 const page_names: List<Text> = ["/a", "/b", "/c", "/d"]
@@ -133,7 +138,9 @@ pub fn Site.lumps_since(self, before: Site, page: Str) -> List<Lump> {
   into_new_code =
     @lines(page).filter(line => new_code.has(line.1) and not @only_closes_cycle(page, line))
   inside = into_new_code.filter(line => new_code.has(line.0))
-  entrances = into_new_code.filter(line => not new_code.has(line.0))
+  entrances = into_new_code
+    .filter(line => not new_code.has(line.0))
+    .sorted_by(line => (without_mark(line.0), line.1[..]))
   var modules_by_lines = Map<List<Line>, List<Text>>()
   for name in new_code {
     culprits = entrances.filter(line => reached(inside, line.1).has(name))

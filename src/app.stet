@@ -75,7 +75,7 @@ fn Analysis.new(take comparison: Comparison, budgets: Budgets, followed: Str?) -
   build = comparison.after
   pages = List.filled_by(build.page_count(), page => {
     growth = comparison.growth(page)
-    size = PageSize.of(build, page, budgets)
+    size = PageSize { bytes: growth.bytes, budget: budgets.of_page(build, page) }
     PageSummary { size, change: growth.change(), new_bytes: growth.new_bytes }
   })
 

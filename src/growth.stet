@@ -8,6 +8,8 @@ part proofs/growth
 pub data Resize { node: Size, change: Int }
 
 pub data Growth {
+  // The page's size now.
+  bytes: Int,
   // For each node of the later build, whether it's a module that's new to the page.
   is_new: List<Bool>,
   new_bytes: Int,
@@ -166,6 +168,8 @@ pub proof fn entrance_was_added(comparison: Comparison, page: Int, from: Int, to
 pub fn Comparison.growth(self, page: Size) -> Growth {
   require page < @after.page_count()
 
+  claim result.bytes == @after.graph.page_bytes(page)
+
   // Just the new modules are marked, and each is counted once.
   claim result.is_new.size == @after.graph.nodes.size
   claim every node, is_new in result.is_new { is_new == @is_new(page, node) }
@@ -196,7 +200,7 @@ pub fn Comparison.growth(self, page: Size) -> Growth {
   }
 
   var is_new = List.filled(@earlier_nodes.size, false), new_bytes = 0, resizes = List<Resize>()
-  var has_stayed = List.filled(@before.graph.nodes.size, false), bundler_change = 0
+  var has_stayed = List.filled(@before.graph.nodes.size, false), bundler_change = 0, bytes = 0
   for node, earlier_node in @earlier_nodes {
     invariant is_new.size == @earlier_nodes.size and has_stayed.size == @before.graph.nodes.size
     invariant every at, flag in is_new { flag == (at < node and @is_new(page, at)) }
@@ -214,34 +218,38 @@ pub fn Comparison.growth(self, page: Size) -> Growth {
     invariant bundler_change
       == if page < node { @after.graph.size_on(page, page) - @bundler_before(page) } else { 0 }
 
+    invariant bytes == range_list(0, node).sum(at => if @after.graph.reaches(page, at, none) {
+      @after.graph.size_on(page, at)
+    } else {
+      0
+    })
+
     // The nodes so far have the bytes of those that stayed, and whatever was added.
-    invariant new_bytes
+    invariant bytes
+      == new_bytes
         + bundler_change
         + resizes.sum(resize => resize.change)
         + @marked_bytes(page, has_stayed)
-      == range_list(0, node).sum(at => if @after.graph.reaches(page, at, none) {
-        @after.graph.size_on(page, at)
-      } else {
-        0
-      })
 
     if not now.has(node) { continue }
 
+    size = @after.bytes(page, node)
+    bytes += size
     if earlier_node is some(earlier) and was is some(then) and then.has(earlier) {
       prove not has_stayed[earlier]
       proof one_more_mark(self, page, has_stayed, earlier)
       has_stayed[earlier] = true
-      change = @after.bytes(page, node) - @before.bytes(then.page, earlier)
+      change = size - @before.bytes(then.page, earlier)
       if node == page {
         bundler_change = change
       } else if change != 0 {
         resizes.push(Resize { node, change })
       }
     } else if node == page {
-      bundler_change = @after.bytes(page, node)
+      bundler_change = size
     } else {
       is_new[node] = true
-      new_bytes += @after.bytes(page, node)
+      new_bytes += size
     }
   }
 
@@ -261,6 +269,7 @@ pub fn Comparison.growth(self, page: Size) -> Growth {
   }
 
   Growth {
+    bytes,
     is_new,
     new_bytes,
     resizes: resizes.sorted_by(resize => -resize.change),

@@ -1,18 +1,8 @@
 // How a page measures up to its budget.
-import ./budgets { Budgets }
-import ./report { Build }
 
 pub type Allowance = left(Int) | over(Int)
 
 pub data PageSize { bytes: Size, budget: Size }
-
-pub fn PageSize.of(build: Build, page: Size, budgets: Budgets) -> PageSize {
-  require page < build.page_count()
-  claim result.bytes == build.graph.page_bytes(page)
-  claim budgets.allow(build, page, result.budget)
-
-  PageSize { bytes: build.graph.page_bytes(page), budget: budgets.of_page(build, page) }
-}
 
 pub fn PageSize.allowance(self) -> Allowance {
   // A page can grow by what's left and still fit, and one that's over has to lose just that much.

@@ -168,7 +168,8 @@ pub proof fn entrance_was_added(comparison: Comparison, page: Int, from: Int, to
 pub fn Comparison.growth(self, page: Size) -> Growth {
   require page < @after.page_count()
 
-  claim result.bytes == @after.graph.page_bytes(page)
+  claim result.bytes
+    == @after.graph.bytes_where(page, node => @after.graph.reaches(page, node, none))
 
   // Just the new modules are marked, and each is counted once.
   claim result.is_new.size == @after.graph.nodes.size
@@ -187,8 +188,7 @@ pub fn Comparison.growth(self, page: Size) -> Growth {
   claim result.bundler_change == @after.graph.size_on(page, page) - @bundler_before(page)
 
   // Every byte by which the page changed is explained, and none twice.
-  claim result.change()
-    == @after.graph.page_bytes(page) - @bytes_before(page, earlier => @had(page, earlier))
+  claim result.change() == result.bytes - @bytes_before(page, earlier => @had(page, earlier))
 
   claim result.is_new_page
     == not any earlier in 0..@before.budgets.size { are_same(@after, page, @before, earlier) }

@@ -135,21 +135,49 @@ fn Metafile.shares(self, files: Build, modules: Build) -> List<List<Share>> {
 }
 
 fn Build.with_sizes(self, files: Build, shares: [List<Share>]) -> Build {
+  proved require every node in @graph.nodes { node.sizes.is_unset_from(0) }
+
   var nodes = copy @graph.nodes
   for page in 0..@page_count() {
+    invariant every node in nodes { node.sizes.is_unset_from(page) }
+
     sizes = sizes_in(files, page, shares, nodes.size)
-    for node, bytes in sizes { nodes[node].sizes.set_from(page, bytes) }
-
-    // Some code is bundled though nothing imports it, such as a shim that's injected.
-    reached = @graph.download(page)
-    for node, bytes in sizes {
-      if bytes > 0 and not reached.has(node) { nodes[page].imports.push(node) }
-    }
-
-    nodes[page].imports.sort()
+    set_sizes(edit nodes, page, sizes)
+    nodes[page].imports = @entries(page, sizes)
   }
 
   Build { graph: ImportGraph.new(nodes), budgets: @budgets, is_metafile: true }
+}
+
+// Some code is bundled though nothing imports it, such as a shim that's injected.
+fn Build.entries(self, page: Size, sizes: [Size]) -> List<Size> {
+  require page < @page_count(), sizes.size == @graph.nodes.size
+  claim every node in result { @page_count() <= node < sizes.size }
+
+  var entries = copy @graph.nodes[page].imports
+  reached = @graph.download(page)
+  for node in @page_count()..sizes.size {
+    if sizes[node] > 0 and not reached.has(node) { entries.push(node) }
+  }
+
+  entries.sorted()
+}
+
+fn set_sizes(edit nodes: [Node], page: Size, sizes: [Size]) {
+  require sizes.size == nodes.size
+  proved require every node in nodes { node.sizes.is_unset_from(page) }
+  claim every node in nodes { node.sizes.is_unset_from(page + 1) }
+  claim every at, node in nodes {
+    node.name == (old nodes)[at].name and node.imports == (old nodes)[at].imports
+  }
+
+  for at, bytes in sizes {
+    invariant every other, node in nodes {
+      node.sizes.is_unset_from(if other < at { page + 1 } else { page })
+    }
+
+    nodes[at].sizes.set_from(page, bytes)
+  }
 }
 
 // The bytes that each node has in the page's files. The page's own are what its modules leave over.

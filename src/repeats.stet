@@ -1,6 +1,9 @@
 // Decides whether a rebuild is the same build again.
 import ./growth { Comparison, are_same }
+import ./imports
 import ./report { Build }
+
+part proofs/repeats
 
 // Whether `other` has this node on the page too, with the same size and all of its imports.
 spec fn is_also_in(build: Build, node: Int, other: Build, page: Int) -> Bool {
@@ -44,7 +47,13 @@ pub fn is_repeat(before: Frozen<Build>, after: Frozen<Build>) -> Bool {
 
   comparison = Comparison.new(before, after)
   for page in 0..after.page_count() {
+    invariant every done in 0..page {
+      is_page_within(after, before, done) and is_page_within(before, after, done)
+    }
+
     if not is_same_page(comparison, page) { return false }
+
+    proof twins_make_the_same_page(before, after, page)
   }
 
   true
@@ -52,6 +61,8 @@ pub fn is_repeat(before: Frozen<Build>, after: Frozen<Build>) -> Bool {
 
 // If all that's on the page imports what it did, then nothing has come or gone.
 fn is_same_page(comparison: Comparison, page: Size) -> Bool {
+  claim if result { has_twins(comparison.before, comparison.after, page) }
+
   (before, after) = (comparison.before, comparison.after)
   if comparison.earlier_node(page) != page { return false }
 
@@ -69,6 +80,10 @@ fn is_same_page(comparison: Comparison, page: Size) -> Bool {
 
 // In both builds, a node's imports are in order of name.
 fn has_same_imports(comparison: Comparison, node: Size, earlier: Size) -> Bool {
+  claim if result {
+    are_same_imports(comparison.before, comparison.after, node, earlier)
+  }
+
   now = comparison.after.graph.nodes[node].imports
   was = comparison.before.graph.nodes[earlier].imports
   now.size == was.size and every at, target in now { comparison.earlier_node(target) == was[at] }

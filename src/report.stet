@@ -126,7 +126,7 @@ fn Build.of(report: Report) -> Build {
 // names and no others.
 spec fn Report.describes(self, node: Node, name: Str, bytes: Int, imported: [Text]) -> Bool {
   node.name == name
-    and (every page: Int { node.sizes.of_page(page) == bytes })
+    and node.sizes.is_everywhere(bytes)
     and (every target in node.imports {
       @modules.get(target - @pages.size) is some(listed) and imported.has(listed.name)
     })

@@ -20,9 +20,12 @@ pub spec fn Sizes.is_unset_from(self, page: Int) -> Bool {
   every change in @changes { change.page < page }
 }
 
+pub spec fn Sizes.is_everywhere(self, bytes: Int) -> Bool {
+  @is_unset_from(0) and every page: Int { @of_page(page) == bytes }
+}
+
 pub fn Sizes.everywhere(bytes: Size) -> Sizes {
-  claim every page: Int { result.of_page(page) == bytes }
-  claim result.is_unset_from(0)
+  claim result.is_everywhere(bytes)
 
   Sizes { first: bytes }
 }

@@ -121,6 +121,10 @@ data Share { node: Size, bytes: Size }
 
 // For each node of `files`, the nodes of `modules` that it holds.
 fn Metafile.shares(self, files: Build, modules: Build) -> List<List<Share>> {
+  claim if succeeds {
+    result.size == files.graph.nodes.size and holds_only_modules(result, modules.budgets.size)
+  }
+
   first = modules.page_count()
   ids = number_names(modules.graph.nodes[first..].map(node => node.name[..]), first)
   List.filled_by(files.graph.nodes.size, file => {
@@ -135,24 +139,83 @@ fn Metafile.shares(self, files: Build, modules: Build) -> List<List<Share>> {
 }
 
 fn Build.with_sizes(self, files: Build, shares: [List<Share>]) -> Build {
+  require shares.size == files.graph.nodes.size
+  proved require holds_only_modules(shares, @budgets.size)
   proved require every node in @graph.nodes { node.sizes.is_unset_from(0) }
+
+  // The pages and the modules stay, and so do the modules' imports.
+  claim result.budgets == @budgets and result.graph.nodes.size == @graph.nodes.size
+  claim every at, node in result.graph.nodes {
+    node.name == @graph.nodes[at].name
+      and (at < @budgets.size or node.imports == @graph.nodes[at].imports)
+  }
+
+  claim every page in 0..@budgets.size {
+    @are_entries(
+      page,
+      result.graph.nodes[page].imports,
+      node => held_bytes(files, shares, page, node),
+    )
+  }
+
+  claim every page in 0..@budgets.size {
+    every node in @budgets.size..@graph.nodes.size {
+      result.graph.size_on(page, node) == held_bytes(files, shares, page, node)
+    }
+  }
+
+  // A page's size is exactly the bytes of its files, each counted once.
+  claim every page in 0..@budgets.size { result.total(page) == files.total(page) }
 
   var nodes = copy @graph.nodes
   for page in 0..@page_count() {
-    invariant every node in nodes { node.sizes.is_unset_from(page) }
+    invariant nodes.size == @graph.nodes.size
+    invariant every at, node in nodes {
+      node.sizes.is_unset_from(page)
+        and node.name == @graph.nodes[at].name
+        and (at < page or node.imports == @graph.nodes[at].imports)
+    }
+
+    invariant every done in 0..page {
+      @are_entries(done, nodes[done].imports, node => held_bytes(files, shares, done, node))
+    }
+
+    invariant every done in 0..page {
+      every at, node in nodes {
+        node.sizes.of_page(done) == due_bytes(files, shares, nodes.size, done, at)
+      }
+    }
 
     sizes = sizes_in(files, page, shares, nodes.size)
     set_sizes(edit nodes, page, sizes)
     nodes[page].imports = @entries(page, sizes)
   }
 
-  Build { graph: ImportGraph.new(nodes), budgets: @budgets, is_metafile: true }
+  graph = ImportGraph.new(nodes)
+  prove every page in 0..@budgets.size {
+    graph.bytes_where(page, node => graph.reaches(page, node, none)) == files.total(page)
+  } by {
+    page_has_all_of_its_files(self, graph, files, shares, page)
+  }
+
+  Build { graph, budgets: @budgets, is_metafile: true }
+}
+
+// Whether these are the page's entries, and each module with bytes that those don't reach.
+spec fn Build.are_entries(self, page: Int, entries: [Size], bytes: fn(Int) -> Int) -> Bool {
+  0 <= page < @budgets.size
+    and (every node in entries { @budgets.size <= node < @graph.nodes.size })
+    and every node in @budgets.size..@graph.nodes.size {
+      entries.has(node)
+        == (@graph.links(page, node, none)
+          or (bytes(node) > 0 and not @graph.reaches(page, node, none)))
+    }
 }
 
 // Some code is bundled though nothing imports it, such as a shim that's injected.
 fn Build.entries(self, page: Size, sizes: [Size]) -> List<Size> {
   require page < @page_count(), sizes.size == @graph.nodes.size
-  claim every node in result { @page_count() <= node < sizes.size }
+  claim @are_entries(page, result, node => sizes.get(node) else 0)
 
   var entries = copy @graph.nodes[page].imports
   reached = @graph.download(page)
@@ -166,14 +229,15 @@ fn Build.entries(self, page: Size, sizes: [Size]) -> List<Size> {
 fn set_sizes(edit nodes: [Node], page: Size, sizes: [Size]) {
   require sizes.size == nodes.size
   proved require every node in nodes { node.sizes.is_unset_from(page) }
-  claim every node in nodes { node.sizes.is_unset_from(page + 1) }
-  claim every at, node in nodes {
-    node.name == (old nodes)[at].name and node.imports == (old nodes)[at].imports
-  }
+  claim every at, node in nodes { is_resized((old nodes)[at], node, page, sizes[at]) }
 
   for at, bytes in sizes {
     invariant every other, node in nodes {
-      node.sizes.is_unset_from(if other < at { page + 1 } else { page })
+      if other < at {
+        is_resized((old nodes)[other], node, page, sizes[other])
+      } else {
+        node == (old nodes)[other]
+      }
     }
 
     nodes[at].sizes.set_from(page, bytes)
@@ -182,14 +246,32 @@ fn set_sizes(edit nodes: [Node], page: Size, sizes: [Size]) {
 
 // The bytes that each node has in the page's files. The page's own are what its modules leave over.
 fn sizes_in(files: Build, page: Size, shares: [List<Share>], node_count: Size) -> List<Size> {
+  require shares.size == files.graph.nodes.size, page < node_count
+  claim result.size == node_count
+  claim every node, bytes in result { bytes == due_bytes(files, shares, node_count, page, node) }
+
   var sizes = List<Size>.filled(node_count, 0)
   download = files.graph.download(page)
   for file, held in shares {
-    if not download.has(file) { continue }
+    invariant sizes.size == node_count
+    invariant every node, bytes in sizes {
+      bytes == range_list(0, file).sum(done => if files.graph.reaches(page, done, none) {
+        share_of(shares[done], node)
+      } else {
+        0
+      })
+    }
 
-    for share in held { sizes[share.node] += share.bytes }
+    if download.has(file) { add_shares(edit sizes, held) }
   }
 
+  prove sizes == range_list(0, node_count).map(node => held_bytes(files, shares, page, node))
   sizes[page] = files.graph.page_bytes(page) - sizes.sum()
   sizes
+}
+
+fn add_shares(edit sizes: [Size], held: [Share]) {
+  claim every node, bytes in sizes { bytes == (old sizes)[node] + share_of(held, node) }
+
+  for share in held { sizes[share.node] += share.bytes }
 }

@@ -3,7 +3,7 @@ import json { Json, RawJson }
 import ./imports { ImportGraph, Node }
 import ./sizes { Sizes }
 
-part metafile
+part metafile, proofs/metafile
 
 data Report is Json { pages: List<ListedPage>, modules: List<ListedModule> }
 data ListedPage { name: Text, entries: List<Text>, budget: Size? }
@@ -32,6 +32,10 @@ pub fn Build.page_count(self) -> Size { @budgets.size }
 pub fn Build.name(self, node: Size) -> Str { @graph.nodes[node].name }
 
 pub fn Build.bytes(self, page: Size, node: Size) -> Size { @graph.nodes[node].sizes.on(page) }
+
+spec fn Build.total(self, page: Int) -> Int {
+  @graph.bytes_where(page, node => @graph.reaches(page, node, none))
+}
 
 pub fn Build.find_page(self, name: Str) -> Size? {
   @graph.nodes[..@page_count()].find_where(page => page.name == name)

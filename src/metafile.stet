@@ -30,11 +30,36 @@ fn has_metafile_outline(contents: [u8]) -> Bool {
 }
 
 fn Build.of_metafile(metafile: Metafile) -> Build {
+  // It has the pages and the modules, and each module's imports.
+  claim if succeeds { result.has_modules_of(metafile.module_report()) }
+
+  // A page has the bytes of its files, and a module has those that it contributes to them.
+  claim if succeeds and Build.of(metafile.file_report()) returns files {
+    files.budgets.size == result.budgets.size and every page in 0..result.budgets.size {
+      files.graph.nodes[page].name == result.graph.nodes[page].name
+        and result.total(page) == files.total(page)
+        and every node in result.budgets.size..result.graph.nodes.size {
+          result.graph.size_on(page, node)
+            == metafile.bytes_in(files, page, result.graph.nodes[node].name)
+        }
+    }
+  }
+
+  // Its entries are its entry point, and each module with bytes that this doesn't reach.
+  claim if succeeds and Build.of(metafile.module_report()) returns unsized {
+    every page in 0..result.budgets.size {
+      unsized.are_entries(
+        page,
+        result.graph.nodes[page].imports,
+        node => result.graph.size_on(page, node),
+      )
+    }
+  }
+
   for name, output in metafile.outputs { metafile.check_output(name, output) }
 
-  lazy = metafile.lazy_outputs()
-  files = Build.of(metafile.file_report(lazy))
-  unsized = Build.of(metafile.module_report(lazy))
+  files = Build.of(metafile.file_report())
+  unsized = Build.of(metafile.module_report())
   unsized.with_sizes(files, metafile.shares(files, unsized))
 }
 
@@ -58,60 +83,176 @@ fn Metafile.check_output(self, name: Str, output: Output) {
   }
 }
 
+// ## What the claims mean by a page, its files and its modules
+
+spec fn Output.loads_lazily(self, file: Str) -> Bool {
+  any link in @imports {
+    link.path == file and link.kind == "dynamic-import" and not link.external
+  }
+}
+
+spec fn Metafile.is_lazy(self, file: Str) -> Bool {
+  any _, output in @outputs { output.loads_lazily(file) }
+}
+
+// Whether the output is that of this page.
+spec fn Metafile.is_page(self, file: Str, output: Output, page: ListedPage) -> Bool {
+  not @is_lazy(file)
+    and output.entry_point == page.name
+    and page.budget is none
+    and every path: Text {
+      page.entries.has(path) == (path == file or output.css_bundle == path)
+    }
+}
+
+spec fn Output.is_listed_as(self, listed: ListedModule) -> Bool {
+  listed.bytes == @bytes and every path: Text {
+    listed.imports.has(path) == any link in @imports {
+      link.path == path and link.kind == "import-statement" and not link.external
+    }
+  }
+}
+
+spec fn Metafile.is_lazy_entry(self, path: Str) -> Bool {
+  any file, output in @outputs { output.entry_point == path and @is_lazy(file) }
+}
+
+spec fn Metafile.are_imports_of(self, input: Input, paths: [Text]) -> Bool {
+  every path: Text {
+    paths.has(path) == any link in input.imports {
+      link.path == path
+        and not link.external
+        and not (link.kind == "dynamic-import" and @is_lazy_entry(path))
+    }
+  }
+}
+
+spec fn Metafile.contribution(self, file: Str, path: Str) -> Int {
+  if @outputs.get(file) is some(output) and output.inputs.get(path) is some(held) {
+    held.bytes_in_output
+  } else {
+    0
+  }
+}
+
+// The sum of what the module contributes to the page's files.
+spec fn Metafile.bytes_in(self, files: Build, page: Int, path: Str) -> Int {
+  range_list(0, files.graph.nodes.size).sum(file => {
+    if file >= files.budgets.size and files.graph.reaches(page, file, none) {
+      @contribution(files.graph.nodes[file].name, path)
+    } else {
+      0
+    }
+  })
+}
+
+spec fn Build.has_modules_of(self, report: Report) -> Bool {
+  @budgets.size == report.pages.size
+    and @graph.nodes.size == report.pages.size + report.modules.size
+    and (every at, page in report.pages {
+      @graph.nodes[at].name == page.name and @budgets[at] == page.budget
+    })
+    and every at, listed in report.modules {
+      @graph.nodes[report.pages.size + at].name == listed.name
+        and report.are_named(@graph.nodes[report.pages.size + at].imports, listed.imports)
+    }
+}
+
 // ## The two reports
 
 fn Link.is_dynamic(self) -> Bool { not @external and @kind == "dynamic-import" }
 
 fn Metafile.lazy_outputs(self) -> Set<Text> {
+  claim every file: Text { result.has(file) == @is_lazy(file) }
+
   var lazy = Set<Text>()
   for _, output in @outputs {
-    for link in output.imports {
-      if link.is_dynamic() { lazy.add(link.path) }
+    invariant every file: Text {
+      lazy.has(file)
+        == any name, done in @outputs { not _rest.has(name) and done.loads_lazily(file) }
     }
+
+    lazy.extend(output.imports.filter(link => link.is_dynamic()).map(link => link.path))
   }
 
   lazy
 }
 
-fn Metafile.file_report(self, lazy: Set<Text>) -> Report {
-  var report = Report { pages: [], modules: [] }
-  for name, output in @outputs {
-    loaded = output.imports.filter(link => not link.external and link.kind == "import-statement")
-    report.modules.push(ListedModule {
-      name,
-      bytes: output.bytes,
-      imports: loaded.map(link => link.path),
-    })
+fn Metafile.lazy_entries(self) -> Set<Text> {
+  claim every path: Text { result.has(path) == @is_lazy_entry(path) }
 
-    if output.entry_point is some(entry) and not lazy.has(name) {
-      entries: List<Text> = if output.css_bundle is some(styles) { [name, styles] } else { [name] }
-      report.pages.push(ListedPage { name: entry, entries, budget: none })
+  lazy = @lazy_outputs()
+  var entries = Set<Text>()
+  for file, output in @outputs {
+    if output.entry_point is some(entry) and lazy.has(file) { entries.add(entry) }
+  }
+
+  entries
+}
+
+// Their entries are outputs.
+fn Metafile.pages(self) -> List<ListedPage> {
+  claim every page in result {
+    any file, output in @outputs { @is_page(file, output, page) }
+  }
+
+  claim every file, output in @outputs {
+    output.entry_point is none
+      or @is_lazy(file)
+      or any page in result { @is_page(file, output, page) }
+  }
+
+  lazy = @lazy_outputs()
+  var pages = List<ListedPage>()
+  for file, output in @outputs {
+    if output.entry_point is some(name) and not lazy.has(file) {
+      entries: List<Text> = if output.css_bundle is some(styles) { [file, styles] } else { [file] }
+      pages.push(ListedPage { name, entries, budget: none })
     }
   }
 
-  report.sorted()
+  pages.sorted_by(page => page.name[..])
+}
+
+fn Metafile.file_report(self) -> Report {
+  claim result.pages == @pages()
+  claim every file, _ in @outputs { result.modules.any(listed => listed.name == file) }
+  claim every listed in result.modules {
+    @outputs.get(listed.name) is some(output) and output.is_listed_as(listed)
+  }
+
+  Report { pages: @pages(), modules: @outputs.map((name, output) => output.listed(name)) }
+}
+
+fn Output.listed(self, name: Str) -> ListedModule {
+  claim result.name == name and @is_listed_as(result)
+
+  loaded = @imports.filter(link => not link.external and link.kind == "import-statement")
+  ListedModule { name, bytes: @bytes, imports: loaded.map(link => link.path) }
 }
 
 // Its modules have no bytes yet.
-fn Metafile.module_report(self, lazy: Set<Text>) -> Report {
-  var report = Report { pages: [], modules: [] }, lazy_entries = Set<Text>()
-  for name, output in @outputs {
-    entry = output.entry_point else continue
-    if lazy.has(name) {
-      lazy_entries.add(entry)
-    } else {
-      report.pages.push(ListedPage { name: entry, entries: [entry], budget: none })
-    }
+fn Metafile.module_report(self) -> Report {
+  claim result.pages.size == @pages().size and every at, page in result.pages {
+    page.name == @pages()[at].name and page.entries == [page.name] and page.budget is none
   }
 
-  for name, input in @inputs {
+  claim every path, _ in @inputs { result.modules.any(listed => listed.name == path) }
+  claim every listed in result.modules {
+    @inputs.get(listed.name) is some(input) and @are_imports_of(input, listed.imports)
+  }
+
+  lazy_entries = @lazy_entries()
+  var modules = @inputs.map((name, input) => {
     counted = input.imports.filter(
       link => not link.external and not (link.is_dynamic() and lazy_entries.has(link.path))
     )
-    report.modules.push(ListedModule { name, bytes: 0, imports: counted.map(link => link.path) })
-  }
+    ListedModule { name, bytes: 0, imports: counted.map(link => link.path) }
+  })
 
-  report.sorted()
+  modules.sort_by(listed => listed.name[..])
+  pages = @pages().map(page => ListedPage { name: page.name, entries: [page.name], budget: none })
+  Report { pages, modules }
 }
 
 // ## The sizes on each page
@@ -125,17 +266,56 @@ fn Metafile.shares(self, files: Build, modules: Build) -> List<List<Share>> {
     result.size == files.graph.nodes.size and holds_only_modules(result, modules.budgets.size)
   }
 
+  claim if succeeds {
+    every file, held in result {
+      every node in modules.budgets.size..modules.graph.nodes.size {
+        share_of(held, node)
+          == if file < files.budgets.size {
+            0
+          } else {
+            @contribution(files.graph.nodes[file].name, modules.graph.nodes[node].name)
+          }
+      }
+    }
+  }
+
   first = modules.page_count()
   ids = number_names(modules.graph.nodes[first..].map(node => node.name[..]), first)
   List.filled_by(files.graph.nodes.size, file => {
     if file < files.page_count() { return [] }
 
     output = @outputs.get(files.name(file)) else panic("each file is an output")
-    output.inputs.map((path, contribution) => Share {
-      node: ids.get(path) else panic("what an output holds is listed"),
-      bytes: contribution.bytes_in_output,
-    })
+    output.shares(ids)
   })
+}
+
+fn Output.shares(self, ids: Map<Text, Size>) -> List<Share> {
+  proved require every path, id in ids {
+    every other, other_id in ids {
+      if id == other_id { path == other }
+    }
+  }
+
+  claim every share in result {
+    any _, id in ids { id == share.node }
+  }
+
+  claim every path, id in ids {
+    share_of(result, id) == (@inputs.get(path)?.bytes_in_output else 0)
+  }
+
+  var held = List<Share>()
+  for path, contribution in @inputs {
+    invariant every other, id in ids {
+      share_of(held, id)
+        == if _rest.has(other) { 0 } else { @inputs.get(other)?.bytes_in_output else 0 }
+    }
+
+    node = ids.get(path) else panic("what an output holds is listed")
+    held.push(Share { node, bytes: contribution.bytes_in_output })
+  }
+
+  held
 }
 
 fn Build.with_sizes(self, files: Build, shares: [List<Share>]) -> Build {

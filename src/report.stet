@@ -65,26 +65,23 @@ pub fn Problem.message(self) -> Text {
   }
 }
 
+// Everything is sorted, so that a bundler which lists the same modules in another order gives an
+// equal Build.
 pub fn parse(contents: [u8]) -> Build {
-  report = decode<Report>(contents) catch problem {
+  var report = decode<Report>(contents) catch problem {
     if problem is :not_json or not has_metafile_outline(contents) { fail problem }
     return Build.of_metafile(decode<Metafile>(contents))
   }
 
-  Build.of(report.sorted())
+  report.pages.sort_by(page => page.name[..])
+  report.modules.sort_by(listed => listed.name[..])
+  Build.of(report)
 }
 
 fn decode<T: Json + Owned>(contents: [u8]) -> T {
   json.decode<T>(contents) catch e {
     fail if e.cause is :not_json { Problem.not_json } else { Problem.wrong_shape("{e}") }
   }
-}
-
-// A bundler that lists the same modules in another order then gives an equal Build.
-fn Report.sorted(take self) -> Report {
-  @pages.sort_by(page => page.name[..])
-  @modules.sort_by(listed => listed.name[..])
-  self
 }
 
 fn Build.of(report: Report) -> Build {
@@ -129,13 +126,15 @@ fn Build.of(report: Report) -> Build {
 // Whether the node has this name, has this size on every page, and imports the modules of these
 // names and no others.
 spec fn Report.describes(self, node: Node, name: Str, bytes: Int, imported: [Text]) -> Bool {
-  node.name == name
-    and node.sizes.is_everywhere(bytes)
-    and (every target in node.imports {
-      @modules.get(target - @pages.size) is some(listed) and imported.has(listed.name)
-    })
-    and every wanted in imported {
-      any target in node.imports {
+  node.name == name and node.sizes.is_everywhere(bytes) and @are_named(node.imports, imported)
+}
+
+spec fn Report.are_named(self, targets: [Size], names: [Text]) -> Bool {
+  (every target in targets {
+    @modules.get(target - @pages.size) is some(listed) and names.has(listed.name)
+  })
+    and every wanted in names {
+      any target in targets {
         @modules.get(target - @pages.size) is some(listed) and listed.name == wanted
       }
     }

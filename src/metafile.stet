@@ -349,7 +349,6 @@ fn Build.with_sizes(self, files: Build, shares: [List<Share>]) -> Build {
 
   var nodes = copy @graph.nodes
   for page in 0..@page_count() {
-    invariant nodes.size == @graph.nodes.size
     invariant every at, node in nodes {
       node.sizes.is_unset_from(page)
         and node.name == @graph.nodes[at].name
@@ -411,17 +410,7 @@ fn set_sizes(edit nodes: [Node], page: Size, sizes: [Size]) {
   proved require every node in nodes { node.sizes.is_unset_from(page) }
   claim every at, node in nodes { is_resized((old nodes)[at], node, page, sizes[at]) }
 
-  for at, bytes in sizes {
-    invariant every other, node in nodes {
-      if other < at {
-        is_resized((old nodes)[other], node, page, sizes[other])
-      } else {
-        node == (old nodes)[other]
-      }
-    }
-
-    nodes[at].sizes.set_from(page, bytes)
-  }
+  for at, bytes in sizes { nodes[at].sizes.set_from(page, bytes) }
 }
 
 // The bytes that each node has in the page's files. The page's own are what its modules leave over.
@@ -433,7 +422,6 @@ fn sizes_in(files: Build, page: Size, shares: [List<Share>], node_count: Size) -
   var sizes = List<Size>.filled(node_count, 0)
   download = files.graph.download(page)
   for file, held in shares {
-    invariant sizes.size == node_count
     invariant every node, bytes in sizes {
       bytes == range_list(0, file).sum(done => if files.graph.reaches(page, done, none) {
         share_of(shares[done], node)

@@ -47,10 +47,6 @@ pub fn is_repeat(before: Frozen<Build>, after: Frozen<Build>) -> Bool {
 
   comparison = Comparison.new(before, after)
   for page in 0..after.page_count() {
-    invariant every done in 0..page {
-      is_page_within(after, before, done) and is_page_within(before, after, done)
-    }
-
     if not is_same_page(comparison, page) { return false }
 
     proof twins_make_the_same_page(before, after, page)

@@ -37,8 +37,6 @@ spec fn holds_only_modules(shares: [List<Share>], page_count: Int) -> Bool {
 proof fn pages_are_not_held(files: Build, shares: [List<Share>], page: Int, node: Int) {
   require holds_only_modules(shares, node + 1)
   claim held_bytes(files, shares, page, node) == 0
-
-  prove every held in shares { share_of(held, node) == 0 }
 }
 
 proof fn more_imports_reach_more(graph: ImportGraph, larger: ImportGraph, page: Int) {
@@ -49,14 +47,6 @@ proof fn more_imports_reach_more(graph: ImportGraph, larger: ImportGraph, page: 
 
   claim every node in 0..graph.nodes.size {
     if graph.reaches(page, node, none) { larger.reaches(page, node, none) }
-  }
-
-  prove every chain: imports.Chain {
-    every node in 0..graph.nodes.size {
-      if graph.is_chain(chain.steps, page, node, none) { larger.reaches(page, node, none) }
-    }
-  } by {
-    imports.chain_is_witness(larger, chain, page, node, none)
   }
 }
 

@@ -36,13 +36,6 @@ proof fn imports_are_pairs(before: Build, after: Build, page: Int, node: Int, ea
     is_pair(before, after, page, target, before.graph.nodes[earlier].imports[at])
   } by {
     imports.chain_extends(after.graph, page, node, target, none)
-    imports.chain_extends(
-      before.graph,
-      page,
-      earlier,
-      before.graph.nodes[earlier].imports[at],
-      none,
-    )
   }
 }
 

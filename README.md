@@ -1,6 +1,6 @@
 # Why the Page Grew
 
-`grew` watches a website's build report. After each build it redraws a size bar for every page, and names the import that brought in each new lump of code.
+`grew` watches a website's build report, which can be esbuild's metafile. After each build it redraws a size bar for every page, and names the import that brought in each new lump of code.
 
 ```text
 Why the Page Grew  report.json                                 build 2 against 1
@@ -56,7 +56,7 @@ Then play the bundler from another terminal, a line at a time:
     head -c 900 demo/3.json > tmp/report.json    # a half-written report changes nothing
     cp demo/3.json tmp/report.json               # two imports share the blame for lodash
 
-`--budget 170kB` sets the budget for pages that have none in the report. It's 250 kB by default.
+`--budget 170kB` sets the budget for pages that have none in the report. It's 250 kB by default. `--budget /checkout=200kB` sets one page's, whatever the report says, and may be given many times. If no page has that name, the screen says so.
 
 | Key | What it does |
 |-|-|
@@ -69,7 +69,38 @@ Then play the bundler from another terminal, a line at a time:
 
 A pane of 80 columns by 12 rows is enough for the selected page, the selected row under it, and two lines of each box below. For the whole chain, Tab to it and press `z`.
 
-## The report
+## With esbuild
+
+Have each build write a metafile, and watch that:
+
+    esbuild ENTRIES --bundle --minify --outdir=out --metafile=meta.json
+    tmp/grew meta.json --budget src/pay.js=120kB
+
+To try it without esbuild, run the second line, and then these from another terminal:
+
+    cp demo/meta1.json meta.json    # the chart is loaded lazily
+    cp demo/meta2.json meta.json    # and now it isn't
+
+```text
+╭ Pages ───────────────────────────────────────────────────────────────────────╮
+│  src/home.js ███████······················  55.3 kB            194.7 kB left │
+│▸ src/pay.js  ███████▓▓▓▓▓▓▓▒▒              135.4 kB  +81.1 kB   15.4 kB over │
+╰──────────────────────────────────────────────────────────────────────────────╯
+╭ Why src/pay.js grew by 81.1 kB ──────────────────────────────────────────────╮
+│▸  +81.0 kB src/pay.js → src/chart.js                           saves 81.0 kB │
+│     +100 B the bundler's own code                                            │
+╰──────────────────────────────────────────────────────────────────────────────╯
+```
+
+Each output with an `entryPoint` is a page of that name, unless some output imports it with a `dynamic-import`. Its files are that output, its `cssBundle`, and all that those reach by an `import-statement`, so lazy code, images and source maps don't count. A module's size is what it has in those files, so it can differ from page to page. The rest is the bundler's own code. A metafile has no budgets, so give them with `--budget`.
+
+There are three limits:
+
+- Sizes are before compression.
+- An entry that's also loaded lazily isn't a page.
+- A metafile doesn't say which names an import uses, so savings and blame go by whole modules.
+
+## With another bundler
 
 Have each build write this JSON. `budget` is optional, other fields are ignored, and sizes are in bytes. List only the imports that load with the page, so leave out lazy ones. Every module that's imported has to be listed, once. It's safest to write the report under another name and then rename it.
 
@@ -88,17 +119,18 @@ Have each build write this JSON. `budget` is optional, other fields are ignored,
 The proofs start from the report's decoded and sorted JSON, and stop at the figures and names that are handed to the widgets. They're about calls that return, so they don't rule out a panic, which would leave the build before on the screen with a warning.
 
 - **The build** has just the pages, budgets, modules, sizes and imports that the report lists, and no page or module twice.
-- **A page's size** counts each module that it reaches once, and no others. Its change is that size less the one before.
+- **From a metafile,** the pages, their files and the imports that count are just those that its rules give. A page's size is exactly the bytes of its files, each counted once, and a module's is the sum of what it has in them. Each module with bytes there that the entry point doesn't reach is one more entry, and no other is.
+- **A page's size** counts the bundler's own code and each module that it reaches once, and no others. Its change is that size less the one before. Here and below, each module counts at its size on that page.
 - **The saving** for the selected import is exactly the bytes that would become unreachable, and the modules that would go are exactly those. If none would, the importer that's named instead is still on the page without it. The saving in each row is exact too, given the first check below.
-- **What changed.** The modules that are found to be new to a page, edited or gone are exactly those that are, by name. Their bytes add up to the page's change.
+- **What changed.** The modules that are found to be new to a page, edited or gone are exactly those that are, by name. Their bytes, with the change in the bundler's own code, add up to the page's change.
 - **Who is blamed,** given both checks below:
   - The imports that can be blamed are exactly the real ones from old code into new, apart from those that only close a cycle. None of them was in the earlier build.
   - Each new module is in exactly one lump, and no other is in any. A lump's bytes are its modules', and the lumps add up to the new code.
   - Each import that a lump names brings in all of it, and no other brings in any of it. Every chain from the page to one of its modules passes through an import that it names.
   - The import in a lump's row brings in all of that lump.
 - **The chain** is a real chain of imports from the page down. It ends in the selected row's import or module, and marks just the new modules. It doesn't pass through the imported module on the way, unless the import only closes a cycle.
-- **The allowance** is the budget less the size. Its text ends in `over` just if the page is over, and the row's other parts leave room for it.
-- **A report** replaces the last one only if it was the same on every look for at least 200 ms and the reader accepts it. Such a report always becomes the latest build, and is analyzed against the chosen earlier one. The sizes, the savings and the chain are never left over from another build, page or row.
+- **The allowance** is the budget less the size. The budget is the last that was given with the page's name, or else the report's, or else the default. Its text ends in `over` just if the page is over, and the row's other parts leave room for it.
+- **A report** replaces the last one only if it was the same on every look for at least 200 ms and the reader accepts it. Such a report always becomes the latest build, unless that already has the same pages, with the same budgets, modules, imports and sizes. The latest is analyzed against the chosen earlier one. The sizes, the savings and the chain are never left over from another build, page or row.
 - **The zoom** changes no figure, nor which page and row are selected. A new build or `s` ends it, and no other report does.
 - **The room for the pages.** From 80 columns and 12 to 15 rows, their box leaves seven rows for the others, unless it's down to one line. From 70 columns in a row, a page's name has all the room that it needs, or at least 24 columns and half of what it shares with the bar. Measuring the names is only tested.
 
@@ -111,9 +143,11 @@ Two steps test their own answer, and panic if it's wrong. It's proved that an an
 
 ## What's only tested
 
-- Decoding and sorting the JSON, and that the reader accepts a whole report in any order and refuses one that's cut off at any byte.
-- That modules with the same imports share one lump, and that each lump, import, edit and removal gets one row with the right amount, in the right order. These are compared with plain models, on generated sites of up to four pages and 16 modules, in which pages, modules and imports come and go.
-- What the box of a shared lump lists, that a chain takes the shortest way that it may, the bars, and which page is selected.
+- Decoding and sorting the JSON, telling the two formats apart, and that the reader accepts a whole report in any order and refuses one that's cut off at any byte. So are the other reasons for refusing a metafile.
+- That a metafile which leaves every page the same is never taken for a new build.
+- Reading `--budget`, and the line about a name that no page has.
+- That modules with the same imports share one lump, and that each lump, import, edit and removal, and the bundler's change, gets one row with the right amount, in the right order. These are compared with plain models, on generated sites of up to four pages and 16 modules, in which pages, modules and imports come and go, and on generated metafiles of six outputs and up to 12 modules.
+- What the box of a shared lump lists, the sizes beside the modules in a box, that a chain takes the shortest way that it may, the bars, and which page is selected.
 - Looking at the file on time, the keys, scrolling, rounding sizes, cutting long names and warnings, and putting all of these answers on the screen. The drawn figures are compared with the model, and `over` or `left` is looked for at every width from 7 to 120 columns.
 - That a short pane really shows the selected page, its row and two lines of each box, whatever was pressed before a build. That Tab reaches every box, that `z` gives the room to the one with the focus, and that resizing leaves the selection alone. These are tried on generated sites of up to 34 pages.
-- Speed. Scripts run the built program on up to 100,000 modules, and check that a lump of 20,000 modules and 200 imports shows within two seconds.
+- Speed. Scripts run the built program on up to 100,000 modules, and check that a lump of 20,000 modules and 200 imports shows within two seconds, and a new import in a metafile of 100 pages and 10,000 modules within three.

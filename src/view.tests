@@ -1039,6 +1039,13 @@ test "code that stops being lazy is pinned on its import, and the bundler's chan
   expect titles(screen.press("z")) == ["The bundler's own code"]
 }
 
+test "a short pane shows the bundler's row and its box" {
+  var screen = Screen.bundling([store(), with_eager_chart()])
+  screen.session.resize((80, 12))
+  _ = screen.press()
+  expect_row_and_boxes(screen.press("\t{down}"), screen.at_full_height(80))
+}
+
 test "what left a page has the sizes that it had there, and the bundler's row is after it" {
   var without_home = store()
   _ = without_home.outputs.swap_remove("out/home.js")

@@ -5,7 +5,7 @@ import ./budgets { Budgets }
 import ./bundles { Bundle, Link, Output, store, store_json }
 import ./model { Edge, report_of }
 import ./names as awkward_names
-import ./sites
+import ./sites { Site }
 
 const first_build: [u8] = embed "../demo/1.json"
 const with_moment: [u8] = embed "../demo/2.json"
@@ -711,7 +711,7 @@ fn crowded_builds(seed: u64, count: Size) -> List<Text> {
   extra =
     List.filled_by(Int(seed % 31), at => sites.Page { name: "/x{at}", entries: [], budget: none })
   sites.builds(seed, count)
-    .map(site => sites.Site { ..site, pages: site.pages + extra }.report().utf8_lossy())
+    .map(site => Site { ..site, pages: site.pages + extra }.report().utf8_lossy())
 }
 
 test "from 80 by 12 up, any row shows with its page and two lines of each box" (seed: u64) {
@@ -1179,4 +1179,76 @@ test "whatever the unknown name, it takes one line, and leaves a short pane its 
   shown = screen.press()
   expect shown.lines()[1].starts_with("No page is called x") and box_heights(shown) == [3, 3, 3]
   expect_p17_is_selected(shown)
+}
+
+// ## Which page is selected
+
+// Each of 30 pages uses 14 of a library's 640 modules, except that the last uses `last_uses`.
+fn library_users(last_uses: Size) -> Bundle {
+  index = "node_modules/lodash-es/lodash.js"
+  parts = List.filled_by(640, at => "node_modules/lodash-es/f{at.zero_pad(3)}.js")
+  var bundle = Bundle { inputs: Map(), outputs: Map() }
+  bundle.list(index, parts)
+  for name in parts { bundle.list(name) }
+  for number in 0..30 {
+    (page, file) = ("src/p{number.zero_pad(2)}.js", "out/{number}.js")
+    bundle.list(page, [index])
+    bundle.outputs[file] = Output { bytes: 20, entry_point: page }
+    bundle.hold(file, page, 240_000)
+    for name in parts.first_items(if number == 29 { last_uses } else { 14 }) {
+      bundle.hold(file, name, 150)
+    }
+  }
+
+  bundle
+}
+
+test "a page that goes over by using more of a library is selected, and on the screen" {
+  (columns, rows) = each((100, 24), (80, 12))
+  var screen = Screen.new(columns, rows)
+  screen.rebuild(library_users(14).report())
+  expect has_line(screen.press(), ["▸ src/p00.js", "242.1 kB"])
+
+  screen.rebuild(library_users(120).report())
+  shown = screen.press()
+  expect has_line(shown, ["▸ src/p29.js", "258.0 kB", "+15.9 kB", "8.0 kB over"])
+  expect has_line(shown, ["▸", "+150 B", "lodash-es/f014.js", "its own code"])
+}
+
+// Each page has an entry of its own, which is named as the page is, without the slash.
+fn three_pages() -> Site {
+  var site = Site { pages: [], modules: [] }
+  for entry in ["a", "b", "c"] { site.add_page(entry, 1000) }
+  site
+}
+
+fn Site.add_page(edit self, entry: Str, bytes: Int) {
+  @pages.push(sites.Page { name: "/{entry}", entries: [entry], budget: none })
+  @modules.push(sites.Module { name: entry, bytes, imports: [] })
+}
+
+fn Site.grow(edit self, name: Str, bytes: Int) {
+  edit listed = @modules.first_where(listed => listed.name == name) else panic("{name} is missing")
+  listed.bytes += bytes
+}
+
+// Returns the selected page's row once this build is shown.
+fn Screen.page_after(edit self, site: Site) -> Text {
+  @rebuild(site.report())
+  selection(@press())[0]
+}
+
+fn Screen.showing(site: Site) -> Screen {
+  var screen = Screen.new(100, 24)
+  expect screen.page_after(site).contains("▸ /a")
+  screen
+}
+
+test "a page that has just gone over is selected before a larger new one" {
+  var site = three_pages()
+  site.pages[2].budget = 1000
+  var screen = Screen.showing(site)
+  site.grow("c", 1)
+  site.add_page("d", 90_000)
+  expect has_line(screen.page_after(site), ["▸ /c", "1 B over"])
 }

@@ -65,9 +65,25 @@ spec fn is_detail_of(
   }
 }
 
+// Whether the page is over its budget, and its size in the earlier build was within that budget.
+spec fn Analysis.has_just_gone_over(self, page: Int) -> Bool {
+  @pages.get(page) is some(summary)
+    and summary.size.bytes > summary.size.budget
+    and @comparison.bytes_before(page, earlier => @comparison.had(page, earlier))
+      <= summary.size.budget
+}
+
+// Whether no other page has a better right to be selected after a new build or `s`.
+spec fn Analysis.selects_worst_page(self) -> Bool {
+  every other in 0..@pages.size {
+    if @has_just_gone_over(other) { @has_just_gone_over(@open.page) }
+  }
+}
+
 // `followed` is the name of the page that was selected.
 fn Analysis.new(take comparison: Comparison, budgets: Budgets, followed: Str?) -> Analysis {
   claim result.comparison.value == old comparison and not result.is_zoomed
+  claim result.selects_worst_page()
   claim every page, summary in result.pages.value {
     budgets.allow(result.comparison.after, page, summary.size.budget)
   }
@@ -170,6 +186,10 @@ spec fn App.is_up_to_date(self) -> Bool {
 
 spec fn App.shows_every_box(self) -> Bool { @analysis is some(shown) and not shown.is_zoomed }
 
+spec fn App.selects_worst_page(self) -> Bool {
+  @analysis is some(shown) and shown.selects_worst_page()
+}
+
 pub fn App.new(take budgets: Budgets) -> App {
   claim result.is_up_to_date()
 
@@ -186,11 +206,12 @@ pub fn App.see(edit self, take contents: List<u8>, now: MonotonicTime) {
   claim @watch.history == old @watch.history
     or ((old @watch).has_held_still(old contents, now) and report.parse(old contents) returns _)
 
-  // A new build brings back all the boxes, and any other report leaves the screen as it was.
+  // A new build brings back all the boxes and chooses a page, and any other report leaves the
+  // screen as it was.
   claim if @watch.history == old @watch.history {
     @analysis == old @analysis
   } else {
-    @shows_every_box()
+    @shows_every_box() and @selects_worst_page()
   }
 
   if @watch.see(contents, now) { @analyze() }
@@ -205,7 +226,7 @@ pub fn App.miss(edit self, reason: Str) {
 
 pub fn App.switch_baseline(edit self) {
   claim @is_up_to_date()
-  claim if @watch.history is not none { @shows_every_box() }
+  claim if @watch.history is not none { @shows_every_box() and @selects_worst_page() }
 
   @baseline = if @baseline is :previous { :first } else { :previous }
   @analyze()

@@ -1,5 +1,6 @@
 // What the interface holds about each page of a generated site, against the models in sites.tests
 // and bundles.tests.
+import random
 import ./bundles { Bundle }
 import ./detail { Step }
 import ./findings { Finding }
@@ -48,6 +49,12 @@ fn Analysis.describe(self, finding: Finding) -> Text {
     :candidate(line, saving) => "{line_of(build, line)} saves {saving}"
   }
 }
+
+fn Expected.size_before(self) -> Int { @before.bytes(@before.modules_of(@page)) + @bundler_before }
+
+fn Expected.size_now(self) -> Int { @after.bytes(@after.modules_of(@page)) + @bundler_now }
+
+fn Expected.budget(self) -> Size { @after.budget(@page) else default_budget }
 
 fn Expected.saving(self, line: Line) -> Int { @after.bytes(@after.lost_without(@page, line)) }
 
@@ -144,10 +151,9 @@ fn Expected.check_rows(self, edit analysis: Analysis, rows: [Text]) {
 
 fn Expected.check_page(self, edit analysis: Analysis, page: Size) {
   summary = analysis.pages.value[page]
-  bytes = @after.bytes(@after.modules_of(@page)) + @bundler_now
   expect analysis.build().name(page) == sites.without_mark(@page)
-  expect summary.size == PageSize { bytes, budget: @after.budget(@page) else default_budget }
-  expect summary.change == bytes - @before.bytes(@before.modules_of(@page)) - @bundler_before
+  expect summary.size == PageSize { bytes: @size_now(), budget: @budget() }
+  expect summary.change == @size_now() - @size_before()
   expect summary.new_bytes == @after.bytes(@after.modules_not_in(@before, @page))
 
   changes = @changes()
@@ -195,6 +201,16 @@ test "the same holds for 60 fixed seeds" {
 
 // ## Metafiles
 
+fn bundled_page(before: Bundle, after: Bundle, name: Str) -> Expected {
+  Expected {
+    before: before.site_of(name),
+    after: after.site_of(name),
+    page: sites.label(name),
+    bundler_before: before.bundler_bytes(name),
+    bundler_now: after.bundler_bytes(name),
+  }
+}
+
 fn check_every_bundled_page(take shown: Analysis, before: Bundle, after: Bundle) {
   var analysis = take shown
   expect analysis.pages.size == after.page_names().size
@@ -203,15 +219,7 @@ fn check_every_bundled_page(take shown: Analysis, before: Bundle, after: Bundle)
     expect summary.size.bytes == after.file_bytes(name)
     expect summary.change == after.file_bytes(name) - before.file_bytes(name)
 
-    expected = Expected {
-      before: before.site_of(name),
-      after: after.site_of(name),
-      page: sites.label(name),
-      bundler_before: before.bundler_bytes(name),
-      bundler_now: after.bundler_bytes(name),
-    }
-
-    expected.check_page(edit analysis, page)
+    bundled_page(before, after, name).check_page(edit analysis, page)
   }
 }
 
@@ -242,4 +250,79 @@ test "a metafile's pages, rows and details are the model's, and so is whether it
 test "the same holds for 60 fixed seeds of metafiles" {
   set_time_limit(120s)
   check_rebundles(bundles.builds(u64(each(0..60)), 3))
+}
+
+// ## Which page is selected
+
+// The names of the pages that may be selected.
+fn worst_pages(pages: [Expected]) -> List<Text> {
+  just_over = pages.filter(page => page.size_before() <= page.budget() < page.size_now())
+  candidates = if just_over.is_empty() { copy pages } else { just_over }
+  candidates.map(page => copy sites.without_mark(page.page))
+}
+
+fn App.selected_page(self) -> Text? {
+  @analysis.map(shown => copy shown.build().name(shown.open.page))
+}
+
+// Moves to any page and row.
+fn App.wander(edit self, edit rng: random.Rng) {
+  edit analysis = @analysis else return
+  analysis.select_page(rng.below(analysis.pages.size))
+  analysis.select_row(rng.below(max(analysis.open.rows.count(), 1)))
+}
+
+fn App.check_choice(self, pages: [Expected]) {
+  expect @selected_page() is some(name) and worst_pages(pages).has(name)
+  expect @analysis?.selected_row == 0
+}
+
+// Shows each report and then presses s twice, each time from any page and row. `compare` gives the
+// model's pages for two of the reports.
+fn check_choices(seed: u64, reports: [List<u8>], compare: fn(Int, Int) -> List<Expected>) {
+  var app = App.new(Budgets { fallback: default_budget }), rng = random.new(seed), previous = 0
+  for at, contents in reports {
+    count = app.watch.history?.count
+    app.wander(edit rng)
+    for delay in [0s, 1s] { app.see(copy contents, Clock.monotonic() + delay) }
+    if app.watch.history?.count == count { continue }
+
+    app.check_choice(compare(previous, at))
+    for before in [0, previous] {
+      app.wander(edit rng)
+      app.switch_baseline()
+      app.check_choice(compare(before, at))
+    }
+
+    previous = at
+  }
+}
+
+fn check_site_choices(seed: u64) {
+  builds = sites.builds(seed, 4)
+  check_choices(seed, builds.map(site => site.report()), (was, now) => {
+    builds[now].page_names().map(page => Expected { before: builds[was], after: builds[now], page })
+  })
+}
+
+fn check_bundle_choices(seed: u64) {
+  builds = bundles.builds(seed, 4)
+  check_choices(seed, builds.map(bundle => bundle.report()), (was, now) => {
+    builds[now].page_names().map(name => bundled_page(builds[was], builds[now], name))
+  })
+}
+
+test "a new build or s selects the model's page, in either format" (seed: u64) {
+  check_site_choices(seed)
+  check_bundle_choices(seed)
+}
+
+test "it selects the model's page for 100 fixed seeds of sites" {
+  set_time_limit(120s)
+  check_site_choices(u64(each(0..100)))
+}
+
+test "it selects the model's page for 100 fixed seeds of metafiles" {
+  set_time_limit(120s)
+  check_bundle_choices(u64(each(0..100)))
 }

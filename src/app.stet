@@ -19,6 +19,12 @@ spec fn PageSummary.is_of(self, comparison: Comparison, page: Int) -> Bool {
       == @size.bytes - comparison.bytes_before(page, earlier => comparison.had(page, earlier))
 }
 
+// A page that has just gone over its budget comes before any that hasn't, whatever they gained.
+fn PageSummary.urgency(self) -> (Bool, Int) {
+  has_just_gone_over = @size.bytes - @change <= @size.budget < @size.bytes
+  (has_just_gone_over, @new_bytes)
+}
+
 pub type Listing = changes | imports
 
 // The selected page, and the rows that explain it.
@@ -95,10 +101,10 @@ fn Analysis.new(take comparison: Comparison, budgets: Budgets, followed: Str?) -
     PageSummary { size, change: growth.change(), new_bytes: growth.new_bytes }
   })
 
-  // The page that gained the most new code is opened, so that its culprit shows without a key.
+  // The most urgent page is opened, so that its culprit shows without a key.
   stay = if followed is some(name) { build.find_page(name) else 0 } else { 0 }
-  worst = pages.find_max_by(summary => summary.new_bytes) else panic("a build has a page")
-  page = if pages[worst].new_bytes > pages[stay].new_bytes { worst } else { stay }
+  worst = pages.find_max_by(summary => summary.urgency()) else panic("a build has a page")
+  page = if pages[worst].urgency() > pages[stay].urgency() { worst } else { stay }
   open = Frozen.of(open_page(comparison, page, :changes))
   detail = open_row(comparison, open, 0)
   unknown_page = budgets.unknown_page(build)

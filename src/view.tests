@@ -1232,6 +1232,14 @@ fn Site.grow(edit self, name: Str, bytes: Int) {
   listed.bytes += bytes
 }
 
+// The entry now imports a new module, and nothing else.
+fn Site.import_new(edit self, entry: Str, name: Str, bytes: Int) {
+  @modules.push(sites.Module { name, bytes, imports: [] })
+  for edit listed in @modules {
+    if listed.name == entry { listed.imports = [name] }
+  }
+}
+
 // Returns the selected page's row once this build is shown.
 fn Screen.page_after(edit self, site: Site) -> Text {
   @rebuild(site.report())
@@ -1244,11 +1252,63 @@ fn Screen.showing(site: Site) -> Screen {
   screen
 }
 
-test "a page that has just gone over is selected before a larger new one" {
+test "a page that has just gone over is selected before a larger new one, but only then" {
   var site = three_pages()
   site.pages[2].budget = 1000
   var screen = Screen.showing(site)
   site.grow("c", 1)
   site.add_page("d", 90_000)
   expect has_line(screen.page_after(site), ["▸ /c", "1 B over"])
+
+  site.grow("c", 1)
+  site.grow("b", 50)
+  expect screen.page_after(site).contains("▸ /b")
+  expect has_line(screen.press("s"), ["▸ /c", "+2 B", "2 B over"])
+  expect has_line(screen.press("s"), ["▸ /b"])
+}
+
+test "a page's own code counts as a new module does, and a tie stays or goes by name" {
+  (bytes, keys, selected) = each((600, "", "▸ /c"), (500, "", "▸ /b"), (500, end, "▸ /c"))
+  var site = three_pages(), screen = Screen.showing(site)
+  _ = screen.press(keys)
+  site.import_new("b", "library", 500)
+  site.grow("c", bytes)
+  expect screen.page_after(site).contains(selected)
+}
+
+test "what left a page isn't taken off its gain" {
+  var site = three_pages()
+  site.import_new("b", "large", 70_000)
+  var screen = Screen.showing(site)
+  site.import_new("b", "smaller", 60_000)
+  site.grow("c", 5000)
+  expect has_line(screen.page_after(site), ["▸ /b", "-10.0 kB"])
+}
+
+test "the selection stays when all pages grow alike, one shrinks, or one's budget is cut" {
+  var site = three_pages()
+  for edit entry in site.modules { entry.imports.push("shell") }
+  site.modules.push(sites.Module { name: "shell", bytes: 5000, imports: [] })
+  var screen = Screen.showing(site)
+  _ = screen.press(down)
+
+  site.grow("shell", 200)
+  expect screen.page_after(site).contains("▸ /b")
+  site.grow("c", -100)
+  expect screen.page_after(site).contains("▸ /b")
+  site.pages[2].budget = 500
+  expect screen.page_after(site).contains("▸ /b")
+  expect screen.press().contains("build 4") and has_line(screen.press(), ["/c", "5.6 kB over"])
+}
+
+test "a page is selected for the bundler's own code alone" {
+  var bundle = store(), screen = Screen.new(100, 24)
+  screen.rebuild(store_json)
+  expect has_line(screen.press(), ["▸ src/home.js", "55.3 kB"])
+
+  bundle.outputs["out/pay.js"].bytes += 400
+  screen.rebuild(bundle.report())
+  shown = screen.press()
+  expect has_line(shown, ["▸ src/pay.js"])
+  expect rows_shown(shown) == ["+400 B the bundler's own code"]
 }

@@ -82,7 +82,11 @@ spec fn Analysis.has_just_gone_over(self, page: Int) -> Bool {
 // Whether no other page has a better right to be selected after a new build or `s`.
 spec fn Analysis.selects_worst_page(self) -> Bool {
   every other in 0..@pages.size {
-    if @has_just_gone_over(other) { @has_just_gone_over(@open.page) }
+    if @has_just_gone_over(other) == @has_just_gone_over(@open.page) {
+      @comparison.gain(other) <= @comparison.gain(@open.page)
+    } else {
+      @has_just_gone_over(@open.page)
+    }
   }
 }
 

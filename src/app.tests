@@ -58,6 +58,19 @@ fn Expected.budget(self) -> Size { @after.budget(@page) else default_budget }
 
 fn Expected.saving(self, line: Line) -> Int { @after.bytes(@after.lost_without(@page, line)) }
 
+// The change in each module that was kept.
+fn Expected.edits(self) -> List<(Int, Text)> {
+  kept = @after.modules_of(@page).filter(name => @before.modules_of(@page).has(name))
+  kept.map(name => (@after.bytes([name]) - @before.bytes([name]), name))
+}
+
+// The sum of the amounts in the rows that have a +.
+fn Expected.gain(self) -> Int {
+  lumps = @after.lumps_since(@before, @page).map(lump => @after.bytes(lump.modules))
+  amounts = lumps + @edits().map(pair => pair.0) + [@bundler_now - @bundler_before]
+  amounts.filter(amount => amount > 0).sum()
+}
+
 fn Expected.changes(self) -> List<Text> {
   var rows = List<Text>()
   for lump in @after.lumps_since(@before, @page) {
@@ -67,9 +80,7 @@ fn Expected.changes(self) -> List<Text> {
     }
   }
 
-  kept = @after.modules_of(@page).filter(name => @before.modules_of(@page).has(name))
-  edits = kept.map(name => (@after.bytes([name]) - @before.bytes([name]), name))
-  for (change, name) in edits.sorted_by(pair => -pair.0) {
+  for (change, name) in @edits().sorted_by(pair => -pair.0) {
     if change != 0 { rows.push("{change} in {name}") }
   }
 
@@ -254,27 +265,30 @@ test "the same holds for 60 fixed seeds of metafiles" {
 
 // ## Which page is selected
 
-// The names of the pages that may be selected.
-fn worst_pages(pages: [Expected]) -> List<Text> {
+// `selected` is the page that was selected until now.
+fn worst_page(pages: [Expected], selected: Text?) -> Text? {
   just_over = pages.filter(page => page.size_before() <= page.budget() < page.size_now())
   candidates = if just_over.is_empty() { copy pages } else { just_over }
-  candidates.map(page => copy sites.without_mark(page.page))
+  most = candidates.map(page => page.gain()).max()
+  tied =
+    candidates.filter(page => page.gain() == most).map(page => copy sites.without_mark(page.page))
+  if selected is some(name) and tied.has(name) { name } else { tied.sorted().first() }
 }
 
 fn App.selected_page(self) -> Text? {
   @analysis.map(shown => copy shown.build().name(shown.open.page))
 }
 
-// Moves to any page and row.
-fn App.wander(edit self, edit rng: random.Rng) {
-  edit analysis = @analysis else return
+// Moves to any page and row, and returns that page's name.
+fn App.wander(edit self, edit rng: random.Rng) -> Text? {
+  edit analysis = @analysis else return none
   analysis.select_page(rng.below(analysis.pages.size))
   analysis.select_row(rng.below(max(analysis.open.rows.count(), 1)))
+  @selected_page()
 }
 
-fn App.check_choice(self, pages: [Expected]) {
-  expect @selected_page() is some(name) and worst_pages(pages).has(name)
-  expect @analysis?.selected_row == 0
+fn App.check_choice(self, pages: [Expected], selected: Text?) {
+  expect @selected_page() == worst_page(pages, selected) and @analysis?.selected_row == 0
 }
 
 // Shows each report and then presses s twice, each time from any page and row. `compare` gives the
@@ -283,15 +297,15 @@ fn check_choices(seed: u64, reports: [List<u8>], compare: fn(Int, Int) -> List<E
   var app = App.new(Budgets { fallback: default_budget }), rng = random.new(seed), previous = 0
   for at, contents in reports {
     count = app.watch.history?.count
-    app.wander(edit rng)
+    var selected = app.wander(edit rng)
     for delay in [0s, 1s] { app.see(copy contents, Clock.monotonic() + delay) }
     if app.watch.history?.count == count { continue }
 
-    app.check_choice(compare(previous, at))
+    app.check_choice(compare(previous, at), selected)
     for before in [0, previous] {
-      app.wander(edit rng)
+      selected = app.wander(edit rng)
       app.switch_baseline()
-      app.check_choice(compare(before, at))
+      app.check_choice(compare(before, at), selected)
     }
 
     previous = at

@@ -130,6 +130,26 @@ pub spec fn Comparison.is_resized(self, page: Int, node: Int, change: Int) -> Bo
   }
 }
 
+// The bytes that this node of the later build has on the page, beyond any that it had there before.
+spec fn Comparison.gain_in(self, page: Int, node: Int) -> Int {
+  was = if @earlier_nodes.get(node) is some(some(earlier)) and @had(page, earlier) {
+    @size_before(page, earlier)
+  } else {
+    0
+  }
+
+  if @after.graph.reaches(page, node, none) {
+    max(@after.graph.size_on(page, node) - was, 0)
+  } else {
+    0
+  }
+}
+
+// The sum of those. The page's own node has the bundler's code.
+pub spec fn Comparison.gain(self, page: Int) -> Int {
+  range_list(0, @after.graph.nodes.size).sum(node => @gain_in(page, node))
+}
+
 // Whether each module among the first `count` nodes is listed once, if it was kept and its size
 // changed.
 spec fn Comparison.lists_each_resize(self, page: Int, resizes: [Resize], count: Int) -> Bool {

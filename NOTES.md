@@ -16,6 +16,7 @@
 10. Neither `z` nor the size of the screen changes a figure, or which page and row are selected.
 11. From a metafile, a page's size is exactly the `bytes` of its files, each counted once, and its rows add up to its change. Every figure uses the sizes on its own page.
 12. If any page has just gone over its budget, a new build or `s` selects one that has.
+13. Otherwise no page has gained more than the one that it selects.
 
 ## Other rules that a user would notice
 - The report is read every 210 ms, and counts once it has been seen to stay the same for 200 ms. That goes for every report, even one that's saved by renaming, so one that's overwritten within about half a second may be missed. A writer that stalls for longer than 200 ms on a report that's valid and whole in itself can't be told from one that has finished.
@@ -35,7 +36,7 @@
 - A row of a lump that has several imports has a third box, with that lump's size and its modules, largest first. The box beside it still has just what removing the one import would save.
 - An import only closes a cycle if the page can't reach the importer except through the module that it imports. It's neither blamed nor followed, even between two new modules. Several lines that import the same module from one file are one import.
 - An import's saving can be more than the growth that's pinned on it, if old code is now reached only through it.
-- After a rebuild or `s`, the page that gained the most new code is selected, from among those that have just gone over if there are any. If the selected one ties for that, it stays. Either way its first row is selected, and the boxes below start afresh.
+- After a rebuild or `s`, a page is chosen as README.md says. Even if it's the one that was selected, its first row is selected, and the boxes below start afresh.
 - The pages take up to a third of the room. On a screen of at least 80 columns and 12 to 15 rows, they give up all but the selected one's row if they have to, so that the selected row under it shows, with two lines of each box below. A warning may take lines from those boxes, but never the two rows.
 - `z` gives the box that has the focus all the room between the top line, with any warning, and the key help. The room goes with the focus, and Tab reaches every box, even one whose text fits. A second `z` brings back the others, with the same page, row and focus.
 - A new build or `s` also brings back all the boxes. A report that's refused, or that's the same build again, doesn't. Before the first build, `z` does nothing.

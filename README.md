@@ -26,6 +26,12 @@ Why the Page Grew  report.json                                 build 2 against 1
 
 In a bar, `█` was there before, `▓` is growth, `▒` is over the budget, and `·` is the allowance that's left.
 
+After a new build or `s`, one page is selected for you:
+
+- If any pages have just gone over their budgets, it's one of those. A page has just gone over if it's over now, and its size in the build that it's compared with was within the budget that it has now. A new page had a size of 0.
+- Of those, or else of all the pages, it's the one with the largest gain. That's the sum of the amounts in its rows that have a `+`: lumps, modules' own code and the bundler's. What shrank or left isn't taken off.
+- In a tie, the page that was selected stays if it's one of those tied. Otherwise the first by name wins.
+
 A page's name that's too long for its row loses its middle, as in `/de/do…rted/installation`. Names that differ only in the part that's cut still look alike. A wider screen shows more of them, and the chain starts with the selected page's whole name.
 
 Only an import from the page's old code, or one of its entries, is blamed. New code that several of them bring in is one lump, which is counted once and names them all. Its modules are in a box of their own, apart from what removing the selected import would save:
@@ -131,6 +137,7 @@ The proofs start from the report's decoded and sorted JSON, and stop at the figu
 - **The chain** is a real chain of imports from the page down. It ends in the selected row's import or module, and marks just the new modules. It doesn't pass through the imported module on the way, unless the import only closes a cycle.
 - **The allowance** is the budget less the size. The budget is the last that was given with the page's name, or else the report's, or else the default. Its text ends in `over` just if the page is over, and the row's other parts leave room for it.
 - **A report** replaces the last one only if it was the same on every look for at least 200 ms and the reader accepts it. Such a report always becomes the latest build, unless that already has the same pages, with the same budgets, modules, imports and sizes. The latest is analyzed against the chosen earlier one. The sizes, the savings and the chain are never left over from another build, page or row.
+- **The page that's selected** by a new build or `s` has just gone over its budget, if any page has, and no other such page has gained more. If none has, no page has gained more. A gain here is what each module on the page, and the bundler's own code, has beyond what it had there before.
 - **The zoom** changes no figure, nor which page and row are selected. A new build or `s` ends it, and no other report does.
 - **The room for the pages.** From 80 columns and 12 to 15 rows, their box leaves seven rows for the others, unless it's down to one line. From 70 columns in a row, a page's name has all the room that it needs, or at least 24 columns and half of what it shares with the bar. Measuring the names is only tested.
 
@@ -147,7 +154,8 @@ Two steps test their own answer, and panic if it's wrong. It's proved that an an
 - That a metafile which leaves every page the same is never taken for a new build.
 - Reading `--budget`, and the line about a name that no page has.
 - That modules with the same imports share one lump, and that each lump, import, edit and removal, and the bundler's change, gets one row with the right amount, in the right order. These are compared with plain models, on generated sites of up to four pages and 16 modules, in which pages, modules and imports come and go, and on generated metafiles of six outputs and up to 12 modules.
-- What the box of a shared lump lists, the sizes beside the modules in a box, that a chain takes the shortest way that it may, the bars, and which page is selected.
+- What the box of a shared lump lists, the sizes beside the modules in a box, that a chain takes the shortest way that it may, and the bars.
+- Which page wins a tie, that its first row is selected, and that a page's gain is the sum of its rows with a `+`. The choice is compared with the same models, after each build and each `s`, from any page and row.
 - Looking at the file on time, the keys, scrolling, rounding sizes, cutting long names and warnings, and putting all of these answers on the screen. The drawn figures are compared with the model, and `over` or `left` is looked for at every width from 7 to 120 columns.
 - That a short pane really shows the selected page, its row and two lines of each box, whatever was pressed before a build. That Tab reaches every box, that `z` gives the room to the one with the focus, and that resizing leaves the selection alone. These are tried on generated sites of up to 34 pages.
 - Speed. Scripts run the built program on up to 100,000 modules, and check that a lump of 20,000 modules and 200 imports shows within two seconds, and a new import in a metafile of 100 pages and 10,000 modules within three.

@@ -9,20 +9,21 @@ import ./page_size { PageSize }
 import ./report { Build }
 import ./watch { Watch }
 
-pub data PageSummary { size: PageSize, change: Int, new_bytes: Int }
+pub data PageSummary { size: PageSize, change: Int, gain: Int }
 
-// Whether this has the page's size now, and how far that is from its size before.
+// Whether this has the page's size now, how far that is from its size before, and its gain.
 spec fn PageSummary.is_of(self, comparison: Comparison, page: Int) -> Bool {
   now = comparison.after.graph
   @size.bytes == now.bytes_where(page, node => now.reaches(page, node, none))
     and @change
       == @size.bytes - comparison.bytes_before(page, earlier => comparison.had(page, earlier))
+    and @gain == comparison.gain(page)
 }
 
 // A page that has just gone over its budget comes before any that hasn't, whatever they gained.
 fn PageSummary.urgency(self) -> (Bool, Int) {
   has_just_gone_over = @size.bytes - @change <= @size.budget < @size.bytes
-  (has_just_gone_over, @new_bytes)
+  (has_just_gone_over, @gain)
 }
 
 pub type Listing = changes | imports
@@ -102,7 +103,7 @@ fn Analysis.new(take comparison: Comparison, budgets: Budgets, followed: Str?) -
   pages = List.filled_by(build.page_count(), page => {
     growth = comparison.growth(page)
     size = PageSize { bytes: growth.bytes, budget: budgets.of_page(build, page) }
-    PageSummary { size, change: growth.change(), new_bytes: growth.new_bytes }
+    PageSummary { size, change: growth.change(), gain: growth.gain() }
   })
 
   // The most urgent page is opened, so that its culprit shows without a key.

@@ -165,10 +165,11 @@ fn Expected.check_page(self, edit analysis: Analysis, page: Size) {
   expect analysis.build().name(page) == sites.without_mark(@page)
   expect summary.size == PageSize { bytes: @size_now(), budget: @budget() }
   expect summary.change == @size_now() - @size_before()
-  expect summary.new_bytes == @after.bytes(@after.modules_not_in(@before, @page))
+  expect summary.gain == @gain()
 
   changes = @changes()
   analysis.select_page(page)
+  expect analysis.open.growth.new_bytes == @after.bytes(@after.modules_not_in(@before, @page))
   expect analysis.open.growth.is_new_page != @before.page_names().has(@page)
   @check_rows(edit analysis, if changes.is_empty() { @imports() } else { changes })
   analysis.switch_listing()

@@ -31,6 +31,11 @@ pub fn Growth.change(self) -> Int {
   @new_bytes + @resizes.sum(resize => resize.change) - @dropped_bytes + @bundler_change
 }
 
+// What grew, with nothing taken off for what shrank or left.
+pub fn Growth.gain(self) -> Int {
+  @new_bytes + @resizes.sum(resize => max(resize.change, 0)) + max(@bundler_change, 0)
+}
+
 // Two builds, whose pages and modules are matched by name.
 pub type Comparison {
   pub readonly before: Frozen<Build>,
@@ -210,6 +215,8 @@ pub fn Comparison.growth(self, page: Size) -> Growth {
   // Every byte by which the page changed is explained, and none twice.
   claim result.change() == result.bytes - @bytes_before(page, earlier => @had(page, earlier))
 
+  claim result.gain() == @gain(page)
+
   claim result.is_new_page
     == not any earlier in 0..@before.budgets.size { are_same(@after, page, @before, earlier) }
 
@@ -250,6 +257,9 @@ pub fn Comparison.growth(self, page: Size) -> Growth {
         + bundler_change
         + resizes.sum(resize => resize.change)
         + @marked_bytes(page, has_stayed)
+
+    invariant range_list(0, node).sum(at => @gain_in(page, at))
+      == new_bytes + resizes.sum(resize => max(resize.change, 0)) + max(bundler_change, 0)
 
     if not now.has(node) { continue }
 

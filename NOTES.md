@@ -1,7 +1,7 @@
 # Notes
 
 ## Open questions about the spec
-- **Is a metafile a new build if it only takes away a report's budgets?** A metafile that leaves every page the same isn't one, but the allowances would then be those of a report that's gone. So here it is one.
+None.
 
 ## Rules that must always hold
 1. A module counts once per page, however many paths reach it, and not at all if none does.
@@ -25,7 +25,7 @@
 - In a metafile, imports of every kind count, except a `dynamic-import` of a lazy output's `entryPoint`. A module that's reached is on the page even at 0 bytes, and if it later gains some, that's its own code.
 - Each module that has bytes in a page's files, and that its `entryPoint` doesn't reach, is one more entry of that page, even if another such module imports it.
 - The rest of those files is the bundler's own code, which is in no saving or lump, and isn't new code. Its change, if any, is the page's last row. A new page had none of it, and nor does a report that isn't a metafile.
-- A rebuild with the same pages and modules, in whatever order, isn't a new build, and the last explanation stays. If either of the two is a metafile, only what's on the pages counts: their modules, imports, sizes and budgets, and the bundler's own code.
+- A rebuild with the same pages and modules, in whatever order, isn't a new build, and the last explanation stays. If either of the two is a metafile, only what's on the pages counts: their modules, imports, sizes and budgets, and the bundler's own code. So a metafile that only takes away a report's budgets is a new build.
 - The last `--budget NAME=SIZE` for a name wins, and so does the last `--budget SIZE`. The name ends at the last `=`. An empty name or a bad size is refused at the start, even if a later budget would win.
 - While the latest build lacks a page that a budget names, and there's no other warning, one line says so for the first such name given.
 - A page's allowance comes from `--budget NAME=SIZE`, or else from its `budget` in the report, or else from `--budget SIZE`. Growth is since the build before, or with `s` since the first that the program saw.

@@ -1,5 +1,6 @@
 // Gives the built program a metafile of 100 pages that share 10,000 modules, and checks that it
-// finds one page's new import within three seconds.
+// finds one page's new import within three seconds. Then another page's own code takes it over its
+// budget.
 import io
 import json { Json }
 import ./driver { Driver }
@@ -52,5 +53,13 @@ fn main() {
   if took > 3s { panic("it took {took}") }
 
   program.wait_for("Saves 60,000 bytes in 1 module.")
+
+  metafile.outputs["o50"].inputs["p50"].bytes_in_output += 150_000
+  metafile.outputs["o50"].bytes += 150_000
+  io.save("report.json", json.encode(metafile))
+  for text in ["▸ p50", "251.0 kB +150.0 kB", "1.0 kB over", "▸ +150.0 kB p50"] {
+    program.wait_for(text)
+  }
+
   program.quit()
 }

@@ -9,6 +9,7 @@ import ./page_size { PageSize }
 import ./report { Build }
 import ./watch { Watch }
 
+// `change` is the difference in size, and `gain` is the sum of just the parts that grew.
 pub data PageSummary { size: PageSize, change: Int, gain: Int }
 
 // Whether this has the page's size now, how far that is from its size before, and its gain.
@@ -80,7 +81,8 @@ spec fn Analysis.has_just_gone_over(self, page: Int) -> Bool {
       <= summary.size.budget
 }
 
-// Whether no other page has a better right to be selected after a new build or `s`.
+// Whether the selected page has just gone over if any has, and has gained as much as any other that
+// it was chosen from.
 spec fn Analysis.selects_worst_page(self) -> Bool {
   every other in 0..@pages.size {
     if @has_just_gone_over(other) == @has_just_gone_over(@open.page) {

@@ -215,6 +215,7 @@ pub fn Comparison.growth(self, page: Size) -> Growth {
   // Every byte by which the page changed is explained, and none twice.
   claim result.change() == result.bytes - @bytes_before(page, earlier => @had(page, earlier))
 
+  // Every part that grew counts toward the gain, and no other does.
   claim result.gain() == @gain(page)
 
   claim result.is_new_page

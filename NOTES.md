@@ -1,7 +1,7 @@
 # Notes
 
 ## Open questions about the spec
-None.
+- What if a page has several copies of a module, in different folders of pnpm's? To take them all for the same one would leave a second copy's bytes unexplained, or hide the import that brought it in, against rule 4. So copies are matched one to one, as set out below, and one that's left over is new or has left. If just one of two users of a package is upgraded, the page gains a copy, which is pinned on that user's import. Is that what the owner wants?
 
 ## Rules that must always hold
 1. A module counts once per page, however many paths reach it, and not at all if none does.
@@ -17,6 +17,8 @@ None.
 11. From a metafile, a page's size is exactly the `bytes` of its files, each counted once, and its rows add up to its change. Every figure uses the sizes on its own page.
 12. If any page has just gone over its budget, a new build or `s` selects one that has.
 13. Otherwise no page has gained more than the one that it selects.
+14. An upgrade that changes only a package's folder in `node_modules/.pnpm/`, and its modules' sizes, blames no import.
+15. Reports that have no such folder are matched by whole names alone, and lose no speed to it.
 
 ## Other rules that a user would notice
 - The report is read every 210 ms, and counts once it has been seen to stay the same for 200 ms. That goes for every report, even one that's saved by renaming, so one that's overwritten within about half a second may be missed. A writer that stalls for longer than 200 ms on a report that's valid and whole in itself can't be told from one that has finished.
@@ -30,6 +32,9 @@ None.
 - While the latest build lacks a page that a budget names, and there's no other warning, one line says so for the first such name given.
 - A page's allowance comes from `--budget NAME=SIZE`, or else from its `budget` in the report, or else from `--budget SIZE`. Growth is since the build before, or with `s` since the first that the program saw.
 - Pages and modules are matched between builds by name, even if the format changes, so a renamed module is one that left and one that's new. A page that leaves the report leaves the screen.
+- The exception is modules whose names differ only in the folder right after `node_modules/.pnpm/`, which are copies of one module. That `node_modules` is a whole folder's name, and a name may have several such folders. A page's own name is never matched that way, even in a metafile.
+- Copies are matched one to one, and on each page by itself. First go those with the same whole name. Then, if just one copy came and one left, those two. Then those that the same old code imports, nearest to what's matched already and then by the importer's name. The rest, and any ties, go in order of name.
+- A module that's matched with a copy is old code, under its latest name. A build in which only such a folder changes is still a new build, though in a metafile only if that's on a page.
 - Only an import from the page's old code, or a page's entry, into a module that's new to the page can be blamed. It brings in each new module that it reaches through new modules alone.
 - New modules that are brought in by exactly the same imports are one lump, which is counted once and names all of them. So an import may be in several lumps, and has its own saving and chain in each.
 - A lump's imports are in order of the importer's full name, and then of the imported module's. Lumps are largest first. Ties go by the module that their first import names, and then by their own first module's name.

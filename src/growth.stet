@@ -1,8 +1,10 @@
 // Explains how a page changed between two builds.
-import ./imports
+import ./imports { Download }
+import ./pairing { Pairing }
+import ./pnpm { Families }
 import ./report { Build }
 
-part proofs/growth
+part upgrades, proofs/growth
 
 // A module that was on the page already, and whose own size changed.
 pub data Resize { node: Size, change: Int }
@@ -36,12 +38,14 @@ pub fn Growth.gain(self) -> Int {
   @new_bytes + @resizes.sum(resize => max(resize.change, 0)) + max(@bundler_change, 0)
 }
 
-// Two builds, whose pages and modules are matched by name.
+// Two builds, whose pages and modules are matched by name. On each page, a module that has no match
+// there may be paired with a copy of it in another of pnpm's folders.
 pub type Comparison {
   pub readonly before: Frozen<Build>,
   pub readonly after: Frozen<Build>,
-  // For each node of `after`, the same one in `before`.
+  // For each node of `after`, the one of the same whole name in `before`.
   earlier_nodes: List<Size?>,
+  families: Families,
 }
   claim @earlier_nodes.size == @after.graph.nodes.size
   claim every node, found in @earlier_nodes { is_match(@after, node, @before, found) }
@@ -61,7 +65,7 @@ pub fn Comparison.new(before: Frozen<Build>, after: Frozen<Build>) -> Comparison
     earlier_nodes.push(ids.get((id < after.page_count(), node.name)))
   }
 
-  Comparison { before, after, earlier_nodes }
+  Comparison { before, after, earlier_nodes, families: Families.of(before, after) }
 }
 
 // The page or the module of the same name in the earlier build, if that has one.
@@ -227,9 +231,10 @@ pub fn Comparison.growth(self, page: Size) -> Growth {
     (was?.has(earlier) == true) == @had(page, earlier)
   }
 
+  upgrades = if was is some(then) { @upgrades(now, then) } else { none }
   var is_new = List.filled(@earlier_nodes.size, false), new_bytes = 0, resizes = List<Resize>()
   var has_stayed = List.filled(@before.graph.nodes.size, false), bundler_change = 0, bytes = 0
-  for node, earlier_node in @earlier_nodes {
+  for node, namesake in @earlier_nodes {
     invariant is_new.size == @earlier_nodes.size and has_stayed.size == @before.graph.nodes.size
     invariant every at, flag in is_new { flag == (at < node and @is_new(page, at)) }
     invariant every earlier, flag in has_stayed {
@@ -266,6 +271,12 @@ pub fn Comparison.growth(self, page: Size) -> Growth {
 
     size = @after.bytes(page, node)
     bytes += size
+    earlier_node = if upgrades is some(pairs) {
+      pairs.earlier_nodes[node] else namesake
+    } else {
+      namesake
+    }
+
     if earlier_node is some(earlier) and was is some(then) and then.has(earlier) {
       prove not has_stayed[earlier]
       proof one_more_mark(self, page, has_stayed, earlier)

@@ -1,5 +1,6 @@
 // pnpm keeps each package in a folder that's named for its version, so an upgrade renames all of
 // its modules.
+import ./report { Build }
 
 const store = "node_modules/.pnpm/"
 
@@ -20,4 +21,30 @@ pub fn any_version(name: Str) -> Text? {
   }
 
   if has_folder { parts.join("/") } else { none }
+}
+
+// Numbers the modules of two builds, so that just those which are copies of each other share a
+// number. This is done once, so that no page has to look at a name.
+pub type Families {
+  // For each node of the earlier build, and of the later one.
+  pub readonly earlier: List<Size?>,
+  pub readonly later: List<Size?>,
+  // The nodes of the later build that have a number.
+  pub readonly members: List<Size>,
+}
+
+pub fn Families.of(before: Build, after: Build) -> Families {
+  var numbers = Map<Text, Size>(), earlier = List<Size?>()
+  for node in 0..before.graph.nodes.size {
+    earlier.push(family_name(before, node).map(name => numbers.get_or_insert(name, node)))
+  }
+
+  later = List.filled_by(after.graph.nodes.size, node => numbers.get(try family_name(after, node)))
+  members = after.all_nodes().filter(node => later[node] is not none)
+  Families { earlier, later, members }
+}
+
+// A page goes by its whole name, even if that's a module's.
+fn family_name(build: Build, node: Size) -> Text? {
+  if node < build.page_count() { none } else { any_version(build.name(node)) }
 }

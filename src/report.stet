@@ -29,6 +29,8 @@ pub type Build {
 
 pub fn Build.page_count(self) -> Size { @budgets.size }
 
+pub fn Build.all_nodes(self) -> List<Size> { List.filled_by(@graph.nodes.size, node => node) }
+
 pub fn Build.name(self, node: Size) -> Str { @graph.nodes[node].name }
 
 pub fn Build.bytes(self, page: Size, node: Size) -> Size { @graph.nodes[node].sizes.on(page) }

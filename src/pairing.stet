@@ -31,9 +31,33 @@ fn Pairing.join(edit self, node: Size, earlier: Size) {
   @later_nodes[earlier] = node
 }
 
-// Gives each of the nodes in turn the first of its family that's free among the earlier ones.
-pub fn Pairing.pair_in_order(edit self, nodes: [Size], earlier_nodes: [Size]) {
-  var offers = Map<Size, List<Size>>()
+// Where just one module of a family came and just one left, they're the same.
+pub fn Pairing.pair_sole_copies(edit self) {
+  (came, left) =
+    (sole_members(@arrivals, @departures.size), sole_members(@departures, @departures.size))
+  for family, member in came {
+    if member is some(node) and left[family] is some(earlier) { @join(node, earlier) }
+  }
+}
+
+// For each family, its member if it has just one.
+fn sole_members(families: [Size?], family_count: Size) -> List<Size?> {
+  var members = List<Size?>.filled(family_count, none), is_seen = List.filled(family_count, false)
+  for node, found in families {
+    family = found else continue
+    members[family] = if is_seen[family] { none } else { node }
+    is_seen[family] = true
+  }
+
+  members
+}
+
+// Gives each of the nodes in turn the first of its family that's free among the earlier ones, and
+// returns those that got one.
+pub fn Pairing.pair_in_order(edit self, nodes: [Size], earlier_nodes: [Size]) -> List<Size> {
+  if nodes.all(node => @wanted_by(node) is none) { return [] }
+
+  var offers = Map<Size, List<Size>>(), paired = List<Size>()
   for earlier in reverse earlier_nodes {
     if @offered_by(earlier) is some(family) { offers.get_or_insert(family, []).push(earlier) }
   }
@@ -41,6 +65,10 @@ pub fn Pairing.pair_in_order(edit self, nodes: [Size], earlier_nodes: [Size]) {
   for node in nodes {
     family = @wanted_by(node) else continue
     edit free = offers.get(family) else continue
-    if free.pop() is some(earlier) { @join(node, earlier) }
+    earlier = free.pop() else continue
+    @join(node, earlier)
+    paired.push(node)
   }
+
+  paired
 }

@@ -19,8 +19,35 @@ fn Comparison.upgrades(self, now: Download, was: Download) -> Pairing? {
   for node in came { arrivals[node] = @families.later[node] }
 
   var pairing = Pairing.new(arrivals, @departures(now, was))
-  pairing.pair_in_order(came, @before.all_nodes())
+  pairing.pair_sole_copies()
+  if came.any(node => pairing.earlier_nodes[node] is none) {
+    @follow_imports(edit pairing, now, was)
+    _ = pairing.pair_in_order(came, @before.all_nodes())
+  }
+
   pairing
+}
+
+// Of several copies, the old one is the one that old code imports in place of the one that left.
+// Otherwise that import could be blamed for a copy which another brought in.
+fn Comparison.follow_imports(self, edit pairing: Pairing, now: Download, was: Download) {
+  var importers = @after.all_nodes()
+    .filter(node => { now.has(node) and @partner(node, pairing, was) is not none })
+
+  while not importers.is_empty() {
+    var paired = List<Size>()
+    for node in importers {
+      earlier = @partner(node, pairing, was) else panic("each importer is old code")
+      imported = @after.graph.nodes[node].imports
+      paired += pairing.pair_in_order(imported, @before.graph.nodes[earlier].imports)
+    }
+
+    importers = paired.sorted()
+  }
+}
+
+fn Comparison.partner(self, node: Size, pairing: Pairing, was: Download) -> Size? {
+  pairing.earlier_nodes[node] else @namesake(node, was)
 }
 
 // The family of each module that the page had, and has no longer under that whole name.

@@ -1449,3 +1449,70 @@ test "a page in one of pnpm's folders goes by its whole name" {
   )
   expect screen.press().contains("is a new page of 10.0 kB")
 }
+
+// ## Several copies of a package
+
+fn rows_between(before: [Listed], after: [Listed]) -> List<Text> {
+  var screen = Screen.upgrading([report_with(before), report_with(after)])
+  rows_shown(screen.press())
+}
+
+// `app` and `lib` each import a version of qs.
+fn two_copies(
+  own: Str,
+  other: Str,
+  own_bytes: Int = 8000,
+  other_bytes: Int = 8000,
+) -> List<Listed> {
+  users: List<Listed> = [
+    ("app", 1000, "lib {qs(own)}index.js"),
+    ("lib", 500, "{qs(other)}index.js"),
+  ]
+  users + package_in(qs(own), own_bytes) + package_in(qs(other), other_bytes)
+}
+
+test "a second copy is pinned on the import that brought it in, even during an upgrade" {
+  (one, two) = (app_using(qs("6.1.0")), two_copies(each("6.1.0", "6.2.0"), each("5.0.0", "7.0.0")))
+  expect rows_between(one, two) == ["+10.5 kB app → lib saves 10.5 kB"]
+  expect rows_between(two, one) == ["-10.5 kB 3 modules left the page"]
+}
+
+test "if just one of a package's two users is upgraded, the page gains a copy" {
+  users: List<Listed> = [
+    ("app", 1000, "lib {qs("6.1.0")}index.js"),
+    ("lib", 500, "{qs("6.1.0")}index.js"),
+  ]
+  expect rows_between(users + package_in(qs("6.1.0")), two_copies("6.1.0", "6.2.0"))
+    == ["+10.0 kB lib → qs/index.js saves 10.0 kB"]
+}
+
+test "two copies that are both upgraded are each compared with their own earlier version" {
+  before = two_copies("9.0.0", "8.1.0", 8000, 3000)
+  expect rows_between(before, two_copies("10.0.0", "8.2.0", 8300, 3020))
+    == ["+300 B qs/parse.js its own code", "+20 B qs/parse.js its own code"]
+}
+
+test "a page that catches up with another's version has only been upgraded" {
+  pages: List<(Text, Text)> = [("/", "app"), ("/b", "b")]
+  other: List<Listed> = [("b", 1000, "{qs("6.2.0")}index.js")]
+  var screen = Screen.upgrading([
+    report_with(app_using(qs("6.1.0")) + package_in(qs("6.2.0"), 8300) + other, pages),
+    report_with(app_using(qs("6.2.0"), 8300) + other, pages),
+  ])
+  expect rows_shown(screen.press()) == ["+300 B qs/parse.js its own code"]
+}
+
+test "a package that gets a new importer still tells which copy below it is the old one" {
+  (was, now) = (in_pnpm("url", "1.0.0"), in_pnpm("url", "2.0.0"))
+  before: List<Listed> = [("app", 1000, "{was}a.js"), ("{was}a.js", 100, "{qs("6.1.0")}index.js")]
+  after: List<Listed> = [
+    ("app", 1000, "lib wrapper"),
+    ("lib", 500, "{qs("5.0.0")}index.js"),
+    ("wrapper", 50, "{now}a.js"),
+    ("{now}a.js", 100, "{qs("6.2.0")}index.js"),
+  ]
+  expect rows_between(
+    before + package_in(qs("6.1.0")),
+    after + package_in(qs("5.0.0")) + package_in(qs("6.2.0")),
+  ) == ["+10.5 kB app → lib saves 10.5 kB", "+50 B app → wrapper saves 10.2 kB"]
+}

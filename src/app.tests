@@ -1,9 +1,10 @@
-// What the interface holds about each page of a generated site, against the models in sites.tests
-// and bundles.tests.
+// What the interface holds about each page of a generated site, against the models in sites.tests,
+// bundles.tests and folders.tests.
 import random
 import ./bundles { Bundle }
 import ./detail { Step }
 import ./findings { Finding }
+import ./folders
 import ./imports { Import }
 import ./sites { Line, Site }
 
@@ -16,6 +17,10 @@ data Expected {
   page: Text,
   bundler_before: Int = 0,
   bundler_now: Int = 0,
+}
+
+fn Expected.of(before: Site, after: Site, page: Str) -> Expected {
+  Expected { before: folders.as_named_in(before, after, page), after, page }
 }
 
 fn importer_name(build: Build, node: Size) -> Text {
@@ -180,7 +185,7 @@ fn check_every_page(take shown: Analysis, before: Site, after: Site) {
   var analysis = take shown
   expect analysis.pages.size == after.pages.size
   for page, name in after.page_names() {
-    Expected { before, after, page: name }.check_page(edit analysis, page)
+    Expected.of(before, after, name).check_page(edit analysis, page)
   }
 }
 
@@ -215,9 +220,7 @@ test "the same holds for 60 fixed seeds" {
 
 fn bundled_page(before: Bundle, after: Bundle, name: Str) -> Expected {
   Expected {
-    before: before.site_of(name),
-    after: after.site_of(name),
-    page: sites.label(name),
+    ..Expected.of(before.site_of(name), after.site_of(name), sites.label(name)),
     bundler_before: before.bundler_bytes(name),
     bundler_now: after.bundler_bytes(name),
   }
@@ -313,10 +316,11 @@ fn check_choices(seed: u64, reports: [List<u8>], compare: fn(Int, Int) -> List<E
   }
 }
 
-fn check_site_choices(seed: u64) {
-  builds = sites.builds(seed, 4)
+fn check_site_choices(seed: u64) { check_choices_of_sites(seed, sites.builds(seed, 4)) }
+
+fn check_choices_of_sites(seed: u64, builds: [Site]) {
   check_choices(seed, builds.map(site => site.report()), (was, now) => {
-    builds[now].page_names().map(page => Expected { before: builds[was], after: builds[now], page })
+    builds[now].page_names().map(page => Expected.of(builds[was], builds[now], page))
   })
 }
 
@@ -340,4 +344,40 @@ test "it selects the model's page for 100 fixed seeds of sites" {
 test "it selects the model's page for 100 fixed seeds of metafiles" {
   set_time_limit(120s)
   check_bundle_choices(u64(each(0..100)))
+}
+
+// ## Upgrades by pnpm
+
+fn check_upgrades(seed: u64) {
+  builds = folders.scattered(sites.builds(seed, 3), seed)
+  check_rebuilds(builds)
+  check_choices_of_sites(seed, builds)
+  check_rebundles(folders.scattered(bundles.builds(seed, 3), seed))
+}
+
+test "the rows and the page are the model's when modules move among pnpm's folders" (seed: u64) {
+  check_upgrades(seed)
+}
+
+test "the same holds for 60 fixed seeds of upgrades" {
+  set_time_limit(120s)
+  check_upgrades(u64(each(0..60)))
+}
+
+// This doesn't depend on which copies are paired, so it needs no model.
+test "new folders and sizes alone blame no import, however many copies a page has" (seed: u64) {
+  var rng = random.new(seed), builds = sites.builds(seed, 0)
+  builds.push(builds[0])
+  for edit listed in builds[1].modules { listed.bytes = rng.below(50) }
+
+  var app = App.new(Budgets {})
+  for site in folders.scattered(builds, seed) {
+    for delay in [0s, 1s] { app.see(site.report(), Clock.monotonic() + delay) }
+  }
+
+  edit analysis = app.analysis else panic("it has a build")
+  for page in 0..analysis.pages.size {
+    analysis.select_page(page)
+    expect analysis.all_rows().all(finding => finding is :resized(_) | :candidate(_, _))
+  }
 }

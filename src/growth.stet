@@ -1,10 +1,10 @@
 // Explains how a page changed between two builds.
 import ./imports { Download }
 import ./pairing { Pairing }
-import ./pnpm { Families }
+import ./pnpm { Families, are_copies }
 import ./report { Build }
 
-part upgrades, proofs/growth
+part upgrades, proofs/growth, proofs/upgrades
 
 // A module that was on the page already, and whose own size changed.
 pub data Resize { node: Size, change: Int }
@@ -49,6 +49,7 @@ pub type Comparison {
 }
   claim @earlier_nodes.size == @after.graph.nodes.size
   claim every node, found in @earlier_nodes { is_match(@after, node, @before, found) }
+  claim @families.are_of(@before, @after)
 
 pub fn Comparison.new(before: Frozen<Build>, after: Frozen<Build>) -> Comparison {
   claim result.before == before and result.after == after
@@ -113,9 +114,15 @@ pub spec fn Comparison.bundler_before(self, page: Int) -> Int {
   }
 }
 
+// The module in another of pnpm's folders that this one is taken for, on this page.
+pub spec fn Comparison.upgraded_from(self, page: Int, node: Int) -> Size? {
+  opaque
+  if 0 <= page < @after.budgets.size { @survey(page).upgraded_from(node) } else { none }
+}
+
 // Whether these are the same module, and it's on the page in both builds.
 pub spec fn Comparison.is_kept(self, page: Int, node: Int, earlier: Int) -> Bool {
-  are_same(@after, node, @before, earlier)
+  (are_same(@after, node, @before, earlier) or @upgraded_from(page, node) == earlier)
     and @after.graph.reaches(page, node, none)
     and @had(page, earlier)
 }
@@ -131,6 +138,35 @@ pub spec fn Comparison.is_gone(self, page: Int, earlier: Int) -> Bool {
     and not any node in 0..@after.graph.nodes.size { @is_kept(page, node, earlier) }
 }
 
+// Whether each module that's kept was just one module, with its name or a copy's, and the other way
+// round.
+pub spec fn Comparison.is_one_to_one(self, page: Int) -> Bool {
+  every node in 0..@after.graph.nodes.size {
+    every earlier in 0..@before.graph.nodes.size {
+      if @is_kept(page, node, earlier) {
+        (are_same(@after, node, @before, earlier) or are_copies(@after, node, @before, earlier))
+          and (every other in 0..@after.graph.nodes.size {
+            if @is_kept(page, other, earlier) { other == node }
+          })
+          and every other in 0..@before.graph.nodes.size {
+            if @is_kept(page, node, other) { other == earlier }
+          }
+      }
+    }
+  }
+}
+
+// Whether no module is new while a copy of it is gone.
+pub spec fn Comparison.pairs_all_copies(self, page: Int) -> Bool {
+  every node in 0..@after.graph.nodes.size {
+    every earlier in 0..@before.graph.nodes.size {
+      if are_copies(@after, node, @before, earlier) {
+        not (@is_new(page, node) and @is_gone(page, earlier))
+      }
+    }
+  }
+}
+
 // Whether the module was kept, and its size changed by just this much.
 pub spec fn Comparison.is_resized(self, page: Int, node: Int, change: Int) -> Bool {
   node != page and change != 0 and any earlier in 0..@before.graph.nodes.size {
@@ -141,7 +177,9 @@ pub spec fn Comparison.is_resized(self, page: Int, node: Int, change: Int) -> Bo
 
 // The bytes that this node of the later build has on the page, beyond any that it had there before.
 spec fn Comparison.gain_in(self, page: Int, node: Int) -> Int {
-  was = if @earlier_nodes.get(node) is some(some(earlier)) and @had(page, earlier) {
+  was = if @upgraded_from(page, node) is some(earlier) {
+    @size_before(page, earlier)
+  } else if @earlier_nodes.get(node) is some(some(earlier)) and @had(page, earlier) {
     @size_before(page, earlier)
   } else {
     0
@@ -173,22 +211,64 @@ spec fn Comparison.lists_each_resize(self, page: Int, resizes: [Resize], count: 
   }
 }
 
-// Nobody is blamed for a line that was there before. The earlier build has no import that now leads
-// from the page's old code into a new module.
+// Nobody is blamed for a line that was there before. If old code imports a new module, what that
+// code was before didn't import a module of that name.
 pub proof fn entrance_was_added(comparison: Comparison, page: Int, from: Int, to: Int) {
   require 0 <= page < comparison.after.budgets.size,
     comparison.after.graph.is_way_in(page, from, to)
   require comparison.is_new(page, to), not comparison.is_new(page, from)
   claim every was_from in 0..comparison.before.graph.nodes.size {
     every was_to in 0..comparison.before.graph.nodes.size {
-      if are_same(comparison.after, from, comparison.before, was_from)
+      if comparison.is_kept(page, from, was_from)
           and are_same(comparison.after, to, comparison.before, was_to) {
         not comparison.before.graph.links(was_from, was_to, none)
       }
     }
   } by {
-    old_imports_are_old(comparison, page, from, was_from, was_to)
+    old_imports_are_old(comparison, page, was_from, was_to)
   }
+}
+
+// An upgrade alone blames no import. A module in one of pnpm's folders is new only if the page has
+// more copies of it than it had. `Comparison.growth` claims what this requires.
+pub proof fn new_copy_is_one_more(comparison: Comparison, page: Int, node: Int) {
+  require comparison.is_one_to_one(page), comparison.pairs_all_copies(page)
+  require comparison.is_new(page, node), are_copies(comparison.after, node, comparison.after, node)
+  claim comparison.copies_now(page, node).size > comparison.copies_before(page, node).size
+
+  others = comparison.copies_now(page, node).filter(other => other != node)
+  prove comparison.copies_now(page, node).has(node)
+  prove others.size < comparison.copies_now(page, node).size
+  prove every earlier in comparison.copies_before(page, node) {
+    comparison.is_kept(page, comparison.kept_as(page, earlier), earlier)
+  }
+
+  prove every earlier in comparison.copies_before(page, node) {
+    others.has(comparison.kept_as(page, earlier))
+  } by {
+    spec later = comparison.kept_as(page, earlier)
+    prove pnpm.family_of(comparison.after, later) == pnpm.family_of(comparison.before, earlier)
+    prove are_copies(comparison.after, node, comparison.after, later)
+    prove comparison.copies_now(page, node).has(later) and later != node
+  }
+
+  pigeonhole(
+    comparison.copies_before(page, node),
+    earlier => comparison.kept_as(page, earlier),
+    others,
+  )
+}
+
+// The copies of a module of the later build that are on the page, and that were on it.
+pub spec fn Comparison.copies_now(self, page: Int, node: Int) -> [Int] {
+  range_list(0, @after.graph.nodes.size).filter(
+    other => are_copies(@after, node, @after, other) and @after.graph.reaches(page, other, none)
+  )
+}
+
+pub spec fn Comparison.copies_before(self, page: Int, node: Int) -> [Int] {
+  range_list(0, @before.graph.nodes.size)
+    .filter(earlier => are_copies(@after, node, @before, earlier) and @had(page, earlier))
 }
 
 // ## Comparing one page
@@ -199,6 +279,10 @@ pub fn Comparison.growth(self, page: Size) -> Growth {
 
   claim result.bytes
     == @after.graph.bytes_where(page, node => @after.graph.reaches(page, node, none))
+
+  // A module is only taken for its namesake or for a copy, and no two are taken for the same one.
+  claim @is_one_to_one(page)
+  claim @pairs_all_copies(page)
 
   // Just the new modules are marked, and each is counted once.
   claim result.is_new.size == @after.graph.nodes.size
@@ -225,13 +309,17 @@ pub fn Comparison.growth(self, page: Size) -> Growth {
   claim result.is_new_page
     == not any earlier in 0..@before.budgets.size { are_same(@after, page, @before, earlier) }
 
-  now = @after.graph.download(page)
-  was = @earlier_nodes[page].map(earlier_page => @before.graph.download(earlier_page))
-  prove every earlier in 0..@before.graph.nodes.size {
-    (was?.has(earlier) == true) == @had(page, earlier)
+  survey = @survey(page)
+  now = survey.now
+  was = survey.was
+  prove every node in 0..@earlier_nodes.size {
+    @upgraded_from(page, node) == survey.upgraded_from(node)
   }
 
-  upgrades = if was is some(then) { @upgrades(now, then) } else { none }
+  proof upgrades_are_kept(self, page)
+  proof imports.page_reaches_itself(@after.graph, page, none)
+  proof imports.page_reaches_itself(@before.graph, @earlier_nodes[page] else 0, none)
+  prove if was is some(then) { @earlier_nodes[page] == then.page and @had(page, then.page) }
   var is_new = List.filled(@earlier_nodes.size, false), new_bytes = 0, resizes = List<Resize>()
   var has_stayed = List.filled(@before.graph.nodes.size, false), bundler_change = 0, bytes = 0
   for node, namesake in @earlier_nodes {
@@ -271,12 +359,9 @@ pub fn Comparison.growth(self, page: Size) -> Growth {
 
     size = @after.bytes(page, node)
     bytes += size
-    earlier_node = if upgrades is some(pairs) {
-      pairs.earlier_nodes[node] else namesake
-    } else {
-      namesake
-    }
-
+    earlier_node = survey.upgraded_from(node) else namesake
+    prove survey.upgraded_from(node) == @upgraded_from(page, node)
+    prove if node == page { earlier_node == @earlier_nodes[page] }
     if earlier_node is some(earlier) and was is some(then) and then.has(earlier) {
       prove not has_stayed[earlier]
       proof one_more_mark(self, page, has_stayed, earlier)

@@ -23,6 +23,22 @@ pub fn any_version(name: Str) -> Text? {
   if has_folder { parts.join("/") } else { none }
 }
 
+// ## What the claims mean by "copies"
+
+pub spec fn family_of(build: Build, node: Int) -> Text? {
+  opaque
+  if build.budgets.size <= node < build.graph.nodes.size {
+    any_version(build.graph.nodes[node].name)
+  } else {
+    none
+  }
+}
+
+// Whether these are modules in pnpm's folders, whose names differ in nothing else.
+pub spec fn are_copies(build: Build, node: Int, other: Build, other_node: Int) -> Bool {
+  family_of(build, node) is not none and family_of(build, node) == family_of(other, other_node)
+}
+
 // Numbers the modules of two builds, so that just those which are copies of each other share a
 // number. This is done once, so that no page has to look at a name.
 pub type Families {
@@ -32,10 +48,37 @@ pub type Families {
   // The nodes of the later build that have a number.
   pub readonly members: List<Size>,
 }
+  claim every node in @members { node < @later.size }
+  claim every node, family in @later {
+    if family is not none { @members.has(node) }
+  }
+
+pub spec fn Families.are_of(self, before: Build, after: Build) -> Bool {
+  @earlier.size == before.graph.nodes.size
+    and @later.size == after.graph.nodes.size
+    and (every node, family in @earlier { (family is none) == (family_of(before, node) is none) })
+    and every node, family in @later {
+      every other, other_family in @earlier {
+        (family is not none and family == other_family) == are_copies(after, node, before, other)
+      }
+    }
+}
 
 pub fn Families.of(before: Build, after: Build) -> Families {
+  claim result.are_of(before, after)
+
   var numbers = Map<Text, Size>(), earlier = List<Size?>()
   for node in 0..before.graph.nodes.size {
+    invariant earlier.size == node
+    invariant every name, number in numbers { family_of(before, number) == name }
+    invariant every done, number in earlier {
+      if family_of(before, done) is some(name) {
+        number is not none and numbers.get(name) == number
+      } else {
+        number is none
+      }
+    }
+
     earlier.push(family_name(before, node).map(name => numbers.get_or_insert(name, node)))
   }
 
@@ -46,5 +89,7 @@ pub fn Families.of(before: Build, after: Build) -> Families {
 
 // A page goes by its whole name, even if that's a module's.
 fn family_name(build: Build, node: Size) -> Text? {
+  claim result == family_of(build, node)
+
   if node < build.page_count() { none } else { any_version(build.name(node)) }
 }

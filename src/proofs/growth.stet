@@ -32,22 +32,9 @@ proof fn one_more_mark(comparison: Comparison, page: Int, marks: [Bool], earlier
 }
 
 // If old code imported a module before, the page had that module too.
-proof fn old_imports_are_old(
-  comparison: Comparison,
-  page: Int,
-  from: Int,
-  was_from: Int,
-  was_to: Int,
-) {
-  require 0 <= page < comparison.after.budgets.size,
-    comparison.after.graph.reaches(page, from, none),
-    not comparison.is_new(page, from)
-  require are_same(comparison.after, from, comparison.before, was_from)
+proof fn old_imports_are_old(comparison: Comparison, page: Int, was_from: Int, was_to: Int) {
+  require comparison.had(page, was_from)
   claim if comparison.before.graph.links(was_from, was_to, none) { comparison.had(page, was_to) }
-
-  if from == page {
-    imports.page_reaches_itself(comparison.before.graph, was_from, none)
-  }
 
   prove every earlier_page in 0..comparison.before.budgets.size {
     if comparison.before.graph.reaches(earlier_page, was_from, none)

@@ -1,0 +1,85 @@
+// Terms and lemmas for the proof that copies are matched one to one, and as far as they can be.
+part of growth
+
+// Whether the page has this node of the later build, and had none of its whole name.
+spec fn Comparison.came(self, page: Int, node: Int) -> Bool {
+  0 <= node < @earlier_nodes.size
+    and @after.graph.reaches(page, node, none)
+    and not (@earlier_nodes[node] is some(earlier) and @had(page, earlier))
+}
+
+// Whether the page had this node of the earlier build, and has none of its whole name.
+spec fn Comparison.left(self, page: Int, earlier: Int) -> Bool {
+  0 <= earlier < @before.graph.nodes.size
+    and @had(page, earlier)
+    and not any node, found in @earlier_nodes {
+      found == earlier and @after.graph.reaches(page, node, none)
+    }
+}
+
+// Whether this pairs modules that came with copies that left, one to one, until no more can be.
+spec fn Comparison.are_upgrades(self, page: Int, upgraded_from: fn(Int) -> Size?) -> Bool {
+  every node in 0..@earlier_nodes.size {
+    if upgraded_from(node) is some(earlier) {
+      @came(page, node)
+        and @left(page, earlier)
+        and are_copies(@after, node, @before, earlier)
+        and every other in 0..@earlier_nodes.size {
+          if upgraded_from(other) == earlier { other == node }
+        }
+    } else {
+      every earlier in 0..@before.graph.nodes.size {
+        if @came(page, node)
+            and @left(page, earlier)
+            and are_copies(@after, node, @before, earlier) {
+          any other in 0..@earlier_nodes.size { upgraded_from(other) == earlier }
+        }
+      }
+    }
+  }
+}
+
+spec fn Comparison.are_downloads(self, now: Download, was: Download) -> Bool {
+  (every node in 0..@after.graph.nodes.size {
+    now.has(node) == @after.graph.reaches(now.page, node, none)
+  })
+    and every earlier in 0..@before.graph.nodes.size { was.has(earlier) == @had(now.page, earlier) }
+}
+
+spec fn Comparison.are_departures(self, page: Int, departures: [Size?]) -> Bool {
+  departures.size == @families.earlier.size and every earlier, family in departures {
+    family == if @left(page, earlier) { @families.earlier[earlier] } else { none }
+  }
+}
+
+proof fn upgrades_are_kept(comparison: Comparison, page: Int) {
+  require 0 <= page < comparison.after.budgets.size
+  require comparison.are_upgrades(page, node => comparison.upgraded_from(page, node))
+  claim comparison.is_one_to_one(page) and comparison.pairs_all_copies(page)
+  claim comparison.upgraded_from(page, page) is none
+
+  prove every node in 0..comparison.after.graph.nodes.size {
+    if comparison.upgraded_from(page, node) is some(earlier) {
+      comparison.is_kept(page, node, earlier)
+    }
+  }
+
+  prove every node in 0..comparison.after.graph.nodes.size {
+    if comparison.is_new(page, node) {
+      comparison.came(page, node) and comparison.upgraded_from(page, node) is none
+    }
+  }
+
+  prove every earlier in 0..comparison.before.graph.nodes.size {
+    if comparison.is_gone(page, earlier) { comparison.left(page, earlier) }
+  }
+}
+
+// The module that this one of the earlier build became, or -1.
+spec fn Comparison.kept_as(self, page: Int, earlier: Int) -> Int {
+  opaque
+
+  claim @is_gone(page, earlier) or not @had(page, earlier) or @is_kept(page, result, earlier)
+
+  range_list(0, @after.graph.nodes.size).first_where(node => @is_kept(page, node, earlier)) else -1
+}

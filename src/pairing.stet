@@ -71,7 +71,6 @@ pub fn Pairing.pair_sole_copies(edit self) {
   (came, left) =
     (sole_members(@arrivals, @departures.size), sole_members(@departures, @departures.size))
   for family, member in came {
-    invariant @arrivals == old @arrivals and @departures == old @departures
     invariant every node, found in @earlier_nodes {
       if found is not none { @arrivals[node] is some(done) and done < family }
     }
@@ -113,7 +112,6 @@ pub fn Pairing.pair_in_order(edit self, nodes: [Size], earlier_nodes: [Size]) ->
   }
 
   for at, node in nodes {
-    invariant @arrivals == old @arrivals and @departures == old @departures
     invariant @are_offers(offers, earlier_nodes)
     invariant every done in nodes[..at] {
       every earlier in earlier_nodes { not @could_join(done, earlier) }

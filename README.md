@@ -106,6 +106,10 @@ There are three limits:
 - An entry that's also loaded lazily isn't a page.
 - A metafile doesn't say which names an import uses, so savings and blame go by whole modules.
 
+## With pnpm
+
+pnpm keeps each package in a folder that's named for its version, so modules whose names differ only in the folder right after `node_modules/.pnpm/` are taken for the same one, and an upgrade shows as their `own code`. If a page has several versions of a package they're matched one to one, so an extra copy is still new code.
+
 ## With another bundler
 
 Have each build write this JSON. `budget` is optional, other fields are ignored, and sizes are in bytes. List only the imports that load with the page, so leave out lazy ones. Every module that's imported has to be listed, once. It's safest to write the report under another name and then rename it.
@@ -128,9 +132,10 @@ The proofs start from the report's decoded and sorted JSON, and stop at the figu
 - **From a metafile,** the pages, their files and the imports that count are just those that its rules give. A page's size is exactly the bytes of its files, each counted once, and a module's is the sum of what it has in them. Each module with bytes there that the entry point doesn't reach is one more entry, and no other is.
 - **A page's size** counts the bundler's own code and each module that it reaches once, and no others. Its change is that size less the one before. Here and below, each module counts at its size on that page.
 - **The saving** for the selected import is exactly the bytes that would become unreachable, and the modules that would go are exactly those. If none would, the importer that's named instead is still on the page without it. The saving in each row is exact too, given the first check below.
-- **What changed.** The modules that are found to be new to a page, edited or gone are exactly those that are, by name. Their bytes, with the change in the bundler's own code, add up to the page's change.
+- **What changed.** The modules that are found to be new to a page, edited or gone are exactly those that are, by name and by the matching of copies that comes next. Their bytes, with the change in the bundler's own code, add up to the page's change.
+- **Copies in pnpm's folders.** A module is matched with the one of its whole name if the page had that, and otherwise only with a copy of it, one to one. No module is new to a page while a copy of it is gone. So one in such a folder is new only if the page has more copies of it than it had. Finding the folder in a name is only tested, and so is which of several copies is taken.
 - **Who is blamed,** given both checks below:
-  - The imports that can be blamed are exactly the real ones from old code into new, apart from those that only close a cycle. None of them was in the earlier build.
+  - The imports that can be blamed are exactly the real ones from old code into new, apart from those that only close a cycle. In the earlier build, the module that the importer is matched with didn't import one of that name.
   - Each new module is in exactly one lump, and no other is in any. A lump's bytes are its modules', and the lumps add up to the new code.
   - Each import that a lump names brings in all of it, and no other brings in any of it. Every chain from the page to one of its modules passes through an import that it names.
   - The import in a lump's row brings in all of that lump.
@@ -152,10 +157,11 @@ Two steps test their own answer, and panic if it's wrong. It's proved that an an
 
 - Decoding and sorting the JSON, telling the two formats apart, and that the reader accepts a whole report in any order and refuses one that's cut off at any byte. So are the other reasons for refusing a metafile.
 - That a metafile which leaves every page the same is never taken for a new build.
+- Which names are copies of each other, and which of several copies are matched. The rows are compared with a plain model, in both formats, as up to 12 modules, which are copies of three files, move among pnpm's folders.
 - Reading `--budget`, and the line about a name that no page has.
 - That modules with the same imports share one lump, and that each lump, import, edit and removal, and the bundler's change, gets one row with the right amount, in the right order. These are compared with plain models, on generated sites of up to four pages and 16 modules, in which pages, modules and imports come and go, and on generated metafiles of six outputs and up to 12 modules.
 - What the box of a shared lump lists, the sizes beside the modules in a box, that a chain takes the shortest way that it may, and the bars.
 - Which page wins a tie, that its first row is selected, and that a page's gain is the sum of its rows with a `+`. The choice is compared with the same models, after each build and each `s`, from any page and row.
 - Looking at the file on time, the keys, scrolling, rounding sizes, cutting long names and warnings, and putting all of these answers on the screen. The drawn figures are compared with the model, and `over` or `left` is looked for at every width from 7 to 120 columns.
 - That a short pane really shows the selected page, its row and two lines of each box, whatever was pressed before a build. That Tab reaches every box, that `z` gives the room to the one with the focus, and that resizing leaves the selection alone. These are tried on generated sites of up to 34 pages.
-- Speed. Scripts run the built program on up to 100,000 modules, and check that a lump of 20,000 modules and 200 imports shows within two seconds, and a new import in a metafile of 100 pages and 10,000 modules within three.
+- Speed. Scripts run the built program on up to 100,000 modules, upgrade all of those at once, and check that a lump of 20,000 modules and 200 imports shows within two seconds, and a new import in a metafile of 100 pages and 10,000 modules within three.

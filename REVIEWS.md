@@ -1,0 +1,42 @@
+# Reviews
+
+## 2027-01-08, at e8b2178
+
+I ran the built program on a terminal, and rewrote its report under it.
+
+- 400 generated runs of three builds, in both formats, with cycles, shared chunks and pnpm upgrades of single copies, against a model of my own. Sizes, allowances, rows, savings and the selected page agreed, with and without `s`. In one run a rebuild changed no page, and rightly didn't count.
+- Several copies of a package, by hand. That found the bug below.
+- A report that's cut off, doubled, overwritten in place, a link or a pipe, and a folder that's removed and made again. Escape codes and a name of 2 MB, sizes at the edges of rounding and at 2^56, and bad budgets. The keys and the zoom at 80 by 12, and a rebuild at 1 by 1.
+- Graphs of 100,000 modules, a report of 111 MB and a metafile of 1,000 pages. Each showed within about 3 s.
+
+There's no esbuild here, so all the metafiles were made by hand or generated.
+
+### Bug
+
+**1. If new code keeps a package's old version on the page during an upgrade, the imports that weren't touched are blamed.**
+
+Input: case 1 of the ticket on pnpm, with one more import. These are metafiles, with one output.
+
+- Build 1: `src/app.js` (1,000 bytes) imports `src/c0.js` to `src/c59.js` (500 each). Each of those imports `index.js` (200), which imports `cjs/react.js` (70,000). Those two are in `node_modules/.pnpm/react@18.2.0/node_modules/react/`.
+- Build 2: the 60 components use `react@18.3.1`, where `cjs/react.js` has 70,300. `src/app.js` also imports a new `src/widget.js` (100), which imports the `index.js` of `react@18.2.0`, as it was.
+
+The right answer is `+70.3 kB src/app.js → src/widget.js`, and `+300 B react/cjs/react.js`, `its own code`. The widget's line brought in the second React, and removing it saves 70.3 kB. Rule 4 in NOTES.md says that new code is pinned on the import that brought it in, and never on an innocent one. The ticket says that an upgraded module is old code. The program itself gives just these rows if the widget uses `react@18.1.0`.
+
+The program shows `+70.5 kB src/c0.js → react/index.js`, `saves 0 B`, and 59 rows of `also by`, with 18.3.1 marked as new. The widget is row 61, with `+100 B`. That's the screen that the ticket complains of. If the upgrade and the widget come in separate builds, the widget is rightly blamed, until `s` shows these same 61 rows.
+
+The line in NOTES.md that copies of the same whole name go first describes this, but conflicts with rule 4 here. The open question there is about another case, in which no line was added.
+
+### For the owner to decide
+
+Each of these follows a written rule, and could still mislead or stop a user. I saw them all.
+
+1. **A file of one copy can be taken for a file of another.** `app` upgrades qs from 6.1 to 6.2, which drops `parse.js` (8,000 bytes). It also adds `lib`, which brings qs 5, with `index.js → parse.js → utils.js` (20,000). The top row is `+20.0 kB qs/parse.js → qs/utils.js`, inside the added copy. `app → lib` gets `+110 B`, though it saves 28.1 kB, and nothing is said to have left.
+2. **A new import of another version may not be named.** `a` drops qs 1 (1,000 bytes), and `b` starts to import qs 9 (50,000). The only row is `+49.0 kB qs/index.js`, `its own code`.
+3. **Upgrading one of a package's two users** blames that user's untouched import for the whole second copy. This is the open question in NOTES.md.
+4. **An upgrade alone blames an import if the name has a prefix.** As I recall, esbuild names a file that the `browser` field turns off `(disabled):node_modules/.pnpm/object-inspect@1/…`. The ticket's rule doesn't match that, so a new version gives `+20 B object-inspect/index.js → object-inspect/util.inspect` and `1 module left the page`.
+5. **Using more of a library names no import.** In a metafile, `a.js` imports `lib`, whose `chart` has 0 bytes. Then `b.js` imports `lib` too, and `chart` has 80,000. The row is `chart`, `its own code`, and its chain goes through `a.js`. The added line doesn't show.
+6. **A page vanishes without a word once anything loads it lazily,** even one that's 50 kB over its budget.
+7. **A metafile is refused if one output lists an input twice,** with `"outputs.*.inputs.*": appears twice`, which doesn't say which. I believe that esbuild writes that for a style sheet that's imported under two conditions, but couldn't check. If so, such a site would never show.
+8. **A writer that overwrites in place and stalls** can get a mix of two reports shown. With `1111` half changed to `5555` for a second, the screen had a build with 5,511 bytes, and compared the next with that.
+
+Two small things: a row of 0 bytes has no amount, and a budget of `2.2e5` in a report is refused as not a whole number.

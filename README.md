@@ -126,25 +126,26 @@ Have each build write this JSON. `budget` is optional, other fields are ignored,
 
 ## What's proved
 
-The proofs start from the report's decoded and sorted JSON, and stop at the figures and names that are handed to the widgets. They're about calls that return, so they don't rule out a panic, which would leave the build before on the screen with a warning.
+The proofs cover the working out, from the report's decoded and sorted JSON to the answers. Making the rows and boxes that show those answers is only tested, except where this list says otherwise. The proofs don't rule out a panic, which would leave the build before on the screen with a warning.
 
 - **The build** has just the pages, budgets, modules, sizes and imports that the report lists, and no page or module twice.
-- **From a metafile,** the pages, their files and the imports that count are just those that its rules give. A page's size is exactly the bytes of its files, each counted once, and a module's is the sum of what it has in them. Each module with bytes there that the entry point doesn't reach is one more entry, and no other is.
+- **From a metafile,** the pages, their files and the imports that count are just those that "With esbuild" describes, with the details in NOTES.md. A page's size is exactly the bytes of its files, each counted once, and a module's is the sum of what it has in them. A page's entries are its entry point, and each module with bytes in its files that the entry point doesn't reach.
 - **A page's size** counts the bundler's own code and each module that it reaches once, and no others. Its change is that size less the one before. Here and below, each module counts at its size on that page.
-- **The saving** for the selected import is exactly the bytes that would become unreachable, and the modules that would go are exactly those. If none would, the importer that's named instead is still on the page without it. The saving in each row is exact too, given the first check below.
-- **What changed.** The modules that are found to be new to a page, edited or gone are exactly those that are, by name and by the matching of copies that comes next. Their bytes, with the change in the bundler's own code, add up to the page's change.
-- **Copies in pnpm's folders.** A module is matched with the one of its whole name if the page had that, and otherwise only with a copy of it, one to one. No module is new to a page while a copy of it is gone. So one in such a folder is new only if the page has more copies of it than it had. Finding the folder in a name is only tested, and so is which of several copies is taken.
-- **Who is blamed,** given both checks below:
-  - The imports that can be blamed are exactly the real ones from old code into new, apart from those that only close a cycle. In the earlier build, the module that the importer is matched with didn't import one of that name.
+- **The saving** for the selected import is exactly the bytes that would become unreachable, and the modules that would go are exactly those. If none would go, the other importer that's named is a real one, and stays on the page. The saving in each row is exact too, given the first check below.
+- **What changed.** Once the two builds' modules are matched, a page's new modules are exactly those with no earlier match, and those that left are exactly those with no later one. Its edits are exactly the matches whose size changed. Their bytes, with the change in the bundler's own code, add up to the page's change.
+- **Matching.** A module is matched with the one of its whole name, if the page had that. Otherwise it can only be matched with a copy: the same file in another of pnpm's folders. No two share a match, and a module in such a folder is new only if the page has more copies of it than it had. Finding the folder in a name is only tested. It isn't proved that the right one of several copies is called new, so on a page that has several, the blame can fall on a line that nobody touched (see REVIEWS.md).
+- **Who is blamed,** given that matching and both checks below:
+  - The imports that can be blamed are exactly the real ones from old code into new, apart from those that only close a cycle. In the earlier build, the importer didn't import a module of that whole name.
   - Each new module is in exactly one lump, and no other is in any. A lump's bytes are its modules', and the lumps add up to the new code.
   - Each import that a lump names brings in all of it, and no other brings in any of it. Every chain from the page to one of its modules passes through an import that it names.
   - The import in a lump's row brings in all of that lump.
 - **The chain** is a real chain of imports from the page down. It ends in the selected row's import or module, and marks just the new modules. It doesn't pass through the imported module on the way, unless the import only closes a cycle.
 - **The allowance** is the budget less the size. The budget is the last that was given with the page's name, or else the report's, or else the default. Its text ends in `over` just if the page is over, and the row's other parts leave room for it.
-- **A report** replaces the last one only if it was the same on every look for at least 200 ms and the reader accepts it. Such a report always becomes the latest build, unless that already has the same pages, with the same budgets, modules, imports and sizes. The latest is analyzed against the chosen earlier one. The sizes, the savings and the chain are never left over from another build, page or row.
-- **The page that's selected** by a new build or `s` has just gone over its budget, if any page has, and no other such page has gained more. If none has, no page has gained more. A gain here is what each module on the page, and the bundler's own code, has beyond what it had there before.
+- **A report** replaces the last one only if it was the same on every look for at least 200 ms and the reader accepts it. That doesn't rule out a half-written one that's a valid report in itself, if its writer stalls. A report that passes both tests always becomes the latest build, unless it changes no page's budget, modules, imports or sizes.
+- **Nothing is stale.** The latest build is compared with the earlier one that you chose. The sizes, the savings and the chain are never left over from another build, page or row.
+- **The page that's selected** by a new build or `s` has the largest gain of those that have just gone over their budgets, or of all the pages if none has. A gain here is the sum of what grew: new modules, old ones and the bundler's own code.
 - **The zoom** changes no figure, nor which page and row are selected. A new build or `s` ends it, and no other report does.
-- **The room for the pages.** From 80 columns and 12 to 15 rows, their box leaves seven rows for the others, unless it's down to one line. From 70 columns in a row, a page's name has all the room that it needs, or at least 24 columns and half of what it shares with the bar. Measuring the names is only tested.
+- **The room for the pages.** On a screen of at least 80 columns and 12 to 15 rows, the list of pages shrinks, to one line if it must, to leave seven rows for the boxes below. In a row of at least 70 columns, a page's name is cut only once it has 24 columns and half of the room that it shares with the bar. Measuring the names is only tested.
 
 ## What's checked on every call
 
@@ -156,11 +157,11 @@ Two steps test their own answer, and panic if it's wrong. It's proved that an an
 ## What's only tested
 
 - Decoding and sorting the JSON, telling the two formats apart, and that the reader accepts a whole report in any order and refuses one that's cut off at any byte. So are the other reasons for refusing a metafile.
-- That a metafile which leaves every page the same is never taken for a new build.
+- That a rebuild which changes nothing is never taken for a new build, and nor is a metafile which leaves every page the same.
 - Which names are copies of each other, and which of several copies are matched. The rows are compared with a plain model, in both formats, as up to 12 modules, which are copies of three files, move among pnpm's folders.
-- Reading `--budget`, and the line about a name that no page has.
+- Reading `--budget` and passing it on to each build, and the line about a name that no page has.
 - That modules with the same imports share one lump, and that each lump, import, edit and removal, and the bundler's change, gets one row with the right amount, in the right order. These are compared with plain models, on generated sites of up to four pages and 16 modules, in which pages, modules and imports come and go, and on generated metafiles of six outputs and up to 12 modules.
-- What the box of a shared lump lists, the sizes beside the modules in a box, that a chain takes the shortest way that it may, and the bars.
+- The allowance that a page would have without the selected import, what the box of a shared lump lists, the sizes beside the modules in a box, that a chain takes the shortest way that it may, and the bars.
 - Which page wins a tie, that its first row is selected, and that a page's gain is the sum of its rows with a `+`. The choice is compared with the same models, after each build and each `s`, from any page and row.
 - Looking at the file on time, the keys, scrolling, rounding sizes, cutting long names and warnings, and putting all of these answers on the screen. The drawn figures are compared with the model, and `over` or `left` is looked for at every width from 7 to 120 columns.
 - That a short pane really shows the selected page, its row and two lines of each box, whatever was pressed before a build. That Tab reaches every box, that `z` gives the room to the one with the focus, and that resizing leaves the selection alone. These are tried on generated sites of up to 34 pages.

@@ -40,3 +40,39 @@ Each of these follows a written rule, and could still mislead or stop a user. I 
 8. **A writer that overwrites in place and stalls** can get a mix of two reports shown. With `1111` half changed to `5555` for a second, the screen had a build with 5,511 bytes, and compared the next with that.
 
 Two small things: a row of 0 bytes has no amount, and a budget of `2.2e5` in a report is refused as not a whole number.
+
+## 2027-01-08, at 37ea141
+
+A second review of the same code, in tmux, of what the first didn't try. I found no wrong figure, and two small bugs in the wording. The first review's bug is still open.
+
+- 6,600 random steps on generated sites: keys, bursts of keys, clicks, the wheel, resizes, new builds and refused reports. From 80 by 12 up, the selected page and row always showed, and the zoom always showed just one box.
+- Four signals, a closed terminal, no terminal, Ctrl-Z with a build and a resize before `fg`, a paste, and a build while keys kept coming.
+- 25 odd reports, such as ones with a byte order mark, empty names, or 2,000 levels in an ignored field. 15 ways to write a budget. A folder's link that's switched, and a folder that's made after the start.
+- 60 rebuilds of 50 pages and 20,000 modules. Each that I timed showed in about half a second, and memory stayed at 72 MB. Keys were quick with 10,000 pages.
+
+The metafiles were again made by hand.
+
+### Bugs
+
+**1. The title over the rows cuts off the end of a long page's name, and the amount.**
+
+Input: at 80 by 16, one page called `src/routes/shop/account/orders/details/shipping/returns/confirmation/page.tsx`. Its entry `a` has 1,000 bytes, and in build 2 imports `c`, of 5,000.
+
+The title should keep the end of the name, as in `Why …/returns/confirmation/page.tsx grew by 5.0 kB`. NOTES.md says that, outside the list of pages, a name that's cut keeps its end.
+
+It reads `Why src/routes/shop/account/orders/details/shipping/returns/confirmation/pa…`, which doesn't say whether the page grew or shrank. `Every import of …` is cut the same way, so two pages in one deep folder get the same title. With the rows zoomed, the title may be all that names the page.
+
+**2. A folder is called a pipe, a socket or a device.**
+
+Input: `grew dist`, where `dist` is an ordinary folder, as when the file's name is forgotten.
+
+NOTES.md says that the screen says why a report can't be read, so it should say that this is a folder, or isn't a file. It says `Can't use the report: it's a pipe, a socket or a device that can't be used here.`
+
+### For the owner to decide
+
+Each of these follows a written rule, and could still mislead a user. I saw them all.
+
+1. **Code that a metafile's entry doesn't reach is blamed on imports that don't exist.** `src/app.js` loads `src/map.js` lazily. That starts to import `src/map.css` (200 bytes), which imports `leaflet.css` (60,000). Both are in the page's `cssBundle`, which is where I recall that esbuild puts them. The top row is `+60.0 kB src/app.js → leaflet/leaflet.css`, `saves 0 B`. It means the page, but reads as a line in the file of the same name. `src/map.js` is never named. Under `i`, `src/map.css → leaflet/leaflet.css` also saves 0 B, since it "would still come in through src/app.js", though removing that line would save 60 kB.
+2. **A page can be over its budget with no sign on the screen.** At 80 by 16 with 30 pages, the last is 50 kB over at the start. The screen shows the first four, all within their budgets. It's the same when a build puts the last page over by lowering its `budget`, since that isn't "just gone over".
+3. **A pnpm upgrade alone blames an entry that's in a package.** A metafile has the entry point `node_modules/.pnpm/pdfjs-dist@4.0.0/node_modules/pdfjs-dist/worker.js`, of 700,000 bytes. With only the version changed, it's a new page that has just gone over, and is selected with a lump of `+700.0 kB`. The ticket says that pages go by their whole names, but also that such an upgrade blames no import (rule 14).
+4. **A change to code that's on no page wipes out the last explanation,** if the report isn't a metafile. Build 2 adds 70 kB to a page. Then a listed module that no page reaches, such as a lazy one, grows by a byte. That's build 3, in which no page has changed. From a metafile it wouldn't be a new build.

@@ -62,6 +62,18 @@ test "it follows the report as it appears, breaks, goes and comes back" {
   })
 }
 
+test "a folder is called a folder, and a report that takes its place is shown" {
+  io.make_folders("report.json")
+  while_running(() => {
+    _ = tasks.sleep(1s)
+    expect screen().lines()[1].trim() == "Can't use the report: it's a folder."
+
+    io.remove("report.json")
+    shown = after_writing(first_build)
+    expect shown.contains("54.2 kB left") and not shown.contains("Can't use")
+  })
+}
+
 test "--budget is for the pages that have none" {
   Env.arguments = ["report.json", "--budget", "150kB"]
   while_running(() => {

@@ -29,7 +29,10 @@ const time_to_stop = 5s
 fn look(path: Path, edit app: App) {
   {
     // Reading a named pipe would hold up the screen for as long as nothing wrote to it.
-    if io.stat(path) is some(stat) and stat.kind != :file { fail io.error(path, :not_file) }
+    if io.stat(path) is some(stat) and stat.kind != :file {
+      fail io.error(path, if stat.kind is :folder { :is_folder } else { :not_file })
+    }
+
     contents = io.read(path)
     app.see(contents, Clock.monotonic())
   } catch e {

@@ -60,6 +60,19 @@ test "it waits for the first report, and says what's wrong with it" {
   expect shown.contains("Waiting") and shown.contains("Can't use the report: it's missing.")
 }
 
+test "a field that's null is named, with no advice" {
+  (contents, field) = each(
+    (`{"pages": null, "modules": []}`, "pages"),
+    (
+      `{"pages": [], "modules": [{"name": "a", "bytes": 1, "imports": null}]}`,
+      "modules[0].imports",
+    ),
+  )
+  var screen = Screen.new(120)
+  screen.rebuild(contents)
+  expect screen.press().lines()[1] == "Can't use the report: \"{field}\": is null."
+}
+
 test "the selection stays on its page when the one above it goes" {
   var screen = Screen.new()
   screen.rebuild(first_build)

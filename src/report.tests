@@ -179,3 +179,30 @@ test "a metafile's sizes can't be negative or too large to add up, but an input'
   bundle.hold("out/chunk.js", "src/shell.js", (1 << 56) - 200)
   expect parse(bundle.report()) fails :too_many_bytes
 }
+
+// ## Either format
+
+// The text with each member's value in turn made null.
+fn with_each_null(text: Str) -> List<Text> {
+  var texts = List<Text>()
+  for at in 3..text.size {
+    if not text[..at].ends_with(`": `) { continue }
+
+    var end = at + 1
+    while json.try_decode<RawJson>(text[at..end]) is none or text[end].is_digit() { end += 1 }
+    texts.push("{text[..at]}null{text[end..]}")
+  }
+
+  texts
+}
+
+test "whichever value is null, a refusal names the field and says only that" {
+  (text, needed_count) = each((sample, 18), (store_json.utf8_lossy()[..], 86))
+  reasons =
+    with_each_null(text).map(changed => refusal(changed)).filter(reason => reason != "accepted")
+  for reason in reasons {
+    expect reason.starts_with(`"`) and reason.ends_with(`": is null`)
+  }
+
+  expect reasons.size == needed_count
+}

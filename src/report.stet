@@ -82,8 +82,14 @@ pub fn parse(contents: [u8]) -> Build {
 
 fn decode<T: Json + Owned>(contents: [u8]) -> T {
   json.decode<T>(contents) catch e {
-    fail if e.cause is :not_json { Problem.not_json } else { Problem.wrong_shape("{e}") }
+    fail if e.cause is :not_json { Problem.not_json } else { Problem.wrong_shape(misfit(e)) }
   }
+}
+
+// The library follows "is null" with advice that only a programmer could take.
+fn misfit(error: json.Error) -> Text {
+  if not "{error.reason}".starts_with("is null") { return "{error}" }
+  "{json.Error { ..error, reason: "is null" }}"
 }
 
 fn Build.of(report: Report) -> Build {

@@ -998,6 +998,26 @@ test "pages look alike only if they differ where a name has to be cut" (seed: u6
   }
 }
 
+// The title over the rows, on a screen that has a page.
+fn rows_title(shown: Str) -> Text {
+  top = shown.lines().filter(line => line.starts_with("╭"))[1]
+  top.trim_prefix("╭").trim_suffix("╮").replace("─", "").trim()
+}
+
+test "the title over the rows keeps the end of a long name, and the amount" {
+  name = "src/routes/shop/account/orders/details/shipping/returns/confirmation/page.tsx"
+  var screen = Screen.new(80, 16)
+  screen.rebuild(report_with([("a", 1000, "")], pages: [(name, "a")]))
+  screen.rebuild(report_with([("a", 1000, "c"), ("c", 5000, "")], pages: [(name, "a")]))
+  grew = rows_title(screen.press())
+  expect grew.starts_with("Why …")
+  expect grew.ends_with("/returns/confirmation/page.tsx grew by 5.0 kB")
+
+  imports = rows_title(screen.press("i"))
+  expect imports.starts_with("Every import of …")
+  expect imports.ends_with("/confirmation/page.tsx, by what it would save")
+}
+
 // ## Metafiles
 
 fn Screen.bundling(builds: [Bundle]) -> Screen {

@@ -1018,6 +1018,51 @@ test "the title over the rows keeps the end of a long name, and the amount" {
   expect imports.ends_with("/confirmation/page.tsx, by what it would save")
 }
 
+// Calls `check` with each form of that title, and the words on either side of the page's name.
+fn each_title(name: Str, columns: Int, check: fn(Text, Str, Str)) {
+  var screen = Screen.new(columns)
+  screen.rebuild(report_with(lone_app, pages: [("other", "")]))
+  for (entry, bytes, lead, tail) in [
+    ("a", 1000, "", " is a new page of 1.0 kB"),
+    ("a", 124_400, "Why ", " grew by 123.4 kB"),
+    ("a", 124_399, "Why ", " shrank by 1 B"),
+    ("b", 124_399, "", " changed, but is the same size"),
+  ] {
+    screen.rebuild(report_with([(entry, bytes, "")], pages: [(name, entry)]))
+    check(rows_title(screen.press()), lead, tail)
+  }
+
+  check(rows_title(screen.press("i")), "Every import of ", ", by what it would save")
+}
+
+// The frame and the spaces around the title take four columns.
+test "from 80 columns up, each title has all of its words, and as much of the name's end as fits" {
+  columns = each(80, 81, 120)
+  for length in 1..=columns {
+    name = List.filled_by(length, at => "{at % 10}").join("")
+    each_title(name, columns, (title, lead, tail) => {
+      room = columns - 4 - lead.size - tail.size
+      kept = if length <= room { name } else { "…{name.last_bytes(room - 1)}" }
+      expect title == "{lead}{kept}{tail}"
+    })
+  }
+}
+
+test "whatever the page's name, each title has all of its words" (seed: u64) {
+  var rng = random.new(seed)
+  for columns in 80..=120 by 10 {
+    each_title("{awkward_names.awkward(edit rng, 120)}.js", columns, (title, lead, tail) => {
+      expect title.starts_with(lead) and title.ends_with("js{tail}")
+    })
+  }
+}
+
+test "on a narrow screen, the title still has a short name whole" {
+  each_title("/checkout", each(32..80), (title, lead, _) => {
+    expect title.starts_with("{lead}/checkout")
+  })
+}
+
 // ## Metafiles
 
 fn Screen.bundling(builds: [Bundle]) -> Screen {

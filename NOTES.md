@@ -47,6 +47,7 @@
 - A new build or `s` also brings back all the boxes. A report that's refused, or that's the same build again, doesn't. Before the first build, `z` does nothing.
 - Pages are in order of name. All bars share one scale, and a kB is 1,000 bytes.
 - Pages' names get 24 columns, or half of what they share with the bars if that's more, but no more than the longest needs. One that's too long keeps a quarter of its columns, rounded down, for its start, then `…`, and whatever is left for its end. No character is split, nor an accent parted from its letter. Elsewhere a name that's cut keeps its end, even a page's in the row of its entry.
+- In the title over the rows, only the page's name is cut, until it's down to 12 columns. After that, which takes a screen of under 80 columns, the words lose their end.
 - On a narrow screen a page's row gives up its bar, its change, its size and its name, in that order, so that the allowance always shows. Below 16 columns that may be just `over` or `left`, which needs 7. The help for the keys takes at most four lines, and is shorter below 80 columns.
 - Nothing is saved, so the first build after a start has nothing to be compared with.
 - Keys wait while a new build is analyzed. That takes time in proportion to pages times the size of the report: a second or so if 200 pages each reach 50,000 modules, 2 s with 10,000 small pages and 12 s with 30,000. The owner accepts that. A metafile takes two or three times as long, and a build in which pnpm has moved modules on every page up to four times. Opening a page also takes time and memory in proportion to its rows, which only shows if there are billions: up to 9 s and 5.5 GB if old code imports every module of a new chain of 100,000.

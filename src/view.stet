@@ -26,7 +26,8 @@ fn show_sized(edit app: App, file_name: Str, columns: Size, rows: Size) {
   builds = "{app.watch.history?.count else 0} {app.baseline}"
   if edit app.analysis is some(analysis) {
     ui.with_size((_, room) => {
-      boxes(edit analysis, builds, layout.pages_height(analysis.pages.size, room, columns, rows))
+      pages_height = layout.pages_height(analysis.pages.size, room, columns, rows)
+      boxes(edit analysis, builds, columns, pages_height)
     })
 
     if ui.is_pressed(:char('i'), help: "imports/changes") { analysis.switch_listing() }
@@ -79,12 +80,12 @@ fn header(app: App, file_name: Str) {
 }
 
 // `builds` is different for each pair of builds that's compared.
-fn boxes(edit analysis: Analysis, builds: Str, pages_height: Size) {
+fn boxes(edit analysis: Analysis, builds: Str, columns: Size, pages_height: Size) {
   top = layout.length([:pages], :fixed(pages_height), analysis.is_zoomed)
   ui.panel("Pages", height: top, () => page_list(edit analysis))
 
   middle = layout.length([:findings], :fill, analysis.is_zoomed)
-  ui.panel(findings_title(analysis), height: middle, () => finding_list(edit analysis))
+  ui.panel(findings_title(analysis, columns), height: middle, () => finding_list(edit analysis))
   selected_detail(analysis, builds)
 }
 
@@ -143,14 +144,26 @@ fn allowance_label(allowance: Allowance, columns: Size) {
 
 // ## The selected page
 
-fn findings_title(analysis: Analysis) -> Text {
+// A box's corners, and a space on each side of its title.
+const title_margin = 4
+
+// On a narrow screen, the title's words are cut before the name has fewer columns than this.
+const min_title_name = 12
+
+fn findings_title(analysis: Analysis, columns: Size) -> Text {
   name = analysis.comparison.after.name(analysis.open.page)
+  (lead, tail) = words_around_name(analysis)
+  room = columns - title_margin - words.width(lead + tail)
+  "{lead}{words.keep_end(name, max(room, min_title_name))}{tail}"
+}
+
+fn words_around_name(analysis: Analysis) -> (Text, Text) {
   change = analysis.pages.value[analysis.open.page].change
-  if analysis.open.listing is :imports { return "Every import of {name}, by what it would save" }
-  if analysis.open.growth.is_new_page { return "{name} is a new page of {words.size(change)}" }
-  if change > 0 { return "Why {name} grew by {words.size(change)}" }
-  if change < 0 { return "Why {name} shrank by {words.size(-change)}" }
-  "{name} changed, but is the same size"
+  if analysis.open.listing is :imports { return ("Every import of ", ", by what it would save") }
+  if analysis.open.growth.is_new_page { return ("", " is a new page of {words.size(change)}") }
+  if change > 0 { return ("Why ", " grew by {words.size(change)}") }
+  if change < 0 { return ("Why ", " shrank by {words.size(-change)}") }
+  ("", " changed, but is the same size")
 }
 
 fn finding_list(edit analysis: Analysis) {

@@ -1189,6 +1189,30 @@ test "code that nothing imports is pinned on each page that has it" {
   }
 }
 
+// The page's styles list src/print.css twice, with 400 and 600 bytes.
+fn with_print_styles(file_bytes: Int) -> List<u8> {
+  var bundle = Bundle { inputs: Map(), outputs: Map() }
+  bundle.list("src/app.js", ["src/print.css"])
+  bundle.list("src/print.css")
+  bundle.outputs["out.js"] = Output { bytes: 0, entry_point: "src/app.js", css_bundle: "out.css" }
+  bundle.hold("out.js", "src/app.js", 1000)
+  bundle.hold("out.css", "src/print.css", 400)
+  bundle.hold("out.css", "AGAIN", 600)
+  bundle.outputs["out.css"].bytes = file_bytes
+  bundle.report().replace("AGAIN", "src/print.css")
+}
+
+test "an input that an output lists twice has the bytes of both" {
+  var screen = Screen.new(120)
+  screen.rebuild(with_print_styles(1000))
+  shown = screen.press()
+  expect has_line(shown, ["▸ src/app.js", "2.0 kB"])
+  expect rows_shown(shown).has("src/app.js → src/print.css saves 1.0 kB")
+
+  screen.rebuild(with_print_styles(999))
+  expect screen.press().contains("the modules add up to more than the bytes of out.css.")
+}
+
 test "renamed outputs and more lazy code are no new build, and nor is a broken metafile" {
   var screen = Screen.bundling([store()]), lazier = store()
   first = screen.press()

@@ -1,4 +1,5 @@
-import ./bundles { Bundle, store, store_json }
+import random
+import ./bundles { Bundle, Held, store, store_json }
 
 const sample = `
   {
@@ -160,6 +161,44 @@ test "a metafile with two pages of one name, or a module twice, is refused" {
 
   twice = store_json.replace(`"src/logo.png": {"bytes": 7,`, `"src/shell.js": {"bytes": 7,`)
   expect refusal(twice.utf8_lossy()).ends_with("appears twice")
+}
+
+// Each output lists each of its inputs up to three times, in any order, with a part of its bytes.
+fn in_parts(bundle: Bundle, edit rng: random.Rng) -> List<u8> {
+  var parted = copy bundle
+  for file, output in bundle.outputs {
+    var parts = List<(Text, Held)>()
+    for name, held in output.inputs {
+      var left = held.bytes_in_output
+      for number in 0..rng.below(3) {
+        bytes = rng.below(left + 1)
+        parts.push(("{name}#{number}", Held { bytes_in_output: bytes }))
+        left -= bytes
+      }
+
+      parts.push((name, Held { bytes_in_output: left }))
+    }
+
+    rng.shuffle(edit parts)
+    parted.outputs[file].inputs = Map.of_pairs(parts)
+  }
+
+  parted.report().replace("#0", "").replace("#1", "")
+}
+
+test "however an output divides up an input's bytes, the build is the same" (seed: u64) {
+  var rng = random.new(seed)
+  for bundle in bundles.builds(seed, 3) {
+    expect parse(in_parts(bundle, edit rng)) == parse(bundle.report())
+  }
+}
+
+test "an input's parts can't be too large to add up, and an output can't be there twice" {
+  part = "\"src/shell.js\": \{\"bytesInOutput\": {1 << 56}}"
+  huge = store_json.replace(`"src/shell.js": {"bytesInOutput": 50000}`, "{part}, {part}")
+  expect parse(huge.replace("50200", "{1 << 56}")) fails :overfull("out/chunk.js")
+  expect refusal(store_json.replace("out/pay.js.map", "out/logo.png").utf8_lossy())
+    .ends_with("appears twice")
 }
 
 test "an output can be full of modules, but no more than full" {

@@ -24,6 +24,7 @@
 - The report is read every 210 ms, and counts once it has been seen to stay the same for 200 ms. That goes for every report, even one that's saved by renaming, so one that's overwritten within about half a second may be missed. A writer that stalls for longer than 200 ms on a report that's valid and whole in itself can't be told from one that has finished.
 - A report that's missing, unreadable, has no pages, lists a page or a module twice, imports a module that it doesn't list, or whose sizes add up to over 2^56 is treated like a half-written one. The screen says why in at most three lines, and the program keeps watching. A needed field that's null is named, with `is null` and no advice.
 - A report with `inputs` and `outputs`, and no `pages`, is a metafile. It's also refused if it has two pages of one name, names an input or an output that it doesn't list, or has an output whose modules add up to more than its `bytes`. That goes for lazy code too. Imports that are marked `external` are ignored.
+- An output may list an input several times, and its `bytesInOutput` are added up. A name that's twice in the metafile's own `inputs` or `outputs` is refused.
 - In a metafile, imports of every kind count, except a `dynamic-import` of a lazy output's `entryPoint`. A module that's reached is on the page even at 0 bytes, and if it later gains some, that's its own code.
 - Each module that has bytes in a page's files, and that its `entryPoint` doesn't reach, is one more entry of that page, even if another such module imports it.
 - The rest of those files is the bundler's own code, which is in no saving or lump, and isn't new code. Its change, if any, is the page's last row. A new page had none of it, and nor does a report that isn't a metafile.

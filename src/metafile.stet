@@ -13,13 +13,32 @@ data Output {
   entry_point: Text?,
   css_bundle: Text?,
   imports: List<Link>,
-  inputs: Map<Text, Contribution>,
+  inputs: Contributions,
 }
 
 data Contribution { bytes_in_output: Size }
 
 Output is Json { casing = :camel }
 Contribution is Json { casing = :camel }
+
+// This is an object that may repeat a name, which a Map would refuse. An output can hold an input
+// twice, such as a style sheet that's imported under two conditions.
+data Contributions { listed: List<(Text, Contribution)> }
+
+Contributions is Json {
+  fn put_to(self, edit _out: json.Out, _: format.Levels) { panic("a metafile is only read") }
+
+  fn get_from<I: format.Reader of json.In>(edit input: I, depth: format.Levels) -> Contributions? {
+    _ = try input.begin_map()
+    var listed = List<(Text, Contribution)>()
+    while try input.more_entries(listed.size) {
+      path = try input.key()
+      listed.push((path, try Contribution.get_from(edit input, depth)))
+    }
+
+    Contributions { listed }
+  }
+}
 
 // The members that tell the two formats apart.
 data Outline is Json { pages: RawJson?, inputs: RawJson?, outputs: RawJson? }
@@ -77,7 +96,7 @@ fn Metafile.check_output(self, name: Str, output: Output) {
   }
 
   var room = output.bytes
-  for path, contribution in output.inputs {
+  for (path, contribution) in output.inputs.listed {
     if not @inputs.has(path) { fail Problem.unlisted_part(name, path) }
     room = Size.of(room - contribution.bytes_in_output) else fail Problem.overfull(name)
   }
@@ -127,12 +146,12 @@ spec fn Metafile.are_imports_of(self, input: Input, paths: [Text]) -> Bool {
   }
 }
 
+spec fn bytes_listed(listed: [(Text, Contribution)], path: Str) -> Int {
+  listed.sum(held => if held.0 == path { held.1.bytes_in_output } else { 0 })
+}
+
 spec fn Metafile.contribution(self, file: Str, path: Str) -> Int {
-  if @outputs.get(file) is some(output) and output.inputs.get(path) is some(held) {
-    held.bytes_in_output
-  } else {
-    0
-  }
+  if @outputs.get(file) is some(output) { bytes_listed(output.inputs.listed, path) } else { 0 }
 }
 
 // The sum of what the module contributes to the page's files.
@@ -257,7 +276,7 @@ fn Metafile.module_report(self) -> Report {
 
 // ## The sizes on each page
 
-// The bytes that a module has in one file.
+// Bytes that a module has in one file.
 data Share { node: Size, bytes: Size }
 
 // For each node of `files`, the nodes of `modules` that it holds.
@@ -300,15 +319,12 @@ fn Output.shares(self, ids: Map<Text, Size>) -> List<Share> {
     any _, id in ids { id == share.node }
   }
 
-  claim every path, id in ids {
-    share_of(result, id) == (@inputs.get(path)?.bytes_in_output else 0)
-  }
+  claim every path, id in ids { share_of(result, id) == bytes_listed(@inputs.listed, path) }
 
   var held = List<Share>()
-  for path, contribution in @inputs {
+  for at, (path, contribution) in @inputs.listed {
     invariant every other, id in ids {
-      share_of(held, id)
-        == if _rest.has(other) { 0 } else { @inputs.get(other)?.bytes_in_output else 0 }
+      share_of(held, id) == bytes_listed(@inputs.listed[..at], other)
     }
 
     node = ids.get(path) else panic("what an output holds is listed")

@@ -1,4 +1,5 @@
 // Reads a build report, and refuses one that isn't whole.
+import format
 import json { Json, RawJson }
 import ./imports { ImportGraph, Node }
 import ./sizes { Sizes }

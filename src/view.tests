@@ -1250,6 +1250,68 @@ test "pages and modules are matched by name when the format changes" {
     == ["-1.0 kB src/shell.js its own code", "-300 B the bundler's own code"]
 }
 
+// ## The styles of lazy code
+
+const leaflet = "node_modules/leaflet/leaflet.css"
+
+// The page loads a map lazily. That imports the first of these style sheets, which are all in the
+// page's own file of styles.
+fn lazy_map(styles: [Listed]) -> Bundle {
+  var bundle = Bundle { inputs: Map(), outputs: Map() }
+  bundle.inputs["src/app.js"] = bundles.Input {
+    imports: [Link { path: "src/map.js", kind: "dynamic-import" }],
+  }
+
+  bundle.list("src/map.js", styles.first_items(1).map(listed => listed.0))
+  bundle.outputs["map.js"] = Output { bytes: 0, entry_point: "src/map.js" }
+  bundle.outputs["app.js"] = Output {
+    bytes: 0,
+    entry_point: "src/app.js",
+    css_bundle: if styles.is_empty() { none } else { "app.css" },
+    imports: [Link { path: "map.js", kind: "dynamic-import" }],
+  }
+
+  bundle.hold("app.js", "src/app.js", 1000)
+  bundle.hold("map.js", "src/map.js", 3000)
+  for (name, bytes, imported) in styles {
+    bundle.list(name, names_in(imported))
+    bundle.hold("app.css", name, bytes)
+  }
+
+  bundle
+}
+
+fn with_leaflet() -> Bundle {
+  lazy_map([("src/map.css", 200, leaflet), (leaflet, 60_000, "")])
+}
+
+test "a lazy module's styles are one indirect lump, whose chain starts with the page" {
+  var screen = Screen.bundling([lazy_map([]), with_leaflet()])
+  shown = screen.press()
+  expect rows_shown(shown) == ["+60.2 kB (indirect) → src/map.css saves 60.2 kB"]
+  expect box_lines(shown, "Chain") == ["src/app.js", "→ src/map.css new"]
+  expect rows_shown(screen.press("i")) == [
+    "(indirect) → src/map.css saves 60.2 kB",
+    "src/map.css → leaflet/leaflet.css saves 60.0 kB",
+    "src/app.js → src/app.js saves 1.0 kB",
+  ]
+}
+
+test "a new import in a lazy module's styles is blamed, with what it would save" {
+  var screen = Screen.bundling([lazy_map([("src/map.css", 200, "")]), with_leaflet()])
+  expect rows_shown(screen.press()) == ["+60.0 kB src/map.css → leaflet/leaflet.css saves 60.0 kB"]
+}
+
+test "of styles that import each other, the first by name is the entry" {
+  circle = lazy_map([
+    ("src/c.css", 500, "src/b.css src/a.css"),
+    ("src/b.css", 300, "src/c.css"),
+    ("src/a.css", 100, ""),
+  ])
+  var screen = Screen.bundling([lazy_map([]), circle])
+  expect rows_shown(screen.press()) == ["+900 B (indirect) → src/b.css saves 900 B"]
+}
+
 // ## Budgets by name
 
 fn Screen.with_budgets(options: List<Text>, columns: Int = 120, rows: Int = 40) -> Screen {

@@ -164,6 +164,12 @@ fn Bundle.counts(self, link: Link) -> Bool {
   not link.external and not (link.kind == "dynamic-import" and is_lazy_entry)
 }
 
+// A module leads to itself too.
+fn leads(site: Site, from: Str, to: Str) -> Bool {
+  Site { ..site, pages: [Page { name: "#", entries: [from], budget: none }] }.modules_of("#")
+    .has(to)
+}
+
 // A site of just this page and its modules, with the sizes that they have there.
 pub fn Bundle.site_of(self, page: Str) -> Site {
   var site = Site { pages: [], modules: [] }
@@ -179,9 +185,12 @@ pub fn Bundle.site_of(self, page: Str) -> Site {
   label = sites.label(page)
   site.pages.push(Page { name: label, entries: [page], budget: none })
   reached = site.modules_of(label)
-  for listed in site.modules {
-    if listed.bytes > 0 and not reached.has(listed.name) { site.pages[0].entries.push(listed.name) }
-  }
+  strays = site.modules
+    .filter(listed => listed.bytes > 0 and not reached.has(listed.name))
+    .map(listed => listed.name)
+  site.pages[0].entries += strays.filter(name => strays.all(other => {
+    not leads(site, other, name) or (leads(site, name, other) and name <= other)
+  }))
 
   on_page = site.modules_of(label)
   site.modules.retain(listed => on_page.has(listed.name))
@@ -211,7 +220,14 @@ test "the generated bundles often have each of the cases that matter" {
 
     for page in after.page_names() {
       (was, now) = (before.site_of(page), after.site_of(page))
-      if now.pages[0].entries.size > 1 { found.add("one more entry") }
+      for entry in now.pages[0].entries[1..] {
+        found.add("one more entry")
+        if now.bytes(now.lost_without(sites.label(page), (sites.label(page), entry)))
+            > now.bytes([entry]) {
+          found.add("such an entry leads to more")
+        }
+      }
+
       if now.lumps_since(was, sites.label(page)).any(lump => lump.lines.size > 1) {
         found.add("shared")
       }
@@ -229,5 +245,5 @@ test "the generated bundles often have each of the cases that matter" {
     for name in found { cases.increment(name) }
   }
 
-  expect cases.size == 8 and cases.all((_, count) => count >= 20)
+  expect cases.size == 9 and cases.all((_, count) => count >= 20)
 }

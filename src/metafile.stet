@@ -64,7 +64,7 @@ fn Build.of_metafile(metafile: Metafile) -> Build {
     }
   }
 
-  // Its entries are its entry point, and each module with bytes that this doesn't reach.
+  // Its entries are its entry point, and just those modules with bytes that nothing else leads to.
   claim if succeeds and Build.of(metafile.module_report()) returns unsized {
     every page in 0..result.budgets.size {
       unsized.are_entries(
@@ -396,14 +396,26 @@ fn Build.with_sizes(self, files: Build, shares: [List<Share>]) -> Build {
   Build { graph, budgets: @budgets, is_metafile: true }
 }
 
-// Whether these are the page's entries, and each module with bytes that those don't reach.
+// Whether the module has bytes on the page, though the page's entry point doesn't reach it.
+spec fn Build.is_stray(self, page: Int, node: Int, bytes: fn(Int) -> Int) -> Bool {
+  @budgets.size <= node < @graph.nodes.size
+    and bytes(node) > 0
+    and not @graph.reaches(page, node, none)
+}
+
+// Whether these are the page's entries, and each stray that no other leads to. Of a circle, that's
+// the first.
 spec fn Build.are_entries(self, page: Int, entries: [Size], bytes: fn(Int) -> Int) -> Bool {
   0 <= page < @budgets.size
     and (every node in entries { @budgets.size <= node < @graph.nodes.size })
     and every node in @budgets.size..@graph.nodes.size {
       entries.has(node)
         == (@graph.links(page, node, none)
-          or (bytes(node) > 0 and not @graph.reaches(page, node, none)))
+          or (@is_stray(page, node, bytes) and every other in 0..@graph.nodes.size {
+            if @is_stray(page, other, bytes) and @graph.reaches(other, node, none) {
+              @graph.reaches(node, other, none) and node <= other
+            }
+          }))
     }
 }
 

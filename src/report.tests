@@ -98,7 +98,7 @@ test "a module's size is its own on each page, and is the sum over that page's f
     == ["b.js 100", "lib/index.js 0", "lib/merge.js 9000", "lib/wait.js 304"]
 }
 
-test "each module with bytes that the entry doesn't reach is one more entry" {
+test "a module with bytes that nothing else on the page leads to is one more entry" {
   var bundle = store()
   bundle.list("shim", ["helper", "unused"])
   for (name, bytes) in [("helper", 5), ("unused", 0), ("stray", 0)] {
@@ -108,10 +108,31 @@ test "each module with bytes that the entry doesn't reach is one more entry" {
 
   bundle.hold("out/pay.js", "shim", 600)
   build = parse(bundle.report())
-  expect build.graph.nodes[1].imports.map(node => build.name(node))
-    == ["helper", "shim", "src/pay.js"]
+  expect build.graph.nodes[1].imports.map(node => build.name(node)) == ["shim", "src/pay.js"]
   expect modules_on(bundle, "src/pay.js")
     == ["helper 5", "shim 600", "src/pay.js 4000", "src/shell.js 50000", "unused 0"]
+}
+
+// Generated metafiles seldom have a circle that the entry doesn't reach.
+test "the entries are the model's, however three such modules import each other" {
+  set_time_limit(120s)
+  names: List<Text> = ["x", "y", "z"]
+  weightless = each("", "x", "y", "z")
+  for mask in 0..64 {
+    var bundle = bundles.two_users()
+    for at, name in names {
+      others = names.filter(other => other != name)
+      bundle.list(name, others.filter(other => {
+        ((mask >> (2 * at + (others.find(other) else 0))) & 1) == 1
+      }))
+
+      bundle.hold("out/a.js", name, if name == weightless { 0 } else { 10 })
+    }
+
+    build = parse(bundle.report())
+    expect build.graph.nodes[0].imports.map(node => copy build.name(node))
+      == bundle.site_of("a.js").pages[0].entries
+  }
 }
 
 test "an entry that's also loaded lazily isn't a page, unless that import is external" {

@@ -26,7 +26,8 @@
 - A report with `inputs` and `outputs`, and no `pages`, is a metafile. It's also refused if it has two pages of one name, names an input or an output that it doesn't list, or has an output whose modules add up to more than its `bytes`. That goes for lazy code too. Imports that are marked `external` are ignored.
 - An output may list an input several times, and its `bytesInOutput` are added up. A name that's twice in the metafile's own `inputs` or `outputs` is refused.
 - In a metafile, imports of every kind count, except a `dynamic-import` of a lazy output's `entryPoint`. A module that's reached is on the page even at 0 bytes, and if it later gains some, that's its own code.
-- Each module that has bytes in a page's files, and that its `entryPoint` doesn't reach, is one more entry of that page, even if another such module imports it.
+- Each module that has bytes in a page's files, and that its `entryPoint` doesn't reach, is one more entry of that page, unless another such module leads to it, even through modules of 0 bytes. In a circle of them that no other leads to, the first by name is the entry.
+- Such an entry's rows have `(indirect)` in place of the page's name. Its chain, the order of a lump's imports and `It would still come in through` all go by the page's name.
 - The rest of those files is the bundler's own code, which is in no saving or lump, and isn't new code. Its change, if any, is the page's last row. A new page had none of it, and nor does a report that isn't a metafile.
 - A rebuild with the same pages and modules, in whatever order, isn't a new build, and the last explanation stays. If either of the two is a metafile, only what's on the pages counts: their modules, imports, sizes and budgets, and the bundler's own code. So a metafile that only takes away a report's budgets is a new build.
 - The last `--budget NAME=SIZE` for a name wins, and so does the last `--budget SIZE`. The name ends at the last `=`. An empty name or a bad size is refused at the start, even if a later budget would win.

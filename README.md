@@ -100,10 +100,13 @@ To try it without esbuild, run the second line, and then these from another term
 
 Each output with an `entryPoint` is a page of that name, unless some output imports it with a `dynamic-import`. Its files are that output, its `cssBundle`, and all that those reach by an `import-statement`, so lazy code, images and source maps don't count. A module's size is what it has in those files, so it can differ from page to page. The rest is the bundler's own code. A metafile has no budgets, so give them with `--budget`.
 
-There are three limits:
+Code that's in those files though the entry point doesn't reach it, such as a lazy module's styles, is pinned on `(indirect)`, as in `(indirect) → src/map.css`.
+
+There are four limits:
 
 - Sizes are before compression.
 - An entry that's also loaded lazily isn't a page.
+- Lazy imports aren't followed. So lazy code isn't named, and a saving can be too high if lazy code imports the same style sheet.
 - A metafile doesn't say which names an import uses, so savings and blame go by whole modules.
 
 ## With pnpm
@@ -129,7 +132,7 @@ Have each build write this JSON. `budget` is optional, other fields are ignored,
 The proofs cover the working out, from the report's decoded and sorted JSON to the answers. Making the rows and boxes that show those answers is only tested, except where this list says otherwise. The proofs don't rule out a panic, which would leave the build before on the screen with a warning.
 
 - **The build** has just the pages, budgets, modules, sizes and imports that the report lists, and no page or module twice.
-- **From a metafile,** the pages, their files and the imports that count are just those that "With esbuild" describes, with the details in NOTES.md. A page's size is exactly the bytes of its files, each counted once, and a module's is the sum of what it has in them. A page's entries are its entry point, and each module with bytes in its files that the entry point doesn't reach.
+- **From a metafile,** the pages, their files and the imports that count are just those that "With esbuild" describes, with the details in NOTES.md. A page's size is exactly the bytes of its files, each counted once, and a module's is the sum of what it has in them. A page's entries are its entry point, and each module with bytes in its files that neither the entry point nor another such module leads to. Of a circle of them that no other leads to, just the first is an entry.
 - **A page's size** counts the bundler's own code and each module that it reaches once, and no others. Its change is that size less the one before. Here and below, each module counts at its size on that page.
 - **The saving** for the selected import is exactly the bytes that would become unreachable, and the modules that would go are exactly those. If none would go, the other importer that's named is a real one, and stays on the page. The saving in each row is exact too, given the first check below.
 - **What changed.** Once the two builds' modules are matched, a page's new modules are exactly those with no earlier match, and those that left are exactly those with no later one. Its edits are exactly the matches whose size changed. Their bytes, with the change in the bundler's own code, add up to the page's change.

@@ -419,18 +419,19 @@ spec fn Build.are_entries(self, page: Int, entries: [Size], bytes: fn(Int) -> In
     }
 }
 
-// Some code is bundled though nothing imports it, such as a shim that's injected.
+// Some code is bundled though the entry point doesn't reach it, such as a shim that's injected, or
+// the styles of lazy code.
 fn Build.entries(self, page: Size, sizes: [Size]) -> List<Size> {
   require page < @page_count(), sizes.size == @graph.nodes.size
   claim @are_entries(page, result, node => sizes.get(node) else 0)
 
-  var entries = copy @graph.nodes[page].imports
+  var strays = List<Size>()
   reached = @graph.download(page)
   for node in @page_count()..sizes.size {
-    if sizes[node] > 0 and not reached.has(node) { entries.push(node) }
+    if sizes[node] > 0 and not reached.has(node) { strays.push(node) }
   }
 
-  entries.sorted()
+  (@graph.nodes[page].imports + sources.among(@graph, strays)).sorted()
 }
 
 fn set_sizes(edit nodes: [Node], page: Size, sizes: [Size]) {

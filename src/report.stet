@@ -1,8 +1,9 @@
 // Reads a build report, and refuses one that isn't whole.
 import format
 import json { Json, RawJson }
-import ./imports { ImportGraph, Node }
+import ./imports { Import, ImportGraph, Node }
 import ./sizes { Sizes }
+import ./sources
 
 part metafile, proofs/metafile
 
@@ -35,6 +36,12 @@ pub fn Build.all_nodes(self) -> List<Size> { List.filled_by(@graph.nodes.size, n
 pub fn Build.name(self, node: Size) -> Str { @graph.nodes[node].name }
 
 pub fn Build.bytes(self, page: Size, node: Size) -> Size { @graph.nodes[node].sizes.on(page) }
+
+// Whether this is an entry of a metafile's page other than its entry point, which has the page's
+// name. No line of code imports it.
+pub fn Build.is_indirect(self, line: Import) -> Bool {
+  @is_metafile and line.from < @page_count() and @name(line.to) != @name(line.from)
+}
 
 spec fn Build.total(self, page: Int) -> Int {
   @graph.bytes_where(page, node => @graph.reaches(page, node, none))

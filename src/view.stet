@@ -223,9 +223,9 @@ fn finding_cells(build: Build, finding: Finding) {
 }
 
 fn import_cells(build: Build, line: Import, saving: Int) {
+  importer = if build.is_indirect(line) { "(indirect)" } else { build.name(line.from) }
   ui.canvas(height: :fixed(1), (edit frame) => {
-    (from, to) =
-      words.fit_pair(build.name(line.from), build.name(line.to), max(frame.columns - 3, 0))
+    (from, to) = words.fit_pair(importer, build.name(line.to), max(frame.columns - 3, 0))
     frame.put_row(0, 0, [
       Run { text: "{from} → " },
       Run { text: to, style: Style { color: :cyan } },

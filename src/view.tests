@@ -1185,7 +1185,7 @@ test "code that nothing imports is pinned on each page that has it" {
   for (keys, page, size) in [("", "src/home.js", "55.9 kB"), (down, "src/pay.js", "54.9 kB")] {
     shown = screen.press(keys)
     expect has_line(shown, ["▸ {page}", size])
-    expect rows_shown(shown) == ["+600 B {page} → src/shim.js saves 600 B"]
+    expect rows_shown(shown) == ["+600 B (indirect) → src/shim.js saves 600 B"]
   }
 }
 

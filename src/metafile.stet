@@ -373,6 +373,11 @@ fn Build.with_sizes(self, files: Build, shares: [List<Share>]) -> Build {
 
     invariant every done in 0..page {
       @are_entries(done, nodes[done].imports, node => held_bytes(files, shares, done, node))
+        and @lead_to_strays(
+          done,
+          nodes[done].imports,
+          node => held_bytes(files, shares, done, node),
+        )
     }
 
     invariant every done in 0..page {
@@ -424,10 +429,16 @@ spec fn Build.are_entries(self, page: Int, entries: [Size], bytes: fn(Int) -> In
 fn Build.entries(self, page: Size, sizes: [Size]) -> List<Size> {
   require page < @page_count(), sizes.size == @graph.nodes.size
   claim @are_entries(page, result, node => sizes.get(node) else 0)
+  claim @lead_to_strays(page, result, node => sizes.get(node) else 0)
 
   var strays = List<Size>()
   reached = @graph.download(page)
   for node in @page_count()..sizes.size {
+    invariant routes.is_rising(strays)
+    invariant every other: Size {
+      strays.has(other) == (other < node and @is_stray(page, other, at => sizes.get(at) else 0))
+    }
+
     if sizes[node] > 0 and not reached.has(node) { strays.push(node) }
   }
 

@@ -2,6 +2,7 @@
 import format
 import json { Json, RawJson }
 import ./imports { Import, ImportGraph, Node }
+import ./routes
 import ./sizes { Sizes }
 import ./sources
 

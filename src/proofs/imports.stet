@@ -105,6 +105,27 @@ pub proof fn holds_of_all_reached(
   }
 }
 
+pub proof fn chains_join(graph: ImportGraph, start: Int, middle: Int, end: Int) {
+  require 0 <= end < graph.nodes.size
+  claim if graph.reaches(start, middle, none) and graph.reaches(middle, end, none) {
+    graph.reaches(start, end, none)
+  }
+
+  if graph.reaches(start, middle, none) {
+    prove every from in 0..graph.nodes.size {
+      every to in 0..graph.nodes.size {
+        if graph.reaches(start, from, none) and graph.links(from, to, none) {
+          graph.reaches(start, to, none)
+        }
+      }
+    } by {
+      chain_extends(graph, start, from, to, none)
+    }
+
+    holds_of_all_reached(graph, middle, none, node => graph.reaches(start, node, none))
+  }
+}
+
 // ## Chains that avoid a node
 
 // The same, for all that the page reaches without passing through `avoided`.

@@ -50,6 +50,14 @@ proof fn more_imports_reach_more(graph: ImportGraph, larger: ImportGraph, page: 
   }
 }
 
+spec fn Build.lead_to_strays(self, page: Int, entries: [Size], bytes: fn(Int) -> Int) -> Bool {
+  every node in 0..@graph.nodes.size {
+    if @is_stray(page, node, bytes) {
+      any entry in entries { @graph.reaches(entry, node, none) }
+    }
+  }
+}
+
 // Whatever has bytes in the page's files is on the page, so none of them goes uncounted.
 proof fn page_has_all_of_its_files(
   unsized: Build,
@@ -70,7 +78,7 @@ proof fn page_has_all_of_its_files(
 
   require every node in unsized.budgets.size..graph.nodes.size {
     if graph.size_on(page, node) > 0 and not unsized.graph.reaches(page, node, none) {
-      graph.links(page, node, none)
+      any entry in graph.nodes[page].imports { unsized.graph.reaches(entry, node, none) }
     }
   }
 
@@ -82,7 +90,12 @@ proof fn page_has_all_of_its_files(
     graph.reaches(page, node, none) or graph.size_on(page, node) == 0
   } by {
     if node < unsized.budgets.size { pages_are_not_held(files, shares, page, node) }
-    if graph.links(page, node, none) { imports.chain_extends(graph, page, page, node, none) }
+    if graph.nodes[page].imports.first_where(entry => unsized.graph.reaches(entry, node, none))
+        is some(entry) {
+      imports.chain_extends(graph, page, page, entry, none)
+      more_imports_reach_more(unsized.graph, graph, entry)
+      imports.chains_join(graph, page, entry, node)
+    }
   }
 
   pages_are_not_held(files, shares, page, page)

@@ -1518,13 +1518,15 @@ fn Screen.chain(edit self) -> Text {
   box_lines(@press("z"), "Chain").join(" ")
 }
 
-fn components_using(react: Str, bytes: Int) -> Text {
+fn react_in(folder: Str, bytes: Int) -> List<Listed> {
+  [("{folder}index.js", 200, "{folder}cjs/react.js"), ("{folder}cjs/react.js", bytes, "")]
+}
+
+// The app also imports the first of `more`.
+fn components_using(react: Str, bytes: Int, more: List<Listed> = []) -> Text {
   components = List<Listed>.filled_by(60, at => ("src/c{at}.js", 500, "{react}index.js"))
-  others: List<Listed> = [
-    ("src/app.js", 1000, components.map(listed => listed.0).join(" ")),
-    ("{react}index.js", 200, "{react}cjs/react.js"),
-    ("{react}cjs/react.js", bytes, ""),
-  ]
+  imported = (components + more.first_items(1)).map(listed => listed.0).join(" ")
+  others = react_in(react, bytes) + more + [("src/app.js", 1000, imported)]
   metafile_with(components + others, "src/app.js")
 }
 
@@ -1679,4 +1681,71 @@ test "a package that gets a new importer still tells which copy below it is the 
     before + package_in(qs("6.1.0")),
     after + package_in(qs("5.0.0")) + package_in(qs("6.2.0")),
   ) == ["+10.5 kB app → lib saves 10.5 kB", "+50 B app → wrapper saves 10.2 kB"]
+}
+
+// ## Which version is the old one
+
+fn with_old_react_widget() -> Text {
+  react = in_pnpm("react", "18.2.0")
+  widget: List<Listed> = [("src/widget.js", 100, "{react}index.js")]
+  components_using(in_pnpm("react", "18.3.1"), 70_300, widget + react_in(react, 70_000))
+}
+
+const react_grew = "+300 B react/cjs/react.js its own code"
+
+test "new code that keeps the earlier version on the page is blamed, and the upgrade isn't" {
+  first = components_using(in_pnpm("react", "18.2.0"), 70_000)
+  rows: List<Text> = ["+70.3 kB src/app.js → src/widget.js saves 70.3 kB", react_grew]
+  var screen = Screen.upgrading([first, with_old_react_widget()])
+  expect has_line(screen.press(), ["▸ src/app.js", "171.8 kB", "+70.6 kB"])
+  expect rows_shown(screen.press()) == rows
+
+  upgraded = components_using(in_pnpm("react", "18.3.1"), 70_300)
+  screen = Screen.upgrading([first, upgraded, with_old_react_widget()])
+  expect rows_shown(screen.press("s")) == rows
+}
+
+test "so is old code that starts to import the earlier version" {
+  first = components_using(in_pnpm("react", "18.2.0"), 70_000, [("src/widget.js", 100, "")])
+  var screen = Screen.upgrading([first, with_old_react_widget()])
+  expect rows_shown(screen.press())
+    == ["+70.2 kB src/widget.js → react/index.js saves 70.2 kB", react_grew]
+}
+
+test "a new version's file isn't taken for one that an upgrade dropped" {
+  expect rows_between(app_using(qs("6.1")), [
+    ("app", 1000, "lib {qs("6.2")}index.js"),
+    ("{qs("6.2")}index.js", 2000, ""),
+    ("lib", 100, "{qs("5")}index.js"),
+    ("{qs("5")}index.js", 10, "{qs("5")}parse.js"),
+    ("{qs("5")}parse.js", 8000, "{qs("5")}utils.js"),
+    ("{qs("5")}utils.js", 20_000, ""),
+  ]) == ["+28.1 kB app → lib saves 28.1 kB", "-8.0 kB 1 module left the page"]
+}
+
+// The app imports `a` and `b`, which import these.
+fn two_users(by_a: Str, by_b: Str) -> List<Listed> {
+  [("app", 1000, "a b"), ("a", 100, by_a), ("b", 100, by_b)]
+}
+
+test "a version that one importer still uses is old, and the import that moved is blamed" {
+  (was, now) = ("{qs("6.1")}index.js", "{qs("6.2")}index.js")
+  expect rows_between(
+    two_users(was, was) + package_in(qs("6.1")),
+    two_users(now, was) + package_in(qs("6.1")) + package_in(qs("6.2"), 8300),
+  ) == ["+10.3 kB a → qs/index.js saves 10.3 kB"]
+}
+
+fn dates(version: Str, file: Str) -> Text { "{in_pnpm("date-fns", version)}{file}.js" }
+
+// `a` uses add.js and `b` uses sub.js, in these versions.
+fn dates_in(of_a: Str, of_b: Str, add_bytes: Int = 400) -> List<Listed> {
+  (add, sub) = (dates(of_a, "add"), dates(of_b, "sub"))
+  two_users(add, sub) + [(add, add_bytes, ""), (sub, 600, "")]
+}
+
+test "two versions may become one, and one may become two, if their files are different" {
+  (before, after) = each((("2", "3"), ("4", "4")), (("2", "2"), ("3", "4")))
+  expect rows_between(dates_in(before.0, before.1), dates_in(after.0, after.1, 450))
+    == ["+50 B date-fns/add.js its own code"]
 }

@@ -6,6 +6,7 @@ import ./detail { Step }
 import ./findings { Finding }
 import ./folders
 import ./imports { Import }
+import ./installs
 import ./sites { Line, Site }
 
 const default_budget = 100
@@ -148,9 +149,10 @@ fn Expected.check_detail(self, analysis: Analysis, finding: Finding) {
     :dropped(earlier_page, modules) => {
       earlier = analysis.comparison.before
       expect finding is :dropped(_, _)
+      names = modules.map(node => folders.as_gone(earlier.name(node)))
       expect modules.map(node => earlier.bytes(earlier_page, node))
-        == modules.map(node => @before.bytes([earlier.name(node)])).sorted().reversed()
-      expect names_of(earlier, modules) == @before.modules_not_in(@after, @page)
+        == names.map(name => @before.bytes([name])).sorted().reversed()
+      expect names.sorted() == @before.modules_not_in(@after, @page)
     }
     :bundler(was, now) =>
       expect finding is :bundler(_) and was == @bundler_before and now == @bundler_now
@@ -362,6 +364,36 @@ test "the rows and the page are the model's when modules move among pnpm's folde
 test "the same holds for 60 fixed seeds of upgrades" {
   set_time_limit(120s)
   check_upgrades(u64(each(0..60)))
+}
+
+fn check_story(seed: u64) {
+  told = installs.story(seed)
+  var app = App.new(Budgets { fallback: default_budget })
+  for site in [told.before, told.after] {
+    for delay in [0s, 1s] { app.see(site.report(), Clock.monotonic() + delay) }
+  }
+
+  edit analysis = app.analysis else panic("it has a build")
+  for finding in analysis.all_rows() {
+    if finding is :culprit(culprit) {
+      expect line_of(analysis.build(), culprit.line) == ("app", "widget")
+    }
+  }
+
+  before = folders.as_named_by(told.before, told.origins, "/")
+  expect analysis.all_rows().map(finding => analysis.describe(finding))
+    == Expected { before, after: told.after, page: "/" }.changes()
+}
+
+test "whatever is upgraded, only the added line is blamed, and the rows tell the true story" (
+  seed: u64,
+) {
+  check_story(seed)
+}
+
+test "the same holds for 200 fixed seeds of stories" {
+  set_time_limit(120s)
+  check_story(u64(each(0..200)))
 }
 
 // This doesn't depend on which copies are paired, so it needs no model.

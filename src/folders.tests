@@ -77,9 +77,16 @@ fn pairs_on(before: Site, after: Site, page: Str) -> Map<Text, Text> {
   pairs
 }
 
-// The earlier site, with the page's modules alone, and under the names that they have now.
+// A module that has left gets a mark, since a new one may have its name.
+pub fn as_gone(name: Str) -> Text { "{name}~" }
+
 pub fn as_named_in(before: Site, after: Site, page: Str) -> Site {
-  later_names = Map.of_pairs(pairs_on(before, after, page).map((now, was) => (copy was, copy now)))
+  as_named_by(before, pairs_on(before, after, page), page)
+}
+
+// The earlier site, with the page's modules alone, and under the names that they have now.
+pub fn as_named_by(before: Site, pairs: Map<Text, Text>, page: Str) -> Site {
+  later_names = Map.of_pairs(pairs.map((now, was) => (copy was, copy now)))
   on_page = before.modules_of(page)
   var site = Site {
     pages: before.pages.filter(listed => listed.name == page),
@@ -88,7 +95,7 @@ pub fn as_named_in(before: Site, after: Site, page: Str) -> Site {
 
   for edit listed in site.pages { listed.entries = renamed(listed.entries, later_names) }
   for edit listed in site.modules {
-    listed.name = later_names.get(listed.name) else listed.name
+    listed.name = later_names.get(listed.name) else as_gone(listed.name)
     listed.imports = renamed(listed.imports, later_names)
   }
 
@@ -96,7 +103,7 @@ pub fn as_named_in(before: Site, after: Site, page: Str) -> Site {
 }
 
 fn renamed(names: [Text], later_names: Map<Text, Text>) -> List<Text> {
-  names.map(name => later_names.get(name) else name)
+  names.map(name => later_names.get(name) else as_gone(name))
 }
 
 // A generator that stopped making one of these would leave every test passing.

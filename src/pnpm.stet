@@ -11,16 +11,40 @@ pub fn any_version(name: Str) -> Text? {
   if not name.contains(store) { return none }
 
   var parts = name.split('/').list(), has_folder = false
-
-  // The last part is the file.
-  for at in 2..parts.size - 1 {
-    if parts[at - 2] == "node_modules" and parts[at - 1] == ".pnpm" and not parts[at].is_empty() {
+  for at in 0..parts.size {
+    if is_pnpm_folder(parts, at) {
       parts[at] = "*"
       has_folder = true
     }
   }
 
   if has_folder { parts.join("/") } else { none }
+}
+
+// The last part of a name is the file.
+fn is_pnpm_folder(parts: [Str], at: Size) -> Bool {
+  2 <= at < parts.size - 1
+    and parts[at - 2] == "node_modules"
+    and parts[at - 1] == ".pnpm"
+    and not parts[at].is_empty()
+}
+
+// The start of the name that all the files of one version of a package share. It runs to the last
+// of pnpm's folders, and on to the package's own folder if that comes next.
+pub fn version_of(name: Str) -> Str? {
+  if not name.contains(store) { return none }
+
+  parts = name.split('/').list()
+  var last = parts.size - 1
+  while not is_pnpm_folder(parts, last) { last = try Size.of(last - 1) }
+
+  last += match parts[last + 1..] {
+    ["node_modules", scope, _, _, ..] if scope.starts_with("@") => 3
+    ["node_modules", _, _, ..] => 2
+    else => 0
+  }
+
+  name[..parts[..last + 1].sum(part => part.size + 1)]
 }
 
 // ## What the claims mean by "copies"

@@ -23,5 +23,15 @@ test "nothing else is taken for one" {
     "node_modules/.pnpm/",
     "",
   )
-  expect any_version(name) is none
+  expect any_version(name) is none and version_of(name) is none
+}
+
+test "a version is the last of pnpm's folders, with the package's own" {
+  version = each(
+    "node_modules/.pnpm/qs@6.1.0/node_modules/qs/",
+    "../購入/node_modules/.pnpm/@a+b@1.0.0/node_modules/@a/b/",
+    "node_modules/.pnpm/a@1/node_modules/.pnpm/b@2/node_modules/b/",
+    "node_modules/.pnpm/v1/",
+  )
+  expect version_of("{version}{each("index.js", "lib/deep/er/x.js")}") == version
 }

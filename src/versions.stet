@@ -1,0 +1,56 @@
+// Numbers the versions of packages that two builds have in pnpm's folders. This is done once, so
+// that no page has to look at a name.
+import ./pnpm
+import ./report { Build }
+
+// One build's modules, by version.
+pub data Installed {
+  // The version of each node, and the nodes of each version.
+  versions: List<Size?>,
+  files: List<List<Size>>,
+}
+
+// A version has the same number in both builds.
+pub data Versions {
+  earlier: Installed,
+  later: Installed,
+  // The package of each version, which goes by the number of its first.
+  packages: List<Size>,
+}
+
+pub fn Versions.of(before: Build, after: Build) -> Versions {
+  var numbers = Map<Text, ()>()
+  earlier = number_versions(before, edit numbers)
+  later = number_versions(after, edit numbers)
+
+  var firsts = Map<Text, Size>(), packages = List<Size>()
+  for version, _ in numbers {
+    package = pnpm.any_version(version) else panic("a version has one of pnpm's folders")
+    packages.push(firsts.get_or_insert(package, packages.size))
+  }
+
+  Versions {
+    earlier: Installed.of(earlier, numbers.size),
+    later: Installed.of(later, numbers.size),
+    packages,
+  }
+}
+
+pub fn Versions.count(self) -> Size { @packages.size }
+
+// A page isn't part of any version, even if it has a module's name.
+fn number_versions(build: Build, edit numbers: Map<Text, ()>) -> List<Size?> {
+  List.filled_by(build.graph.nodes.size, node => {
+    if node < build.page_count() { return none }
+    numbers.position_or_insert(try pnpm.version_of(build.name(node)), ())
+  })
+}
+
+fn Installed.of(take versions: List<Size?>, count: Size) -> Installed {
+  var files = List.filled(count, List<Size>())
+  for node, found in versions {
+    if found is some(version) { files[version].push(node) }
+  }
+
+  Installed { versions, files }
+}

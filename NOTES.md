@@ -1,7 +1,7 @@
 # Notes
 
 ## Open questions about the spec
-- What if a page has several copies of a module, in different folders of pnpm's? To take them all for the same one would leave a second copy's bytes unexplained, or hide the import that brought it in, against rule 4. So copies are matched one to one, as set out below, and one that's left over is new or has left. If just one of two users of a package is upgraded, the page gains a copy, which is pinned on that user's import. Is that what the owner wants?
+- None.
 
 ## Rules that must always hold
 1. A module counts once per page, however many paths reach it, and not at all if none does.
@@ -35,7 +35,13 @@
 - A page's allowance comes from `--budget NAME=SIZE`, or else from its `budget` in the report, or else from `--budget SIZE`. Growth is since the build before, or with `s` since the first that the program saw.
 - Pages and modules are matched between builds by name, even if the format changes, so a renamed module is one that left and one that's new. A page that leaves the report leaves the screen.
 - The exception is modules whose names differ only in the folder right after `node_modules/.pnpm/`, which are copies of one module. That `node_modules` is a whole folder's name, and a name may have several such folders. A page's own name is never matched that way, even in a metafile.
-- Copies are matched one to one, and on each page by itself. First go those with the same whole name. Then, if just one copy came and one left, those two. Then those that the same old code imports, nearest to what's matched already and then by the importer's name. The rest, and any ties, go in order of name.
+- A version is the files that share the last such folder, and the package's own folder after it. If a page has several versions of a package, and any file of it has come under a new whole name, the old version is the one that its earlier importers use now:
+  - If any of them still uses it, it's old, and a version that the others moved to is new.
+  - Otherwise the version that they moved to is old, and the earlier one is new if it's still on the page. If they moved to several for the same file, only as many count as the page had copies of that file, by the importer's name. If one importer left several versions, all that it moved to are old.
+  - If none of them uses the package any more, the rule says nothing. So a version that no earlier importer went to is new, except for its copies of files that left with such a version.
+  - A version that's old for one reason isn't new for another. No file of a new version is matched with anything.
+- There, an importer is a module outside those folders, or a whole version, which goes by what it has become. In a circle of packages that each have several versions, one is settled without waiting for the rest. But old code is never blamed for importing a module by the same whole name as before: that version is then old after all.
+- The other copies are matched one to one, and on each page by itself. First go those with the same whole name, unless that version's importers have all moved on. Then, if just one copy came and one left, those two. Then those that the same old code imports, nearest to what's matched already and then by the importer's name. The rest, and any ties, go in order of name.
 - A module that's matched with a copy is old code, under its latest name. A build in which only such a folder changes is still a new build, though in a metafile only if that's on a page.
 - Only an import from the page's old code, or a page's entry, into a module that's new to the page can be blamed. It brings in each new module that it reaches through new modules alone.
 - New modules that are brought in by exactly the same imports are one lump, which is counted once and names all of them. So an import may be in several lumps, and has its own saving and chain in each.

@@ -113,6 +113,8 @@ There are four limits:
 
 pnpm keeps each package in a folder that's named for its version, so modules whose names differ only in the folder right after `node_modules/.pnpm/` are taken for the same one, and an upgrade shows as their `own code`. If a page has several versions of a package they're matched one to one, so an extra copy is still new code.
 
+A report can't always say which version is the extra one, so that's a guess: the old version is the one that its earlier importers use now. If any of them still uses the version that it had, the imports that moved are blamed for the second. Otherwise the version that they moved to is old, and whatever keeps the earlier one on the page is blamed.
+
 ## With another bundler
 
 Have each build write this JSON. `budget` is optional, other fields are ignored, and sizes are in bytes. List only the imports that load with the page, so leave out lazy ones. Every module that's imported has to be listed, once. It's safest to write the report under another name and then rename it.

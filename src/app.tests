@@ -366,6 +366,11 @@ test "the same holds for 60 fixed seeds of upgrades" {
   check_upgrades(u64(each(0..60)))
 }
 
+// Here a circle makes a version that's still used look replaced, and nothing else is to be paired.
+test "the same holds for a seed that once failed" {
+  check_rebundles(folders.scattered(bundles.builds(1209, 3), 1209))
+}
+
 fn check_story(seed: u64) {
   told = installs.story(seed)
   var app = App.new(Budgets { fallback: default_budget })
@@ -398,12 +403,12 @@ test "the same holds for 200 fixed seeds of stories" {
 
 // This doesn't depend on which copies are paired, so it needs no model.
 test "new folders and sizes alone blame no import, however many copies a page has" (seed: u64) {
-  var rng = random.new(seed), builds = sites.builds(seed, 0)
-  builds.push(builds[0])
+  var rng = random.new(seed), builds = folders.scattered(sites.builds(seed, 0), seed)
+  builds.push(folders.upgraded(builds[0], edit rng))
   for edit listed in builds[1].modules { listed.bytes = rng.below(50) }
 
   var app = App.new(Budgets {})
-  for site in folders.scattered(builds, seed) {
+  for site in builds {
     for delay in [0s, 1s] { app.see(site.report(), Clock.monotonic() + delay) }
   }
 

@@ -1,10 +1,12 @@
 // Explains how a page changed between two builds.
 import ./imports { Download }
+import ./lineage { Lineage }
 import ./pairing { Pairing }
 import ./pnpm { Families, are_copies }
 import ./report { Build }
+import ./versions { Versions }
 
-part upgrades, proofs/growth, proofs/upgrades
+part upgrades, ruling, proofs/growth, proofs/upgrades
 
 // A module that was on the page already, and whose own size changed.
 pub data Resize { node: Size, change: Int }
@@ -38,14 +40,15 @@ pub fn Growth.gain(self) -> Int {
   @new_bytes + @resizes.sum(resize => max(resize.change, 0)) + max(@bundler_change, 0)
 }
 
-// Two builds, whose pages and modules are matched by name. On each page, a module that has no match
-// there may be paired with a copy of it in another of pnpm's folders.
+// Two builds, whose pages and modules are matched by name. On each page, a module in one of pnpm's
+// folders may instead be paired with a copy of it in another.
 pub type Comparison {
   pub readonly before: Frozen<Build>,
   pub readonly after: Frozen<Build>,
   // For each node of `after`, the one of the same whole name in `before`.
   earlier_nodes: List<Size?>,
-  families: Families,
+  pub readonly families: Families,
+  pub readonly versions: Versions,
 }
   claim @earlier_nodes.size == @after.graph.nodes.size
   claim every node, found in @earlier_nodes { is_match(@after, node, @before, found) }
@@ -66,7 +69,8 @@ pub fn Comparison.new(before: Frozen<Build>, after: Frozen<Build>) -> Comparison
     earlier_nodes.push(ids.get((id < after.page_count(), node.name)))
   }
 
-  Comparison { before, after, earlier_nodes, families: Families.of(before, after) }
+  (families, versions) = (Families.of(before, after), Versions.of(before, after))
+  Comparison { before, after, earlier_nodes, families, versions }
 }
 
 // The page or the module of the same name in the earlier build, if that has one.
@@ -359,7 +363,8 @@ pub fn Comparison.growth(self, page: Size) -> Growth {
 
     size = @after.bytes(page, node)
     bytes += size
-    earlier_node = survey.upgraded_from(node) else namesake
+    earlier_node = survey.upgraded_from(node)
+      else if survey.ruling.replaces(node) { none } else { namesake }
     prove survey.upgraded_from(node) == @upgraded_from(page, node)
     prove if node == page { earlier_node == @earlier_nodes[page] }
     if earlier_node is some(earlier) and was is some(then) and then.has(earlier) {

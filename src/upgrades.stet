@@ -3,8 +3,9 @@
 // Each page is matched by itself, since pages may use different versions of a package.
 part of growth
 
-// A page's modules now and before, and which of those that came are paired with ones that left.
-data Survey { now: Download, was: Download?, upgrades: Pairing? }
+// A page's modules now and before, which versions are new, and which of the modules that came are
+// paired with ones that left.
+data Survey { now: Download, was: Download?, ruling: Ruling, upgrades: Pairing? }
 
 fn Survey.upgraded_from(self, node: Int) -> Size? {
   pairs = try @upgrades
@@ -30,8 +31,45 @@ fn Comparison.survey(self, page: Size) -> Survey {
     (was?.has(earlier) == true) == @had(page, earlier)
   }
 
-  upgrades = if was is some(then) { @upgrades(now, then) } else { none }
-  Survey { now, was, upgrades }
+  (ruling, upgrades) = if was is some(then) { @match_copies(now, then) } else { (Ruling {}, none) }
+  Survey { now, was, ruling, upgrades }
+}
+
+// A ruling can miss an importer that still uses its version, as in a circle of packages. If that
+// would be blamed, the version is old after all, and the page is matched again.
+fn Comparison.match_copies(self, now: Download, was: Download) -> (Ruling, Pairing?) {
+  var held = List<Size>()
+  loop {
+    ruling = @ruling(now, was, held)
+    upgrades = @upgrades(now, was, ruling)
+    still_used = @still_used(now, was, ruling, upgrades else return (ruling, none))
+    if still_used.is_empty() { return (ruling, upgrades) }
+
+    held += still_used.map(node => @versions.later.versions[node] else panic("it was replaced"))
+  }
+}
+
+// The modules that would be new, though old code imports them by the same whole name as before.
+fn Comparison.still_used(
+  self,
+  now: Download,
+  was: Download,
+  ruling: Ruling,
+  pairing: Pairing,
+) -> List<Size> {
+  if not ruling.is_replaced.has(true) { return [] }
+
+  @after.all_nodes().flat_map(from => {
+    if not now.has(from) { return [] }
+
+    earlier = @partner(from, pairing, was, ruling) else return []
+    imported = @before.graph.nodes[earlier].imports
+    @after.graph.nodes[from].imports.filter(to => {
+      @partner(to, pairing, was, ruling) is none
+        and @namesake(to, was) is some(was_to)
+        and imported.has(was_to)
+    })
+  })
 }
 
 // The module of the same whole name, if the page had that.
@@ -41,8 +79,8 @@ fn Comparison.namesake(self, node: Size, was: Download) -> Size? {
 }
 
 // Pairs each module that came to the page with a copy of it that left, while there is one. This is
-// none if no such module came.
-fn Comparison.upgrades(self, now: Download, was: Download) -> Pairing? {
+// none if there's no ruling, and no such module came.
+fn Comparison.upgrades(self, now: Download, was: Download, ruling: Ruling) -> Pairing? {
   proved require @are_downloads(now, was)
   claim if result is some(pairs) {
     pairs.arrivals.size == @earlier_nodes.size
@@ -57,16 +95,21 @@ fn Comparison.upgrades(self, now: Download, was: Download) -> Pairing? {
     every node, family in @families.later { family is none or not @came(now.page, node) }
   }
 
-  came = @families.members.filter(node => now.has(node) and @namesake(node, was) is none)
-  if came.is_empty() { return none }
+  came = @families.members.filter(node => {
+    now.has(node)
+      and (ruling.replaces(node) or @namesake(node, was) is none)
+      and not ruling.bars(node)
+  })
+
+  if came.is_empty() and ruling.is_replaced.is_empty() { return none }
 
   var arrivals = List<Size?>.filled(@families.later.size, none)
   for node in came { arrivals[node] = @families.later[node] }
 
-  var pairing = Pairing.new(arrivals, @departures(now, was))
+  var pairing = Pairing.new(arrivals, @departures(now, was, ruling))
   pairing.pair_sole_copies()
   if came.any(node => pairing.earlier_nodes[node] is none) {
-    @follow_imports(edit pairing, now, was)
+    @follow_imports(edit pairing, now, was, ruling)
     _ = pairing.pair_in_order(came, @before.all_nodes())
   }
 
@@ -75,16 +118,23 @@ fn Comparison.upgrades(self, now: Download, was: Download) -> Pairing? {
 
 // Of several copies, the old one is the one that old code imports in place of the one that left.
 // Otherwise that import could be blamed for a copy which another brought in.
-fn Comparison.follow_imports(self, edit pairing: Pairing, now: Download, was: Download) {
+fn Comparison.follow_imports(
+  self,
+  edit pairing: Pairing,
+  now: Download,
+  was: Download,
+  ruling: Ruling,
+) {
   claim pairing.arrivals == old pairing.arrivals and pairing.departures == old pairing.departures
 
-  var importers = @after.all_nodes()
-    .filter(node => { now.has(node) and @partner(node, pairing, was) is not none })
+  var importers = @after.all_nodes().filter(node => {
+    now.has(node) and @partner(node, pairing, was, ruling) is not none
+  })
 
   while not importers.is_empty() {
     var paired = List<Size>()
     for node in importers {
-      earlier = @partner(node, pairing, was) else panic("each importer is old code")
+      earlier = @partner(node, pairing, was, ruling) else panic("each importer is old code")
       imported = @after.graph.nodes[node].imports
       paired += pairing.pair_in_order(imported, @before.graph.nodes[earlier].imports)
     }
@@ -93,12 +143,12 @@ fn Comparison.follow_imports(self, edit pairing: Pairing, now: Download, was: Do
   }
 }
 
-fn Comparison.partner(self, node: Size, pairing: Pairing, was: Download) -> Size? {
-  pairing.earlier_nodes[node] else @namesake(node, was)
+fn Comparison.partner(self, node: Size, pairing: Pairing, was: Download, ruling: Ruling) -> Size? {
+  pairing.earlier_nodes[node] else if ruling.replaces(node) { none } else { @namesake(node, was) }
 }
 
 // The family of each module that the page had, and has no longer under that whole name.
-fn Comparison.departures(self, now: Download, was: Download) -> List<Size?> {
+fn Comparison.departures(self, now: Download, was: Download, ruling: Ruling) -> List<Size?> {
   proved require @are_downloads(now, was)
   claim @are_departures(now.page, result)
 
@@ -127,7 +177,9 @@ fn Comparison.departures(self, now: Download, was: Download) -> List<Size?> {
         }
     }
 
-    if now.has(node) and @earlier_nodes[node] is some(earlier) { departures[earlier] = none }
+    if now.has(node) and not ruling.replaces(node) and @earlier_nodes[node] is some(earlier) {
+      departures[earlier] = none
+    }
   }
 
   departures

@@ -1,5 +1,6 @@
 // Numbers the versions of packages that two builds have in pnpm's folders. This is done once, so
 // that no page has to look at a name.
+import ./imports { Download }
 import ./pnpm
 import ./report { Build }
 
@@ -37,6 +38,27 @@ pub fn Versions.of(before: Build, after: Build) -> Versions {
 }
 
 pub fn Versions.count(self) -> Size { @packages.size }
+
+// The first of a package's versions on a page, and whether there are more.
+pub data Tally { first: Size? = none, has_more: Bool = false }
+
+// This has an item for each package. `is_on_page` has one for each version.
+pub fn Versions.tally(self, is_on_page: [Bool]) -> List<Tally> {
+  var tallies = List.filled(@count(), Tally {})
+  for version, package in @packages {
+    if not is_on_page[version] { continue }
+
+    edit tally = tallies[package]
+    if tally.first is none { tally.first = version } else { tally.has_more = true }
+  }
+
+  tallies
+}
+
+// For each version, whether the page has any of its files.
+pub fn Installed.on_page(self, download: Download) -> List<Bool> {
+  @files.map(files => files.any(node => download.has(node)))
+}
 
 // A page isn't part of any version, even if it has a module's name.
 fn number_versions(build: Build, edit numbers: Map<Text, ()>) -> List<Size?> {

@@ -1749,3 +1749,53 @@ test "two versions may become one, and one may become two, if their files are di
   expect rows_between(dates_in(before.0, before.1), dates_in(after.0, after.1, 450))
     == ["+50 B date-fns/add.js its own code"]
 }
+
+test "a file that only the importer who moved used isn't matched with the second version's" {
+  expect rows_between(dates_in("2", "2"), dates_in("3", "2", 450))
+    == ["+450 B a → date-fns/add.js saves 450 B", "-400 B 1 module left the page"]
+}
+
+test "if importers of one file move to two versions, the second is new with all of its files" {
+  index = ["6.1", "6.2", "6.3"].map(version => "{qs(version)}index.js")
+  expect rows_between(
+    two_users(index[0], index[0]) + package_in(qs("6.1")),
+    two_users(index[1], index[2]) + package_in(qs("6.3")) + [(index[1], 2000, "")],
+  ) == ["+10.0 kB b → qs/index.js saves 10.0 kB", "-8.0 kB 1 module left the page"]
+}
+
+test "a version that takes another's place is compared with that, and not with its namesake" {
+  expect rows_between(two_copies("6.1", "6.2", 8000, 8300), two_copies("6.2", "6.3", 8300, 8350))
+    == ["+300 B qs/parse.js its own code", "+50 B qs/parse.js its own code"]
+}
+
+test "an importer of two versions can move from both, while new code keeps one" {
+  index = ["1", "2", "3", "4"].map(version => "{qs(version)}index.js")
+  expect rows_between(
+    [("app", 1000, "{index[0]} {index[1]}"), (index[0], 10, ""), (index[1], 20, "")],
+    [
+      ("app", 1000, "{index[2]} {index[3]} lib"),
+      ("lib", 100, index[0]),
+      (index[0], 10, ""),
+      (index[2], 10, ""),
+      (index[3], 20, ""),
+    ],
+  ) == ["+110 B app → lib saves 110 B"]
+}
+
+test "a version that no earlier importer uses is matched as any copy is" {
+  (was, now) = ("{qs("1")}index.js", "{qs("9")}index.js")
+  other: List<Listed> = [("{qs("5")}index.js", 70, "")]
+  expect rows_between(
+    two_users(was, other[0].0) + other + [(was, 1000, "")],
+    two_users("", "{other[0].0} {now}") + other + [(now, 50_000, "")],
+  ) == ["+49.0 kB qs/index.js its own code"]
+}
+
+test "in a circle of packages, a version that its importer still uses stays old" {
+  (first, second) = ("{qs("1")}index.js", "{qs("2")}index.js")
+  (was, now) = ("{in_pnpm("url", "1")}index.js", "{in_pnpm("url", "2")}index.js")
+  expect rows_between(
+    [("app", 1000, first), (first, 10, was), (was, 500, first)],
+    [("app", 1000, second), (second, 20, now), (first, 10, now), (now, 500, first)],
+  ) == ["+20 B app → qs/index.js saves 530 B"]
+}

@@ -1,7 +1,8 @@
 # Notes
 
 ## Open questions about the spec
-- None.
+- Should the rule for the old version apply when no file of the package has a new whole name? Say that `a` moves to a version which the page already has, while a new widget takes up the one that it left. For now both versions go by their names, so the widget is blamed for just its own bytes, and its row has the full saving.
+- One module may import two versions of a package, and go from 1 and 2 to 2 and 3. That's taken to mean that it still uses 2, though it might be two upgrades. Then a second version of what those depend on could be called new, which rule 14 wouldn't allow of two upgrades. A report can't tell the two apart.
 
 ## Rules that must always hold
 1. A module counts once per page, however many paths reach it, and not at all if none does.

@@ -138,8 +138,8 @@ The proofs cover the working out, from the report's decoded and sorted JSON to t
 - **A page's size** counts the bundler's own code and each module that it reaches once, and no others. Its change is that size less the one before. Here and below, each module counts at its size on that page.
 - **The saving** for the selected import is exactly the bytes that would become unreachable, and the modules that would go are exactly those. If none would go, the other importer that's named is a real one, and stays on the page. The saving in each row is exact too, given the first check below.
 - **What changed.** Once the two builds' modules are matched, a page's new modules are exactly those with no earlier match, and those that left are exactly those with no later one. Its edits are exactly the matches whose size changed. Their bytes, with the change in the bundler's own code, add up to the page's change.
-- **Matching.** A module is matched with the one of its whole name, if the page had that. Otherwise it can only be matched with a copy: the same file in another of pnpm's folders. No two share a match, and a module in such a folder is new only if the page has more copies of it than it had. Finding the folder in a name is only tested. It isn't proved that the right one of several copies is called new, so on a page that has several, the blame can fall on a line that nobody touched (see REVIEWS.md).
-- **Who is blamed,** given that matching and both checks below:
+- **Matching.** A module can only be matched with the one of its whole name, or with a copy: the same file in another of pnpm's folders. No two share a match. Unless the page has several versions of its package, a module is matched with the one of its whole name if the page had that, and one in such a folder is new only if the page has more copies of it than it had. Finding the folder and the version in a name is only tested, and so is the guess at which of several versions is old.
+- **Who is blamed,** given that matching and the checks below:
   - The imports that can be blamed are exactly the real ones from old code into new, apart from those that only close a cycle. In the earlier build, the importer didn't import a module of that whole name.
   - Each new module is in exactly one lump, and no other is in any. A lump's bytes are its modules', and the lumps add up to the new code.
   - Each import that a lump names brings in all of it, and no other brings in any of it. Every chain from the page to one of its modules passes through an import that it names.
@@ -154,20 +154,21 @@ The proofs cover the working out, from the report's decoded and sorted JSON to t
 
 ## What's checked on every call
 
-Two steps test their own answer, and panic if it's wrong. It's proved that an answer which passes is right. That they always pass is only tested.
+Three steps test their own answer. The first two panic if it's wrong. It's proved that an answer which passes is right. That they always come to one is only tested.
 
 1. The dominator tree, from which the rows' savings come, and which says what only closes a cycle. It's proved to have every real dominator, and checked to have no others.
 2. The groups of new modules that import each other, which come from the graph library.
+3. The guess at which version is old. If it would blame old code for importing a module by the same whole name as before, that version is taken for old, and the guess is made again.
 
 ## What's only tested
 
 - Decoding and sorting the JSON, telling the two formats apart, and that the reader accepts a whole report in any order and refuses one that's cut off at any byte. So are the other reasons for refusing a metafile.
 - That a rebuild which changes nothing is never taken for a new build, and nor is a metafile which leaves every page the same.
-- Which names are copies of each other, and which of several copies are matched. The rows are compared with a plain model, in both formats, as up to 12 modules, which are copies of three files, move among pnpm's folders.
+- Which names are copies of each other, and which of several copies are matched. The rows are compared with a plain model, in both formats, as up to 12 modules, which are copies of three files, move among pnpm's folders. They're also compared with what really happened, when some of 12 versions of four packages are upgraded and one new import brings in others. That renaming whole folders blames no import, on a page with several versions, is tested too.
 - Reading `--budget` and passing it on to each build, and the line about a name that no page has.
 - That modules with the same imports share one lump, and that each lump, import, edit and removal, and the bundler's change, gets one row with the right amount, in the right order. These are compared with plain models, on generated sites of up to four pages and 16 modules, in which pages, modules and imports come and go, and on generated metafiles of six outputs and up to 12 modules.
 - The allowance that a page would have without the selected import, what the box of a shared lump lists, the sizes beside the modules in a box, that a chain takes the shortest way that it may, and the bars.
 - Which page wins a tie, that its first row is selected, and that a page's gain is the sum of its rows with a `+`. The choice is compared with the same models, after each build and each `s`, from any page and row.
-- Looking at the file on time, the keys, scrolling, rounding sizes, cutting long names and warnings, and putting all of these answers on the screen. The drawn figures are compared with the model, and `over` or `left` is looked for at every width from 7 to 120 columns.
+- Looking at the file on time, the keys, scrolling, rounding sizes, cutting long names, titles and warnings, which rows say `(indirect)`, and putting all of these answers on the screen. The drawn figures are compared with the model, and `over` or `left` is looked for at every width from 7 to 120 columns.
 - That a short pane really shows the selected page, its row and two lines of each box, whatever was pressed before a build. That Tab reaches every box, that `z` gives the room to the one with the focus, and that resizing leaves the selection alone. These are tried on generated sites of up to 34 pages.
 - Speed. Scripts run the built program on up to 100,000 modules, upgrade all of those at once, and check that a lump of 20,000 modules and 200 imports shows within two seconds, and a new import in a metafile of 100 pages and 10,000 modules within three.

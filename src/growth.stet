@@ -53,6 +53,7 @@ pub type Comparison {
   claim @earlier_nodes.size == @after.graph.nodes.size
   claim every node, found in @earlier_nodes { is_match(@after, node, @before, found) }
   claim @families.are_of(@before, @after)
+  claim @versions.later.versions.size == @after.graph.nodes.size
 
 pub fn Comparison.new(before: Frozen<Build>, after: Frozen<Build>) -> Comparison {
   claim result.before == before and result.after == after
@@ -124,9 +125,16 @@ pub spec fn Comparison.upgraded_from(self, page: Int, node: Int) -> Size? {
   if 0 <= page < @after.budgets.size { @survey(page).upgraded_from(node) } else { none }
 }
 
+// What was decided about the page's versions. See `is_only_about_rivals` for its limits.
+spec fn Comparison.ruling_on(self, page: Int) -> Ruling {
+  opaque
+  if 0 <= page < @after.budgets.size { @survey(page).ruling } else { Ruling {} }
+}
+
 // Whether these are the same module, and it's on the page in both builds.
 pub spec fn Comparison.is_kept(self, page: Int, node: Int, earlier: Int) -> Bool {
-  (are_same(@after, node, @before, earlier) or @upgraded_from(page, node) == earlier)
+  ((are_same(@after, node, @before, earlier) and not @ruling_on(page).replaces(node))
+      or @upgraded_from(page, node) == earlier)
     and @after.graph.reaches(page, node, none)
     and @had(page, earlier)
 }
@@ -160,12 +168,43 @@ pub spec fn Comparison.is_one_to_one(self, page: Int) -> Bool {
   }
 }
 
-// Whether no module is new while a copy of it is gone.
+// Whether no module is new while a copy of it is gone, unless its whole version is new.
 pub spec fn Comparison.pairs_all_copies(self, page: Int) -> Bool {
   every node in 0..@after.graph.nodes.size {
     every earlier in 0..@before.graph.nodes.size {
-      if are_copies(@after, node, @before, earlier) {
+      if are_copies(@after, node, @before, earlier) and not @ruling_on(page).bars(node) {
         not (@is_new(page, node) and @is_gone(page, earlier))
+      }
+    }
+  }
+}
+
+// Whether the ruling only touches modules in pnpm's folders, of whose package the page has several
+// versions.
+spec fn Comparison.is_only_about_rivals(self, page: Int, ruling: Ruling) -> Bool {
+  every node in 0..@after.graph.nodes.size {
+    if ruling.replaces(node) or ruling.bars(node) {
+      @families.later[node] is not none and @has_several_versions(page, node)
+    }
+  }
+}
+
+pub spec fn Comparison.has_several_versions(self, page: Int, node: Int) -> Bool {
+  @versions.later.versions.get(node) is some(some(version))
+    and @versions.packages.get(version) is some(package)
+    and @versions.has_several(package, file => @after.graph.reaches(page, file, none))
+}
+
+// Whether each replaced module that old code imports just as it did is still old code.
+spec fn Comparison.spares_kept_imports(self, page: Int) -> Bool {
+  every from in 0..@after.graph.nodes.size {
+    every was_from in 0..@before.graph.nodes.size {
+      if @is_kept(page, from, was_from) {
+        every to in @after.graph.nodes[from].imports {
+          if @ruling_on(page).replaces(to) and @imported_namesake(page, was_from, to) {
+            not @is_new(page, to)
+          }
+        }
       }
     }
   }
@@ -183,7 +222,9 @@ pub spec fn Comparison.is_resized(self, page: Int, node: Int, change: Int) -> Bo
 spec fn Comparison.gain_in(self, page: Int, node: Int) -> Int {
   was = if @upgraded_from(page, node) is some(earlier) {
     @size_before(page, earlier)
-  } else if @earlier_nodes.get(node) is some(some(earlier)) and @had(page, earlier) {
+  } else if @earlier_nodes.get(node) is some(some(earlier))
+      and @had(page, earlier)
+      and not @ruling_on(page).replaces(node) {
     @size_before(page, earlier)
   } else {
     0
@@ -216,11 +257,13 @@ spec fn Comparison.lists_each_resize(self, page: Int, resizes: [Resize], count: 
 }
 
 // Nobody is blamed for a line that was there before. If old code imports a new module, what that
-// code was before didn't import a module of that name.
+// code was before didn't import a module of that name. `Comparison.growth` claims what this
+// requires of the matching.
 pub proof fn entrance_was_added(comparison: Comparison, page: Int, from: Int, to: Int) {
   require 0 <= page < comparison.after.budgets.size,
     comparison.after.graph.is_way_in(page, from, to)
   require comparison.is_new(page, to), not comparison.is_new(page, from)
+  require comparison.spares_kept_imports(page)
   claim every was_from in 0..comparison.before.graph.nodes.size {
     every was_to in 0..comparison.before.graph.nodes.size {
       if comparison.is_kept(page, from, was_from)
@@ -234,13 +277,19 @@ pub proof fn entrance_was_added(comparison: Comparison, page: Int, from: Int, to
 }
 
 // An upgrade alone blames no import. A module in one of pnpm's folders is new only if the page has
-// more copies of it than it had. `Comparison.growth` claims what this requires.
+// more copies of it than it had, or several versions of its package. `Comparison.growth` claims
+// what this requires of the matching.
 pub proof fn new_copy_is_one_more(comparison: Comparison, page: Int, node: Int) {
   require comparison.is_one_to_one(page), comparison.pairs_all_copies(page)
   require comparison.is_new(page, node), are_copies(comparison.after, node, comparison.after, node)
+  require comparison.is_only_about_rivals(page, comparison.ruling_on(page))
+  require not comparison.has_several_versions(page, node)
   claim comparison.copies_now(page, node).size > comparison.copies_before(page, node).size
 
   others = comparison.copies_now(page, node).filter(other => other != node)
+  prove 0 <= node < comparison.after.graph.nodes.size
+    and comparison.after.graph.reaches(page, node, none)
+  prove not comparison.ruling_on(page).bars(node)
   prove comparison.copies_now(page, node).has(node)
   prove others.size < comparison.copies_now(page, node).size
   prove every earlier in comparison.copies_before(page, node) {
@@ -288,6 +337,11 @@ pub fn Comparison.growth(self, page: Size) -> Growth {
   claim @is_one_to_one(page)
   claim @pairs_all_copies(page)
 
+  // A version is only called new where there are several, and never if that blames an import of it
+  // that was there before.
+  claim @is_only_about_rivals(page, @ruling_on(page))
+  claim @spares_kept_imports(page)
+
   // Just the new modules are marked, and each is counted once.
   claim result.is_new.size == @after.graph.nodes.size
   claim every node, is_new in result.is_new { is_new == @is_new(page, node) }
@@ -320,6 +374,8 @@ pub fn Comparison.growth(self, page: Size) -> Growth {
     @upgraded_from(page, node) == survey.upgraded_from(node)
   }
 
+  prove identical(@ruling_on(page), survey.ruling)
+  prove @are_upgrades(page, survey.ruling, node => @upgraded_from(page, node))
   proof upgrades_are_kept(self, page)
   proof imports.page_reaches_itself(@after.graph, page, none)
   proof imports.page_reaches_itself(@before.graph, @earlier_nodes[page] else 0, none)

@@ -72,7 +72,7 @@ pub type Families {
   // The nodes of the later build that have a number.
   pub readonly members: List<Size>,
 }
-  claim every node in @members { node < @later.size }
+  claim every node in @members { node < @later.size and @later[node] is not none }
   claim every node, family in @later {
     if family is not none { @members.has(node) }
   }
@@ -81,6 +81,7 @@ pub spec fn Families.are_of(self, before: Build, after: Build) -> Bool {
   @earlier.size == before.graph.nodes.size
     and @later.size == after.graph.nodes.size
     and (every node, family in @earlier { (family is none) == (family_of(before, node) is none) })
+    and (every node, family in @later { family is none or family_of(after, node) is not none })
     and every node, family in @later {
       every other, other_family in @earlier {
         (family is not none and family == other_family) == are_copies(after, node, before, other)

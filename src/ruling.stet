@@ -16,6 +16,9 @@ fn Ruling.bars(self, node: Int) -> Bool { @is_extra.get(node) == true }
 
 // `held` has versions that an earlier importer is known to use still.
 fn Comparison.ruling(self, now: Download, was: Download, held: [Size]) -> Ruling {
+  proved require @are_downloads(now, was)
+  claim @is_only_about_rivals(now.page, result)
+
   is_contested = @contested_packages(now, was)
   if not is_contested.has(true) { return Ruling {} }
 
@@ -24,6 +27,13 @@ fn Comparison.ruling(self, now: Download, was: Download, held: [Size]) -> Ruling
   count = @earlier_nodes.size
   var is_replaced = List.filled(count, false), is_extra = List.filled(count, false)
   for node in @families.members {
+    invariant is_replaced.size == count and is_extra.size == count
+    invariant every done in 0..count {
+      if is_replaced[done] or is_extra[done] {
+        @families.later[done] is not none and @has_several_versions(now.page, done)
+      }
+    }
+
     version = @versions.later.versions[node] else panic("a copy is in one of pnpm's folders")
     if not is_contested[@versions.packages[version]] { continue }
 
@@ -40,6 +50,13 @@ fn Comparison.ruling(self, now: Download, was: Download, held: [Size]) -> Ruling
 
 // For each package, whether the page has several versions of it, and a module of it has come.
 fn Comparison.contested_packages(self, now: Download, was: Download) -> List<Bool> {
+  proved require @are_downloads(now, was)
+  claim every package, flag in result {
+    if flag {
+      @versions.has_several(package, file => @after.graph.reaches(now.page, file, none))
+    }
+  }
+
   var is_contested = List.filled(@versions.count(), false)
   tallies = @versions.tally(@versions.later.on_page(now))
   for version, files in @versions.later.files {
@@ -61,6 +78,8 @@ fn Comparison.abandoned_families(
   was: Download,
   lineage: Lineage,
 ) -> Set<Size?> {
+  proved require @are_downloads(now, was)
+
   var families = Set<Size?>()
   for earlier, family in @departures(now, was, Ruling {}) {
     version = @versions.earlier.versions[earlier] else continue

@@ -7,8 +7,10 @@ part of growth
 // paired with ones that left.
 data Survey { now: Download, was: Download?, ruling: Ruling, upgrades: Pairing? }
 
-fn Survey.upgraded_from(self, node: Int) -> Size? {
-  pairs = try @upgrades
+fn Survey.upgraded_from(self, node: Int) -> Size? { paired_with(@upgrades, node) }
+
+fn paired_with(upgrades: Pairing?, node: Int) -> Size? {
+  pairs = try upgrades
   try pairs.earlier_nodes.get(node)
 }
 
@@ -23,7 +25,9 @@ fn Comparison.survey(self, page: Size) -> Survey {
   }
 
   claim result.was?.page == @earlier_nodes[page]
-  claim @are_upgrades(page, node => result.upgraded_from(node))
+  claim @are_upgrades(page, result.ruling, node => result.upgraded_from(node))
+  claim @is_only_about_rivals(page, result.ruling)
+  claim @pairs_kept_imports(page, result.ruling, node => result.upgraded_from(node))
 
   now = @after.graph.download(page)
   was = @earlier_nodes[page].map(earlier_page => @before.graph.download(earlier_page))
@@ -38,6 +42,11 @@ fn Comparison.survey(self, page: Size) -> Survey {
 // A ruling can miss an importer that still uses its version, as in a circle of packages. If that
 // would be blamed, the version is old after all, and the page is matched again.
 fn Comparison.match_copies(self, now: Download, was: Download) -> (Ruling, Pairing?) {
+  proved require @are_downloads(now, was)
+  claim @are_upgrades(now.page, result.0, node => paired_with(result.1, node))
+  claim @is_only_about_rivals(now.page, result.0)
+  claim @pairs_kept_imports(now.page, result.0, node => paired_with(result.1, node))
+
   var held = List<Size>()
   loop {
     ruling = @ruling(now, was, held)
@@ -57,6 +66,11 @@ fn Comparison.still_used(
   ruling: Ruling,
   pairing: Pairing,
 ) -> List<Size> {
+  proved require @are_downloads(now, was), pairing.earlier_nodes.size == @earlier_nodes.size
+  claim if result.is_empty() {
+    @pairs_kept_imports(now.page, ruling, node => try pairing.earlier_nodes.get(node))
+  }
+
   if not ruling.is_replaced.has(true) { return [] }
 
   @after.all_nodes().flat_map(from => {
@@ -85,14 +99,16 @@ fn Comparison.upgrades(self, now: Download, was: Download, ruling: Ruling) -> Pa
   claim if result is some(pairs) {
     pairs.arrivals.size == @earlier_nodes.size
       and (every node, family in pairs.arrivals {
-        family == if @came(now.page, node) { @families.later[node] } else { none }
+        family == if @came(now.page, ruling, node) { @families.later[node] } else { none }
       })
-      and @are_departures(now.page, pairs.departures)
+      and @are_departures(now.page, ruling, pairs.departures)
       and every node in 0..pairs.arrivals.size {
         every earlier in 0..pairs.departures.size { not pairs.could_join(node, earlier) }
       }
   } else {
-    every node, family in @families.later { family is none or not @came(now.page, node) }
+    ruling.is_replaced.size == 0 and every node, family in @families.later {
+      family is none or not @came(now.page, ruling, node)
+    }
   }
 
   came = @families.members.filter(node => {
@@ -147,10 +163,10 @@ fn Comparison.partner(self, node: Size, pairing: Pairing, was: Download, ruling:
   pairing.earlier_nodes[node] else if ruling.replaces(node) { none } else { @namesake(node, was) }
 }
 
-// The family of each module that the page had, and has no longer under that whole name.
+// The family of each module that the page had, and that has no namesake there now.
 fn Comparison.departures(self, now: Download, was: Download, ruling: Ruling) -> List<Size?> {
   proved require @are_downloads(now, was)
-  claim @are_departures(now.page, result)
+  claim @are_departures(now.page, ruling, result)
 
   var departures = List.filled_by(@families.earlier.size, earlier => {
     if was.has(earlier) { @families.earlier[earlier] } else { none }
@@ -166,7 +182,9 @@ fn Comparison.departures(self, now: Download, was: Download, ruling: Ruling) -> 
     invariant departures.size == @families.earlier.size
     invariant every earlier, family in departures {
       has_stayed = any done in @families.members[..at] {
-        @earlier_nodes[done] == earlier and @after.graph.reaches(now.page, done, none)
+        @earlier_nodes[done] == earlier
+          and @after.graph.reaches(now.page, done, none)
+          and not ruling.replaces(done)
       }
 
       family

@@ -5,11 +5,14 @@ import ./pnpm
 import ./report { Build }
 
 // One build's modules, by version.
-pub data Installed {
+pub type Installed {
   // The version of each node, and the nodes of each version.
-  versions: List<Size?>,
-  files: List<List<Size>>,
+  pub readonly versions: List<Size?>,
+  pub readonly files: List<List<Size>>,
 }
+  claim every version, nodes in @files {
+    every node in nodes { node < @versions.size and @versions[node] == version }
+  }
 
 // A version has the same number in both builds.
 pub data Versions {
@@ -17,6 +20,23 @@ pub data Versions {
   later: Installed,
   // The package of each version, which goes by the number of its first.
   packages: List<Size>,
+}
+
+// Whether the later build's nodes that pass the test have two versions of the package among them.
+pub spec fn Versions.has_several(self, package: Int, counts: fn(Int) -> Bool) -> Bool {
+  any first in 0..@packages.size {
+    any second in 0..@packages.size {
+      first != second
+        and @packages[first] == package
+        and @packages[second] == package
+        and @later.has_file(first, counts)
+        and @later.has_file(second, counts)
+    }
+  }
+}
+
+pub spec fn Installed.has_file(self, version: Int, counts: fn(Int) -> Bool) -> Bool {
+  any node, found in @versions { found == version and counts(node) }
 }
 
 pub fn Versions.of(before: Build, after: Build) -> Versions {
@@ -42,10 +62,36 @@ pub fn Versions.count(self) -> Size { @packages.size }
 // The first of a package's versions on a page, and whether there are more.
 pub data Tally { first: Size? = none, has_more: Bool = false }
 
+// Whether all that it says is true of the first `count` versions.
+pub spec fn Tally.is_of(
+  self,
+  package: Int,
+  packages: [Size],
+  is_on_page: [Bool],
+  count: Int,
+) -> Bool {
+  if @first is some(first) {
+    first < count
+      and packages.get(first) == package
+      and is_on_page.get(first) == true
+      and if @has_more {
+        any other in 0..count {
+          other != first and packages.get(other) == package and is_on_page.get(other) == true
+        }
+      }
+  } else {
+    not @has_more
+  }
+}
+
 // This has an item for each package. `is_on_page` has one for each version.
 pub fn Versions.tally(self, is_on_page: [Bool]) -> List<Tally> {
+  claim every package, tally in result { tally.is_of(package, @packages, is_on_page, @count()) }
+
   var tallies = List.filled(@count(), Tally {})
   for version, package in @packages {
+    invariant every other, tally in tallies { tally.is_of(other, @packages, is_on_page, version) }
+
     if not is_on_page[version] { continue }
 
     edit tally = tallies[package]
@@ -57,6 +103,12 @@ pub fn Versions.tally(self, is_on_page: [Bool]) -> List<Tally> {
 
 // For each version, whether the page has any of its files.
 pub fn Installed.on_page(self, download: Download) -> List<Bool> {
+  claim every version, flag in result {
+    if flag {
+      any node in @files[version] { download.has(node) }
+    }
+  }
+
   @files.map(files => files.any(node => download.has(node)))
 }
 

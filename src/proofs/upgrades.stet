@@ -1,38 +1,73 @@
 // Terms and lemmas for the proof that copies are matched one to one, and as far as they can be.
 part of growth
 
-// Whether the page has this node of the later build, and had none of its whole name.
-spec fn Comparison.came(self, page: Int, node: Int) -> Bool {
+// Whether the page has this node of the later build, which may be paired but has no namesake.
+spec fn Comparison.came(self, page: Int, ruling: Ruling, node: Int) -> Bool {
   0 <= node < @earlier_nodes.size
     and @after.graph.reaches(page, node, none)
-    and not (@earlier_nodes[node] is some(earlier) and @had(page, earlier))
+    and not ruling.bars(node)
+    and (ruling.replaces(node)
+      or not (@earlier_nodes[node] is some(earlier) and @had(page, earlier)))
 }
 
-// Whether the page had this node of the earlier build, and has none of its whole name.
-spec fn Comparison.left(self, page: Int, earlier: Int) -> Bool {
+// Whether the page had this node of the earlier build, and has no namesake of it.
+spec fn Comparison.left(self, page: Int, ruling: Ruling, earlier: Int) -> Bool {
   0 <= earlier < @before.graph.nodes.size
     and @had(page, earlier)
     and not any node, found in @earlier_nodes {
-      found == earlier and @after.graph.reaches(page, node, none)
+      found == earlier and @after.graph.reaches(page, node, none) and not ruling.replaces(node)
     }
 }
 
 // Whether this pairs modules that came with copies that left, one to one, until no more can be.
-spec fn Comparison.are_upgrades(self, page: Int, upgraded_from: fn(Int) -> Size?) -> Bool {
+spec fn Comparison.are_upgrades(
+  self,
+  page: Int,
+  ruling: Ruling,
+  upgraded_from: fn(Int) -> Size?,
+) -> Bool {
   every node in 0..@earlier_nodes.size {
     if upgraded_from(node) is some(earlier) {
-      @came(page, node)
-        and @left(page, earlier)
+      @came(page, ruling, node)
+        and @left(page, ruling, earlier)
         and are_copies(@after, node, @before, earlier)
         and every other in 0..@earlier_nodes.size {
           if upgraded_from(other) == earlier { other == node }
         }
     } else {
       every earlier in 0..@before.graph.nodes.size {
-        if @came(page, node)
-            and @left(page, earlier)
+        if @came(page, ruling, node)
+            and @left(page, ruling, earlier)
             and are_copies(@after, node, @before, earlier) {
           any other in 0..@earlier_nodes.size { upgraded_from(other) == earlier }
+        }
+      }
+    }
+  }
+}
+
+// Whether this node of the earlier build imported the module that has `to`'s whole name.
+spec fn Comparison.imported_namesake(self, page: Int, was_from: Int, to: Int) -> Bool {
+  @earlier_nodes.get(to) is some(some(was_to))
+    and @had(page, was_to)
+    and @before.graph.links(was_from, was_to, none)
+}
+
+// Whether each replaced module has a partner, if old code imports it just as it did.
+spec fn Comparison.pairs_kept_imports(
+  self,
+  page: Int,
+  ruling: Ruling,
+  upgraded_from: fn(Int) -> Size?,
+) -> Bool {
+  every from, namesake in @earlier_nodes {
+    partner = upgraded_from(from) else if ruling.replaces(from) { none } else { namesake }
+    if partner is some(was_from)
+        and @had(page, was_from)
+        and @after.graph.reaches(page, from, none) {
+      every to in @after.graph.nodes[from].imports {
+        if ruling.replaces(to) and @imported_namesake(page, was_from, to) {
+          upgraded_from(to) is not none
         }
       }
     }
@@ -46,15 +81,27 @@ spec fn Comparison.are_downloads(self, now: Download, was: Download) -> Bool {
     and every earlier in 0..@before.graph.nodes.size { was.has(earlier) == @had(now.page, earlier) }
 }
 
-spec fn Comparison.are_departures(self, page: Int, departures: [Size?]) -> Bool {
+spec fn Comparison.are_departures(self, page: Int, ruling: Ruling, departures: [Size?]) -> Bool {
   departures.size == @families.earlier.size and every earlier, family in departures {
-    family == if @left(page, earlier) { @families.earlier[earlier] } else { none }
+    family == if @left(page, ruling, earlier) { @families.earlier[earlier] } else { none }
   }
 }
 
 proof fn upgrades_are_kept(comparison: Comparison, page: Int) {
   require 0 <= page < comparison.after.budgets.size
-  require comparison.are_upgrades(page, node => comparison.upgraded_from(page, node))
+  require comparison.are_upgrades(
+    page,
+    comparison.ruling_on(page),
+    node => comparison.upgraded_from(page, node),
+  )
+  require comparison.is_only_about_rivals(page, comparison.ruling_on(page))
+  require comparison.pairs_kept_imports(
+    page,
+    comparison.ruling_on(page),
+    node => comparison.upgraded_from(page, node),
+  )
+  claim comparison.spares_kept_imports(page)
+  claim not comparison.ruling_on(page).replaces(page)
   claim comparison.is_one_to_one(page) and comparison.pairs_all_copies(page)
   claim comparison.upgraded_from(page, page) is none
 
@@ -65,13 +112,16 @@ proof fn upgrades_are_kept(comparison: Comparison, page: Int) {
   }
 
   prove every node in 0..comparison.after.graph.nodes.size {
-    if comparison.is_new(page, node) {
-      comparison.came(page, node) and comparison.upgraded_from(page, node) is none
+    if comparison.is_new(page, node) and not comparison.ruling_on(page).bars(node) {
+      comparison.came(page, comparison.ruling_on(page), node)
+        and comparison.upgraded_from(page, node) is none
     }
   }
 
   prove every earlier in 0..comparison.before.graph.nodes.size {
-    if comparison.is_gone(page, earlier) { comparison.left(page, earlier) }
+    if comparison.is_gone(page, earlier) {
+      comparison.left(page, comparison.ruling_on(page), earlier)
+    }
   }
 }
 

@@ -171,4 +171,4 @@ Three steps test their own answer. The first two panic if it's wrong. It's prove
 - Which page wins a tie, that its first row is selected, and that a page's gain is the sum of its rows with a `+`. The choice is compared with the same models, after each build and each `s`, from any page and row.
 - Looking at the file on time, the keys, scrolling, rounding sizes, cutting long names, titles and warnings, which rows say `(indirect)`, and putting all of these answers on the screen. The drawn figures are compared with the model, and `over` or `left` is looked for at every width from 7 to 120 columns.
 - That a short pane really shows the selected page, its row and two lines of each box, whatever was pressed before a build. That Tab reaches every box, that `z` gives the room to the one with the focus, and that resizing leaves the selection alone. These are tried on generated sites of up to 34 pages.
-- Speed. Scripts run the built program on up to 100,000 modules, upgrade all of those at once, and check that a lump of 20,000 modules and 200 imports shows within two seconds, and a new import in a metafile of 100 pages and 10,000 modules within three.
+- Speed. Scripts run the built program on up to 100,000 modules, upgrade all of those at once, with and without their earlier versions, and check that a lump of 20,000 modules and 200 imports shows within two seconds, and a new import in a metafile of 100 pages and 10,000 modules within three.

@@ -1,12 +1,13 @@
 // Gives the built program a metafile of 100 pages that share 10,000 modules, and checks that it
 // finds one page's new import within three seconds. Then another page's own code takes it over its
-// budget.
+// budget, and last it gets 100,000 modules that its entry point doesn't reach.
 import io
 import json { Json }
 import ./driver { Driver }
 
 const page_count = 100
 const shared_count = 10_000
+const style_count = 100_000
 
 data Metafile is Json { inputs: Map<Text, Input>, outputs: Map<Text, Output> }
 data Input { imports: List<Link> }
@@ -61,5 +62,14 @@ fn main() {
     program.wait_for(text)
   }
 
+  // Each imports the one before it by name, so the last is the only entry.
+  for at in 0..style_count {
+    imported: List<Text> = if at == 0 { [] } else { ["s{(at - 1).zero_pad(5)}"] }
+    metafile.add_module("s{at.zero_pad(5)}", 10, "o50", imported)
+  }
+
+  io.save("report.json", json.encode(metafile))
+  program.wait_for("▸   +1.0 MB (indirect) → s99999")
+  program.wait_for("Saves 1,000,000 bytes in 100,000")
   program.quit()
 }

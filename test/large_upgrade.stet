@@ -1,6 +1,7 @@
 // Gives the built program 20 pages that each reach 100,000 modules in pnpm's folders, upgrades them
 // all, and checks that it shows just the one that grew. First each module is the only copy of its
-// file, then there are two of each, and then all are copies of one.
+// file, then there are two of each, and then all are copies of one. Last, new code keeps all of
+// the earlier versions on the pages too.
 import io
 import json
 import ./driver { Driver }
@@ -44,4 +45,22 @@ fn main() {
 
     program.quit()
   }
+
+  for file_count in [module_count, 1] { keep_earlier_versions(file_count) }
+}
+
+fn keep_earlier_versions(file_count: Int) {
+  earlier = ring(file_count, 9)
+  io.save("report.json", json.encode(earlier))
+  var program = Driver.start()
+  program.wait_for("Saves 1,299,995 bytes")
+
+  var both = ring(file_count, 10)
+  both.modules += earlier.modules
+  both.modules.push(Listed { name: "widget", bytes: 5, imports: earlier.pages[0].entries })
+  for edit page in both.pages { page.entries.push("widget") }
+  io.save("report.json", json.encode(both))
+  program.wait_for("▸   +1.3 MB /p0 → widget")
+  program.wait_for("Saves 1,300,000 bytes in 100,001")
+  program.quit()
 }

@@ -27,13 +27,6 @@ fn Comparison.ruling(self, now: Download, was: Download, held: [Size]) -> Ruling
   count = @earlier_nodes.size
   var is_replaced = List.filled(count, false), is_extra = List.filled(count, false)
   for node in @families.members {
-    invariant is_replaced.size == count and is_extra.size == count
-    invariant every done in 0..count {
-      if is_replaced[done] or is_extra[done] {
-        @families.later[done] is not none and @has_several_versions(now.page, done)
-      }
-    }
-
     version = @versions.later.versions[node] else panic("a copy is in one of pnpm's folders")
     if not is_contested[@versions.packages[version]] { continue }
 

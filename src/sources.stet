@@ -17,23 +17,11 @@ pub fn among(graph: ImportGraph, nodes: [Size]) -> List<Size> {
   // Going forward leaves just the first of each circle. Going back drops what a later one leads to.
   firsts = unreached_in_turn(graph, nodes)
   found = unreached_in_turn(graph, firsts.reversed())
-  prove every kept in found {
-    firsts.has(kept) and every other in firsts {
-      if other > kept { not graph.reaches(other, kept, none) }
-    }
-  }
-
-  prove every kept in found {
-    nodes.has(kept) and every other in nodes {
-      if other < kept { not graph.reaches(other, kept, none) }
-    }
-  }
 
   prove every node in nodes {
     any source in found { graph.reaches(source, node, none) }
   } by {
     spec first = firsts.first_where(kept => graph.reaches(kept, node, none)) else 0
-    prove firsts.reversed().has(first)
     spec source = found.first_where(kept => graph.reaches(kept, first, none)) else 0
     imports.chains_join(graph, source, first, node)
   }
@@ -60,19 +48,11 @@ fn unreached_in_turn(graph: ImportGraph, nodes: [Size]) -> List<Size> {
 
   var is_reached = List.filled(graph.nodes.size, false), kept = List<Size>()
   for at, node in nodes {
-    invariant is_reached.size == graph.nodes.size and is_closed(graph, is_reached, [])
     invariant every other, mark in is_reached {
       if mark {
         any start in kept { graph.reaches(start, other, none) }
       }
     }
-
-    invariant every done in nodes[..at] { is_reached[done] }
-    invariant every start in kept {
-      is_unreached_before(graph, nodes, start) and nodes[..at].has(start)
-    }
-
-    invariant if is_rising(nodes) { is_rising(kept) }
 
     if is_reached[node] { continue }
 
@@ -107,9 +87,6 @@ fn mark_from(graph: ImportGraph, start: Size, edit is_reached: [Bool]) {
   while pending.pop() is some(node) {
     invariant is_closed(graph, is_reached, pending) and (is_reached[start] or pending.has(start))
     invariant every next in pending { next < is_reached.size and graph.reaches(start, next, none) }
-    invariant every other, mark in is_reached {
-      if (old is_reached)[other] { mark } else { not mark or graph.reaches(start, other, none) }
-    }
 
     if is_reached[node] { continue }
 

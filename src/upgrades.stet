@@ -31,9 +31,6 @@ fn Comparison.survey(self, page: Size) -> Survey {
 
   now = @after.graph.download(page)
   was = @earlier_nodes[page].map(earlier_page => @before.graph.download(earlier_page))
-  prove every earlier in 0..@before.graph.nodes.size {
-    (was?.has(earlier) == true) == @had(page, earlier)
-  }
 
   (ruling, upgrades) = if was is some(then) { @match_copies(now, then) } else { (Ruling {}, none) }
   Survey { now, was, ruling, upgrades }

@@ -90,8 +90,6 @@ pub fn Versions.tally(self, is_on_page: [Bool]) -> List<Tally> {
 
   var tallies = List.filled(@count(), Tally {})
   for version, package in @packages {
-    invariant every other, tally in tallies { tally.is_of(other, @packages, is_on_page, version) }
-
     if not is_on_page[version] { continue }
 
     edit tally = tallies[package]

@@ -100,6 +100,8 @@ fn Lineage.importers_first(self, used: [List<Use>], is_wanted: fn(Size) -> Bool)
   imported = Graph.of(used, (edges, uses) => for use in uses { edges.add(use.version) })
   wanted = List<Size>.filled_by(used.size, version => version).filter(is_wanted)
   known = wanted.filter(version => @fates[version] is not :abandoned)
+
+  // allow(slow-guard): it's one pass over the versions, as the search is.
   imported.postorder(known + wanted).reversed().map(version => Size(version))
 }
 

@@ -73,6 +73,20 @@ test "a field that's null is named, with no advice" {
   expect screen.press().lines()[1] == "Can't use the report: \"{field}\": is null."
 }
 
+test "a budget that's null is no budget, and one with an exponent is refused" {
+  contents = `
+    {"pages": [{"name": "/", "entries": ["app"], "budget": null}],
+    "modules": [{"name": "app", "bytes": 1000, "imports": []}]}
+    `
+  var screen = Screen.new(120)
+  screen.rebuild(contents)
+  expect has_line(screen.press(), ["▸ /", "249.0 kB left"])
+
+  screen.rebuild(contents.replace("null", "2.2e5"))
+  expect screen.press().lines()[1]
+    == `Keeping build 1. Can't use the report: "pages[0].budget": must be a whole number.`
+}
+
 test "the selection stays on its page when the one above it goes" {
   var screen = Screen.new()
   screen.rebuild(first_build)
@@ -113,6 +127,15 @@ test "s brings back a lump from an earlier rebuild" {
   shown = screen.press("s")
   expect shown.contains("build 3 against 1") and has_line(shown, ["+73.6 kB", "moment/moment.js"])
   expect screen.press("s").contains("build 3 against 2")
+}
+
+test "s can be pressed before there's any report" {
+  var screen = Screen.new(120)
+  _ = screen.press("s")
+  for bytes in [1000, 1200, 1500] { screen.rebuild(report_with([("app", bytes, "")])) }
+  shown = screen.press()
+  expect shown.lines()[0].ends_with("build 3 against 1")
+  expect rows_shown(shown) == ["+500 B app its own code"]
 }
 
 test "i lists every import, as does a page that hasn't changed" {
@@ -1004,11 +1027,18 @@ fn rows_title(shown: Str) -> Text {
   top.trim_prefix("╭").trim_suffix("╮").replace("─", "").trim()
 }
 
-test "the title over the rows keeps the end of a long name, and the amount" {
+// Two builds, in which a page with a long name grows by 5,000 bytes.
+fn deep_page_builds() -> List<Text> {
   name = "src/routes/shop/account/orders/details/shipping/returns/confirmation/page.tsx"
+  [
+    report_with([("a", 1000, "")], pages: [(name, "a")]),
+    report_with([("a", 1000, "c"), ("c", 5000, "")], pages: [(name, "a")]),
+  ]
+}
+
+test "the title over the rows keeps the end of a long name, and the amount" {
   var screen = Screen.new(80, 16)
-  screen.rebuild(report_with([("a", 1000, "")], pages: [(name, "a")]))
-  screen.rebuild(report_with([("a", 1000, "c"), ("c", 5000, "")], pages: [(name, "a")]))
+  for contents in deep_page_builds() { screen.rebuild(contents) }
   grew = rows_title(screen.press())
   expect grew.starts_with("Why …")
   expect grew.ends_with("/returns/confirmation/page.tsx grew by 5.0 kB")
@@ -1016,6 +1046,13 @@ test "the title over the rows keeps the end of a long name, and the amount" {
   imports = rows_title(screen.press("i"))
   expect imports.starts_with("Every import of …")
   expect imports.ends_with("/confirmation/page.tsx, by what it would save")
+}
+
+test "once the name in that title is down to 12 columns, the words are cut" {
+  var screen = Screen.new(40, 24)
+  for contents in deep_page_builds() { screen.rebuild(contents) }
+  expect rows_title(screen.press()) == "Why …rmation/page.tsx grew by 5.0 kB"
+  expect rows_title(screen.press("i")) == "Every import of …on/page.tsx, by wh…"
 }
 
 // Calls `check` with each form of that title, and the words on either side of the page's name.
@@ -1254,15 +1291,15 @@ test "pages and modules are matched by name when the format changes" {
 
 const leaflet = "node_modules/leaflet/leaflet.css"
 
-// The page loads a map lazily. That imports the first of these style sheets, which are all in the
-// page's own file of styles.
-fn lazy_map(styles: [Listed]) -> Bundle {
+// The page loads a map lazily. That imports the first `imported_count` of these style sheets, which
+// are all in the page's own file of styles.
+fn lazy_map(styles: [Listed], imported_count: Size = 1) -> Bundle {
   var bundle = Bundle { inputs: Map(), outputs: Map() }
   bundle.inputs["src/app.js"] = bundles.Input {
     imports: [Link { path: "src/map.js", kind: "dynamic-import" }],
   }
 
-  bundle.list("src/map.js", styles.first_items(1).map(listed => listed.0))
+  bundle.list("src/map.js", styles.first_items(imported_count).map(listed => listed.0))
   bundle.outputs["map.js"] = Output { bytes: 0, entry_point: "src/map.js" }
   bundle.outputs["app.js"] = Output {
     bytes: 0,
@@ -1310,6 +1347,36 @@ test "of styles that import each other, the first by name is the entry" {
   ])
   var screen = Screen.bundling([lazy_map([]), circle])
   expect rows_shown(screen.press()) == ["+900 B (indirect) → src/b.css saves 900 B"]
+}
+
+test "what two indirect entries share is one lump, which names them both" {
+  styles: List<Listed> = [
+    ("src/a.css", 200, "src/base.css"),
+    ("src/b.css", 300, "src/base.css"),
+    ("src/base.css", 5000, ""),
+  ]
+  var screen = Screen.new(120, 24)
+  for bundle in [lazy_map([]), lazy_map(styles, imported_count: 2)] {
+    screen.rebuild(bundle.report())
+  }
+
+  shown = screen.press()
+  expect box_lines(shown, "Shared lump").first() == "5.0 kB in 1 module"
+  expect rows_shown(shown) == [
+    "+5.0 kB (indirect) → src/a.css saves 200 B",
+    "also by (indirect) → src/b.css saves 300 B",
+    "+300 B (indirect) → src/b.css saves 300 B",
+    "+200 B (indirect) → src/a.css saves 200 B",
+  ]
+}
+
+test "an indirect entry that pnpm upgrades is old code" {
+  var screen = Screen.new(120, 24)
+  for (version, bytes) in [("1.8", 60_000), ("1.9", 61_000)] {
+    screen.rebuild(lazy_map([("{in_pnpm("leaflet", version)}leaflet.css", bytes, "")]).report())
+  }
+
+  expect rows_shown(screen.press()) == ["+1.0 kB leaflet/leaflet.css its own code"]
 }
 
 // ## Budgets by name
@@ -1789,6 +1856,27 @@ test "a version that no earlier importer uses is matched as any copy is" {
     two_users(was, other[0].0) + other + [(was, 1000, "")],
     two_users("", "{other[0].0} {now}") + other + [(now, 50_000, "")],
   ) == ["+49.0 kB qs/index.js its own code"]
+}
+
+test "versions go by their names if no file of the package has a new one" {
+  (first, second) = ("{qs("6.1")}index.js", "{qs("6.2")}index.js")
+  both = package_in(qs("6.1")) + package_in(qs("6.2"), 8300)
+  users: List<Listed> = [
+    ("app", 1000, "a b widget"),
+    ("a", 100, second),
+    ("b", 100, second),
+    ("widget", 100, first),
+  ]
+  expect rows_between(two_users(first, second) + both, users + both)
+    == ["+100 B app → widget saves 10.1 kB"]
+}
+
+test "an importer that goes from versions 1 and 2 to 2 and 3 still uses 2" {
+  index = ["1", "2", "3"].map(version => "{qs(version)}index.js")
+  expect rows_between(
+    [("app", 1000, "{index[0]} {index[1]}"), (index[0], 1000, ""), (index[1], 2000, "")],
+    [("app", 1000, "{index[1]} {index[2]}"), (index[1], 2000, ""), (index[2], 3500, "")],
+  ) == ["+2.5 kB qs/index.js its own code"]
 }
 
 test "in a circle of packages, a version that its importer still uses stays old" {

@@ -1,4 +1,5 @@
-// Explains how a page changed between two builds.
+// Explains how a page changed between two builds. Its part matching.stet says what each module used
+// to be.
 import ./imports { Download }
 import ./lineage { Lineage }
 import ./pairing { Pairing }
@@ -6,7 +7,7 @@ import ./pnpm { Families, are_copies }
 import ./report { Build }
 import ./versions { Versions }
 
-part upgrades, ruling, proofs/growth, proofs/upgrades
+part matching, ruling, matching_claims, proofs/growth, proofs/matching
 
 // A module that was on the page already, and whose own size changed.
 pub data Resize { node: Size, change: Int }
@@ -76,253 +77,6 @@ pub fn Comparison.new(before: Frozen<Build>, after: Frozen<Build>) -> Comparison
 
 // The page or the module of the same name in the earlier build, if that has one.
 pub fn Comparison.earlier_node(self, node: Size) -> Size? { @earlier_nodes[node] }
-
-// ## What the claims mean by "new", "kept" and "gone"
-
-// Whether these are pages of one name, or modules of one name.
-pub spec fn are_same(build: Build, node: Int, other: Build, other_node: Int) -> Bool {
-  0 <= node < build.graph.nodes.size
-    and 0 <= other_node < other.graph.nodes.size
-    and (node < build.budgets.size) == (other_node < other.budgets.size)
-    and build.graph.nodes[node].name == other.graph.nodes[other_node].name
-}
-
-// Whether the page had this node of the earlier build.
-pub spec fn Comparison.had(self, page: Int, earlier: Int) -> Bool {
-  any earlier_page in 0..@before.budgets.size {
-    are_same(@after, page, @before, earlier_page)
-      and @before.graph.reaches(earlier_page, earlier, none)
-  }
-}
-
-// The bytes that this node of the earlier build had on the page. A new page had none.
-pub spec fn Comparison.size_before(self, page: Int, earlier: Int) -> Int {
-  if @earlier_nodes.get(page) is some(some(earlier_page)) {
-    @before.graph.size_on(earlier_page, earlier)
-  } else {
-    0
-  }
-}
-
-// The sum of those, for the nodes that pass the test.
-pub spec fn Comparison.bytes_before(self, page: Int, counts: fn(Int) -> Bool) -> Int {
-  range_list(0, @before.graph.nodes.size)
-    .sum(earlier => if counts(earlier) { @size_before(page, earlier) } else { 0 })
-}
-
-// The bytes of the bundler's own code that the page had.
-pub spec fn Comparison.bundler_before(self, page: Int) -> Int {
-  if @earlier_nodes.get(page) is some(some(earlier_page)) {
-    @size_before(page, earlier_page)
-  } else {
-    0
-  }
-}
-
-// The module in another of pnpm's folders that this one is taken for, on this page.
-pub spec fn Comparison.upgraded_from(self, page: Int, node: Int) -> Size? {
-  opaque
-  if 0 <= page < @after.budgets.size { @survey(page).upgraded_from(node) } else { none }
-}
-
-// What was decided about the page's versions. See `is_only_about_rivals` for its limits.
-spec fn Comparison.ruling_on(self, page: Int) -> Ruling {
-  opaque
-  if 0 <= page < @after.budgets.size { @survey(page).ruling } else { Ruling {} }
-}
-
-// Whether these are the same module, and it's on the page in both builds.
-pub spec fn Comparison.is_kept(self, page: Int, node: Int, earlier: Int) -> Bool {
-  ((are_same(@after, node, @before, earlier) and not @ruling_on(page).replaces(node))
-      or @upgraded_from(page, node) == earlier)
-    and @after.graph.reaches(page, node, none)
-    and @had(page, earlier)
-}
-
-pub spec fn Comparison.is_new(self, page: Int, node: Int) -> Bool {
-  node != page
-    and @after.graph.reaches(page, node, none)
-    and not any earlier in 0..@before.graph.nodes.size { @is_kept(page, node, earlier) }
-}
-
-pub spec fn Comparison.is_gone(self, page: Int, earlier: Int) -> Bool {
-  @had(page, earlier)
-    and not any node in 0..@after.graph.nodes.size { @is_kept(page, node, earlier) }
-}
-
-// Whether each module that's kept was just one module, with its name or a copy's, and the other way
-// round.
-pub spec fn Comparison.is_one_to_one(self, page: Int) -> Bool {
-  every node in 0..@after.graph.nodes.size {
-    every earlier in 0..@before.graph.nodes.size {
-      if @is_kept(page, node, earlier) {
-        (are_same(@after, node, @before, earlier) or are_copies(@after, node, @before, earlier))
-          and (every other in 0..@after.graph.nodes.size {
-            if @is_kept(page, other, earlier) { other == node }
-          })
-          and every other in 0..@before.graph.nodes.size {
-            if @is_kept(page, node, other) { other == earlier }
-          }
-      }
-    }
-  }
-}
-
-// Whether no module is new while a copy of it is gone, unless its whole version is new.
-pub spec fn Comparison.pairs_all_copies(self, page: Int) -> Bool {
-  every node in 0..@after.graph.nodes.size {
-    every earlier in 0..@before.graph.nodes.size {
-      if are_copies(@after, node, @before, earlier) and not @ruling_on(page).bars(node) {
-        not (@is_new(page, node) and @is_gone(page, earlier))
-      }
-    }
-  }
-}
-
-// Whether the ruling only touches modules in pnpm's folders, of whose package the page has several
-// versions.
-spec fn Comparison.is_only_about_rivals(self, page: Int, ruling: Ruling) -> Bool {
-  every node in 0..@after.graph.nodes.size {
-    if ruling.replaces(node) or ruling.bars(node) {
-      @families.later[node] is not none and @has_several_versions(page, node)
-    }
-  }
-}
-
-pub spec fn Comparison.has_several_versions(self, page: Int, node: Int) -> Bool {
-  @versions.later.versions.get(node) is some(some(version))
-    and @versions.packages.get(version) is some(package)
-    and @versions.has_several(package, file => @after.graph.reaches(page, file, none))
-}
-
-// Whether each replaced module that old code imports just as it did is still old code.
-spec fn Comparison.spares_kept_imports(self, page: Int) -> Bool {
-  every from in 0..@after.graph.nodes.size {
-    every was_from in 0..@before.graph.nodes.size {
-      if @is_kept(page, from, was_from) {
-        every to in @after.graph.nodes[from].imports {
-          if @ruling_on(page).replaces(to) and @imported_namesake(page, was_from, to) {
-            not @is_new(page, to)
-          }
-        }
-      }
-    }
-  }
-}
-
-// Whether the module was kept, and its size changed by just this much.
-pub spec fn Comparison.is_resized(self, page: Int, node: Int, change: Int) -> Bool {
-  node != page and change != 0 and any earlier in 0..@before.graph.nodes.size {
-    @is_kept(page, node, earlier)
-      and change == @after.graph.size_on(page, node) - @size_before(page, earlier)
-  }
-}
-
-// The bytes that this node of the later build has on the page, beyond any that it had there before.
-spec fn Comparison.gain_in(self, page: Int, node: Int) -> Int {
-  was = if @upgraded_from(page, node) is some(earlier) {
-    @size_before(page, earlier)
-  } else if @earlier_nodes.get(node) is some(some(earlier))
-      and @had(page, earlier)
-      and not @ruling_on(page).replaces(node) {
-    @size_before(page, earlier)
-  } else {
-    0
-  }
-
-  if @after.graph.reaches(page, node, none) {
-    max(@after.graph.size_on(page, node) - was, 0)
-  } else {
-    0
-  }
-}
-
-// The sum of those. The page's own node has the bundler's code.
-pub spec fn Comparison.gain(self, page: Int) -> Int {
-  range_list(0, @after.graph.nodes.size).sum(node => @gain_in(page, node))
-}
-
-// Whether each module among the first `count` nodes is listed once, if it was kept and its size
-// changed.
-spec fn Comparison.lists_each_resize(self, page: Int, resizes: [Resize], count: Int) -> Bool {
-  every node in 0..count {
-    every earlier in 0..@before.graph.nodes.size {
-      if node != page
-          and @is_kept(page, node, earlier)
-          and @after.graph.size_on(page, node) != @size_before(page, earlier) {
-        resizes.count(resize => resize.node == node) == 1
-      }
-    }
-  }
-}
-
-// Nobody is blamed for a line that was there before. If old code imports a new module, what that
-// code was before didn't import a module of that name. `Comparison.growth` claims what this
-// requires of the matching.
-pub proof fn entrance_was_added(comparison: Comparison, page: Int, from: Int, to: Int) {
-  require 0 <= page < comparison.after.budgets.size,
-    comparison.after.graph.is_way_in(page, from, to)
-  require comparison.is_new(page, to), not comparison.is_new(page, from)
-  require comparison.spares_kept_imports(page)
-  claim every was_from in 0..comparison.before.graph.nodes.size {
-    every was_to in 0..comparison.before.graph.nodes.size {
-      if comparison.is_kept(page, from, was_from)
-          and are_same(comparison.after, to, comparison.before, was_to) {
-        not comparison.before.graph.links(was_from, was_to, none)
-      }
-    }
-  } by {
-    old_imports_are_old(comparison, page, was_from, was_to)
-  }
-}
-
-// An upgrade alone blames no import. A module in one of pnpm's folders is new only if the page has
-// more copies of it than it had, or several versions of its package. `Comparison.growth` claims
-// what this requires of the matching.
-pub proof fn new_copy_is_one_more(comparison: Comparison, page: Int, node: Int) {
-  require comparison.is_one_to_one(page), comparison.pairs_all_copies(page)
-  require comparison.is_new(page, node), are_copies(comparison.after, node, comparison.after, node)
-  require comparison.is_only_about_rivals(page, comparison.ruling_on(page))
-  require not comparison.has_several_versions(page, node)
-  claim comparison.copies_now(page, node).size > comparison.copies_before(page, node).size
-
-  others = comparison.copies_now(page, node).filter(other => other != node)
-  prove 0 <= node < comparison.after.graph.nodes.size
-    and comparison.after.graph.reaches(page, node, none)
-  prove not comparison.ruling_on(page).bars(node)
-  prove comparison.copies_now(page, node).has(node)
-  prove others.size < comparison.copies_now(page, node).size
-  prove every earlier in comparison.copies_before(page, node) {
-    comparison.is_kept(page, comparison.kept_as(page, earlier), earlier)
-  }
-
-  prove every earlier in comparison.copies_before(page, node) {
-    others.has(comparison.kept_as(page, earlier))
-  } by {
-    spec later = comparison.kept_as(page, earlier)
-    prove pnpm.family_of(comparison.after, later) == pnpm.family_of(comparison.before, earlier)
-    prove are_copies(comparison.after, node, comparison.after, later)
-    prove comparison.copies_now(page, node).has(later) and later != node
-  }
-
-  pigeonhole(
-    comparison.copies_before(page, node),
-    earlier => comparison.kept_as(page, earlier),
-    others,
-  )
-}
-
-// The copies of a module of the later build that are on the page, and that were on it.
-pub spec fn Comparison.copies_now(self, page: Int, node: Int) -> [Int] {
-  range_list(0, @after.graph.nodes.size).filter(
-    other => are_copies(@after, node, @after, other) and @after.graph.reaches(page, other, none)
-  )
-}
-
-pub spec fn Comparison.copies_before(self, page: Int, node: Int) -> [Int] {
-  range_list(0, @before.graph.nodes.size)
-    .filter(earlier => are_copies(@after, node, @before, earlier) and @had(page, earlier))
-}
 
 // ## Comparing one page
 
@@ -469,5 +223,114 @@ pub fn Comparison.growth(self, page: Size) -> Growth {
     },
     bundler_change,
     is_new_page: was is none,
+  }
+}
+
+// ## What the claims mean by "new", "kept" and "gone"
+
+// Whether these are pages of one name, or modules of one name.
+pub spec fn are_same(build: Build, node: Int, other: Build, other_node: Int) -> Bool {
+  0 <= node < build.graph.nodes.size
+    and 0 <= other_node < other.graph.nodes.size
+    and (node < build.budgets.size) == (other_node < other.budgets.size)
+    and build.graph.nodes[node].name == other.graph.nodes[other_node].name
+}
+
+// Whether the page had this node of the earlier build.
+pub spec fn Comparison.had(self, page: Int, earlier: Int) -> Bool {
+  any earlier_page in 0..@before.budgets.size {
+    are_same(@after, page, @before, earlier_page)
+      and @before.graph.reaches(earlier_page, earlier, none)
+  }
+}
+
+// Whether these are the same module, and it's on the page in both builds.
+pub spec fn Comparison.is_kept(self, page: Int, node: Int, earlier: Int) -> Bool {
+  ((are_same(@after, node, @before, earlier) and not @ruling_on(page).replaces(node))
+      or @upgraded_from(page, node) == earlier)
+    and @after.graph.reaches(page, node, none)
+    and @had(page, earlier)
+}
+
+pub spec fn Comparison.is_new(self, page: Int, node: Int) -> Bool {
+  node != page
+    and @after.graph.reaches(page, node, none)
+    and not any earlier in 0..@before.graph.nodes.size { @is_kept(page, node, earlier) }
+}
+
+pub spec fn Comparison.is_gone(self, page: Int, earlier: Int) -> Bool {
+  @had(page, earlier)
+    and not any node in 0..@after.graph.nodes.size { @is_kept(page, node, earlier) }
+}
+
+// ## What they mean by sizes and gains
+
+// The bytes that this node of the earlier build had on the page. A new page had none.
+pub spec fn Comparison.size_before(self, page: Int, earlier: Int) -> Int {
+  if @earlier_nodes.get(page) is some(some(earlier_page)) {
+    @before.graph.size_on(earlier_page, earlier)
+  } else {
+    0
+  }
+}
+
+// The sum of those, for the nodes that pass the test.
+pub spec fn Comparison.bytes_before(self, page: Int, counts: fn(Int) -> Bool) -> Int {
+  range_list(0, @before.graph.nodes.size)
+    .sum(earlier => if counts(earlier) { @size_before(page, earlier) } else { 0 })
+}
+
+// The bytes of the bundler's own code that the page had.
+pub spec fn Comparison.bundler_before(self, page: Int) -> Int {
+  if @earlier_nodes.get(page) is some(some(earlier_page)) {
+    @size_before(page, earlier_page)
+  } else {
+    0
+  }
+}
+
+// Whether the module was kept, and its size changed by just this much.
+pub spec fn Comparison.is_resized(self, page: Int, node: Int, change: Int) -> Bool {
+  node != page and change != 0 and any earlier in 0..@before.graph.nodes.size {
+    @is_kept(page, node, earlier)
+      and change == @after.graph.size_on(page, node) - @size_before(page, earlier)
+  }
+}
+
+// The bytes that this node of the later build has on the page, beyond any that it had there before.
+spec fn Comparison.gain_in(self, page: Int, node: Int) -> Int {
+  was = if @upgraded_from(page, node) is some(earlier) {
+    @size_before(page, earlier)
+  } else if @earlier_nodes.get(node) is some(some(earlier))
+      and @had(page, earlier)
+      and not @ruling_on(page).replaces(node) {
+    @size_before(page, earlier)
+  } else {
+    0
+  }
+
+  if @after.graph.reaches(page, node, none) {
+    max(@after.graph.size_on(page, node) - was, 0)
+  } else {
+    0
+  }
+}
+
+// The sum of those. The page's own node has the bundler's code.
+pub spec fn Comparison.gain(self, page: Int) -> Int {
+  range_list(0, @after.graph.nodes.size).sum(node => @gain_in(page, node))
+}
+
+// Whether each module among the first `count` nodes is listed once, if it was kept and its size
+// changed.
+spec fn Comparison.lists_each_resize(self, page: Int, resizes: [Resize], count: Int) -> Bool {
+  every node in 0..count {
+    every earlier in 0..@before.graph.nodes.size {
+      if node != page
+          and @is_kept(page, node, earlier)
+          and @after.graph.size_on(page, node) != @size_before(page, earlier) {
+        resizes.count(resize => resize.node == node) == 1
+      }
+    }
   }
 }

@@ -93,8 +93,8 @@ pub fn Comparison.growth(self, page: Size) -> Growth {
 
   // A version is only called new where there are several, and never if that blames an import of it
   // that was there before.
-  claim @is_only_about_rivals(page, @ruling_on(page))
-  claim @spares_kept_imports(page)
+  claim @only_rules_on_several_versions(page, @ruling_on(page))
+  claim @blames_no_unchanged_import(page)
 
   // Just the new modules are marked, and each is counted once.
   claim result.is_new.size == @after.graph.nodes.size
@@ -174,7 +174,7 @@ pub fn Comparison.growth(self, page: Size) -> Growth {
     size = @after.bytes(page, node)
     bytes += size
     earlier_node = survey.upgraded_from(node)
-      else if survey.ruling.replaces(node) { none } else { namesake }
+      else if survey.ruling.is_replaced(node) { none } else { namesake }
     prove survey.upgraded_from(node) == @upgraded_from(page, node)
     prove if node == page { earlier_node == @earlier_nodes[page] }
     if earlier_node is some(earlier) and was is some(then) and then.has(earlier) {
@@ -246,7 +246,7 @@ pub spec fn Comparison.had(self, page: Int, earlier: Int) -> Bool {
 
 // Whether these are the same module, and it's on the page in both builds.
 pub spec fn Comparison.is_kept(self, page: Int, node: Int, earlier: Int) -> Bool {
-  ((are_same(@after, node, @before, earlier) and not @ruling_on(page).replaces(node))
+  ((are_same(@after, node, @before, earlier) and not @ruling_on(page).is_replaced(node))
       or @upgraded_from(page, node) == earlier)
     and @after.graph.reaches(page, node, none)
     and @had(page, earlier)
@@ -303,7 +303,7 @@ spec fn Comparison.gain_in(self, page: Int, node: Int) -> Int {
     @size_before(page, earlier)
   } else if @earlier_nodes.get(node) is some(some(earlier))
       and @had(page, earlier)
-      and not @ruling_on(page).replaces(node) {
+      and not @ruling_on(page).is_replaced(node) {
     @size_before(page, earlier)
   } else {
     0

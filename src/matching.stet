@@ -26,8 +26,8 @@ fn Comparison.survey(self, page: Size) -> Survey {
 
   claim result.was?.page == @earlier_nodes[page]
   claim @are_upgrades(page, result.ruling, node => result.upgraded_from(node))
-  claim @is_only_about_rivals(page, result.ruling)
-  claim @pairs_kept_imports(page, result.ruling, node => result.upgraded_from(node))
+  claim @only_rules_on_several_versions(page, result.ruling)
+  claim @pairs_what_is_still_used(page, result.ruling, node => result.upgraded_from(node))
 
   now = @after.graph.download(page)
   was = @earlier_nodes[page].map(earlier_page => @before.graph.download(earlier_page))
@@ -41,8 +41,8 @@ fn Comparison.survey(self, page: Size) -> Survey {
 fn Comparison.match_copies(self, now: Download, was: Download) -> (Ruling, Pairing?) {
   proved require @are_downloads(now, was)
   claim @are_upgrades(now.page, result.0, node => paired_with(result.1, node))
-  claim @is_only_about_rivals(now.page, result.0)
-  claim @pairs_kept_imports(now.page, result.0, node => paired_with(result.1, node))
+  claim @only_rules_on_several_versions(now.page, result.0)
+  claim @pairs_what_is_still_used(now.page, result.0, node => paired_with(result.1, node))
 
   var held = List<Size>()
   loop {
@@ -65,10 +65,10 @@ fn Comparison.still_used(
 ) -> List<Size> {
   proved require @are_downloads(now, was), pairing.earlier_nodes.size == @earlier_nodes.size
   claim if result.is_empty() {
-    @pairs_kept_imports(now.page, ruling, node => try pairing.earlier_nodes.get(node))
+    @pairs_what_is_still_used(now.page, ruling, node => try pairing.earlier_nodes.get(node))
   }
 
-  if not ruling.is_replaced.has(true) { return [] }
+  if not ruling.replaced.has(true) { return [] }
 
   @after.all_nodes().flat_map(from => {
     if not now.has(from) { return [] }
@@ -103,18 +103,18 @@ fn Comparison.upgrades(self, now: Download, was: Download, ruling: Ruling) -> Pa
         every earlier in 0..pairs.departures.size { not pairs.could_join(node, earlier) }
       }
   } else {
-    ruling.is_replaced.size == 0 and every node, family in @families.later {
+    ruling.replaced.size == 0 and every node, family in @families.later {
       family is none or not @came(now.page, ruling, node)
     }
   }
 
   came = @families.members.filter(node => {
     now.has(node)
-      and (ruling.replaces(node) or @namesake(node, was) is none)
-      and not ruling.bars(node)
+      and (ruling.is_replaced(node) or @namesake(node, was) is none)
+      and not ruling.is_extra(node)
   })
 
-  if came.is_empty() and ruling.is_replaced.is_empty() { return none }
+  if came.is_empty() and ruling.replaced.is_empty() { return none }
 
   var arrivals = List<Size?>.filled(@families.later.size, none)
   for node in came { arrivals[node] = @families.later[node] }
@@ -157,10 +157,12 @@ fn Comparison.follow_imports(
 }
 
 fn Comparison.partner(self, node: Size, pairing: Pairing, was: Download, ruling: Ruling) -> Size? {
-  pairing.earlier_nodes[node] else if ruling.replaces(node) { none } else { @namesake(node, was) }
+  pairing.earlier_nodes[node]
+    else if ruling.is_replaced(node) { none } else { @namesake(node, was) }
 }
 
-// The family of each module that the page had, and that has no namesake there now.
+// The family of each module that left: the page had it, and its namesake is now either off the page
+// or replaced.
 fn Comparison.departures(self, now: Download, was: Download, ruling: Ruling) -> List<Size?> {
   proved require @are_downloads(now, was)
   claim @are_departures(now.page, ruling, result)
@@ -181,7 +183,7 @@ fn Comparison.departures(self, now: Download, was: Download, ruling: Ruling) -> 
       has_stayed = any done in @families.members[..at] {
         @earlier_nodes[done] == earlier
           and @after.graph.reaches(now.page, done, none)
-          and not ruling.replaces(done)
+          and not ruling.is_replaced(done)
       }
 
       family
@@ -192,7 +194,7 @@ fn Comparison.departures(self, now: Download, was: Download, ruling: Ruling) -> 
         }
     }
 
-    if now.has(node) and not ruling.replaces(node) and @earlier_nodes[node] is some(earlier) {
+    if now.has(node) and not ruling.is_replaced(node) and @earlier_nodes[node] is some(earlier) {
       departures[earlier] = none
     }
   }

@@ -10,7 +10,7 @@ pub spec fn Comparison.upgraded_from(self, page: Int, node: Int) -> Size? {
   if 0 <= page < @after.budgets.size { @survey(page).upgraded_from(node) } else { none }
 }
 
-// What was decided about the page's versions. See `is_only_about_rivals` for its limits.
+// What was decided about the page's versions.
 spec fn Comparison.ruling_on(self, page: Int) -> Ruling {
   opaque
   if 0 <= page < @after.budgets.size { @survey(page).ruling } else { Ruling {} }
@@ -40,7 +40,7 @@ pub spec fn Comparison.is_one_to_one(self, page: Int) -> Bool {
 pub spec fn Comparison.pairs_all_copies(self, page: Int) -> Bool {
   every node in 0..@after.graph.nodes.size {
     every earlier in 0..@before.graph.nodes.size {
-      if are_copies(@after, node, @before, earlier) and not @ruling_on(page).bars(node) {
+      if are_copies(@after, node, @before, earlier) and not @ruling_on(page).is_extra(node) {
         not (@is_new(page, node) and @is_gone(page, earlier))
       }
     }
@@ -49,9 +49,9 @@ pub spec fn Comparison.pairs_all_copies(self, page: Int) -> Bool {
 
 // Whether the ruling only touches modules in pnpm's folders, of whose package the page has several
 // versions.
-spec fn Comparison.is_only_about_rivals(self, page: Int, ruling: Ruling) -> Bool {
+spec fn Comparison.only_rules_on_several_versions(self, page: Int, ruling: Ruling) -> Bool {
   every node in 0..@after.graph.nodes.size {
-    if ruling.replaces(node) or ruling.bars(node) {
+    if ruling.is_replaced(node) or ruling.is_extra(node) {
       @families.later[node] is not none and @has_several_versions(page, node)
     }
   }
@@ -64,12 +64,12 @@ pub spec fn Comparison.has_several_versions(self, page: Int, node: Int) -> Bool 
 }
 
 // Whether each replaced module that old code imports just as it did is still old code.
-spec fn Comparison.spares_kept_imports(self, page: Int) -> Bool {
+spec fn Comparison.blames_no_unchanged_import(self, page: Int) -> Bool {
   every from in 0..@after.graph.nodes.size {
     every was_from in 0..@before.graph.nodes.size {
       if @is_kept(page, from, was_from) {
         every to in @after.graph.nodes[from].imports {
-          if @ruling_on(page).replaces(to) and @imported_namesake(page, was_from, to) {
+          if @ruling_on(page).is_replaced(to) and @imported_namesake(page, was_from, to) {
             not @is_new(page, to)
           }
         }
@@ -87,7 +87,7 @@ pub proof fn entrance_was_added(comparison: Comparison, page: Int, from: Int, to
   require 0 <= page < comparison.after.budgets.size,
     comparison.after.graph.is_way_in(page, from, to)
   require comparison.is_new(page, to), not comparison.is_new(page, from)
-  require comparison.spares_kept_imports(page)
+  require comparison.blames_no_unchanged_import(page)
   claim every was_from in 0..comparison.before.graph.nodes.size {
     every was_to in 0..comparison.before.graph.nodes.size {
       if comparison.is_kept(page, from, was_from)
@@ -106,14 +106,14 @@ pub proof fn entrance_was_added(comparison: Comparison, page: Int, from: Int, to
 pub proof fn new_copy_is_one_more(comparison: Comparison, page: Int, node: Int) {
   require comparison.is_one_to_one(page), comparison.pairs_all_copies(page)
   require comparison.is_new(page, node), are_copies(comparison.after, node, comparison.after, node)
-  require comparison.is_only_about_rivals(page, comparison.ruling_on(page))
+  require comparison.only_rules_on_several_versions(page, comparison.ruling_on(page))
   require not comparison.has_several_versions(page, node)
   claim comparison.copies_now(page, node).size > comparison.copies_before(page, node).size
 
   others = comparison.copies_now(page, node).filter(other => other != node)
   prove 0 <= node < comparison.after.graph.nodes.size
     and comparison.after.graph.reaches(page, node, none)
-  prove not comparison.ruling_on(page).bars(node)
+  prove not comparison.ruling_on(page).is_extra(node)
   prove comparison.copies_now(page, node).has(node)
   prove others.size < comparison.copies_now(page, node).size
   prove every earlier in comparison.copies_before(page, node) {

@@ -1,23 +1,23 @@
 // Decides which version of a package is the old one, on a page that has several: it's the one that
 // the earlier importers use now. A report can't always settle that, so this is a guess.
+//
+// It only rules on a package that's *contested*: the page has several versions of it now, and one
+// of its files has come under a new whole name. Any other package's versions go by their names.
 part of growth
 
-// For each node of the later build. The lists are empty if there was nothing to decide.
-data Ruling {
-  // Its version's importers have moved on, so it isn't the module of the same whole name.
-  is_replaced: List<Bool> = [],
-  // Its version is new, so it isn't a copy that left either.
-  is_extra: List<Bool> = [],
-}
+// Each list has an item for each node of the later build, or is empty if no package is contested.
+data Ruling { replaced: List<Bool> = [], extra: List<Bool> = [] }
 
-fn Ruling.replaces(self, node: Int) -> Bool { @is_replaced.get(node) == true }
+// Whether its version's importers have moved on, so that it can't be taken for its namesake.
+fn Ruling.is_replaced(self, node: Int) -> Bool { @replaced.get(node) == true }
 
-fn Ruling.bars(self, node: Int) -> Bool { @is_extra.get(node) == true }
+// Whether its version is new, so that it can't be paired with a copy that left.
+fn Ruling.is_extra(self, node: Int) -> Bool { @extra.get(node) == true }
 
 // `held` has versions that an earlier importer is known to use still.
 fn Comparison.ruling(self, now: Download, was: Download, held: [Size]) -> Ruling {
   proved require @are_downloads(now, was)
-  claim @is_only_about_rivals(now.page, result)
+  claim @only_rules_on_several_versions(now.page, result)
 
   is_contested = @contested_packages(now, was)
   if not is_contested.has(true) { return Ruling {} }
@@ -25,23 +25,23 @@ fn Comparison.ruling(self, now: Download, was: Download, held: [Size]) -> Ruling
   lineage = Lineage.of(self, now, was, is_contested, held)
   abandoned = @abandoned_families(now, was, lineage)
   count = @earlier_nodes.size
-  var is_replaced = List.filled(count, false), is_extra = List.filled(count, false)
+  var replaced = List.filled(count, false), extra = List.filled(count, false)
   for node in @families.members {
     version = @versions.later.versions[node] else panic("a copy is in one of pnpm's folders")
     if not is_contested[@versions.packages[version]] { continue }
 
-    is_replaced[node] = lineage.fates[version] is :moved
-    is_extra[node] = match lineage.standings[version] {
+    replaced[node] = lineage.fates[version] is :moved
+    extra[node] = match lineage.standings[version] {
       :old => false
       :new => true
       :unclaimed => not abandoned.has(@families.later[node])
     }
   }
 
-  Ruling { is_replaced, is_extra }
+  Ruling { replaced, extra }
 }
 
-// For each package, whether the page has several versions of it, and a module of it has come.
+// For each package, whether it's contested.
 fn Comparison.contested_packages(self, now: Download, was: Download) -> List<Bool> {
   proved require @are_downloads(now, was)
   claim every package, flag in result {

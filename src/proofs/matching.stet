@@ -1,21 +1,23 @@
 // Terms and lemmas for the proof that copies are matched one to one, and as far as they can be.
 part of growth
 
-// Whether the page has this node of the later build, which may be paired but has no namesake.
+// Whether this node of the later build is looking for a pair. It's on the page and isn't extra, and
+// either it's replaced or the page had no namesake of it.
 spec fn Comparison.came(self, page: Int, ruling: Ruling, node: Int) -> Bool {
   0 <= node < @earlier_nodes.size
     and @after.graph.reaches(page, node, none)
-    and not ruling.bars(node)
-    and (ruling.replaces(node)
+    and not ruling.is_extra(node)
+    and (ruling.is_replaced(node)
       or not (@earlier_nodes[node] is some(earlier) and @had(page, earlier)))
 }
 
-// Whether the page had this node of the earlier build, and has no namesake of it.
+// Whether the page had this node of the earlier build, and its namesake is now either off the page
+// or replaced.
 spec fn Comparison.left(self, page: Int, ruling: Ruling, earlier: Int) -> Bool {
   0 <= earlier < @before.graph.nodes.size
     and @had(page, earlier)
     and not any node, found in @earlier_nodes {
-      found == earlier and @after.graph.reaches(page, node, none) and not ruling.replaces(node)
+      found == earlier and @after.graph.reaches(page, node, none) and not ruling.is_replaced(node)
     }
 }
 
@@ -53,20 +55,21 @@ spec fn Comparison.imported_namesake(self, page: Int, was_from: Int, to: Int) ->
     and @before.graph.links(was_from, was_to, none)
 }
 
-// Whether each replaced module has a partner, if old code imports it just as it did.
-spec fn Comparison.pairs_kept_imports(
+// Whether each replaced module has a pair, if old code imports it just as it did. This is what
+// `still_used` checks, and `blames_no_unchanged_import` follows from it.
+spec fn Comparison.pairs_what_is_still_used(
   self,
   page: Int,
   ruling: Ruling,
   upgraded_from: fn(Int) -> Size?,
 ) -> Bool {
   every from, namesake in @earlier_nodes {
-    partner = upgraded_from(from) else if ruling.replaces(from) { none } else { namesake }
+    partner = upgraded_from(from) else if ruling.is_replaced(from) { none } else { namesake }
     if partner is some(was_from)
         and @had(page, was_from)
         and @after.graph.reaches(page, from, none) {
       every to in @after.graph.nodes[from].imports {
-        if ruling.replaces(to) and @imported_namesake(page, was_from, to) {
+        if ruling.is_replaced(to) and @imported_namesake(page, was_from, to) {
           upgraded_from(to) is not none
         }
       }
@@ -94,14 +97,14 @@ proof fn upgrades_are_kept(comparison: Comparison, page: Int) {
     comparison.ruling_on(page),
     node => comparison.upgraded_from(page, node),
   )
-  require comparison.is_only_about_rivals(page, comparison.ruling_on(page))
-  require comparison.pairs_kept_imports(
+  require comparison.only_rules_on_several_versions(page, comparison.ruling_on(page))
+  require comparison.pairs_what_is_still_used(
     page,
     comparison.ruling_on(page),
     node => comparison.upgraded_from(page, node),
   )
-  claim comparison.spares_kept_imports(page)
-  claim not comparison.ruling_on(page).replaces(page)
+  claim comparison.blames_no_unchanged_import(page)
+  claim not comparison.ruling_on(page).is_replaced(page)
   claim comparison.is_one_to_one(page) and comparison.pairs_all_copies(page)
   claim comparison.upgraded_from(page, page) is none
 
@@ -112,7 +115,7 @@ proof fn upgrades_are_kept(comparison: Comparison, page: Int) {
   }
 
   prove every node in 0..comparison.after.graph.nodes.size {
-    if comparison.is_new(page, node) and not comparison.ruling_on(page).bars(node) {
+    if comparison.is_new(page, node) and not comparison.ruling_on(page).is_extra(node) {
       comparison.came(page, comparison.ruling_on(page), node)
         and comparison.upgraded_from(page, node) is none
     }

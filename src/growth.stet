@@ -121,22 +121,23 @@ pub fn Comparison.growth(self, page: Size) -> Growth {
   claim result.is_new_page
     == not any earlier in 0..@before.budgets.size { are_same(@after, page, @before, earlier) }
 
-  survey = @survey(page)
-  now = survey.now
-  was = survey.was
+  compared = @compared_page(page)
+  matching = compared.matching()
+  was = compared.was
+  prove @known_matching(page) is some(known) and identical(known, matching)
   prove every node in 0..@earlier_nodes.size {
-    @upgraded_from(page, node) == survey.upgraded_from(node)
+    @upgraded_from(page, node) == matching.pair_of(node)
   }
 
-  prove identical(@ruling_on(page), survey.ruling)
-  prove @are_upgrades(page, survey.ruling, node => @upgraded_from(page, node))
+  prove identical(@ruling_on(page), matching.ruling)
+  prove @are_upgrades(page, matching.ruling, node => @upgraded_from(page, node))
   proof upgrades_are_kept(self, page)
   proof imports.page_reaches_itself(@after.graph, page, none)
   proof imports.page_reaches_itself(@before.graph, @earlier_nodes[page] else 0, none)
   prove if was is some(then) { @earlier_nodes[page] == then.page and @had(page, then.page) }
   var is_new = List.filled(@earlier_nodes.size, false), new_bytes = 0, resizes = List<Resize>()
   var has_stayed = List.filled(@before.graph.nodes.size, false), bundler_change = 0, bytes = 0
-  for node, namesake in @earlier_nodes {
+  for node in 0..@earlier_nodes.size {
     invariant is_new.size == @earlier_nodes.size and has_stayed.size == @before.graph.nodes.size
     invariant every at, flag in is_new { flag == (at < node and @is_new(page, at)) }
     invariant every earlier, flag in has_stayed {
@@ -169,15 +170,14 @@ pub fn Comparison.growth(self, page: Size) -> Growth {
     invariant range_list(0, node).sum(at => @gain_in(page, at))
       == new_bytes + resizes.sum(resize => max(resize.change, 0)) + max(bundler_change, 0)
 
-    if not now.has(node) { continue }
+    if not compared.now.has(node) { continue }
 
     size = @after.bytes(page, node)
     bytes += size
-    earlier_node = survey.upgraded_from(node)
-      else if survey.ruling.is_replaced(node) { none } else { namesake }
-    prove survey.upgraded_from(node) == @upgraded_from(page, node)
-    prove if node == page { earlier_node == @earlier_nodes[page] }
-    if earlier_node is some(earlier) and was is some(then) and then.has(earlier) {
+    predecessor = compared.predecessor(node, matching)
+    prove matching.pair_of(node) == @upgraded_from(page, node)
+    prove if node == page { predecessor == @earlier_nodes[page] }
+    if predecessor is some(earlier) and was is some(then) {
       prove not has_stayed[earlier]
       proof one_more_mark(self, page, has_stayed, earlier)
       has_stayed[earlier] = true
@@ -207,7 +207,7 @@ pub fn Comparison.growth(self, page: Size) -> Growth {
   for earlier, stayed in has_stayed {
     invariant dropped == range_list(0, earlier).filter(at => @is_gone(page, at))
 
-    if not stayed and was?.has(earlier) == true { dropped.push(earlier) }
+    if not stayed and compared.had(earlier) { dropped.push(earlier) }
   }
 
   Growth {

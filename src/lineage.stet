@@ -3,7 +3,7 @@
 // An importer is a module outside pnpm's folders, or a whole version. What a version became is its
 // *successors*, and they say in turn what became of the versions that it imported.
 import graph { Graph }
-import ./growth { Comparison }
+import ./growth { ComparedPage }
 import ./imports { Download, Import }
 import ./report { Build }
 import ./versions { Installed }
@@ -30,13 +30,10 @@ data Use { package: Size, version: Size, line: Import }
 
 // A version of a package that isn't contested stays itself, if it's on the page. Those that are
 // `held` are kept.
-pub fn Lineage.of(
-  comparison: Comparison,
-  now: Download,
-  was: Download,
-  is_contested: [Bool],
-  held: [Size],
-) -> Lineage {
+pub fn Lineage.of(page: ComparedPage, is_contested: [Bool], held: [Size]) -> Lineage {
+  comparison = page.builds
+  now = page.now
+  was = page.was else panic("a new page isn't matched")
   numbered = comparison.versions
   (had, has) = (numbered.earlier.on_page(was), numbered.later.on_page(now))
   (on_page_before, on_page_now) = (numbered.tally(had), numbered.tally(has))

@@ -4,16 +4,27 @@ part of growth
 
 // ## What was decided
 
+// The result is optional for the prover's sake, to which it's none if the matching doesn't return.
+fn Comparison.known_matching(self, page: Size) -> Matching? { @compared_page(page).matching() }
+
 // The module in another of pnpm's folders that this one is taken for, on this page.
 pub spec fn Comparison.upgraded_from(self, page: Int, node: Int) -> Size? {
   opaque
-  if 0 <= page < @after.budgets.size { @survey(page).upgraded_from(node) } else { none }
+  if 0 <= page < @after.budgets.size and @known_matching(page) is some(matching) {
+    matching.pair_of(node)
+  } else {
+    none
+  }
 }
 
 // What was decided about the page's versions.
 spec fn Comparison.ruling_on(self, page: Int) -> Ruling {
   opaque
-  if 0 <= page < @after.budgets.size { @survey(page).ruling } else { Ruling {} }
+  if 0 <= page < @after.budgets.size and @known_matching(page) is some(matching) {
+    matching.ruling
+  } else {
+    Ruling {}
+  }
 }
 
 // ## What's claimed of that

@@ -15,26 +15,26 @@ fn Ruling.is_replaced(self, node: Int) -> Bool { @replaced.get(node) == true }
 fn Ruling.is_extra(self, node: Int) -> Bool { @extra.get(node) == true }
 
 // `held` has versions that an earlier importer is known to use still.
-fn Comparison.ruling(self, now: Download, was: Download, held: [Size]) -> Ruling {
-  proved require @are_downloads(now, was)
-  claim @only_rules_on_several_versions(now.page, result)
+fn ComparedPage.ruling(self, held: [Size]) -> Ruling {
+  claim @builds.only_rules_on_several_versions(@now.page, result)
 
-  is_contested = @contested_packages(now, was)
+  is_contested = @contested_packages()
   if not is_contested.has(true) { return Ruling {} }
 
-  lineage = Lineage.of(self, now, was, is_contested, held)
-  abandoned = @abandoned_families(now, was, lineage)
-  count = @earlier_nodes.size
+  lineage = Lineage.of(self, is_contested, held)
+  abandoned = @abandoned_families(lineage)
+  versions = @builds.versions
+  count = @builds.earlier_nodes.size
   var replaced = List.filled(count, false), extra = List.filled(count, false)
-  for node in @families.members {
-    version = @versions.later.versions[node] else panic("a copy is in one of pnpm's folders")
-    if not is_contested[@versions.packages[version]] { continue }
+  for node in @builds.families.members {
+    version = versions.later.versions[node] else panic("a copy is in one of pnpm's folders")
+    if not is_contested[versions.packages[version]] { continue }
 
     replaced[node] = lineage.fates[version] is :moved
     extra[node] = match lineage.standings[version] {
       :old => false
       :new => true
-      :unclaimed => not abandoned.has(@families.later[node])
+      :unclaimed => not abandoned.has(@builds.families.later[node])
     }
   }
 
@@ -42,20 +42,22 @@ fn Comparison.ruling(self, now: Download, was: Download, held: [Size]) -> Ruling
 }
 
 // For each package, whether it's contested.
-fn Comparison.contested_packages(self, now: Download, was: Download) -> List<Bool> {
-  proved require @are_downloads(now, was)
+fn ComparedPage.contested_packages(self) -> List<Bool> {
   claim every package, flag in result {
     if flag {
-      @versions.has_several(package, file => @after.graph.reaches(now.page, file, none))
+      @builds.versions.has_several(
+        package,
+        file => @builds.after.graph.reaches(@now.page, file, none),
+      )
     }
   }
 
-  var is_contested = List.filled(@versions.count(), false)
-  tallies = @versions.tally(@versions.later.on_page(now))
-  for version, files in @versions.later.files {
-    package = @versions.packages[version]
-    if tallies[package].has_more
-        and files.any(node => now.has(node) and @namesake(node, was) is none) {
+  versions = @builds.versions
+  var is_contested = List.filled(versions.count(), false)
+  tallies = versions.tally(versions.later.on_page(@now))
+  for version, files in versions.later.files {
+    package = versions.packages[version]
+    if tallies[package].has_more and files.any(node => @now.has(node) and @namesake(node) is none) {
       is_contested[package] = true
     }
   }
@@ -65,17 +67,13 @@ fn Comparison.contested_packages(self, now: Download, was: Download) -> List<Boo
 
 // The files that left with a version whose importers have given up the package. The rule says
 // nothing of those, so a version that only other code imports may still be taken for them.
-fn Comparison.abandoned_families(
-  self,
-  now: Download,
-  was: Download,
-  lineage: Lineage,
-) -> Set<Size?> {
-  proved require @are_downloads(now, was)
+fn ComparedPage.abandoned_families(self, lineage: Lineage) -> Set<Size?> {
+  // The ruling isn't made yet. It would make no difference, as it replaces no abandoned version.
+  left_by_name = @departures(Ruling {})
 
   var families = Set<Size?>()
-  for earlier, family in @departures(now, was, Ruling {}) {
-    version = @versions.earlier.versions[earlier] else continue
+  for earlier, family in left_by_name {
+    version = @builds.versions.earlier.versions[earlier] else continue
     if family is not none and lineage.fates[version] is :abandoned { families.add(family) }
   }
 

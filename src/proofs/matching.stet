@@ -77,11 +77,13 @@ spec fn Comparison.pairs_what_is_still_used(
   }
 }
 
-spec fn Comparison.are_downloads(self, now: Download, was: Download) -> Bool {
+spec fn Comparison.are_downloads(self, now: Download, was: Download?) -> Bool {
   (every node in 0..@after.graph.nodes.size {
     now.has(node) == @after.graph.reaches(now.page, node, none)
   })
-    and every earlier in 0..@before.graph.nodes.size { was.has(earlier) == @had(now.page, earlier) }
+    and every earlier in 0..@before.graph.nodes.size {
+      (was?.has(earlier) == true) == @had(now.page, earlier)
+    }
 }
 
 spec fn Comparison.are_departures(self, page: Int, ruling: Ruling, departures: [Size?]) -> Bool {

@@ -2,11 +2,14 @@
 //
 // An importer is a module outside pnpm's folders, or a whole version. What a version became is its
 // *successors*, and they say in turn what became of the versions that it imported.
+//
+// A package is *traced* if the page has several versions of it in either build. That takes in each
+// package that's contested (see ruling.stet), and others that only matter as importers of those.
 import graph { Graph }
-import ./growth { ComparedPage }
+import ./growth { ComparedPage, Comparison }
 import ./imports { Download, Import }
 import ./report { Build }
-import ./versions { Installed }
+import ./versions { Installed, Tally }
 
 // What the importers of an earlier version do now: one still uses it, or else some use another in
 // its place, or else none uses the package.
@@ -15,8 +18,7 @@ pub type Fate = kept | moved | abandoned
 // What that makes of a later version. One that no earlier importer has gone to is unclaimed.
 pub type Standing = old | new | unclaimed
 
-// Each list has an item for each version. They only speak of packages of which the page has or had
-// several.
+// Each list has an item for each version. They only speak of traced packages.
 pub type Lineage {
   pub readonly fates: List<Fate>,
   pub readonly standings: List<Standing>,
@@ -31,54 +33,13 @@ data Use { package: Size, version: Size, line: Import }
 // A version of a package that isn't contested stays itself, if it's on the page. Those that are
 // `held` are kept.
 pub fn Lineage.of(page: ComparedPage, is_contested: [Bool], held: [Size]) -> Lineage {
-  comparison = page.builds
-  now = page.now
-  was = page.was else panic("a new page isn't matched")
-  numbered = comparison.versions
-  (had, has) = (numbered.earlier.on_page(was), numbered.later.on_page(now))
-  (on_page_before, on_page_now) = (numbered.tally(had), numbered.tally(has))
-  traced: List<Size?> = numbered.packages.map(package => {
-    if on_page_before[package].has_more or on_page_now[package].has_more { package } else { none }
-  })
-
-  before = Side { build: comparison.before, download: was, installed: numbered.earlier, traced }
-  after = Side { build: comparison.after, download: now, installed: numbered.later, traced }
-  var lineage = Lineage.new(numbered.count())
+  sides = Sides.of(page)
+  var lineage = Lineage.new(page.builds.versions.count())
   for version in held { lineage.fates[version] = :kept }
 
-  // There's no doubt about what a module outside the folders became, or a package's only version.
-  for node, version in numbered.later.versions {
-    if version is none and now.has(node) and comparison.earlier_node(node) is some(earlier) {
-      used = before.uses_by([earlier])
-      if not used.is_empty() { lineage.follow(used, after.uses_by([node])) }
-    }
-  }
-
-  for version, package in numbered.packages {
-    if had[version] and traced[version] is none and on_page_now[package].first is some(later) {
-      used = before.uses_in(version)
-      if not used.is_empty() { lineage.follow(used, after.uses_in(later)) }
-    }
-  }
-
-  // Each of the others has to wait for its own importers.
-  (used, uses) = (before.uses_in_traced(), after.uses_in_traced())
-  copies = copy_counts(comparison.families.earlier, was)
-  for version in lineage.importers_first(
-    used,
-    version => had[version] and traced[version] is not none,
-  ) {
-    is_replaced = is_contested[numbered.packages[version]] and lineage.fates[version] is :moved
-    successors: List<Size> = if has[version] and not is_replaced {
-      [version]
-    } else {
-      moved_to(lineage.moves[version], comparison.families.later, copies)
-    }
-
-    lineage.settle(version, successors)
-    for successor in successors { lineage.follow(used[version], uses[successor]) }
-  }
-
+  lineage.follow_plain_modules(sides)
+  lineage.follow_sole_versions(sides)
+  lineage.follow_traced_versions(sides, is_contested)
   lineage
 }
 
@@ -88,6 +49,50 @@ fn Lineage.new(count: Size) -> Lineage {
     standings: List<Standing>.filled(count, :unclaimed),
     moves: List.filled(count, List<Use>()),
     is_settled: List.filled(count, false),
+  }
+}
+
+// ## The three kinds of importer
+
+// A module outside pnpm's folders became its namesake.
+fn Lineage.follow_plain_modules(edit self, sides: Sides) {
+  for node, version in sides.after.installed.versions {
+    if version is not none or not sides.after.download.has(node) { continue }
+
+    earlier = sides.builds.earlier_node(node) else continue
+    used = sides.before.uses_by([earlier])
+    if not used.is_empty() { @follow(used, sides.after.uses_by([node])) }
+  }
+}
+
+// The only version of a package became the only one that the page has now.
+fn Lineage.follow_sole_versions(edit self, sides: Sides) {
+  for version, package in sides.builds.versions.packages {
+    if not sides.before.is_on_page[version] or sides.before.is_traced(version) { continue }
+
+    successor = sides.after.tallies[package].first else continue
+    used = sides.before.uses_in(version)
+    if not used.is_empty() { @follow(used, sides.after.uses_in(successor)) }
+  }
+}
+
+// What any other version became depends on its own importers, so it has to wait for them.
+fn Lineage.follow_traced_versions(edit self, sides: Sides, is_contested: [Bool]) {
+  Sides { builds, before, after } = sides
+  (used, uses) = (before.uses_in_traced(), after.uses_in_traced())
+  copies = copy_counts(builds.families.earlier, before.download)
+  order =
+    @importers_first(used, version => before.is_on_page[version] and before.is_traced(version))
+  for version in order {
+    is_replaced = is_contested[builds.versions.packages[version]] and @fates[version] is :moved
+    successors: List<Size> = if after.is_on_page[version] and not is_replaced {
+      [version]
+    } else {
+      moved_to(@moves[version], builds.families.later, copies)
+    }
+
+    @settle(version, successors)
+    for successor in successors { @follow(used[version], uses[successor]) }
   }
 }
 
@@ -131,6 +136,8 @@ fn moved_to(moves: [Use], families: [Size?], copies: [Int]) -> List<Size> {
 
   successors.keys()
 }
+
+// ## What one importer tells
 
 // Takes what one importer used before, and what it uses now.
 fn Lineage.follow(edit self, used: [Use], uses: [Use]) {
@@ -182,8 +189,51 @@ fn Lineage.settle(edit self, version: Size, successors: [Size]) {
 
 // ## What importers use
 
-// The page in one of the builds. `traced` has each version's package, if that's being followed.
-data Side { build: read Build, download: read Download, installed: read Installed, traced: [Size?] }
+// The page in one of the builds.
+data Side {
+  build: read Build,
+  download: read Download,
+  installed: read Installed,
+  // For each version, and for each package.
+  is_on_page: List<Bool>,
+  tallies: List<Tally>,
+  // Each version's package, if that's traced. Both sides have the same.
+  traced: Frozen<List<Size?>>,
+}
+
+data Sides { builds: read Comparison, before: Side, after: Side }
+
+fn Sides.of(page: ComparedPage) -> Sides {
+  was = page.was else panic("a new page isn't matched")
+  versions = page.builds.versions
+  (had, has) = (versions.earlier.on_page(was), versions.later.on_page(page.now))
+  (tallies_before, tallies_now) = (versions.tally(had), versions.tally(has))
+  traced = Frozen<List<Size?>>.of(versions.packages.map(package => {
+    if tallies_before[package].has_more or tallies_now[package].has_more { package } else { none }
+  }))
+
+  before = Side {
+    build: page.builds.before,
+    download: was,
+    installed: versions.earlier,
+    is_on_page: had,
+    tallies: tallies_before,
+    traced,
+  }
+
+  after = Side {
+    build: page.builds.after,
+    download: page.now,
+    installed: versions.later,
+    is_on_page: has,
+    tallies: tallies_now,
+    traced,
+  }
+
+  Sides { builds: page.builds, before, after }
+}
+
+fn Side.is_traced(self, version: Size) -> Bool { @traced.value[version] is not none }
 
 // These are in order of package, and then of version. An importer that's off the page has none.
 fn Side.uses_by(self, importers: [Size]) -> List<Use> {
@@ -193,7 +243,7 @@ fn Side.uses_by(self, importers: [Size]) -> List<Use> {
 
     for to in @build.graph.nodes[from].imports {
       version = @installed.versions[to] else continue
-      if @traced[version] is some(package) and @installed.versions[from] != version {
+      if @traced.value[version] is some(package) and @installed.versions[from] != version {
         uses.push(Use { package, version, line: Import { from, to } })
       }
     }
@@ -206,11 +256,7 @@ fn Side.uses_by(self, importers: [Size]) -> List<Use> {
 fn Side.uses_in(self, version: Size) -> List<Use> { @uses_by(@installed.files[version]) }
 
 fn Side.uses_in_traced(self) -> List<List<Use>> {
-  List.filled_by(@traced.size, version => if @traced[version] is none {
-    []
-  } else {
-    @uses_in(version)
-  })
+  List.filled_by(@traced.size, version => if @is_traced(version) { @uses_in(version) } else { [] })
 }
 
 fn of_package(uses: [Use], package: Size) -> [Use] {

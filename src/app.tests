@@ -11,6 +11,11 @@ import ./sites { Line, Site }
 
 const default_budget = 100
 
+// A report only counts once it has held still, so this shows it to the app twice, a second apart.
+pub fn let_settle(edit app: App, contents: [u8]) {
+  for delay in [0s, 1s] { app.see(copy contents, Clock.monotonic() + delay) }
+}
+
 // One page, in the two builds that should be compared.
 data Expected {
   before: Site,
@@ -194,7 +199,7 @@ fn check_every_page(take shown: Analysis, before: Site, after: Site) {
 fn check_rebuilds(builds: [Site]) {
   var app = App.new(Budgets { fallback: default_budget }), before = builds[0], latest = builds[0]
   for site in builds {
-    for delay in [0s, 1s] { app.see(site.report(), Clock.monotonic() + delay) }
+    let_settle(edit app, site.report())
 
     // A rebuild that changes nothing keeps the last comparison.
     if report.parse(site.report()) != report.parse(latest.report()) {
@@ -213,7 +218,7 @@ test "every page's summary, rows and details are the model's, after each rebuild
 }
 
 // A generated test may be given only a few seeds, and some cases are one in dozens.
-test "the same holds for 60 fixed seeds" {
+test "every page's summary, rows and details are the model's for 60 fixed seeds" {
   set_time_limit(120s)
   check_rebuilds(sites.builds(u64(each(0..60)), 3))
 }
@@ -244,7 +249,7 @@ fn check_rebundles(builds: [Bundle]) {
   var app = App.new(Budgets { fallback: default_budget })
   var before = builds[0], latest = builds[0], count = 1
   for bundle in builds {
-    for delay in [0s, 1s] { app.see(bundle.report(), Clock.monotonic() + delay) }
+    let_settle(edit app, bundle.report())
     if not bundle.has_pages_of(latest) {
       (before, latest) = (latest, bundle)
       count += 1
@@ -264,7 +269,7 @@ test "a metafile's pages, rows and details are the model's, and so is whether it
   check_rebundles(bundles.builds(seed, 3))
 }
 
-test "the same holds for 60 fixed seeds of metafiles" {
+test "a metafile's pages, rows and details are the model's for 60 fixed seeds" {
   set_time_limit(120s)
   check_rebundles(bundles.builds(u64(each(0..60)), 3))
 }
@@ -304,7 +309,7 @@ fn check_choices(seed: u64, reports: [List<u8>], compare: fn(Int, Int) -> List<E
   for at, contents in reports {
     count = app.watch.history?.count
     var selected = app.wander(edit rng)
-    for delay in [0s, 1s] { app.see(copy contents, Clock.monotonic() + delay) }
+    let_settle(edit app, contents)
     if app.watch.history?.count == count { continue }
 
     app.check_choice(compare(previous, at), selected)
@@ -361,22 +366,20 @@ test "the rows and the page are the model's when modules move among pnpm's folde
   check_upgrades(seed)
 }
 
-test "the same holds for 60 fixed seeds of upgrades" {
+test "the rows and the page are the model's for 60 fixed seeds of upgrades" {
   set_time_limit(120s)
   check_upgrades(u64(each(0..60)))
 }
 
-// Here a circle makes a version that's still used look replaced, and nothing else is to be paired.
-test "the same holds for a seed that once failed" {
+// This seed once failed, because nothing else on the page is to be paired.
+test "the rows are the model's when a circle makes a version that's still used look replaced" {
   check_rebundles(folders.scattered(bundles.builds(1209, 3), 1209))
 }
 
 fn check_story(seed: u64) {
   told = installs.story(seed)
   var app = App.new(Budgets { fallback: default_budget })
-  for site in [told.before, told.after] {
-    for delay in [0s, 1s] { app.see(site.report(), Clock.monotonic() + delay) }
-  }
+  for site in [told.before, told.after] { let_settle(edit app, site.report()) }
 
   edit analysis = app.analysis else panic("it has a build")
   for finding in analysis.all_rows() {
@@ -396,7 +399,7 @@ test "whatever is upgraded, only the added line is blamed, and the rows tell the
   check_story(seed)
 }
 
-test "the same holds for 200 fixed seeds of stories" {
+test "only the added line is blamed, and the rows tell the true story, for 200 fixed seeds" {
   set_time_limit(120s)
   check_story(u64(each(0..200)))
 }
@@ -408,9 +411,7 @@ test "new folders and sizes alone blame no import, however many copies a page ha
   for edit listed in builds[1].modules { listed.bytes = rng.below(50) }
 
   var app = App.new(Budgets {})
-  for site in builds {
-    for delay in [0s, 1s] { app.see(site.report(), Clock.monotonic() + delay) }
-  }
+  for site in builds { let_settle(edit app, site.report()) }
 
   edit analysis = app.analysis else panic("it has a build")
   for page in 0..analysis.pages.size {

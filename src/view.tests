@@ -22,9 +22,7 @@ fn Screen.new(columns: Int = 80, rows: Int = 24) -> Screen {
   Screen { app: App.new(Budgets {}), session: ui.Session.new((columns, rows), theme) }
 }
 
-fn Screen.rebuild(edit self, contents: [u8]) {
-  for delay in [0s, 1s] { @app.see(copy contents, Clock.monotonic() + delay) }
-}
+fn Screen.rebuild(edit self, contents: [u8]) { app.let_settle(edit @app, contents) }
 
 fn Screen.after(builds: [[u8]]) -> Screen {
   var screen = Screen.new()

@@ -3,7 +3,7 @@
 import random
 import ./bundles { Bundle }
 import ./detail { Step }
-import ./findings { Finding }
+import ./findings { Finding, all_rows }
 import ./folders
 import ./imports { Import }
 import ./installs
@@ -40,10 +40,6 @@ fn line_of(build: Build, line: Import) -> Line {
 
 fn names_of(build: Build, nodes: [Size]) -> List<Text> {
   nodes.map(node => copy build.name(node)).sorted()
-}
-
-fn Analysis.all_rows(self) -> List<Finding> {
-  List.filled_by(@open.rows.count(), row => @open.rows.get(row) else panic("row {row} is missing"))
 }
 
 fn Analysis.describe(self, finding: Finding) -> Text {
@@ -165,8 +161,8 @@ fn Expected.check_detail(self, analysis: Analysis, finding: Finding) {
 }
 
 fn Expected.check_rows(self, edit analysis: Analysis, rows: [Text]) {
-  expect analysis.all_rows().map(finding => analysis.describe(finding)) == rows
-  for row, finding in analysis.all_rows() {
+  expect all_rows(analysis.open.rows).map(finding => analysis.describe(finding)) == rows
+  for row, finding in all_rows(analysis.open.rows) {
     analysis.select_row(row)
     @check_detail(analysis, finding)
   }
@@ -382,14 +378,14 @@ fn check_story(seed: u64) {
   for site in [told.before, told.after] { let_settle(edit app, site.report()) }
 
   edit analysis = app.analysis else panic("it has a build")
-  for finding in analysis.all_rows() {
+  for finding in all_rows(analysis.open.rows) {
     if finding is :culprit(culprit) {
       expect line_of(analysis.build(), culprit.line) == ("app", "widget")
     }
   }
 
   before = folders.as_named_by(told.before, told.origins, "/")
-  expect analysis.all_rows().map(finding => analysis.describe(finding))
+  expect all_rows(analysis.open.rows).map(finding => analysis.describe(finding))
     == Expected { before, after: told.after, page: "/" }.changes()
 }
 
@@ -416,6 +412,6 @@ test "new folders and sizes alone blame no import, however many copies a page ha
   edit analysis = app.analysis else panic("it has a build")
   for page in 0..analysis.pages.size {
     analysis.select_page(page)
-    expect analysis.all_rows().all(finding => finding is :resized(_) | :candidate(_, _))
+    expect all_rows(analysis.open.rows).all(finding => finding is :resized(_) | :candidate(_, _))
   }
 }

@@ -1,12 +1,5 @@
-import ./findings { Rows }
-import ./model { Edge, report_of }
-
-// The model's number for a page or a module, which is in its name.
-fn number(name: Str) -> Int { name[1..].to_int() else 0 }
-
-fn all_of(rows: Rows) -> List<Finding> {
-  List.filled_by(rows.count(), row => rows.get(row) else panic("row {row} is missing"))
-}
+import ./findings { all_rows }
+import ./model { Edge, number, report_of }
 
 test "each row's chain is real, and its saving and shared lump are the model's" (
   before: List<Edge>,
@@ -16,8 +9,8 @@ test "each row's chain is real, and its saving and shared lump are the model's" 
   build = Frozen.of(report.parse(report_of(after)))
   comparison = Comparison.new(Frozen.of(report.parse(report_of(before))), build)
   growth = comparison.growth(0)
-  for finding in all_of(findings.changes(build, 0, growth))
-      + all_of(findings.candidates(build, 0)) {
+  for finding in all_rows(findings.changes(build, 0, growth))
+      + all_rows(findings.candidates(build, 0)) {
     (chain, saving, shared) = match Detail.of(comparison, 0, growth, finding) {
       :only_way(chain, saving, _, lump) => (chain, saving, lump)
       :one_way_of_several(chain, _, lump) => (chain, 0, lump)

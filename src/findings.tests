@@ -1,8 +1,9 @@
 import ./growth { Comparison }
-import ./model { Edge, report_of }
+import ./model { Edge, number, report_of }
 
-// The model's number for a node, which is in its name.
-fn number(build: Build, node: Size) -> Int { build.name(node)[1..].to_int() else 0 }
+pub fn all_rows(rows: Rows) -> List<Finding> {
+  List.filled_by(rows.count(), row => rows.get(row) else panic("row {row} is missing"))
+}
 
 // A module's bytes have a digit to themselves, so a lump's bytes also say which modules it holds.
 fn check_rows(before: [Edge], after: [Edge]) {
@@ -12,7 +13,7 @@ fn check_rows(before: [Edge], after: [Edge]) {
   rows = changes(build, 0, growth)
   for row in 0..rows.count() {
     some(:culprit(culprit)) = rows.get(row) else continue
-    line: Edge = (number(build, culprit.line.from), number(build, culprit.line.to))
+    line: Edge = (number(build.name(culprit.line.from)), number(build.name(culprit.line.to)))
     if culprit.added is some(bytes) { lumps.push((bytes, [])) }
     lumps[lumps.size - 1].1.push(line)
 

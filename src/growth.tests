@@ -1,6 +1,6 @@
 import ./blame { Blame, Lump }
 import ./imports { Import }
-import ./model { Edge, report_of }
+import ./model { Edge, number, report_of }
 import ./routes { Routes }
 
 fn compare(before: Str, after: Str) -> Comparison {
@@ -74,9 +74,6 @@ test "all of a new page is pinned on its entry, even if a module has its name" {
   expect pinned.lumps.map(lump => imports_of(pinned, lump)) == [[Import { from: 0, to: 1 }]]
 }
 
-// The model's number for a node, which is in its name.
-fn number(build: Build, node: Size) -> Int { build.name(node)[1..].to_int() else 0 }
-
 // `kept` is in both builds, so that they resemble each other as real ones do.
 test "every byte is explained once, and no innocent import is blamed" (
   kept: List<Edge>,
@@ -95,15 +92,15 @@ test "every byte is explained once, and no innocent import is blamed" (
 
   build = comparison.after
   pinned = blame_of(comparison)
-  in_lumps = pinned.lumps.flat_map(lump => lump.modules.map(node => number(build, node)))
+  in_lumps = pinned.lumps.flat_map(lump => lump.modules.map(node => number(build.name(node))))
   expect pinned.lumps.sum(lump => lump.bytes) == growth.new_bytes
   expect in_lumps.sorted() == now.difference(was).keys().sorted()
-  expect growth.dropped.map(node => number(comparison.before, node))
+  expect growth.dropped.map(node => number(comparison.before.name(node)))
     == was.difference(now).keys().sorted()
 
   for lump in pinned.lumps {
-    blamed =
-      imports_of(pinned, lump).map(line => Edge((number(build, line.from), number(build, line.to))))
+    blamed = imports_of(pinned, lump)
+      .map(line => Edge((number(build.name(line.from)), number(build.name(line.to)))))
 
     // Each culprit is a line that was added to code that the page had already.
     expect blamed.all(line => was.has(line.0) and now.has(line.0))
@@ -112,7 +109,7 @@ test "every byte is explained once, and no innocent import is blamed" (
     // Without the blamed imports the lump is gone, and any one of them would bring it all back, so
     // long as the page still had the code that the import is written in.
     innocent = after.filter(edge => not blamed.has(edge))
-    members = Set.of(lump.modules.map(node => number(build, node)))
+    members = Set.of(lump.modules.map(node => number(build.name(node))))
     expect not model.reached(innocent).has_any(members)
     for (_, to) in blamed { expect model.reached(innocent + [(0, to)]).has_all(members) }
   }

@@ -14,6 +14,9 @@ pub fn bytes_of(node: Int) -> Size {
   if node == 0 { 0 } else { 10.pow(node - 1) }
 }
 
+// The model's number for a page or a module, which is in its name.
+pub fn number(name: Str) -> Int { name[1..].to_int() else 0 }
+
 pub fn graph_of(edges: [Edge]) -> ImportGraph {
   ImportGraph.new(List.filled_by(node_count, node => Node {
     name: "m{node}",

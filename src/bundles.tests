@@ -2,6 +2,7 @@
 // goes by names alone, and shares nothing with the code.
 import json { Json }
 import random { Rng }
+import ./generators
 import ./sites { Module, Page, Site }
 
 pub const store_json: [u8] = embed "../demo/meta1.json"
@@ -203,47 +204,45 @@ pub fn Bundle.has_pages_of(self, other: Bundle) -> Bool {
   })
 }
 
-// A generator that stopped making one of these would leave every test passing.
-test "the generated bundles often have each of the cases that matter" {
-  var cases = Map<Text, Int>()
-  for seed in 0..200 {
-    bundles = builds(u64(seed), 1)
-    (before, after) = (bundles[0], bundles[1])
-    var found = Set<Text>()
-    if after != before and after.has_pages_of(before) { found.add("no page changes") }
-    if after.page_names() != before.page_names() { found.add("a page comes or goes") }
-    if after.inputs.any(
-      (_, input) => input.imports.any(link => not (link.external or after.counts(link)))
-    ) {
-      found.add("a lazy import")
-    }
-
-    for page in after.page_names() {
-      (was, now) = (before.site_of(page), after.site_of(page))
-      for entry in now.pages[0].entries[1..] {
-        found.add("one more entry")
-        if now.bytes(now.lost_without(sites.label(page), (sites.label(page), entry)))
-            > now.bytes([entry]) {
-          found.add("such an entry leads to more")
-        }
-      }
-
-      if now.lumps_since(was, sites.label(page)).any(lump => lump.lines.size > 1) {
-        found.add("shared")
-      }
-
-      if not was.modules_not_in(now, sites.label(page)).is_empty() { found.add("a module goes") }
-      if after.bundler_bytes(page) != before.bundler_bytes(page) {
-        found.add("the bundler's changes")
-      }
-
-      if after.site_of("m0").modules.any(listed => 0 < now.bytes([listed.name]) < listed.bytes) {
-        found.add("two sizes")
-      }
-    }
-
-    for name in found { cases.increment(name) }
+fn cases_in(seed: u64) -> Set<Text> {
+  bundles = builds(seed, 1)
+  (before, after) = (bundles[0], bundles[1])
+  var found = Set<Text>()
+  if after != before and after.has_pages_of(before) { found.add("no page changes") }
+  if after.page_names() != before.page_names() { found.add("a page comes or goes") }
+  if after.inputs.any(
+    (_, input) => input.imports.any(link => not (link.external or after.counts(link)))
+  ) {
+    found.add("a lazy import")
   }
 
-  expect cases.size == 9 and cases.all((_, count) => count >= 20)
+  for page in after.page_names() {
+    (was, now) = (before.site_of(page), after.site_of(page))
+    for entry in now.pages[0].entries[1..] {
+      found.add("one more entry")
+      if now.bytes(now.lost_without(sites.label(page), (sites.label(page), entry)))
+          > now.bytes([entry]) {
+        found.add("such an entry leads to more")
+      }
+    }
+
+    if now.lumps_since(was, sites.label(page)).any(lump => lump.lines.size > 1) {
+      found.add("shared")
+    }
+
+    if not was.modules_not_in(now, sites.label(page)).is_empty() { found.add("a module goes") }
+    if after.bundler_bytes(page) != before.bundler_bytes(page) {
+      found.add("the bundler's changes")
+    }
+
+    if after.site_of("m0").modules.any(listed => 0 < now.bytes([listed.name]) < listed.bytes) {
+      found.add("two sizes")
+    }
+  }
+
+  found
+}
+
+test "the generated bundles often have each of the cases that matter" {
+  generators.expect_each_often(9, cases_in)
 }

@@ -2,6 +2,7 @@
 // the same. It goes by names alone, and shares nothing with the code.
 import json { Json }
 import random { Rng }
+import ./generators
 import ./sites { Line, Module, Site }
 
 // ## Making them
@@ -246,29 +247,27 @@ fn renamed(names: [Text], later_names: Map<Text, Text>) -> List<Text> {
   names.map(name => later_names.get(name) else as_gone(name))
 }
 
-// A generator that stopped making one of these would leave every test passing.
-test "the generated upgrades often have each of the cases that matter" {
-  var cases = Map<Text, Int>()
-  for seed in 0..200 {
-    builds = scattered(sites.builds(u64(seed), 1), u64(seed))
-    (before, after) = (builds[0], builds[1])
-    var found = Set<Text>()
-    for page in after.page_names() {
-      pairs = pairs_on(before, after, page)
-      guessed = guess(before, after, page, Set())
-      paired = pairs.keys().filter(name => pairs[name] != name)
-      for name in after.modules_of(page) {
-        if paired.has(name) { found.add("an upgrade") }
-        if paired.count(other => are_copies(name, other)) > 1 { found.add("two upgraded copies") }
-        if guessed.moved.has(owner(name)) { found.add("an earlier version that's still there") }
-        if not pairs.has(name) and paired.any(other => are_copies(name, other)) {
-          found.add("a new copy beside an upgraded one")
-        }
+fn cases_in(seed: u64) -> Set<Text> {
+  builds = scattered(sites.builds(seed, 1), seed)
+  (before, after) = (builds[0], builds[1])
+  var found = Set<Text>()
+  for page in after.page_names() {
+    pairs = pairs_on(before, after, page)
+    guessed = guess(before, after, page, Set())
+    paired = pairs.keys().filter(name => pairs[name] != name)
+    for name in after.modules_of(page) {
+      if paired.has(name) { found.add("an upgrade") }
+      if paired.count(other => are_copies(name, other)) > 1 { found.add("two upgraded copies") }
+      if guessed.moved.has(owner(name)) { found.add("an earlier version that's still there") }
+      if not pairs.has(name) and paired.any(other => are_copies(name, other)) {
+        found.add("a new copy beside an upgraded one")
       }
     }
-
-    for name in found { cases.increment(name) }
   }
 
-  expect cases.size == 4 and cases.all((_, count) => count >= 20)
+  found
+}
+
+test "the generated upgrades often have each of the cases that matter" {
+  generators.expect_each_often(4, cases_in)
 }

@@ -1,6 +1,7 @@
 // Generated upgrades whose true story is known, because it's how they were made. This has no rule
 // for matching, so it can't share a mistake with one.
 import random { Rng }
+import ./generators
 import ./sites { Module, Page, Site }
 
 const package_count = 4
@@ -90,23 +91,21 @@ pub fn story(seed: u64) -> Story {
   }
 }
 
-// A generator that stopped making one of these would leave every test passing.
-test "the generated stories often have each of the cases that matter" {
-  var cases = Map<Text, Int>()
-  for seed in 0..200 {
-    told = story(u64(seed))
-    (was, kept) = (told.before.modules_of("/"), told.origins.values())
-    var found = Set<Text>()
-    for (from, to) in told.after.lines("/") {
-      if told.origins.has(to) or not was.has(to) { continue }
+fn cases_in(seed: u64) -> Set<Text> {
+  told = story(seed)
+  (was, kept) = (told.before.modules_of("/"), told.origins.values())
+  var found = Set<Text>()
+  for (from, to) in told.after.lines("/") {
+    if told.origins.has(to) or not was.has(to) { continue }
 
-      if from == "widget" { found.add("new code keeps an earlier version") }
-      if from != "widget" and to.ends_with("index.js") { found.add("and what that depends on") }
-      if not kept.has(to) { found.add("and a file that the upgrade dropped") }
-    }
-
-    for name in found { cases.increment(name) }
+    if from == "widget" { found.add("new code keeps an earlier version") }
+    if from != "widget" and to.ends_with("index.js") { found.add("and what that depends on") }
+    if not kept.has(to) { found.add("and a file that the upgrade dropped") }
   }
 
-  expect cases.size == 3 and cases.all((_, count) => count >= 20)
+  found
+}
+
+test "the generated stories often have each of the cases that matter" {
+  generators.expect_each_often(3, cases_in)
 }

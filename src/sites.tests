@@ -2,6 +2,7 @@
 // names alone, and shares nothing with the code.
 import json { Json }
 import random { Rng }
+import ./generators
 
 pub data Page { name: Text, entries: List<Text>, budget: Size? }
 pub data Module { name: Text, bytes: Int, imports: List<Text> }
@@ -152,34 +153,30 @@ pub fn Site.lumps_since(self, before: Site, page: Str) -> List<Lump> {
     .sorted_by(lump => (-@bytes(lump.modules), lump.lines[0].1[..], lump.modules[0][..]))
 }
 
-// A generator that stopped making one of these would leave every test passing.
-test "the generated rebuilds often have each of the cases that matter" {
-  var cases = Map<Text, Int>()
-  for seed in 0..200 {
-    sites = builds(u64(seed), 1)
-    (before, after) = (sites[0], sites[1])
-    var found = Set<Text>()
-    if before.page_names().any(page => not after.page_names().has(page)) {
-      found.add("a page goes")
-    }
+fn cases_in(seed: u64) -> Set<Text> {
+  sites = builds(seed, 1)
+  (before, after) = (sites[0], sites[1])
+  var found = Set<Text>()
+  if before.page_names().any(page => not after.page_names().has(page)) { found.add("a page goes") }
 
-    for page in after.page_names() {
-      if not before.page_names().has(page) { found.add("a page comes") }
-      if not before.modules_not_in(after, page).is_empty() { found.add("a module goes") }
-      if after.lumps_since(before, page).any(lump => lump.lines.size > 1) { found.add("shared") }
-      if after.modules_of(page).size > 6 { found.add("more than six modules") }
+  for page in after.page_names() {
+    if not before.page_names().has(page) { found.add("a page comes") }
+    if not before.modules_not_in(after, page).is_empty() { found.add("a module goes") }
+    if after.lumps_since(before, page).any(lump => lump.lines.size > 1) { found.add("shared") }
+    if after.modules_of(page).size > 6 { found.add("more than six modules") }
 
-      kept = after.modules_of(page).filter(name => before.modules_of(page).has(name))
-      if after.bytes(kept) != before.bytes(kept) { found.add("a module is edited") }
-      for other in after.page_names() {
-        if after.modules_not_in(before, other).any(name => kept.has(name)) {
-          found.add("old on one page and new on another")
-        }
+    kept = after.modules_of(page).filter(name => before.modules_of(page).has(name))
+    if after.bytes(kept) != before.bytes(kept) { found.add("a module is edited") }
+    for other in after.page_names() {
+      if after.modules_not_in(before, other).any(name => kept.has(name)) {
+        found.add("old on one page and new on another")
       }
     }
-
-    for name in found { cases.increment(name) }
   }
 
-  expect cases.size == 7 and cases.all((_, count) => count >= 20)
+  found
+}
+
+test "the generated rebuilds often have each of the cases that matter" {
+  generators.expect_each_often(7, cases_in)
 }

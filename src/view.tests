@@ -5,6 +5,9 @@ import ./budgets { Budgets }
 import ./bundles { Bundle, Link, Output, store, store_json }
 import ./model { Edge, report_of }
 import ./names as awkward_names
+import ./screen_tests/reading {
+  box_heights, box_lines, has_line, pages_shown, rows_shown, rows_title, selection, titles,
+}
 import ./sites { Site }
 
 const first_build: [u8] = embed "../demo/1.json"
@@ -36,11 +39,6 @@ fn Screen.press(edit self, keys: Str = "") -> Text {
   @session
     .render((edit provider) => with ui.View = edit provider { show(edit @app, "report.json") })
     .text()
-}
-
-// Whether one line has all of these parts.
-fn has_line(text: Str, parts: [Str]) -> Bool {
-  text.lines().any(line => parts.all(part => line.contains(part)))
 }
 
 test "each page has a bar, a size and an allowance" {
@@ -143,16 +141,6 @@ test "i lists every import, as does a page that hasn't changed" {
   expect screen.press(up).contains("Every import of /account")
 }
 
-// The lines of the box with this title, which is one of those below the rows.
-fn box_lines(shown: Str, title: Str) -> List<Text> {
-  lines = shown.lines()
-  top = lines.find_where(line => line.contains("╭ {title}")) else return []
-  column = 2 * lines[top].cut_text("╭ {title}").0.count("╭") + 1
-  cells = lines[top + 1..].filter_map(line => line.split_text("│").get(column))
-  texts = cells.map(cell => cell.replace("┃", "").words().list().join(" "))
-  texts.filter(text => not text.is_empty())
-}
-
 test "the selected import has its chain, its exact saving and what would go" {
   var screen = Screen.after([first_build, with_moment])
   shown = screen.press()
@@ -191,14 +179,6 @@ test "a screen of any size can be drawn" (columns: u8, rows: u8) {
   screen.rebuild(with_lodash)
   _ = screen.press()
   _ = screen.press("\t{down}i")
-}
-
-// The rows of the box of pages, without the pointer.
-fn pages_shown(shown: Str) -> List<Text> {
-  box = shown.split_text("╭").get(1) else return []
-  cells =
-    box.replace("▸", "").replace("┃", "").lines().filter_map(line => line.split_text("│").get(1))
-  cells.map(cell => cell.words().list().join(" "))
 }
 
 test "a narrow screen leaves out whole figures, and keeps the allowance" {
@@ -304,13 +284,6 @@ fn Screen.comparing(before: Str, after: Str) -> Screen {
   screen.rebuild(before)
   screen.rebuild(after)
   screen
-}
-
-// The rows of the box below the pages, without the pointer.
-fn rows_shown(shown: Str) -> List<Text> {
-  box = shown.split_text("╭").get(2) else return []
-  cells = box.replace("▸", "").lines().filter_map(line => line.split_text("│").get(1))
-  cells.map(cell => cell.words().list().join(" ")).filter(cell => not cell.is_empty())
 }
 
 fn with_shared_helpers() -> Text {
@@ -481,7 +454,7 @@ test "the last of two million rows is the right one" {
   after = report_with([("app", 1000, names.join(" "))] + chain)
   var screen = Screen.comparing(report_with(lone_app), after)
   expect screen.app.analysis?.open.rows.count() == 2000 * 2001 / 2
-  expect rows_shown(screen.press()).first_items(3).map(row => row.trim_suffix("┃")) == [
+  expect rows_shown(screen.press()).first_items(3) == [
     "+2.0 kB app → m0000 saves 2.0 kB",
     "+2.0 kB app → m0000 saves 2.0 kB",
     "also by app → m0001 saves 0 B",
@@ -711,16 +684,6 @@ test "in a short pane, a long warning leaves the selected page and row" {
   expect_p17_is_selected(shown)
 }
 
-// The titles of the boxes, from top to bottom and from left to right.
-fn titles(shown: Str) -> List<Text> {
-  shown.split_text("╭ ").list()[1..].map(rest => copy rest.cut_text(" ─").0)
-}
-
-// The selected page's row, and the selected row under it.
-fn selection(shown: Str) -> List<Text> {
-  shown.lines().filter(line => line.contains("▸")).map(line => line.replace("┃", " "))
-}
-
 // The same state, on a new screen that has room for all of it.
 fn Screen.at_full_height(self, columns: Int) -> Text {
   var tall = Screen { ..Screen.new(columns, rows: 100), app: @app }
@@ -767,17 +730,6 @@ test "from 80 by 12 up, any row shows with its page and two lines of each box" (
     expect shown.contains("Can't use")
       and selection(shown) == selection(screen.at_full_height(columns))
   }
-}
-
-// The rows that each box takes with its frame, from top to bottom.
-fn box_heights(shown: Str) -> List<Int> {
-  var heights = List<Int>()
-  for line in shown.lines() {
-    if line.starts_with("╭") { heights.push(0) }
-    if ["╭", "│", "╰"].any(mark => line.starts_with(mark)) { heights[heights.size - 1] += 1 }
-  }
-
-  heights
 }
 
 test "from 16 rows up, the pages have up to a third of the room, and the others share the rest" {
@@ -1017,12 +969,6 @@ test "pages look alike only if they differ where a name has to be cut" (seed: u6
       if length <= room { name } else { "{name.first_bytes(start)}…{name.last_bytes(tail)}" }
     })
   }
-}
-
-// The title over the rows, on a screen that has a page.
-fn rows_title(shown: Str) -> Text {
-  top = shown.lines().filter(line => line.starts_with("╭"))[1]
-  top.trim_prefix("╭").trim_suffix("╮").replace("─", "").trim()
 }
 
 // Two builds, in which a page with a long name grows by 5,000 bytes.

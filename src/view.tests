@@ -21,14 +21,15 @@ const end = "\x1b[F"
 
 type Screen { app: App, session: ui.Session }
 
-fn Screen.new(columns: Int = 80, rows: Int = 24) -> Screen {
-  Screen { app: App.new(Budgets {}), session: ui.Session.new((columns, rows), theme) }
+fn Screen.new(columns: Int = 80, rows: Int = 24, budgets: Budgets = Budgets {}) -> Screen {
+  Screen { app: App.new(budgets), session: ui.Session.new((columns, rows), theme) }
 }
 
 fn Screen.rebuild(edit self, contents: [u8]) { app.let_settle(edit @app, contents) }
 
-fn Screen.after(builds: [[u8]]) -> Screen {
-  var screen = Screen.new()
+// A screen that has been given these reports in turn.
+fn Screen.after(builds: [List<u8>], columns: Int = 80, rows: Int = 24) -> Screen {
+  var screen = Screen.new(columns, rows)
   for contents in builds { screen.rebuild(contents) }
   screen
 }
@@ -42,8 +43,7 @@ fn Screen.press(edit self, keys: Str = "") -> Text {
 }
 
 test "each page has a bar, a size and an allowance" {
-  var screen = Screen.new()
-  screen.rebuild(with_moment)
+  var screen = Screen.after([with_moment])
   shown = screen.press()
   expect has_line(shown, ["/account", "█·", "156.4 kB", "93.6 kB left"])
   expect has_line(shown, ["/checkout", "█▒", "239.5 kB", "19.5 kB over"])
@@ -64,8 +64,7 @@ test "a field that's null is named, with no advice" {
       "modules[0].imports",
     ),
   )
-  var screen = Screen.new(120)
-  screen.rebuild(contents)
+  var screen = Screen.after([contents.bytes], 120)
   expect screen.press().lines()[1] == "Can't use the report: \"{field}\": is null."
 }
 
@@ -74,8 +73,7 @@ test "a budget that's null is no budget, and one with an exponent is refused" {
     {"pages": [{"name": "/", "entries": ["app"], "budget": null}],
     "modules": [{"name": "app", "bytes": 1000, "imports": []}]}
     `
-  var screen = Screen.new(120)
-  screen.rebuild(contents)
+  var screen = Screen.after([contents.bytes], 120)
   expect has_line(screen.press(), ["▸ /", "249.0 kB left"])
 
   screen.rebuild(contents.replace("null", "2.2e5"))
@@ -84,8 +82,7 @@ test "a budget that's null is no budget, and one with an exponent is refused" {
 }
 
 test "the selection stays on its page when the one above it goes" {
-  var screen = Screen.new()
-  screen.rebuild(first_build)
+  var screen = Screen.after([first_build])
   expect has_line(screen.press(down), ["▸ /account"])
   screen.rebuild(first_build.replace(`{"name": "/", "entries": ["src/pages/home.js"]},`, ""))
   expect has_line(screen.press(), ["▸ /account"]) and screen.press().contains("build 2")
@@ -174,9 +171,7 @@ test "a name can't send escape codes to the terminal" {
 }
 
 test "a screen of any size can be drawn" (columns: u8, rows: u8) {
-  var screen = Screen.new(columns, rows)
-  screen.rebuild(first_build)
-  screen.rebuild(with_lodash)
+  var screen = Screen.after([first_build, with_lodash], columns, rows)
   _ = screen.press()
   _ = screen.press("\t{down}i")
 }
@@ -188,9 +183,7 @@ test "a narrow screen leaves out whole figures, and keeps the allowance" {
     (24, "/…ut 19.5 kB over"),
     (12, "over"),
   ] {
-    var screen = Screen.new(columns)
-    screen.rebuild(first_build)
-    screen.rebuild(with_moment)
+    var screen = Screen.after([first_build, with_moment], columns)
     expect pages_shown(screen.press())[2] == checkout
   }
 }
@@ -264,29 +257,26 @@ type Listed = (Text, Int, Text)
 const lone_app: List<Listed> = [("app", 1000, "")]
 
 // Each page is its name and its entries.
-fn report_with(modules: [Listed], pages: List<(Text, Text)> = [("/", "app")]) -> Text {
-  listed_pages = pages.map(((name, entries)) => {
-    json.object().put("name", name).put("entries", names_in(entries)).finish()
-  })
+fn report_with(modules: [Listed], pages: List<(Text, Text)> = [("/", "app")]) -> List<u8> {
+  site = Site {
+    pages: pages.map(((name, entries)) => sites.Page {
+      name,
+      entries: names_in(entries),
+      budget: none,
+    }),
+    modules: modules.map(((name, bytes, imported)) => sites.Module {
+      name,
+      bytes,
+      imports: names_in(imported),
+    }),
+  }
 
-  listed_modules = modules.map(((name, bytes, imported)) => {
-    json.object().put("name", name).put("bytes", bytes).put("imports", names_in(imported)).finish()
-  })
-
-  "\{\"pages\": [{listed_pages.join(", ")}], \"modules\": [{listed_modules.join(", ")}]}"
+  site.report()
 }
 
 fn names_in(text: Str) -> List<Text> { text.words().map(name => copy name) }
 
-// A screen that's tall enough for every row.
-fn Screen.comparing(before: Str, after: Str) -> Screen {
-  var screen = Screen.new(rows: 40)
-  screen.rebuild(before)
-  screen.rebuild(after)
-  screen
-}
-
-fn with_shared_helpers() -> Text {
+fn with_shared_helpers() -> List<u8> {
   helpers = List<Listed>.filled_by(12, at => ("h{at}", 800, ""))
   names = helpers.map(helper => helper.0).join(" ")
   users: List<Listed> = [
@@ -298,7 +288,7 @@ fn with_shared_helpers() -> Text {
 }
 
 test "helpers that two new libraries share are pinned on the lines that import the libraries" {
-  var screen = Screen.comparing(report_with(lone_app), with_shared_helpers())
+  var screen = Screen.after([report_with(lone_app), with_shared_helpers()], 80, 40)
   expect rows_shown(screen.press()) == [
     "+9.6 kB app → debounce saves 500 B",
     "also by app → merge saves 500 B",
@@ -307,21 +297,20 @@ test "helpers that two new libraries share are pinned on the lines that import t
   ]
 }
 
-fn rows_after(modules: [Listed], before: List<Listed> = lone_app) -> List<Text> {
-  var screen = Screen.comparing(report_with(before), report_with(modules))
-  rows_shown(screen.press())
-}
-
 test "an import is named in each lump that it brings in, with its own saving" {
-  expect rows_after([
-    ("app", 1000, "a b c"),
-    ("a", 10, "x y"),
-    ("b", 20, "x y z"),
-    ("c", 30, "y z"),
-    ("x", 400, ""),
-    ("y", 200, ""),
-    ("z", 100, ""),
-  ])
+  expect rows_between(
+    lone_app,
+    [
+      ("app", 1000, "a b c"),
+      ("a", 10, "x y"),
+      ("b", 20, "x y z"),
+      ("c", 30, "y z"),
+      ("x", 400, ""),
+      ("y", 200, ""),
+      ("z", 100, ""),
+    ],
+    rows: 40,
+  )
     == [
       "+400 B app → a saves 10 B",
       "also by app → b saves 20 B",
@@ -343,7 +332,7 @@ const with_picker: List<Listed> = [
 ]
 
 test "an import between two new modules isn't blamed, but is still in the list of every import" {
-  var screen = Screen.comparing(report_with(lone_app), report_with(with_picker))
+  var screen = Screen.after([report_with(lone_app), report_with(with_picker)], 80, 40)
   expect rows_shown(screen.press()) == [
     "+700 B app → moment saves 0 B",
     "also by app → picker saves 100 B",
@@ -355,7 +344,7 @@ test "an import between two new modules isn't blamed, but is still in the list o
 test "what a new page's entries share is pinned on all of them" {
   modules = lone_app + [("a", 10, "x y"), ("b", 20, "x y"), ("x", 300, ""), ("y", 200, "")]
   after = report_with(modules, pages: [("/", "app"), ("/new", "a b")])
-  var screen = Screen.comparing(report_with(lone_app), after)
+  var screen = Screen.after([report_with(lone_app), after], 80, 40)
   expect rows_shown(screen.press()) == [
     "+500 B /new → a saves 10 B",
     "also by /new → b saves 20 B",
@@ -365,14 +354,14 @@ test "what a new page's entries share is pinned on all of them" {
 }
 
 test "new modules that import each other are one lump" {
-  expect rows_after([("app", 1000, "a b"), ("a", 10, "b"), ("b", 20, "a")])
+  expect rows_between(lone_app, [("app", 1000, "a b"), ("a", 10, "b"), ("b", 20, "a")])
     == ["+30 B app → a saves 0 B", "also by app → b saves 0 B"]
 }
 
 test "blame doesn't travel along an import that only closes a cycle" {
-  expect rows_after(
+  expect rows_between(
+    [("app", 1000, "old"), ("old", 50, "")],
     [("app", 1000, "wrap"), ("wrap", 10, "old"), ("old", 50, "lib"), ("lib", 300, "wrap")],
-    before: [("app", 1000, "old"), ("old", 50, "")],
   ) == ["+300 B old → lib saves 300 B", "+10 B app → wrap saves 360 B"]
 }
 
@@ -380,7 +369,7 @@ test "the chain to a blamed import doesn't take a shortcut through the module th
   detour: List<Listed> = [("x", 1, "y"), ("y", 1, "old")]
   before: List<Listed> = [("app", 1000, "x"), ("old", 50, "")]
   after: List<Listed> = [("app", 1000, "x lib"), ("old", 50, "lib"), ("lib", 900, "old")]
-  var screen = Screen.comparing(report_with(before + detour), report_with(after + detour))
+  var screen = Screen.after([report_with(before + detour), report_with(after + detour)], 80, 40)
   shown = screen.press("\t{down}")
   expect has_line(shown, ["▸", "also by old → lib"])
   expect box_lines(shown, "Chain") == ["/", "→ app", "→ x", "→ y", "→ old", "→ lib new"]
@@ -389,15 +378,15 @@ test "the chain to a blamed import doesn't take a shortcut through the module th
 test "a lump's imports are in order of name, even if one is a page's entry" {
   before = report_with(lone_app, pages: [("home", "app")])
   modules: List<Listed> = [("app", 1000, "b"), ("a", 0, "b"), ("b", 20, "")]
-  var screen = Screen.comparing(before, report_with(modules, pages: [("home", "app a")]))
+  var screen = Screen.after([before, report_with(modules, pages: [("home", "app a")])], 80, 40)
   expect rows_shown(screen.press())
     == ["+20 B app → b saves 0 B", "also by home → a saves 0 B", "home → a saves 0 B"]
 }
 
 test "lumps of one size are in order of the module that's imported" {
-  expect rows_after(
+  expect rows_between(
+    [("app", 1000, "old"), ("old", 50, "")],
     [("app", 1000, "old y"), ("old", 50, "x"), ("x", 10, ""), ("y", 5, "a"), ("a", 5, "")],
-    before: [("app", 1000, "old"), ("old", 50, "")],
   ) == ["+10 B old → x saves 10 B", "+10 B app → y saves 10 B"]
 }
 
@@ -408,7 +397,7 @@ test "edits are largest first, and a module of no bytes that leaves is still lis
     ("b", 10, ""),
     ("empty", 0, ""),
   ]
-  expect rows_after([("app", 999, "a b"), ("a", 15, ""), ("b", 30, "")], before) == [
+  expect rows_between(before, [("app", 999, "a b"), ("a", 15, ""), ("b", 30, "")]) == [
     "+20 B b its own code",
     "+5 B a its own code",
     "-1 B app its own code",
@@ -417,7 +406,7 @@ test "edits are largest first, and a module of no bytes that leaves is still lis
 }
 
 test "each row of a shared lump shows the lump's modules, apart from what the import would save" {
-  var screen = Screen.comparing(report_with(lone_app), with_shared_helpers())
+  var screen = Screen.after([report_with(lone_app), with_shared_helpers()], 80, 40)
   helpers = List.filled_by(12, at => "800 B h{at}").sorted()
   for (keys, library) in [("\t", "debounce"), (down, "merge")] {
     shown = screen.press(keys)
@@ -434,14 +423,14 @@ test "each row of a shared lump shows the lump's modules, apart from what the im
 
 test "a shared lump's modules are largest first, even beside an import that saves nothing" {
   modules: List<Listed> = [("app", 1000, "a b"), ("a", 10, "b"), ("b", 20, "a")]
-  var screen = Screen.comparing(report_with(lone_app), report_with(modules))
+  var screen = Screen.after([report_with(lone_app), report_with(modules)], 80, 40)
   shown = screen.press()
   expect box_lines(shown, "Shared lump") == ["30 B in 2 modules", "20 B b", "10 B a"]
   expect box_lines(shown, "Without this import").first() == "Saves nothing by itself."
 }
 
 test "a shared lump that doesn't fit can be scrolled" {
-  var screen = Screen.after([report_with(lone_app).bytes, with_shared_helpers().bytes])
+  var screen = Screen.after([report_with(lone_app), with_shared_helpers()])
   expect not screen.press().contains("h9")
   shown = screen.press("\t\t\t\t{end}")
   expect shown.contains("800 B h9") and shown.contains("500 B debounce")
@@ -452,7 +441,7 @@ test "the last of two million rows is the right one" {
   names = List.filled_by(2000, at => "m{at.zero_pad(4)}")
   chain = List<Listed>.filled_by(2000, at => (names[at], 2000 - at, names.get(at + 1) else ""))
   after = report_with([("app", 1000, names.join(" "))] + chain)
-  var screen = Screen.comparing(report_with(lone_app), after)
+  var screen = Screen.after([report_with(lone_app), after], 80, 40)
   expect screen.app.analysis?.open.rows.count() == 2000 * 2001 / 2
   expect rows_shown(screen.press()).first_items(3) == [
     "+2.0 kB app → m0000 saves 2.0 kB",
@@ -470,9 +459,10 @@ test "a long chain that 200 imports share is one lump, which names them all" {
     ("c{at}", 100, if at < 19_999 { "c{at + 1}" } else { "" })
   })
 
-  var screen = Screen.new(rows: 820)
-  screen.rebuild(report_with(lone_app))
-  screen.rebuild(report_with([("app", 1000, names.join(" "))] + users + chain))
+  var screen = Screen.after(
+    [report_with(lone_app), report_with([("app", 1000, names.join(" "))] + users + chain)],
+    rows: 820,
+  )
   expect rows_shown(screen.press())
     == ["+2.0 MB app → m000 saves 10 B"]
       + names[1..].map(name => "also by app → {name} saves 10 B")
@@ -487,11 +477,7 @@ test "the screen has the model's figures for each page, whatever was half-writte
 ) {
   builds = sites.builds(seed, 2)
   (before, after, next) = (builds[0], builds[1], builds[2].report())
-  var screen = Screen.new(rows: 300)
-  for contents in [before.report(), after.report(), copy next[..next.size - 1]] {
-    screen.rebuild(contents)
-  }
-
+  var screen = Screen.after([before.report(), after.report(), next[..next.size - 1]], 80, 300)
   _ = screen.press(home)
   for at, page in after.page_names() {
     shown = screen.press(if at == 0 { "" } else { down })
@@ -528,7 +514,7 @@ test "the screen has the model's figures for each page, whatever was half-writte
 test "a long name with a tab in it doesn't stop a build from being shown" {
   name = "data:text/javascript,{"x".repeat(60)}\\t{"y".repeat(each(0..8))}"
   after = report_with([("app", 1000, "inline"), ("inline", 500, "")]).replace("inline", name)
-  var screen = Screen.comparing(report_with(lone_app), after)
+  var screen = Screen.after([report_with(lone_app), after], 80, 40)
   expect has_line(screen.press(), ["▸", "+500 B app → …xxx", "saves 500 B"])
 }
 
@@ -543,9 +529,7 @@ test "whatever the names, each row is drawn with its figures" (seed: u64) {
       after = after.replace("\"{marker}\"", name)
     }
 
-    var screen = Screen.new(columns)
-    screen.rebuild(before)
-    screen.rebuild(after)
+    var screen = Screen.after([before, after], columns)
     shown = screen.press()
     expect has_line(shown, ["248.5 kB left"]) and has_line(shown, ["+500 B", "→", "saves 500 B"])
   }
@@ -561,8 +545,7 @@ test "a refused report with a very long name leaves the last build on the screen
 test "whatever a warning quotes, the pages and the culprit stay on the screen" (seed: u64) {
   var rng = random.new(seed)
   for columns in 60..=120 by 10 {
-    var screen = Screen.new(columns)
-    for contents in [first_build, with_moment] { screen.rebuild(contents) }
+    var screen = Screen.after([first_build, with_moment], columns)
 
     name = awkward_names.awkward(edit rng, max_pieces: 2000)
     screen.app.miss(name)
@@ -583,7 +566,7 @@ fn expect_checkout_grew(shown: Str) {
 // ## Boxes that were scrolled
 
 // The app imports each library, which is a chain of 20 modules, largest first.
-fn with_libraries(libraries: [Str], last_bytes: Int = 1) -> Text {
+fn with_libraries(libraries: [Str], last_bytes: Int = 1) -> List<u8> {
   var modules: List<Listed> = [("app", 1000, libraries.map(library => "{library}0").join(" "))]
   for library in libraries {
     for at in 0..19 {
@@ -597,7 +580,7 @@ fn with_libraries(libraries: [Str], last_bytes: Int = 1) -> Text {
 }
 
 test "a new build's largest module is shown, though the last build's box was scrolled" {
-  var screen = Screen.after([with_libraries([]).bytes, with_libraries(["a"]).bytes])
+  var screen = Screen.after([with_libraries([]), with_libraries(["a"])])
   expect not screen.press("\t\t\t{end}").contains("900 B a0")
   screen.rebuild(with_libraries(["a", "b"]))
   expect screen.press().contains("900 B b0")
@@ -605,7 +588,7 @@ test "a new build's largest module is shown, though the last build's box was scr
 
 // Builds 1 to 4 add a library each, and the later ones edit the end of each chain.
 test "after a rebuild or s, the boxes are as on a screen that was never scrolled" (seed: u64) {
-  var rng = random.new(seed), screen = Screen.after([with_libraries([]).bytes])
+  var rng = random.new(seed), screen = Screen.after([with_libraries([])])
   for build in 1..=8 {
     for _ in 0..3 {
       _ = screen.press("\t".repeat(1 + rng.below(3)) + [home, end][rng.below(2)])
@@ -627,7 +610,12 @@ test "after a rebuild or s, the boxes are as on a screen that was never scrolled
 
 // Each page imports the shell, and /p17 reaches the cart through the modules in `detour`. In build
 // 2, the cart imports moment.
-fn shop(build: Int, first_page: Size = 0, page_count: Size = 30, detour: List<Text> = []) -> Text {
+fn shop(
+  build: Int,
+  first_page: Size = 0,
+  page_count: Size = 30,
+  detour: List<Text> = [],
+) -> List<u8> {
   moment = "node_modules/moment/moment.js"
   var modules: List<Listed> = [
     ("src/shell.js", 100_000, ""),
@@ -650,12 +638,6 @@ fn shop(build: Int, first_page: Size = 0, page_count: Size = 30, detour: List<Te
   report_with(modules, pages)
 }
 
-fn Screen.pane(before: Str = shop(1), after: Str = shop(2), rows: Int = 12) -> Screen {
-  var screen = Screen.comparing(before, after)
-  screen.session.resize((80, rows))
-  screen
-}
-
 fn expect_p17_is_selected(shown: Str) {
   expect has_line(shown, ["▸ /p17", "163.0 kB", "+60.0 kB", "87.0 kB left"])
   expect has_line(shown, ["▸", "src/cart.js → moment/moment.js"])
@@ -671,12 +653,12 @@ fn expect_moment_is_explained(shown: Str) {
 
 test "a short pane shows the culprit's chain and saving" {
   (first, count) = each((0, 30), (14, 4))
-  var screen = Screen.pane(shop(1, first, count), shop(2, first, count), rows: each(12..=15))
+  var screen = Screen.after([shop(1, first, count), shop(2, first, count)], 80, each(12..=15))
   expect_moment_is_explained(screen.press())
 }
 
 test "in a short pane, a long warning leaves the selected page and row" {
-  var screen = Screen.pane()
+  var screen = Screen.after([shop(1), shop(2)], 80, 12)
   _ = screen.press()
   screen.rebuild(report_with([("app", 1000, "x".repeat(5000))]))
   shown = screen.press()
@@ -704,11 +686,10 @@ fn expect_row_and_boxes(shown: Str, in_full: Str) {
 }
 
 // A generated site and its rebuilds, with up to 30 more pages that are empty.
-fn crowded_builds(seed: u64, count: Size) -> List<Text> {
+fn crowded_builds(seed: u64, count: Size) -> List<List<u8>> {
   extra =
     List.filled_by(Int(seed % 31), at => sites.Page { name: "/x{at}", entries: [], budget: none })
-  sites.builds(seed, count)
-    .map(site => Site { ..site, pages: site.pages + extra }.report().utf8_lossy())
+  sites.builds(seed, count).map(site => Site { ..site, pages: site.pages + extra }.report())
 }
 
 test "from 80 by 12 up, any row shows with its page and two lines of each box" (seed: u64) {
@@ -716,11 +697,7 @@ test "from 80 by 12 up, any row shows with its page and two lines of each box" (
   builds = crowded_builds(seed, 1)
   for rows in 12..=20 {
     columns = [80, 80 + rng.below(100)][rng.below(2)]
-    var screen = Screen {
-      ..Screen.comparing(builds[0], builds[1]),
-      session: ui.Session.new((columns, rows), theme),
-    }
-
+    var screen = Screen.after(builds, columns, rows)
     for keys in ["", "\t{down}", end, "i"] {
       expect_row_and_boxes(screen.press(keys), screen.at_full_height(columns))
     }
@@ -734,7 +711,7 @@ test "from 80 by 12 up, any row shows with its page and two lines of each box" (
 
 test "from 16 rows up, the pages have up to a third of the room, and the others share the rest" {
   page_count = each(1, 4, 30)
-  var screen = Screen.pane(shop(1, 17, page_count), shop(2, 17, page_count))
+  var screen = Screen.after([shop(1, 17, page_count), shop(2, 17, page_count)], 80, 12)
   for warning_lines in 0..=3 {
     if warning_lines > 0 { screen.app.miss("x".repeat(80 * warning_lines - 79)) }
     for rows in 16..=40 {
@@ -762,7 +739,7 @@ table box_titled(title: Str) -> BoxId {
 test "Tab reaches every box in turn, whatever it holds" (seed: u64) {
   builds = crowded_builds(seed, 1)
   for rows in [12, 40] {
-    var screen = Screen.pane(builds[0], builds[1], rows)
+    var screen = Screen.after(builds, 80, rows)
     for _ in 0..6 {
       for title in titles(screen.press()) {
         expect screen.session.focused_name() == box_titled(title).name
@@ -780,7 +757,7 @@ test "Tab reaches a box that's only a sentence, and one that's empty" {
   expect screen.press("\t{down}\t\t").contains("Its own code")
   expect screen.session.focused_name() == "outcome"
 
-  screen = Screen.after([report_with(lone_app, pages: [("/", "")]).bytes])
+  screen = Screen.after([report_with(lone_app, pages: [("/", "")])])
   expect rows_shown(screen.press("\t")).is_empty() and screen.session.focused_name() == "findings"
 }
 
@@ -795,7 +772,7 @@ const shop_titles: List<Text> = [
 
 test "z gives the chain the room, which then goes with the focus" {
   detour: List<Text> = ["src/a.js", "src/b.js", "src/c.js"]
-  var screen = Screen.pane(shop(1, detour: detour), shop(2, detour: detour))
+  var screen = Screen.after([shop(1, detour: detour), shop(2, detour: detour)], 80, 12)
   expect screen.press().contains("z zoom")
   expect box_lines(screen.press("\t\tz"), "Chain") == [
     "/p17",
@@ -817,12 +794,12 @@ test "z gives the chain the room, which then goes with the focus" {
 }
 
 test "the zoom outlasts a refused report and the same build, but not a new one" {
-  var screen = Screen.pane()
+  var screen = Screen.after([shop(1), shop(2)], 80, 12)
   _ = screen.press()
   zoomed = screen.press("z")
   expect pages_shown(zoomed).size == 8 and has_line(zoomed, ["▸ /p17"])
 
-  screen.rebuild(shop(2).first_bytes(200))
+  screen.rebuild(shop(2)[..200])
   warned = screen.press()
   expect warned.contains("Keeping build 2") and has_line(warned, ["▸ /p17"])
   expect titles(warned) == ["Pages"] and warned.lines()[10].starts_with("╰")
@@ -836,7 +813,7 @@ test "the zoom outlasts a refused report and the same build, but not a new one" 
 }
 
 test "s brings back all the boxes" {
-  var screen = Screen.pane()
+  var screen = Screen.after([shop(1), shop(2)], 80, 12)
   expect titles(screen.press("\t\tz")) == ["Chain"]
   expect_moment_is_explained(screen.press("s"))
 }
@@ -851,7 +828,7 @@ test "z does nothing before the first build" {
 
 test "the help names z, and has room for it without another line" {
   (keys, one_line_from) = each(("", 65), ("s", 70))
-  var screen = Screen.pane()
+  var screen = Screen.after([shop(1), shop(2)], 80, 12)
   _ = screen.press(keys)
   for columns in 40..=100 {
     screen.session.resize((columns, 24))
@@ -869,7 +846,7 @@ fn Screen.place(self) -> (Size, Size, Bool)? {
 test "a zoomed or resized screen follows the keys just as a plain one does" (seed: u64) {
   var rng = random.new(seed)
   builds = crowded_builds(seed, 1)
-  var plain = Screen.comparing(builds[0], builds[1]), screen = Screen.pane(builds[0], builds[1])
+  var plain = Screen.after(builds, 80, 40), screen = Screen.after(builds, 80, 12)
   var is_zoomed = false
   for _ in 0..30 {
     if rng.below(4) == 0 {
@@ -921,8 +898,8 @@ test "whatever was pressed before, a new build or s shows the page, the row and 
 
 // The names in the pages' rows, if none has a space in it.
 fn names_shown(pages: [Text], columns: Int) -> List<Text> {
-  var screen = Screen.new(columns, rows: 40)
-  screen.rebuild(report_with(lone_app, pages.map(name => (name, "app"))))
+  var screen =
+    Screen.after([report_with(lone_app, pages.map(name => (name, "app")))], columns, rows: 40)
   pages_shown(screen.press()).map(row => copy row.cut(' ').0)
 }
 
@@ -972,7 +949,7 @@ test "pages look alike only if they differ where a name has to be cut" (seed: u6
 }
 
 // Two builds, in which a page with a long name grows by 5,000 bytes.
-fn deep_page_builds() -> List<Text> {
+fn deep_page_builds() -> List<List<u8>> {
   name = "src/routes/shop/account/orders/details/shipping/returns/confirmation/page.tsx"
   [
     report_with([("a", 1000, "")], pages: [(name, "a")]),
@@ -981,8 +958,7 @@ fn deep_page_builds() -> List<Text> {
 }
 
 test "the title over the rows keeps the end of a long name, and the amount" {
-  var screen = Screen.new(80, 16)
-  for contents in deep_page_builds() { screen.rebuild(contents) }
+  var screen = Screen.after(deep_page_builds(), 80, 16)
   grew = rows_title(screen.press())
   expect grew.starts_with("Why …")
   expect grew.ends_with("/returns/confirmation/page.tsx grew by 5.0 kB")
@@ -993,16 +969,14 @@ test "the title over the rows keeps the end of a long name, and the amount" {
 }
 
 test "once the name in that title is down to 12 columns, the words are cut" {
-  var screen = Screen.new(40, 24)
-  for contents in deep_page_builds() { screen.rebuild(contents) }
+  var screen = Screen.after(deep_page_builds(), 40, 24)
   expect rows_title(screen.press()) == "Why …rmation/page.tsx grew by 5.0 kB"
   expect rows_title(screen.press("i")) == "Every import of …on/page.tsx, by wh…"
 }
 
 // Calls `check` with each form of that title, and the words on either side of the page's name.
 fn each_title(name: Str, columns: Int, check: fn(Text, Str, Str)) {
-  var screen = Screen.new(columns)
-  screen.rebuild(report_with(lone_app, pages: [("other", "")]))
+  var screen = Screen.after([report_with(lone_app, pages: [("other", "")])], columns)
   for (entry, bytes, lead, tail) in [
     ("a", 1000, "", " is a new page of 1.0 kB"),
     ("a", 124_400, "Why ", " grew by 123.4 kB"),
@@ -1046,15 +1020,8 @@ test "on a narrow screen, the title still has a short name whole" {
 
 // ## Metafiles
 
-fn Screen.bundling(builds: [Bundle]) -> Screen {
-  var screen = Screen.new(120, 40)
-  for bundle in builds { screen.rebuild(bundle.report()) }
-  screen
-}
-
 test "a metafile's pages have the bytes of their files, and the bundler's are in no saving" {
-  var screen = Screen.new(120, 40)
-  screen.rebuild(store_json)
+  var screen = Screen.after([store_json], 120, 40)
   shown = screen.press()
   expect pages_shown(shown).size == 2
   expect has_line(shown, ["▸ src/home.js", "55.3 kB", "194.7 kB left"])
@@ -1070,7 +1037,7 @@ test "a metafile's pages have the bytes of their files, and the bundler's are in
 }
 
 // `kind` is that of the import in the inputs.
-fn with_eager_chart(kind: Str = "import-statement") -> Bundle {
+fn with_eager_chart(kind: Str = "import-statement") -> List<u8> {
   var bundle = store()
   bundle.inputs["src/pay.js"].imports[1].kind = kind
   _ = bundle.outputs.swap_remove("out/chart.js")
@@ -1078,12 +1045,15 @@ fn with_eager_chart(kind: Str = "import-statement") -> Bundle {
   bundle.hold("out/pay.js", "src/chart.js", 1000)
   bundle.hold("out/pay.js", "node_modules/d3/d3.js", 80_000)
   bundle.outputs["out/pay.js"].bytes = 85_200
-  bundle
+  bundle.report()
 }
 
 test "code that stops being lazy is pinned on its import, and the bundler's change comes last" {
-  var screen =
-    Screen.bundling([store(), with_eager_chart(each("import-statement", "dynamic-import"))])
+  var screen = Screen.after(
+    [store().report(), with_eager_chart(each("import-statement", "dynamic-import"))],
+    120,
+    40,
+  )
   shown = screen.press()
   expect has_line(shown, ["▸ src/pay.js", "135.4 kB", "+81.1 kB"])
   expect rows_shown(shown)
@@ -1099,7 +1069,7 @@ test "code that stops being lazy is pinned on its import, and the bundler's chan
 }
 
 test "a short pane shows the bundler's row and its box" {
-  var screen = Screen.bundling([store(), with_eager_chart()])
+  var screen = Screen.after([store().report(), with_eager_chart()], 120, 40)
   screen.session.resize((80, 12))
   _ = screen.press()
   expect_row_and_boxes(screen.press("\t{down}"), screen.at_full_height(80))
@@ -1108,7 +1078,7 @@ test "a short pane shows the bundler's row and its box" {
 test "what left a page has the sizes that it had there, and the bundler's row is after it" {
   var without_home = store()
   _ = without_home.outputs.swap_remove("out/home.js")
-  var screen = Screen.bundling([with_eager_chart(), without_home])
+  var screen = Screen.after([with_eager_chart(), without_home.report()], 120, 40)
   shown = screen.press()
   expect rows_shown(shown) == ["-81.0 kB 2 modules left the page", "-100 B the bundler's own code"]
   expect box_lines(shown, "No longer downloaded") == ["80.0 kB d3/d3.js", "1.0 kB src/chart.js"]
@@ -1117,7 +1087,7 @@ test "what left a page has the sizes that it had there, and the bundler's row is
 test "a new page had none of the bundler's code" {
   var before = store()
   _ = before.outputs.swap_remove("out/pay.js")
-  var screen = Screen.bundling([before, store()])
+  var screen = Screen.after([before.report(), store().report()], 120, 40)
   shown = screen.press("\t{down}")
   expect shown.contains("src/pay.js is a new page of 54.3 kB")
   expect rows_shown(shown)
@@ -1137,7 +1107,7 @@ test "code that's imported both ways is pinned on the import that isn't lazy" {
     bundle.outputs[file].imports.push(Link { path: "out/two.js" })
   }
 
-  var screen = Screen.bundling([store(), bundle])
+  var screen = Screen.after([store().report(), bundle.report()], 120, 40)
   shown = screen.press()
   expect has_line(shown, ["▸ src/pay.js", "135.8 kB"])
   expect rows_shown(shown) == ["+81.5 kB src/pay.js → src/sum.js saves 81.5 kB"]
@@ -1145,7 +1115,7 @@ test "code that's imported both ways is pinned on the import that isn't lazy" {
 }
 
 test "a module has its own size on each page, and bytes that it gains there are its own code" {
-  var bundle = bundles.two_users(), screen = Screen.bundling([bundle])
+  var bundle = bundles.two_users(), screen = Screen.after([bundle.report()], 120, 40)
   expect rows_shown(screen.press()).has("lib/index.js → lib/wait.js saves 700 B")
   expect rows_shown(screen.press(down)).has("lib/index.js → lib/wait.js saves 300 B")
 
@@ -1162,7 +1132,7 @@ test "code that nothing imports is pinned on each page that has it" {
   var bundle = store()
   bundle.list("src/shim.js")
   bundle.hold("out/chunk.js", "src/shim.js", 600)
-  var screen = Screen.bundling([store(), bundle])
+  var screen = Screen.after([store().report(), bundle.report()], 120, 40)
   for (keys, page, size) in [("", "src/home.js", "55.9 kB"), (down, "src/pay.js", "54.9 kB")] {
     shown = screen.press(keys)
     expect has_line(shown, ["▸ {page}", size])
@@ -1184,8 +1154,7 @@ fn with_print_styles(file_bytes: Int) -> List<u8> {
 }
 
 test "an input that an output lists twice has the bytes of both" {
-  var screen = Screen.new(120)
-  screen.rebuild(with_print_styles(1000))
+  var screen = Screen.after([with_print_styles(1000)], 120)
   shown = screen.press()
   expect has_line(shown, ["▸ src/app.js", "2.0 kB"])
   expect rows_shown(shown).has("src/app.js → src/print.css saves 1.0 kB")
@@ -1195,7 +1164,7 @@ test "an input that an output lists twice has the bytes of both" {
 }
 
 test "renamed outputs and more lazy code are no new build, and nor is a broken metafile" {
-  var screen = Screen.bundling([store()]), lazier = store()
+  var screen = Screen.after([store().report()], 120, 40), lazier = store()
   first = screen.press()
   lazier.hold("out/chart.js", "node_modules/d3/d3.js", 85_000)
   screen.rebuild(lazier.report().replace("out/", "out/4f2a-"))
@@ -1223,7 +1192,7 @@ test "pages and modules are matched by name when the format changes" {
     [("src/pay.js", 4000, "src/shell.js"), ("src/shell.js", 49_000, "")],
     pages: [("src/pay.js", "src/pay.js")],
   )
-  var screen = Screen.comparing(listed, store_json.utf8_lossy())
+  var screen = Screen.after([listed, store_json], 80, 40)
   expect rows_shown(screen.press(down))
     == ["+1.0 kB src/shell.js its own code", "+300 B the bundler's own code"]
   screen.rebuild(listed)
@@ -1237,7 +1206,7 @@ const leaflet = "node_modules/leaflet/leaflet.css"
 
 // The page loads a map lazily. That imports the first `imported_count` of these style sheets, which
 // are all in the page's own file of styles.
-fn lazy_map(styles: [Listed], imported_count: Size = 1) -> Bundle {
+fn lazy_map(styles: [Listed], imported_count: Size = 1) -> List<u8> {
   var bundle = Bundle { inputs: Map(), outputs: Map() }
   bundle.inputs["src/app.js"] = bundles.Input {
     imports: [Link { path: "src/map.js", kind: "dynamic-import" }],
@@ -1259,15 +1228,15 @@ fn lazy_map(styles: [Listed], imported_count: Size = 1) -> Bundle {
     bundle.hold("app.css", name, bytes)
   }
 
-  bundle
+  bundle.report()
 }
 
-fn with_leaflet() -> Bundle {
+fn with_leaflet() -> List<u8> {
   lazy_map([("src/map.css", 200, leaflet), (leaflet, 60_000, "")])
 }
 
 test "a lazy module's styles are one indirect lump, whose chain starts with the page" {
-  var screen = Screen.bundling([lazy_map([]), with_leaflet()])
+  var screen = Screen.after([lazy_map([]), with_leaflet()], 120, 40)
   shown = screen.press()
   expect rows_shown(shown) == ["+60.2 kB (indirect) → src/map.css saves 60.2 kB"]
   expect box_lines(shown, "Chain") == ["src/app.js", "→ src/map.css new"]
@@ -1279,7 +1248,7 @@ test "a lazy module's styles are one indirect lump, whose chain starts with the 
 }
 
 test "a new import in a lazy module's styles is blamed, with what it would save" {
-  var screen = Screen.bundling([lazy_map([("src/map.css", 200, "")]), with_leaflet()])
+  var screen = Screen.after([lazy_map([("src/map.css", 200, "")]), with_leaflet()], 120, 40)
   expect rows_shown(screen.press()) == ["+60.0 kB src/map.css → leaflet/leaflet.css saves 60.0 kB"]
 }
 
@@ -1289,7 +1258,7 @@ test "of styles that import each other, the first by name is the entry" {
     ("src/b.css", 300, "src/c.css"),
     ("src/a.css", 100, ""),
   ])
-  var screen = Screen.bundling([lazy_map([]), circle])
+  var screen = Screen.after([lazy_map([]), circle], 120, 40)
   expect rows_shown(screen.press()) == ["+900 B (indirect) → src/b.css saves 900 B"]
 }
 
@@ -1299,11 +1268,7 @@ test "what two indirect entries share is one lump, which names them both" {
     ("src/b.css", 300, "src/base.css"),
     ("src/base.css", 5000, ""),
   ]
-  var screen = Screen.new(120, 24)
-  for bundle in [lazy_map([]), lazy_map(styles, imported_count: 2)] {
-    screen.rebuild(bundle.report())
-  }
-
+  var screen = Screen.after([lazy_map([]), lazy_map(styles, imported_count: 2)], 120)
   shown = screen.press()
   expect box_lines(shown, "Shared lump").first() == "5.0 kB in 1 module"
   expect rows_shown(shown) == [
@@ -1317,7 +1282,7 @@ test "what two indirect entries share is one lump, which names them both" {
 test "an indirect entry that pnpm upgrades is old code" {
   var screen = Screen.new(120, 24)
   for (version, bytes) in [("1.8", 60_000), ("1.9", 61_000)] {
-    screen.rebuild(lazy_map([("{in_pnpm("leaflet", version)}leaflet.css", bytes, "")]).report())
+    screen.rebuild(lazy_map([("{in_pnpm("leaflet", version)}leaflet.css", bytes, "")]))
   }
 
   expect rows_shown(screen.press()) == ["+1.0 kB leaflet/leaflet.css its own code"]
@@ -1325,12 +1290,9 @@ test "an indirect entry that pnpm upgrades is old code" {
 
 // ## Budgets by name
 
-fn Screen.with_budgets(options: List<Text>, columns: Int = 120, rows: Int = 40) -> Screen {
-  Screen { ..Screen.new(columns, rows), app: App.new(Budgets.parse(options)) }
-}
-
 test "a budget's unknown name is told while the latest build lacks it, and nothing else is wrong" {
-  var screen = Screen.with_budgets(["src/pay.js=1kB", "src/cart.js=9kB"]), only_home = store()
+  var screen = Screen.new(120, 40, Budgets.parse(["src/pay.js=1kB", "src/cart.js=9kB"]))
+  var only_home = store()
   expect not screen.press().contains("No page")
   screen.rebuild(store_json)
   expect screen.press().lines()[1] == "No page is called src/cart.js."
@@ -1349,7 +1311,7 @@ test "a budget's unknown name is told while the latest build lacks it, and nothi
 test "whatever the unknown name, it takes one line, and leaves a short pane its rows" (seed: u64) {
   var rng = random.new(seed)
   name = awkward_names.awkward(edit rng, max_pieces: 200)
-  var screen = Screen.with_budgets(["x{name}\n=1"], columns: 80, rows: 12)
+  var screen = Screen.new(80, 12, Budgets.parse(["x{name}\n=1"]))
   for build in 1..=2 { screen.rebuild(shop(build)) }
   shown = screen.press()
   expect shown.lines()[1].starts_with("No page is called x") and box_heights(shown) == [3, 3, 3]
@@ -1359,7 +1321,7 @@ test "whatever the unknown name, it takes one line, and leaves a short pane its 
 // ## Which page is selected
 
 // Each of 30 pages uses 14 of a library's 640 modules, except that the last uses `last_uses`.
-fn library_users(last_uses: Size) -> Bundle {
+fn library_users(last_uses: Size) -> List<u8> {
   index = "node_modules/lodash-es/lodash.js"
   parts = List.filled_by(640, at => "node_modules/lodash-es/f{at.zero_pad(3)}.js")
   var bundle = Bundle { inputs: Map(), outputs: Map() }
@@ -1375,16 +1337,15 @@ fn library_users(last_uses: Size) -> Bundle {
     }
   }
 
-  bundle
+  bundle.report()
 }
 
 test "a page that goes over by using more of a library is selected, and on the screen" {
   (columns, rows) = each((100, 24), (80, 12))
-  var screen = Screen.new(columns, rows)
-  screen.rebuild(library_users(14).report())
+  var screen = Screen.after([library_users(14)], columns, rows)
   expect has_line(screen.press(), ["▸ src/p00.js", "242.1 kB"])
 
-  screen.rebuild(library_users(120).report())
+  screen.rebuild(library_users(120))
   shown = screen.press()
   expect has_line(shown, ["▸ src/p29.js", "258.0 kB", "+15.9 kB", "8.0 kB over"])
   expect has_line(shown, ["▸", "+150 B", "lodash-es/f014.js", "its own code"])
@@ -1421,16 +1382,11 @@ fn Screen.page_after(edit self, site: Site) -> Text {
   selection(@press())[0]
 }
 
-fn Screen.showing(site: Site) -> Screen {
-  var screen = Screen.new(100, 24)
-  expect screen.page_after(site).contains("▸ /a")
-  screen
-}
-
 test "a page that has just gone over is selected before a larger new one, but only then" {
   var site = three_pages()
   site.pages[2].budget = 1000
-  var screen = Screen.showing(site)
+  var screen = Screen.new(100, 24)
+  expect screen.page_after(site).contains("▸ /a")
   site.grow("c", 1)
   site.add_page("d", 90_000)
   expect has_line(screen.page_after(site), ["▸ /c", "1 B over"])
@@ -1444,7 +1400,8 @@ test "a page that has just gone over is selected before a larger new one, but on
 
 test "a page's own code counts as a new module does, and a tie stays or goes by name" {
   (bytes, keys, selected) = each((600, "", "▸ /c"), (500, "", "▸ /b"), (500, end, "▸ /c"))
-  var site = three_pages(), screen = Screen.showing(site)
+  var site = three_pages(), screen = Screen.new(100, 24)
+  expect screen.page_after(site).contains("▸ /a")
   _ = screen.press(keys)
   site.import_new("b", "library", 500)
   site.grow("c", bytes)
@@ -1454,7 +1411,8 @@ test "a page's own code counts as a new module does, and a tie stays or goes by 
 test "what left a page isn't taken off its gain" {
   var site = three_pages()
   site.import_new("b", "large", 70_000)
-  var screen = Screen.showing(site)
+  var screen = Screen.new(100, 24)
+  expect screen.page_after(site).contains("▸ /a")
   site.import_new("b", "smaller", 60_000)
   site.grow("c", 5000)
   expect has_line(screen.page_after(site), ["▸ /b", "-10.0 kB"])
@@ -1464,7 +1422,8 @@ test "the selection stays when all pages grow alike, one shrinks, or one's budge
   var site = three_pages()
   for edit entry in site.modules { entry.imports.push("shell") }
   site.modules.push(sites.Module { name: "shell", bytes: 5000, imports: [] })
-  var screen = Screen.showing(site)
+  var screen = Screen.new(100, 24)
+  expect screen.page_after(site).contains("▸ /a")
   _ = screen.press(down)
 
   site.grow("shell", 200)
@@ -1477,8 +1436,7 @@ test "the selection stays when all pages grow alike, one shrinks, or one's budge
 }
 
 test "a page is selected for the bundler's own code alone" {
-  var bundle = store(), screen = Screen.new(100, 24)
-  screen.rebuild(store_json)
+  var bundle = store(), screen = Screen.after([store_json], 100, 24)
   expect has_line(screen.press(), ["▸ src/home.js", "55.3 kB"])
 
   bundle.outputs["out/pay.js"].bytes += 400
@@ -1506,7 +1464,7 @@ fn app_using(folder: Str, bytes: Int = 8000, file: Str = "parse.js") -> List<Lis
 fn qs(version: Str) -> Text { in_pnpm("qs", version) }
 
 // A metafile whose one page has all of these modules.
-fn metafile_with(modules: [Listed], entry: Str = "app") -> Text {
+fn metafile_with(modules: [Listed], entry: Str = "app") -> List<u8> {
   var bundle = Bundle { inputs: Map(), outputs: Map() }
   bundle.outputs["out.js"] = Output { bytes: 0, entry_point: entry }
   for (name, bytes, imported) in modules {
@@ -1514,13 +1472,7 @@ fn metafile_with(modules: [Listed], entry: Str = "app") -> Text {
     bundle.hold("out.js", name, bytes)
   }
 
-  bundle.report().utf8_lossy()
-}
-
-fn Screen.upgrading(builds: [Text]) -> Screen {
-  var screen = Screen.new(120, 24)
-  for contents in builds { screen.rebuild(contents) }
-  screen
+  bundle.report()
 }
 
 // The whole chain on one line, since a long name wraps in its box.
@@ -1534,7 +1486,7 @@ fn react_in(folder: Str, bytes: Int) -> List<Listed> {
 }
 
 // The app also imports the first of `more`.
-fn components_using(react: Str, bytes: Int, more: List<Listed> = []) -> Text {
+fn components_using(react: Str, bytes: Int, more: List<Listed> = []) -> List<u8> {
   components = List<Listed>.filled_by(60, at => ("src/c{at}.js", 500, "{react}index.js"))
   imported = (components + more.first_items(1)).map(listed => listed.0).join(" ")
   others = react_in(react, bytes) + more + [("src/app.js", 1000, imported)]
@@ -1543,10 +1495,10 @@ fn components_using(react: Str, bytes: Int, more: List<Listed> = []) -> Text {
 
 test "an upgrade of React is its own code, and none of its 60 imports is blamed" {
   react = in_pnpm("react", "18.3.1")
-  var screen = Screen.upgrading([
-    components_using(in_pnpm("react", "18.2.0"), 70_000),
-    components_using(react, 70_300),
-  ])
+  var screen = Screen.after(
+    [components_using(in_pnpm("react", "18.2.0"), 70_000), components_using(react, 70_300)],
+    120,
+  )
   shown = screen.press()
   expect has_line(shown, ["▸ src/app.js", "101.5 kB", "+300 B"])
   expect rows_shown(shown) == ["+300 B react/cjs/react.js its own code"]
@@ -1556,10 +1508,10 @@ test "an upgrade of React is its own code, and none of its 60 imports is blamed"
 }
 
 test "a module that only the later version has is new, and one that it lacks has left" {
-  var screen = Screen.upgrading([
-    report_with(app_using(qs("6.1.0"))),
-    report_with(app_using(qs("6.2.0"), 3000, "formats.js")),
-  ])
+  var screen = Screen.after(
+    [report_with(app_using(qs("6.1.0"))), report_with(app_using(qs("6.2.0"), 3000, "formats.js"))],
+    120,
+  )
   shown = screen.press()
   expect has_line(shown, ["▸ /", "6.0 kB", "-5.0 kB"])
   expect rows_shown(shown)
@@ -1569,9 +1521,12 @@ test "a module that only the later version has is new, and one that it lacks has
 
 test "a new folder alone is a new build, in which the page hasn't changed" {
   (is_metafile, folder) = (each(false, true), qs("6.1.0_react@18.3.1"))
-  var screen = Screen.upgrading([app_using(qs("6.1.0")), app_using(folder)].map(modules => {
-    if is_metafile { metafile_with(modules) } else { report_with(modules) }
-  }))
+  var screen = Screen.after(
+    [app_using(qs("6.1.0")), app_using(folder)].map(modules => {
+      if is_metafile { metafile_with(modules) } else { report_with(modules) }
+    }),
+    120,
+  )
 
   page = if is_metafile { "app" } else { "/" }
   shown = screen.press()
@@ -1582,29 +1537,38 @@ test "a new folder alone is a new build, in which the page hasn't changed" {
 }
 
 test "a scoped package is known again, in a folder above the project" {
-  var screen = Screen.upgrading([
-    report_with(app_using("../../{in_pnpm("@tanstack/query-core", "5.1.0")}")),
-    report_with(app_using("../../{in_pnpm("@tanstack/query-core", "5.2.0")}", 7000)),
-  ])
+  var screen = Screen.after(
+    [
+      report_with(app_using("../../{in_pnpm("@tanstack/query-core", "5.1.0")}")),
+      report_with(app_using("../../{in_pnpm("@tanstack/query-core", "5.2.0")}", 7000)),
+    ],
+    120,
+  )
   expect rows_shown(screen.press()) == ["-1.0 kB @tanstack/query-core/parse.js its own code"]
 }
 
 test "s knows a package after two upgrades" {
-  var screen = Screen.upgrading([
-    report_with(app_using(qs("6.1.0"))),
-    report_with(app_using(qs("6.2.0"), 8100)),
-    report_with(app_using(qs("6.3.0"), 8300)),
-  ])
+  var screen = Screen.after(
+    [
+      report_with(app_using(qs("6.1.0"))),
+      report_with(app_using(qs("6.2.0"), 8100)),
+      report_with(app_using(qs("6.3.0"), 8300)),
+    ],
+    120,
+  )
   expect rows_shown(screen.press()) == ["+200 B qs/parse.js its own code"]
   expect rows_shown(screen.press("s")) == ["+300 B qs/parse.js its own code"]
 }
 
 test "an upgrade gains a page only what its modules grew by" {
   pages: List<(Text, Text)> = [("/", "app"), ("/b", "b")]
-  var screen = Screen.upgrading([
-    report_with(app_using(qs("6.1.0")) + [("b", 1000, "")], pages),
-    report_with(app_using(qs("6.2.0"), 8300) + [("b", 1000, "chart"), ("chart", 500, "")], pages),
-  ])
+  var screen = Screen.after(
+    [
+      report_with(app_using(qs("6.1.0")) + [("b", 1000, "")], pages),
+      report_with(app_using(qs("6.2.0"), 8300) + [("b", 1000, "chart"), ("chart", 500, "")], pages),
+    ],
+    120,
+  )
   shown = screen.press()
   expect has_line(shown, ["▸ /b", "+500 B"]) and has_line(shown, ["  / ", "11.3 kB", "+300 B"])
 }
@@ -1615,22 +1579,24 @@ test "modules that move in any other way are new" {
     ("my_{qs("6.1.0")}", "my_{qs("6.2.0")}", "qs"),
     (qs("6.1.0"), in_pnpm("query-string", "9.0.0"), "query-string"),
   )
-  var screen = Screen.upgrading([report_with(app_using(from)), report_with(app_using(to))])
+  var screen = Screen.after([report_with(app_using(from)), report_with(app_using(to))], 120)
   expect rows_shown(screen.press())
     == ["+10.0 kB app → {name}/index.js saves 10.0 kB", "-10.0 kB 2 modules left the page"]
 }
 
 test "a page in one of pnpm's folders goes by its whole name" {
-  var screen = Screen.upgrading(
-    [qs("6.1.0"), qs("6.2.0")].map(folder => metafile_with(package_in(folder), "{folder}index.js"))
+  var screen = Screen.after(
+    [qs("6.1.0"), qs("6.2.0")].map(folder => metafile_with(package_in(folder), "{folder}index.js")),
+    120,
   )
   expect screen.press().contains("is a new page of 10.0 kB")
 }
 
 // ## Several copies of a package
 
-fn rows_between(before: [Listed], after: [Listed]) -> List<Text> {
-  var screen = Screen.upgrading([report_with(before), report_with(after)])
+// The rows of the page `/`, whose entry is `app`, when its modules change like this.
+fn rows_between(before: [Listed], after: [Listed], rows: Int = 24) -> List<Text> {
+  var screen = Screen.after([report_with(before), report_with(after)], 120, rows)
   rows_shown(screen.press())
 }
 
@@ -1672,10 +1638,13 @@ test "two copies that are both upgraded are each compared with their own earlier
 test "a page that catches up with another's version has only been upgraded" {
   pages: List<(Text, Text)> = [("/", "app"), ("/b", "b")]
   other: List<Listed> = [("b", 1000, "{qs("6.2.0")}index.js")]
-  var screen = Screen.upgrading([
-    report_with(app_using(qs("6.1.0")) + package_in(qs("6.2.0"), 8300) + other, pages),
-    report_with(app_using(qs("6.2.0"), 8300) + other, pages),
-  ])
+  var screen = Screen.after(
+    [
+      report_with(app_using(qs("6.1.0")) + package_in(qs("6.2.0"), 8300) + other, pages),
+      report_with(app_using(qs("6.2.0"), 8300) + other, pages),
+    ],
+    120,
+  )
   expect rows_shown(screen.press()) == ["+300 B qs/parse.js its own code"]
 }
 
@@ -1696,7 +1665,7 @@ test "a package that gets a new importer still tells which copy below it is the 
 
 // ## Which version is the old one
 
-fn with_old_react_widget() -> Text {
+fn with_old_react_widget() -> List<u8> {
   react = in_pnpm("react", "18.2.0")
   widget: List<Listed> = [("src/widget.js", 100, "{react}index.js")]
   components_using(in_pnpm("react", "18.3.1"), 70_300, widget + react_in(react, 70_000))
@@ -1707,18 +1676,18 @@ const react_grew = "+300 B react/cjs/react.js its own code"
 test "new code that keeps the earlier version on the page is blamed, and the upgrade isn't" {
   first = components_using(in_pnpm("react", "18.2.0"), 70_000)
   rows: List<Text> = ["+70.3 kB src/app.js → src/widget.js saves 70.3 kB", react_grew]
-  var screen = Screen.upgrading([first, with_old_react_widget()])
+  var screen = Screen.after([first, with_old_react_widget()], 120)
   expect has_line(screen.press(), ["▸ src/app.js", "171.8 kB", "+70.6 kB"])
   expect rows_shown(screen.press()) == rows
 
   upgraded = components_using(in_pnpm("react", "18.3.1"), 70_300)
-  screen = Screen.upgrading([first, upgraded, with_old_react_widget()])
+  screen = Screen.after([first, upgraded, with_old_react_widget()], 120)
   expect rows_shown(screen.press("s")) == rows
 }
 
 test "so is old code that starts to import the earlier version" {
   first = components_using(in_pnpm("react", "18.2.0"), 70_000, [("src/widget.js", 100, "")])
-  var screen = Screen.upgrading([first, with_old_react_widget()])
+  var screen = Screen.after([first, with_old_react_widget()], 120)
   expect rows_shown(screen.press())
     == ["+70.2 kB src/widget.js → react/index.js saves 70.2 kB", react_grew]
 }

@@ -1,45 +1,23 @@
-// A Session runs the view with no terminal.
+// The pages, the rows, the warnings and the main keys. screen_tests/ has the helpers, and a file
+// for each other subject.
 import json
 import random
+import extra/tui
 import ./budgets { Budgets }
 import ./bundles { Bundle, Link, Output, store, store_json }
+import ./layout { BoxId }
 import ./model { Edge, report_of }
-import ./names as awkward_names
+import ./names { awkward }
+import ./sites { Site }
 import ./screen_tests/reading {
   box_heights, box_lines, has_line, pages_shown, rows_shown, rows_title, selection, titles,
 }
-import ./sites { Site }
-
-const first_build: [u8] = embed "../demo/1.json"
-const with_moment: [u8] = embed "../demo/2.json"
-const with_lodash: [u8] = embed "../demo/3.json"
-
-const up = "\x1b[A"
-const down = "\x1b[B"
-const home = "\x1b[H"
-const end = "\x1b[F"
-
-type Screen { app: App, session: ui.Session }
-
-fn Screen.new(columns: Int = 80, rows: Int = 24, budgets: Budgets = Budgets {}) -> Screen {
-  Screen { app: App.new(budgets), session: ui.Session.new((columns, rows), theme) }
+import ./screen_tests/samples {
+  Listed, app_using, components_using, expect_p17_is_selected, first_build, in_pnpm, lone_app,
+  metafile_with, names_in, package_in, qs, react_in, report_with, shop, with_lodash, with_moment,
 }
-
-fn Screen.rebuild(edit self, contents: [u8]) { app.let_settle(edit @app, contents) }
-
-// A screen that has been given these reports in turn.
-fn Screen.after(builds: [List<u8>], columns: Int = 80, rows: Int = 24) -> Screen {
-  var screen = Screen.new(columns, rows)
-  for contents in builds { screen.rebuild(contents) }
-  screen
-}
-
-// Returns the text on the screen after these keys are typed.
-fn Screen.press(edit self, keys: Str = "") -> Text {
-  @session.send_keys(keys)
-  @session
-    .render((edit provider) => with ui.View = edit provider { show(edit @app, "report.json") })
-    .text()
+import ./screen_tests/screens {
+  Screen, down, end, expect_row_and_boxes, home, rows_between, shift_tab, up,
 }
 
 test "each page has a bar, a size and an allowance" {
@@ -250,31 +228,6 @@ test "whatever is pressed or rebuilt, the row and the box below it agree" (actio
 }
 
 // ## Who is blamed for new code that's shared
-
-// A module's name, its bytes, and the names that it imports, with spaces between them.
-type Listed = (Text, Int, Text)
-
-const lone_app: List<Listed> = [("app", 1000, "")]
-
-// Each page is its name and its entries.
-fn report_with(modules: [Listed], pages: List<(Text, Text)> = [("/", "app")]) -> List<u8> {
-  site = Site {
-    pages: pages.map(((name, entries)) => sites.Page {
-      name,
-      entries: names_in(entries),
-      budget: none,
-    }),
-    modules: modules.map(((name, bytes, imported)) => sites.Module {
-      name,
-      bytes,
-      imports: names_in(imported),
-    }),
-  }
-
-  site.report()
-}
-
-fn names_in(text: Str) -> List<Text> { text.words().map(name => copy name) }
 
 fn with_shared_helpers() -> List<u8> {
   helpers = List<Listed>.filled_by(12, at => ("h{at}", 800, ""))
@@ -524,7 +477,7 @@ test "whatever the names, each row is drawn with its figures" (seed: u64) {
     var before = report_with([("APP", 1000, "")], pages: [("PAGE", "APP")])
     var after = report_with([("APP", 1000, "LIB"), ("LIB", 500, "")], pages: [("PAGE", "APP")])
     for at, marker in ["PAGE", "APP", "LIB"] {
-      name = json.encode("{at}{awkward_names.awkward(edit rng)}")
+      name = json.encode("{at}{awkward(edit rng)}")
       before = before.replace("\"{marker}\"", name)
       after = after.replace("\"{marker}\"", name)
     }
@@ -547,7 +500,7 @@ test "whatever a warning quotes, the pages and the culprit stay on the screen" (
   for columns in 60..=120 by 10 {
     var screen = Screen.after([first_build, with_moment], columns)
 
-    name = awkward_names.awkward(edit rng, max_pieces: 2000)
+    name = awkward(edit rng, max_pieces: 2000)
     screen.app.miss(name)
     expect_checkout_grew(screen.press())
     for refused in [report_with([("app", 1, "X")]), report_with([("X", 1, ""), ("X", 1, "")])] {
@@ -608,41 +561,6 @@ test "after a rebuild or s, the boxes are as on a screen that was never scrolled
 
 // ## A short pane
 
-// Each page imports the shell, and /p17 reaches the cart through the modules in `detour`. In build
-// 2, the cart imports moment.
-fn shop(
-  build: Int,
-  first_page: Size = 0,
-  page_count: Size = 30,
-  detour: List<Text> = [],
-) -> List<u8> {
-  moment = "node_modules/moment/moment.js"
-  var modules: List<Listed> = [
-    ("src/shell.js", 100_000, ""),
-    ("src/cart.js", 2000, if build == 2 { moment } else { "" }),
-  ]
-  if build == 2 { modules.push((moment, 60_000, "")) }
-
-  route = detour + ["src/cart.js"]
-  for at, name in detour { modules.push((name, 100, route[at + 1])) }
-
-  var pages = List<(Text, Text)>()
-  for number in first_page..first_page + page_count {
-    entry = "src/p{number.zero_pad(2)}.js"
-    pages.push(("/p{number.zero_pad(2)}", entry))
-    modules.push(
-      (entry, 1000, if number == 17 { "src/shell.js {route[0]}" } else { "src/shell.js" })
-    )
-  }
-
-  report_with(modules, pages)
-}
-
-fn expect_p17_is_selected(shown: Str) {
-  expect has_line(shown, ["▸ /p17", "163.0 kB", "+60.0 kB", "87.0 kB left"])
-  expect has_line(shown, ["▸", "src/cart.js → moment/moment.js"])
-}
-
 fn expect_moment_is_explained(shown: Str) {
   expect_p17_is_selected(shown)
   expect box_lines(shown, "Chain").last_items(2)
@@ -664,25 +582,6 @@ test "in a short pane, a long warning leaves the selected page and row" {
   shown = screen.press()
   expect shown.contains("Keeping build 2. Can't use the report")
   expect_p17_is_selected(shown)
-}
-
-// The same state, on a new screen that has room for all of it.
-fn Screen.at_full_height(self, columns: Int) -> Text {
-  var tall = Screen { ..Screen.new(columns, rows: 100), app: @app }
-  tall.press()
-}
-
-fn expect_row_and_boxes(shown: Str, in_full: Str) {
-  expect selection(shown) == selection(in_full) and titles(shown) == titles(in_full)
-  for title in titles(in_full)[2..] {
-    (lines, all_lines) = (box_lines(shown, title), box_lines(in_full, title))
-    expect lines.size >= min(all_lines.size, 2)
-
-    // A box that has more to show may end in an ellipsis.
-    for line in lines {
-      expect all_lines.any(whole => whole.starts_with(line.trim_suffix("…").trim()))
-    }
-  }
 }
 
 // A generated site and its rebuilds, with up to 30 more pages that are empty.
@@ -725,8 +624,6 @@ test "from 16 rows up, the pages have up to a third of the room, and the others 
 }
 
 // ## The focus
-
-const shift_tab = "\x1b[Z"
 
 table box_titled(title: Str) -> BoxId {
   "Pages"       => :pages
@@ -1006,7 +903,7 @@ test "from 80 columns up, each title has all of its words, and as much of the na
 test "whatever the page's name, each title has all of its words" (seed: u64) {
   var rng = random.new(seed)
   for columns in 80..=120 by 10 {
-    each_title("{awkward_names.awkward(edit rng, 120)}.js", columns, (title, lead, tail) => {
+    each_title("{awkward(edit rng, 120)}.js", columns, (title, lead, tail) => {
       expect title.starts_with(lead) and title.ends_with("js{tail}")
     })
   }
@@ -1018,7 +915,7 @@ test "on a narrow screen, the title still has a short name whole" {
   })
 }
 
-// ## Metafiles
+// ## Pages, sizes and refusals
 
 test "a metafile's pages have the bytes of their files, and the bundler's are in no saving" {
   var screen = Screen.after([store_json], 120, 40)
@@ -1310,7 +1207,7 @@ test "a budget's unknown name is told while the latest build lacks it, and nothi
 
 test "whatever the unknown name, it takes one line, and leaves a short pane its rows" (seed: u64) {
   var rng = random.new(seed)
-  name = awkward_names.awkward(edit rng, max_pieces: 200)
+  name = awkward(edit rng, max_pieces: 200)
   var screen = Screen.new(80, 12, Budgets.parse(["x{name}\n=1"]))
   for build in 1..=2 { screen.rebuild(shop(build)) }
   shown = screen.press()
@@ -1448,49 +1345,10 @@ test "a page is selected for the bundler's own code alone" {
 
 // ## Upgrades by pnpm
 
-fn in_pnpm(package: Str, version: Str) -> Text {
-  "node_modules/.pnpm/{package.replace("/", "+")}@{version}/node_modules/{package}/"
-}
-
-// An index.js, and the one module that it imports.
-fn package_in(folder: Str, bytes: Int = 8000, file: Str = "parse.js") -> List<Listed> {
-  [("{folder}index.js", 2000, "{folder}{file}"), ("{folder}{file}", bytes, "")]
-}
-
-fn app_using(folder: Str, bytes: Int = 8000, file: Str = "parse.js") -> List<Listed> {
-  package_in(folder, bytes, file) + [("app", 1000, "{folder}index.js")]
-}
-
-fn qs(version: Str) -> Text { in_pnpm("qs", version) }
-
-// A metafile whose one page has all of these modules.
-fn metafile_with(modules: [Listed], entry: Str = "app") -> List<u8> {
-  var bundle = Bundle { inputs: Map(), outputs: Map() }
-  bundle.outputs["out.js"] = Output { bytes: 0, entry_point: entry }
-  for (name, bytes, imported) in modules {
-    bundle.list(name, names_in(imported))
-    bundle.hold("out.js", name, bytes)
-  }
-
-  bundle.report()
-}
-
 // The whole chain on one line, since a long name wraps in its box.
 fn Screen.chain(edit self) -> Text {
   _ = @press("\t\t")
   box_lines(@press("z"), "Chain").join(" ")
-}
-
-fn react_in(folder: Str, bytes: Int) -> List<Listed> {
-  [("{folder}index.js", 200, "{folder}cjs/react.js"), ("{folder}cjs/react.js", bytes, "")]
-}
-
-// The app also imports the first of `more`.
-fn components_using(react: Str, bytes: Int, more: List<Listed> = []) -> List<u8> {
-  components = List<Listed>.filled_by(60, at => ("src/c{at}.js", 500, "{react}index.js"))
-  imported = (components + more.first_items(1)).map(listed => listed.0).join(" ")
-  others = react_in(react, bytes) + more + [("src/app.js", 1000, imported)]
-  metafile_with(components + others, "src/app.js")
 }
 
 test "an upgrade of React is its own code, and none of its 60 imports is blamed" {
@@ -1593,12 +1451,6 @@ test "a page in one of pnpm's folders goes by its whole name" {
 }
 
 // ## Several copies of a package
-
-// The rows of the page `/`, whose entry is `app`, when its modules change like this.
-fn rows_between(before: [Listed], after: [Listed], rows: Int = 24) -> List<Text> {
-  var screen = Screen.after([report_with(before), report_with(after)], 120, rows)
-  rows_shown(screen.press())
-}
 
 // `app` and `lib` each import a version of qs.
 fn two_copies(

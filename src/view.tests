@@ -1,6 +1,5 @@
 // The pages, the rows, the warnings and the main keys. screen_tests/ has the helpers, and a file
 // for each other subject.
-import json
 import random
 import extra/tui
 import ./budgets { Budgets }
@@ -10,7 +9,7 @@ import ./model { Edge, report_of }
 import ./names { awkward }
 import ./sites { Site }
 import ./screen_tests/reading {
-  box_heights, box_lines, has_line, pages_shown, rows_shown, rows_title, selection, titles,
+  box_heights, box_lines, has_line, pages_shown, rows_shown, selection, titles,
 }
 import ./screen_tests/samples {
   Listed, app_using, components_using, expect_p17_is_selected, first_build, in_pnpm, lone_app,
@@ -227,201 +226,6 @@ test "whatever is pressed or rebuilt, the row and the box below it agree" (actio
   }
 }
 
-// ## Who is blamed for new code that's shared
-
-fn with_shared_helpers() -> List<u8> {
-  helpers = List<Listed>.filled_by(12, at => ("h{at}", 800, ""))
-  names = helpers.map(helper => helper.0).join(" ")
-  users: List<Listed> = [
-    ("app", 1000, "debounce merge"),
-    ("debounce", 500, names),
-    ("merge", 500, names),
-  ]
-  report_with(users + helpers)
-}
-
-test "helpers that two new libraries share are pinned on the lines that import the libraries" {
-  var screen = Screen.after([report_with(lone_app), with_shared_helpers()], 80, 40)
-  expect rows_shown(screen.press()) == [
-    "+9.6 kB app → debounce saves 500 B",
-    "also by app → merge saves 500 B",
-    "+500 B app → debounce saves 500 B",
-    "+500 B app → merge saves 500 B",
-  ]
-}
-
-test "an import is named in each lump that it brings in, with its own saving" {
-  expect rows_between(
-    lone_app,
-    [
-      ("app", 1000, "a b c"),
-      ("a", 10, "x y"),
-      ("b", 20, "x y z"),
-      ("c", 30, "y z"),
-      ("x", 400, ""),
-      ("y", 200, ""),
-      ("z", 100, ""),
-    ],
-    rows: 40,
-  )
-    == [
-      "+400 B app → a saves 10 B",
-      "also by app → b saves 20 B",
-      "+200 B app → a saves 10 B",
-      "also by app → b saves 20 B",
-      "also by app → c saves 30 B",
-      "+100 B app → b saves 20 B",
-      "also by app → c saves 30 B",
-      "+30 B app → c saves 30 B",
-      "+20 B app → b saves 20 B",
-      "+10 B app → a saves 10 B",
-    ]
-}
-
-const with_picker: List<Listed> = [
-  ("app", 1000, "moment picker"),
-  ("moment", 700, ""),
-  ("picker", 100, "moment"),
-]
-
-test "an import between two new modules isn't blamed, but is still in the list of every import" {
-  var screen = Screen.after([report_with(lone_app), report_with(with_picker)], 80, 40)
-  expect rows_shown(screen.press()) == [
-    "+700 B app → moment saves 0 B",
-    "also by app → picker saves 100 B",
-    "+100 B app → picker saves 100 B",
-  ]
-  expect rows_shown(screen.press("i")).has("picker → moment saves 0 B")
-}
-
-test "what a new page's entries share is pinned on all of them" {
-  modules = lone_app + [("a", 10, "x y"), ("b", 20, "x y"), ("x", 300, ""), ("y", 200, "")]
-  after = report_with(modules, pages: [("/", "app"), ("/new", "a b")])
-  var screen = Screen.after([report_with(lone_app), after], 80, 40)
-  expect rows_shown(screen.press()) == [
-    "+500 B /new → a saves 10 B",
-    "also by /new → b saves 20 B",
-    "+20 B /new → b saves 20 B",
-    "+10 B /new → a saves 10 B",
-  ]
-}
-
-test "new modules that import each other are one lump" {
-  expect rows_between(lone_app, [("app", 1000, "a b"), ("a", 10, "b"), ("b", 20, "a")])
-    == ["+30 B app → a saves 0 B", "also by app → b saves 0 B"]
-}
-
-test "blame doesn't travel along an import that only closes a cycle" {
-  expect rows_between(
-    [("app", 1000, "old"), ("old", 50, "")],
-    [("app", 1000, "wrap"), ("wrap", 10, "old"), ("old", 50, "lib"), ("lib", 300, "wrap")],
-  ) == ["+300 B old → lib saves 300 B", "+10 B app → wrap saves 360 B"]
-}
-
-test "the chain to a blamed import doesn't take a shortcut through the module that it brings in" {
-  detour: List<Listed> = [("x", 1, "y"), ("y", 1, "old")]
-  before: List<Listed> = [("app", 1000, "x"), ("old", 50, "")]
-  after: List<Listed> = [("app", 1000, "x lib"), ("old", 50, "lib"), ("lib", 900, "old")]
-  var screen = Screen.after([report_with(before + detour), report_with(after + detour)], 80, 40)
-  shown = screen.press("\t{down}")
-  expect has_line(shown, ["▸", "also by old → lib"])
-  expect box_lines(shown, "Chain") == ["/", "→ app", "→ x", "→ y", "→ old", "→ lib new"]
-}
-
-test "a lump's imports are in order of name, even if one is a page's entry" {
-  before = report_with(lone_app, pages: [("home", "app")])
-  modules: List<Listed> = [("app", 1000, "b"), ("a", 0, "b"), ("b", 20, "")]
-  var screen = Screen.after([before, report_with(modules, pages: [("home", "app a")])], 80, 40)
-  expect rows_shown(screen.press())
-    == ["+20 B app → b saves 0 B", "also by home → a saves 0 B", "home → a saves 0 B"]
-}
-
-test "lumps of one size are in order of the module that's imported" {
-  expect rows_between(
-    [("app", 1000, "old"), ("old", 50, "")],
-    [("app", 1000, "old y"), ("old", 50, "x"), ("x", 10, ""), ("y", 5, "a"), ("a", 5, "")],
-  ) == ["+10 B old → x saves 10 B", "+10 B app → y saves 10 B"]
-}
-
-test "edits are largest first, and a module of no bytes that leaves is still listed" {
-  before: List<Listed> = [
-    ("app", 1000, "a b empty"),
-    ("a", 10, ""),
-    ("b", 10, ""),
-    ("empty", 0, ""),
-  ]
-  expect rows_between(before, [("app", 999, "a b"), ("a", 15, ""), ("b", 30, "")]) == [
-    "+20 B b its own code",
-    "+5 B a its own code",
-    "-1 B app its own code",
-    "1 module left the page",
-  ]
-}
-
-test "each row of a shared lump shows the lump's modules, apart from what the import would save" {
-  var screen = Screen.after([report_with(lone_app), with_shared_helpers()], 80, 40)
-  helpers = List.filled_by(12, at => "800 B h{at}").sorted()
-  for (keys, library) in [("\t", "debounce"), (down, "merge")] {
-    shown = screen.press(keys)
-    expect box_lines(shown, "Chain") == ["/", "→ app", "→ {library} new"]
-    expect box_lines(shown, "Without this import")
-      == ["Saves 500 bytes in 1 module.", "238.4 kB left → 238.9 kB left", "500 B {library}"]
-    expect box_lines(shown, "Shared lump") == ["9.6 kB in 12 modules"] + helpers
-  }
-
-  // A lump with one import has no such box, and nor does a row in the list of every import.
-  expect not screen.press(down).contains("Shared lump")
-  expect not screen.press("i").contains("Shared lump")
-}
-
-test "a shared lump's modules are largest first, even beside an import that saves nothing" {
-  modules: List<Listed> = [("app", 1000, "a b"), ("a", 10, "b"), ("b", 20, "a")]
-  var screen = Screen.after([report_with(lone_app), report_with(modules)], 80, 40)
-  shown = screen.press()
-  expect box_lines(shown, "Shared lump") == ["30 B in 2 modules", "20 B b", "10 B a"]
-  expect box_lines(shown, "Without this import").first() == "Saves nothing by itself."
-}
-
-test "a shared lump that doesn't fit can be scrolled" {
-  var screen = Screen.after([report_with(lone_app), with_shared_helpers()])
-  expect not screen.press().contains("h9")
-  shown = screen.press("\t\t\t\t{end}")
-  expect shown.contains("800 B h9") and shown.contains("500 B debounce")
-}
-
-// Each module of a chain is a lump, which names the import of it and of each one before it.
-test "the last of two million rows is the right one" {
-  names = List.filled_by(2000, at => "m{at.zero_pad(4)}")
-  chain = List<Listed>.filled_by(2000, at => (names[at], 2000 - at, names.get(at + 1) else ""))
-  after = report_with([("app", 1000, names.join(" "))] + chain)
-  var screen = Screen.after([report_with(lone_app), after], 80, 40)
-  expect screen.app.analysis?.open.rows.count() == 2000 * 2001 / 2
-  expect rows_shown(screen.press()).first_items(3) == [
-    "+2.0 kB app → m0000 saves 2.0 kB",
-    "+2.0 kB app → m0000 saves 2.0 kB",
-    "also by app → m0001 saves 0 B",
-  ]
-  expect has_line(screen.press("\t{end}"), ["▸", "also by app → m1999"])
-  expect box_lines(screen.press(), "Shared lump") == ["1 B in 1 module", "1 B m1999"]
-}
-
-test "a long chain that 200 imports share is one lump, which names them all" {
-  names = List.filled_by(200, at => "m{at.zero_pad(3)}")
-  users = List<Listed>.filled_by(200, at => (names[at], 10, "c0"))
-  chain = List<Listed>.filled_by(20_000, at => {
-    ("c{at}", 100, if at < 19_999 { "c{at + 1}" } else { "" })
-  })
-
-  var screen = Screen.after(
-    [report_with(lone_app), report_with([("app", 1000, names.join(" "))] + users + chain)],
-    rows: 820,
-  )
-  expect rows_shown(screen.press())
-    == ["+2.0 MB app → m000 saves 10 B"]
-      + names[1..].map(name => "also by app → {name} saves 10 B")
-      + names.map(name => "+10 B app → {name} saves 10 B")
-}
-
 // ## Generated sites
 
 // Their sizes are all under 1 kB, so the screen has them to the byte.
@@ -460,60 +264,6 @@ test "the screen has the model's figures for each page, whatever was half-writte
 
     expect rows_shown(shown).first_items(expected.size) == expected
   }
-}
-
-// ## Awkward names
-
-test "a long name with a tab in it doesn't stop a build from being shown" {
-  name = "data:text/javascript,{"x".repeat(60)}\\t{"y".repeat(each(0..8))}"
-  after = report_with([("app", 1000, "inline"), ("inline", 500, "")]).replace("inline", name)
-  var screen = Screen.after([report_with(lone_app), after], 80, 40)
-  expect has_line(screen.press(), ["▸", "+500 B app → …xxx", "saves 500 B"])
-}
-
-test "whatever the names, each row is drawn with its figures" (seed: u64) {
-  var rng = random.new(seed)
-  for columns in 40..=100 by 5 {
-    var before = report_with([("APP", 1000, "")], pages: [("PAGE", "APP")])
-    var after = report_with([("APP", 1000, "LIB"), ("LIB", 500, "")], pages: [("PAGE", "APP")])
-    for at, marker in ["PAGE", "APP", "LIB"] {
-      name = json.encode("{at}{awkward(edit rng)}")
-      before = before.replace("\"{marker}\"", name)
-      after = after.replace("\"{marker}\"", name)
-    }
-
-    var screen = Screen.after([before, after], columns)
-    shown = screen.press()
-    expect has_line(shown, ["248.5 kB left"]) and has_line(shown, ["+500 B", "→", "saves 500 B"])
-  }
-}
-
-test "a refused report with a very long name leaves the last build on the screen" {
-  var screen = Screen.after([first_build, with_moment])
-  screen.rebuild(report_with([("app", 1000, "data:image/png;base64,{"A".repeat(4000)}")]))
-  shown = screen.press()
-  expect shown.contains("Keeping build 2") and has_line(shown, ["/checkout", "19.5 kB over"])
-}
-
-test "whatever a warning quotes, the pages and the culprit stay on the screen" (seed: u64) {
-  var rng = random.new(seed)
-  for columns in 60..=120 by 10 {
-    var screen = Screen.after([first_build, with_moment], columns)
-
-    name = awkward(edit rng, max_pieces: 2000)
-    screen.app.miss(name)
-    expect_checkout_grew(screen.press())
-    for refused in [report_with([("app", 1, "X")]), report_with([("X", 1, ""), ("X", 1, "")])] {
-      screen.rebuild(refused.replace(`"X"`, json.encode("x{name}")))
-      expect_checkout_grew(screen.press())
-    }
-  }
-}
-
-fn expect_checkout_grew(shown: Str) {
-  expect shown.contains("Keeping build 2") and pages_shown(shown).size == 4
-  expect has_line(shown, ["/checkout", "19.5 kB over"]) and has_line(shown, ["+73.6 kB", "saves"])
-  expect box_lines(shown, "Chain").any(line => line.contains("moment"))
 }
 
 // ## Boxes that were scrolled
@@ -789,130 +539,6 @@ test "whatever was pressed before, a new build or s shows the page, the row and 
     expect_row_and_boxes(shown, screen.at_full_height(columns))
     expect box_heights(shown).size >= 2 and has_line(shown, ["▸ /"])
   }
-}
-
-// ## Long page names
-
-// The names in the pages' rows, if none has a space in it.
-fn names_shown(pages: [Text], columns: Int) -> List<Text> {
-  var screen =
-    Screen.after([report_with(lone_app, pages.map(name => (name, "app")))], columns, rows: 40)
-  pages_shown(screen.press()).map(row => copy row.cut(' ').0)
-}
-
-fn translated_pages() -> List<Text> {
-  var pages = List<Text>()
-  for language in ["de", "en", "fr"] {
-    for path in [
-      "account/orders/[id]/return-request", "cart", "docs/getting-started/installation",
-    ] {
-      pages.push("/{language}/{path}")
-    }
-  }
-
-  pages
-}
-
-test "a wide screen has long page names whole" {
-  expect names_shown(translated_pages(), each(120, 160)) == translated_pages()
-}
-
-test "a page's name that's too long keeps its start and its end" {
-  names = names_shown(translated_pages(), 80)
-  expect names.first_items(3)
-    == ["/de/ac…d]/return-request", "/de/cart", "/de/do…rted/installation"]
-  expect Set.of(names).size == 9
-}
-
-// Of a row's columns, 40 go to the frame, the figures and the gaps.
-test "pages look alike only if they differ where a name has to be cut" (seed: u64) {
-  var rng = random.new(seed)
-  for columns in 80..=200 by 15 {
-    // The names differ from each other in one place, which may be anywhere.
-    length = 2 + rng.below(100)
-    pages = Set.of(List.filled_by(8, _ => {
-      at = rng.below(length - 1)
-      "/{"a".repeat(at)}b{"a".repeat(length - 2 - at)}"
-    }))
-      .keys()
-      .sorted()
-
-    room = max((columns - 40) / 2, 24)
-    (start, tail) = (room / 4, room - room / 4 - 1)
-    expect names_shown(pages, columns) == pages.map(name => {
-      if length <= room { name } else { "{name.first_bytes(start)}…{name.last_bytes(tail)}" }
-    })
-  }
-}
-
-// Two builds, in which a page with a long name grows by 5,000 bytes.
-fn deep_page_builds() -> List<List<u8>> {
-  name = "src/routes/shop/account/orders/details/shipping/returns/confirmation/page.tsx"
-  [
-    report_with([("a", 1000, "")], pages: [(name, "a")]),
-    report_with([("a", 1000, "c"), ("c", 5000, "")], pages: [(name, "a")]),
-  ]
-}
-
-test "the title over the rows keeps the end of a long name, and the amount" {
-  var screen = Screen.after(deep_page_builds(), 80, 16)
-  grew = rows_title(screen.press())
-  expect grew.starts_with("Why …")
-  expect grew.ends_with("/returns/confirmation/page.tsx grew by 5.0 kB")
-
-  imports = rows_title(screen.press("i"))
-  expect imports.starts_with("Every import of …")
-  expect imports.ends_with("/confirmation/page.tsx, by what it would save")
-}
-
-test "once the name in that title is down to 12 columns, the words are cut" {
-  var screen = Screen.after(deep_page_builds(), 40, 24)
-  expect rows_title(screen.press()) == "Why …rmation/page.tsx grew by 5.0 kB"
-  expect rows_title(screen.press("i")) == "Every import of …on/page.tsx, by wh…"
-}
-
-// Calls `check` with each form of that title, and the words on either side of the page's name.
-fn each_title(name: Str, columns: Int, check: fn(Text, Str, Str)) {
-  var screen = Screen.after([report_with(lone_app, pages: [("other", "")])], columns)
-  for (entry, bytes, lead, tail) in [
-    ("a", 1000, "", " is a new page of 1.0 kB"),
-    ("a", 124_400, "Why ", " grew by 123.4 kB"),
-    ("a", 124_399, "Why ", " shrank by 1 B"),
-    ("b", 124_399, "", " changed, but is the same size"),
-  ] {
-    screen.rebuild(report_with([(entry, bytes, "")], pages: [(name, entry)]))
-    check(rows_title(screen.press()), lead, tail)
-  }
-
-  check(rows_title(screen.press("i")), "Every import of ", ", by what it would save")
-}
-
-// The frame and the spaces around the title take four columns.
-test "from 80 columns up, each title has all of its words, and as much of the name's end as fits" {
-  columns = each(80, 81, 120)
-  for length in 1..=columns {
-    name = List.filled_by(length, at => "{at % 10}").join("")
-    each_title(name, columns, (title, lead, tail) => {
-      room = columns - 4 - lead.size - tail.size
-      kept = if length <= room { name } else { "…{name.last_bytes(room - 1)}" }
-      expect title == "{lead}{kept}{tail}"
-    })
-  }
-}
-
-test "whatever the page's name, each title has all of its words" (seed: u64) {
-  var rng = random.new(seed)
-  for columns in 80..=120 by 10 {
-    each_title("{awkward(edit rng, 120)}.js", columns, (title, lead, tail) => {
-      expect title.starts_with(lead) and title.ends_with("js{tail}")
-    })
-  }
-}
-
-test "on a narrow screen, the title still has a short name whole" {
-  each_title("/checkout", each(32..80), (title, lead, _) => {
-    expect title.starts_with("{lead}/checkout")
-  })
 }
 
 // ## Pages, sizes and refusals

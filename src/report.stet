@@ -6,7 +6,7 @@ import ./routes
 import ./sizes { Sizes }
 import ./sources
 
-part metafile, proofs/metafile
+part metafile, metafile_reports, metafile_sizes, metafile_entries, proofs/metafile
 
 data Report is Json { pages: List<ListedPage>, modules: List<ListedModule> }
 data ListedPage { name: Text, entries: List<Text>, budget: Size? }
@@ -39,7 +39,7 @@ pub fn Build.name(self, node: Size) -> Str { @graph.nodes[node].name }
 pub fn Build.bytes(self, page: Size, node: Size) -> Size { @graph.nodes[node].sizes.on(page) }
 
 // Whether this is an entry of a metafile's page other than its entry point, which has the page's
-// name. No line of code imports it.
+// name. No line of code imports it. metafile_entries.stet says where these come from.
 pub fn Build.is_indirect(self, line: Import) -> Bool {
   @is_metafile and line.from < @page_count() and @name(line.to) != @name(line.from)
 }

@@ -1,4 +1,5 @@
-// Finds the fewest of some nodes that lead to all the rest.
+// Finds the *sources* of some nodes, which are the fewest of them that lead to all the rest.
+// metafile_entries.stet makes a page's indirect entries this way.
 import ./imports { ImportGraph }
 import ./routes { is_rising }
 

@@ -79,7 +79,8 @@ fn Build.of_metafile(metafile: Metafile) -> Build {
 
   files = Build.of(metafile.file_report())
   unsized = Build.of(metafile.module_report())
-  unsized.with_sizes(files, metafile.shares(files, unsized))
+  graph = unsized.graph_with_sizes_and_entries(files, metafile.shares(files, unsized))
+  Build { graph, budgets: unsized.budgets, is_metafile: true }
 }
 
 fn Metafile.check_output(self, name: Str, output: Output) {
@@ -102,34 +103,33 @@ fn Metafile.check_output(self, name: Str, output: Output) {
   }
 }
 
-fn Build.with_sizes(self, files: Build, shares: [List<Share>]) -> Build {
+// This build has the modules, with no bytes yet, and each page has just its entry point.
+fn Build.graph_with_sizes_and_entries(self, files: Build, shares: [List<Share>]) -> ImportGraph {
   require shares.size == files.graph.nodes.size
   proved require holds_only_modules(shares, @budgets.size)
   proved require every node in @graph.nodes { node.sizes.is_unset_from(0) }
 
   // The pages and the modules stay, and so do the modules' imports.
-  claim result.budgets == @budgets and result.graph.nodes.size == @graph.nodes.size
-  claim every at, node in result.graph.nodes {
+  claim result.nodes.size == @graph.nodes.size
+  claim every at, node in result.nodes {
     node.name == @graph.nodes[at].name
       and (at < @budgets.size or node.imports == @graph.nodes[at].imports)
   }
 
   claim every page in 0..@budgets.size {
-    @are_entries(
-      page,
-      result.graph.nodes[page].imports,
-      node => held_bytes(files, shares, page, node),
-    )
+    @are_entries(page, result.nodes[page].imports, node => held_bytes(files, shares, page, node))
   }
 
   claim every page in 0..@budgets.size {
     every node in @budgets.size..@graph.nodes.size {
-      result.graph.size_on(page, node) == held_bytes(files, shares, page, node)
+      result.size_on(page, node) == held_bytes(files, shares, page, node)
     }
   }
 
   // A page's size is exactly the bytes of its files, each counted once.
-  claim every page in 0..@budgets.size { result.total(page) == files.total(page) }
+  claim every page in 0..@budgets.size {
+    result.bytes_where(page, node => result.reaches(page, node, none)) == files.total(page)
+  }
 
   var nodes = copy @graph.nodes
   for page in 0..@page_count() {
@@ -166,5 +166,5 @@ fn Build.with_sizes(self, files: Build, shares: [List<Share>]) -> Build {
     page_has_all_of_its_files(self, graph, files, shares, page)
   }
 
-  Build { graph, budgets: @budgets, is_metafile: true }
+  graph
 }

@@ -1,4 +1,4 @@
-// Terms and lemmas for the proof of `Build.with_sizes`.
+// Terms and lemmas for the proof of `Build.graph_with_sizes_and_entries`.
 part of report
 
 spec fn share_of(held: [Share], node: Int) -> Int {

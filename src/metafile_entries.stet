@@ -14,7 +14,7 @@ fn Build.entries(self, page: Size, sizes: [Size]) -> List<Size> {
   var strays = List<Size>()
   reached = @graph.download(page)
   for node in @page_count()..sizes.size {
-    invariant routes.is_rising(strays)
+    invariant is_rising(strays)
     invariant every other: Size {
       strays.has(other) == (other < node and @is_stray(page, other, at => sizes.get(at) else 0))
     }

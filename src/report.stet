@@ -2,7 +2,7 @@
 import format
 import json { Json, RawJson }
 import ./imports { Import, ImportGraph, Node }
-import ./routes
+import ./order { is_rising }
 import ./sizes { Sizes }
 import ./sources
 

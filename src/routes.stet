@@ -5,6 +5,7 @@
 // without passing through it.
 import ./dominators { Dominators }
 import ./imports { Import, ImportGraph }
+import ./order { is_rising }
 
 part proofs/routes
 
@@ -52,12 +53,6 @@ pub fn Routes.importers(self, node: Size) -> [Size] {
   claim is_rising(result)
 
   @ways_in[node]
-}
-
-pub spec fn is_rising(numbers: [Size]) -> Bool {
-  every later in 0..numbers.size {
-    every earlier in 0..later { numbers[earlier] < numbers[later] }
-  }
 }
 
 pub fn Routes.saving(self, removed: Import) -> Int {

@@ -1,7 +1,7 @@
 // Finds the *sources* of some nodes, which are the fewest of them that lead to all the rest.
 // metafile_entries.stet makes a page's indirect entries this way.
 import ./imports { ImportGraph }
-import ./routes { is_rising }
+import ./order { is_rising }
 
 part proofs/sources
 

@@ -1,6 +1,7 @@
 // The boxes below the selected row.
 import extra/term_ui as ui
 import extra/tui { Style }
+import ./cells { name_cell, size_cell }
 import ./detail { Detail, SharedLump, Step }
 import ./growth { Comparison }
 import ./layout { BoxId }
@@ -101,13 +102,7 @@ fn before_and_now(was: Int, now: Int) {
 fn module_list(box: BoxId, build: Build, page: Size, modules: [Size]) {
   ui.scroll_list(box.name, modules.size, at => ui.row(gap: 1, () => {
     node = modules[at]
-    ui.label(words.size(build.bytes(page, node)), align: :right, width: :fixed(8))
+    size_cell(build.bytes(page, node))
     name_cell(build.name(node))
   }))
-}
-
-pub fn name_cell(name: Str) {
-  ui.canvas(height: :fixed(1), (edit frame) => {
-    frame.put(0, 0, words.keep_end(words.short_name(name), frame.columns), Style {})
-  })
 }

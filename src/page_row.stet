@@ -1,8 +1,7 @@
 // How a page's row is divided. On a narrow screen, the allowance is the last thing to go.
+import ./cells { change_width, size_width }
 
 const pointer_width = 1
-const size_width = 8
-const change_width = 9
 const allowance_width = 14
 
 // A name gets this much before the bar or the size gets any.

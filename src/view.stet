@@ -3,7 +3,8 @@ import extra/term_ui as ui
 import extra/tui { Run, Style }
 import ./app { Analysis, App }
 import ./bar
-import ./detail_view { name_cell }
+import ./cells { change_cell, change_width, name_cell, note_cell, size_cell }
+import ./detail_view
 import ./findings { Finding }
 import ./imports { Import }
 import ./layout { BoxId }
@@ -115,11 +116,8 @@ fn page_list(edit analysis: Analysis) {
         })
       }
 
-      if widths.size > 0 {
-        ui.label(words.size(page.size.bytes), align: :right, width: :fixed(widths.size))
-      }
-
-      if widths.change > 0 { change_label(page.change, widths.change) }
+      if widths.size > 0 { size_cell(page.size.bytes, widths.size) }
+      if widths.change > 0 { change_cell(page.change, widths.change) }
       allowance_label(page.size.allowance(), widths.allowance)
     }))
   })
@@ -129,12 +127,6 @@ fn page_list(edit analysis: Analysis) {
 
 fn pointer(is_selected: Bool) {
   ui.label(if is_selected { "▸" } else { " " }, style: Style { color: :cyan })
-}
-
-fn change_label(change: Int, columns: Size = 9) {
-  style = Style { color: if change > 0 { :yellow } else { :green } }
-  text = if change == 0 { "" } else { words.change(change) }
-  ui.label(text, style: style, align: :right, width: :fixed(columns))
 }
 
 fn allowance_label(allowance: Allowance, columns: Size) {
@@ -198,25 +190,25 @@ fn finding_cells(build: Build, finding: Finding) {
   match finding {
     :culprit(culprit) => {
       if culprit.added is some(bytes) {
-        change_label(bytes)
+        change_cell(bytes)
       } else {
-        ui.label("also by", style: muted, align: :right, width: :fixed(9))
+        ui.label("also by", style: muted, align: :right, width: :fixed(change_width))
       }
 
       import_cells(build, culprit.line, culprit.saving)
     }
     :candidate(line, saving) => import_cells(build, line, saving)
     :resized(resize) => {
-      change_label(resize.change)
+      change_cell(resize.change)
       name_cell(build.name(resize.node))
       note_cell("its own code")
     }
     :dropped(bytes, count) => {
-      change_label(-bytes)
+      change_cell(-bytes)
       ui.label("{count.with_noun("module", "modules")} left the page")
     }
     :bundler(change) => {
-      change_label(change)
+      change_cell(change)
       ui.label("the bundler's own code")
     }
   }
@@ -234,5 +226,3 @@ fn import_cells(build: Build, line: Import, saving: Int) {
 
   note_cell("saves {words.size(saving)}")
 }
-
-fn note_cell(text: Str) { ui.label(text, align: :right, width: :fixed(14)) }

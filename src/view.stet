@@ -24,11 +24,11 @@ pub fn show(edit app: App, file_name: Str) {
 
 fn show_sized(edit app: App, file_name: Str, columns: Size, rows: Size) {
   header(app, file_name)
-  builds = "{app.watch.history?.count else 0} {app.baseline}"
+  scroll_key = scroll_key_of(app)
   if edit app.analysis is some(analysis) {
     ui.with_size((_, room) => {
       pages_height = layout.pages_height(analysis.pages.size, room, columns, rows)
-      boxes(edit analysis, builds, columns, pages_height)
+      boxes(edit analysis, scroll_key, columns, pages_height)
     })
 
     if ui.is_pressed(:char('i'), help: "imports/changes") { analysis.switch_listing() }
@@ -80,14 +80,17 @@ fn header(app: App, file_name: Str) {
   }
 }
 
-// `builds` is different for each pair of builds that's compared.
-fn boxes(edit analysis: Analysis, builds: Str, columns: Size, pages_height: Size) {
+// This is different for each pair of builds that's compared. When it changes, the boxes that were
+// scrolled start afresh.
+fn scroll_key_of(app: App) -> Text { "{app.watch.history?.count else 0} {app.baseline}" }
+
+fn boxes(edit analysis: Analysis, scroll_key: Str, columns: Size, pages_height: Size) {
   top = layout.length([:pages], :fixed(pages_height), analysis.is_zoomed)
   ui.panel("Pages", height: top, () => page_list(edit analysis))
 
   middle = layout.length([:findings], :fill, analysis.is_zoomed)
   ui.panel(findings_title(analysis, columns), height: middle, () => finding_list(edit analysis))
-  selected_detail(analysis, builds)
+  selected_detail(analysis, scroll_key)
 }
 
 // ## The pages
@@ -171,14 +174,14 @@ fn finding_list(edit analysis: Analysis) {
   analysis.select_row(selected)
 }
 
-fn selected_detail(analysis: Analysis, builds: Str) {
+fn selected_detail(analysis: Analysis, scroll_key: Str) {
   detail = analysis.detail else return
   height = layout.length([:chain, :outcome, :lump], :fill, analysis.is_zoomed)
 
   // With a name for each row, a box that was scrolled starts afresh for the next.
   open = analysis.open
   ui.component(
-    "{builds} {open.page} {open.listing} {analysis.selected_row}",
+    "{scroll_key} {open.page} {open.listing} {analysis.selected_row}",
     () => ui.row(height: height, () => {
       size = analysis.pages.value[open.page].size
       detail_view.show(detail, analysis.comparison, open.page, size, analysis.is_zoomed)

@@ -125,7 +125,7 @@ pub proof fn new_copy_is_one_more(comparison: Comparison, page: Int, node: Int) 
   prove 0 <= node < comparison.after.graph.nodes.size
     and comparison.after.graph.reaches(page, node, none)
   prove not comparison.ruling_on(page).is_extra(node)
-  prove comparison.copies_now(page, node).has(node)
+  copy_is_listed(comparison, page, node, node)
   prove others.size < comparison.copies_now(page, node).size
   prove every earlier in comparison.copies_before(page, node) {
     comparison.is_kept(page, comparison.kept_as(page, earlier), earlier)
@@ -137,6 +137,7 @@ pub proof fn new_copy_is_one_more(comparison: Comparison, page: Int, node: Int) 
     spec later = comparison.kept_as(page, earlier)
     prove pnpm.family_of(comparison.after, later) == pnpm.family_of(comparison.before, earlier)
     prove are_copies(comparison.after, node, comparison.after, later)
+    copy_is_listed(comparison, page, node, later)
     prove comparison.copies_now(page, node).has(later) and later != node
   }
 

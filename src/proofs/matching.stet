@@ -138,3 +138,10 @@ spec fn Comparison.kept_as(self, page: Int, earlier: Int) -> Int {
 
   range_list(0, @after.graph.nodes.size).first_where(node => @is_kept(page, node, earlier)) else -1
 }
+
+proof fn copy_is_listed(comparison: Comparison, page: Int, node: Int, other: Int) {
+  claim if are_copies(comparison.after, node, comparison.after, other)
+      and comparison.after.graph.reaches(page, other, none) {
+    comparison.copies_now(page, node).has(other)
+  }
+}

@@ -15,12 +15,11 @@
 ## Other rules that a user would notice
 
 ### Reading the report
-- The report is read every 210 ms, and counts once it has been seen to stay the same for 200 ms. That goes for every report, even one that's saved by renaming, so one that's overwritten within about half a second may be missed. A writer that stalls for longer than 200 ms on a report that's valid and whole in itself can't be told from one that has finished.
+- The report is read every 210 ms, and counts once it has been seen to stay the same for 200 ms. That goes for every report, even one that's saved by renaming.
 - A report that's missing, unreadable, has no pages, lists a page or a module twice, imports a module that it doesn't list, or whose sizes add up to over 2^56 is treated like a half-written one. The screen says why in at most three lines, and the program keeps watching.
 - A needed field that's null is named, with `is null` and no advice, but a `budget` that's null is no budget. One that isn't written as a whole number, such as `2.2e5`, is refused.
 - A rebuild with the same pages and modules, in whatever order, isn't a new build, and the last explanation stays. If either of the two is a metafile, only what's on the pages counts: their modules, imports, sizes and budgets, and the bundler's own code. So a metafile that only takes away a report's budgets is a new build. So is a build in which only one of pnpm's folders changes.
-- Nothing is saved, so the first build after a start has nothing to be compared with.
-- Keys wait while a new build is analyzed. That takes time in proportion to pages times the size of the report: a second or so if 200 pages each reach 50,000 modules, 2 s with 10,000 small pages and 12 s with 30,000. The owner accepts that. A metafile takes two or three times as long, and a build in which pnpm has moved modules on every page up to four times. If the pages have several versions of such a package, that takes about a third longer, or three times as long with 100,000 versions. Opening a page also takes time and memory in proportion to its rows, which only shows if there are billions: up to 9 s and 5.5 GB if old code imports every module of a new chain of 100,000.
+- Analyzing a build takes time in proportion to pages times the size of the report, such as 2 s with 10,000 small pages and 12 s with 30,000. The owner accepts that. A metafile takes two or three times as long, and a build in which pnpm has moved modules on every page up to four times. If the pages have several versions of such a package, that takes about a third longer, or three times as long with 100,000 versions. Opening a page also takes time and memory in proportion to its rows, which only shows if there are billions: up to 9 s and 5.5 GB if old code imports every module of a new chain of 100,000.
 
 ### Metafiles
 - A report with `inputs` and `outputs`, and no `pages`, is a metafile. It's also refused if it has two pages of one name, has a name twice in its own `inputs` or `outputs`, names an input or an output that it doesn't list, or has an output whose modules add up to more than its `bytes`. That goes for lazy code too.
@@ -31,12 +30,11 @@
 - The rest of those files is the bundler's own code, which is in no saving or lump, and isn't new code. Its change, if any, is the page's last row. A new page had none of it, and nor does a report that isn't a metafile.
 
 ### Budgets
-- A page's allowance comes from `--budget NAME=SIZE`, or else from its `budget` in the report, or else from `--budget SIZE`.
 - The last `--budget NAME=SIZE` for a name wins, and so does the last `--budget SIZE`. The name ends at the last `=`. An empty name or a bad size is refused at the start, even if a later budget would win.
 - While the latest build lacks a page that a budget names, and there's no other warning, one line says so for the first such name given.
 
 ### Matching two builds
-- Pages and modules are matched by name, even if the format changes, so a renamed module is one that left and one that's new. A page that leaves the report leaves the screen.
+- Pages and modules are matched by name, even if the format changes. A page that leaves the report leaves the screen.
 - The exception is modules whose names differ only in the folder right after `node_modules/.pnpm/`, which are copies of one module. That `node_modules` is a whole folder's name, and a name may have several such folders. A module that's matched with a copy is old code, under its latest name. A page's own name is never matched that way, even in a metafile.
 - A version is the files that share the last such folder, and the package's own folder after it. If a page has several versions of a package, and any file of it has come under a new whole name, the old version is the one that its earlier importers use now:
   - If any of them still uses it, it's old, and a version that the others moved to is new.
@@ -56,7 +54,7 @@
 ### The screen
 - Pages are in order of name. All bars share one scale, and a kB is 1,000 bytes. A change of 0 bytes is left blank.
 - A row of a lump that has several imports has a third box, with that lump's size and its modules, largest first.
-- After a new build or `s`, a page is chosen as README.md says. Even if it's the one that was selected, its first row is selected, and the boxes below start afresh.
+- After a new build or `s`, the first row is selected and the boxes below start afresh, even if the page is the one that was selected before.
 - Before the first build, `s` already chooses what later builds are compared with, and `z` does nothing.
 - `z` gives the box that has the focus all the room between the top line, with any warning, and the key help. The room goes with the focus, and Tab reaches every box, even one whose text fits. A second `z` brings back the others, with the same focus. A report that's refused, or that's the same build again, doesn't bring them back.
 - The pages take up to a third of the room. On a screen of at least 80 columns and 12 to 15 rows, they give up all but the selected one's row if they have to, so that the selected row under it shows, with two lines of each box below. A warning may take lines from those boxes, but never the two rows.

@@ -18,7 +18,7 @@
 - The report is read every 210 ms, and counts once it has been seen to stay the same for 200 ms. That goes for every report, even one that's saved by renaming.
 - A report that's missing, unreadable, has no pages, lists a page or a module twice, imports a module that it doesn't list, or whose sizes add up to over 2^56 is treated like a half-written one. The screen says why in at most three lines, and the program keeps watching.
 - A needed field that's null is named, with `is null` and no advice, but a `budget` that's null is no budget. One that isn't written as a whole number, such as `2.2e5`, is refused.
-- A rebuild with the same pages and modules, in whatever order, isn't a new build, and the last explanation stays. If either of the two is a metafile, only what's on the pages counts: their modules, imports, sizes and budgets, and the bundler's own code. So a metafile that only takes away a report's budgets is a new build. So is a build in which only one of pnpm's folders changes.
+- A rebuild with the same pages and modules, in whatever order, isn't a new build, and the last explanation stays. If either of the two is a metafile, only what's on the pages counts: their modules, imports, sizes and budgets, and the bundler's own code. So a metafile that only takes away a report's budgets is a new build. So is a build in which only one of pnpm's folders changes, though in a metafile only if that's on a page.
 - Analyzing a build takes time in proportion to pages times the size of the report, such as 2 s with 10,000 small pages and 12 s with 30,000. The owner accepts that. A metafile takes two or three times as long, and a build in which pnpm has moved modules on every page up to four times. If the pages have several versions of such a package, that takes about a third longer, or three times as long with 100,000 versions. Opening a page also takes time and memory in proportion to its rows, which only shows if there are billions: up to 9 s and 5.5 GB if old code imports every module of a new chain of 100,000.
 
 ### Metafiles

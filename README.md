@@ -143,6 +143,7 @@ These apply to esbuild's metafile:
 These apply to pnpm:
 
 - A report can't always say which of several versions is the extra one. The guess is that the old version is the one that its earlier importers use now. If any of them still uses the version that it had, the imports that moved are blamed for the second. Otherwise whatever keeps the earlier version on the page is blamed.
+- A module that imports versions 1 and 2, and then 2 and 3, is taken to have kept 2. If that was really two upgrades, an import may be blamed for what they depend on.
 - If one module drops a package while another takes up a different version of it, no import is named. It looks like an upgrade.
 - An entry point that's in a pnpm package is a new page at each upgrade.
 - A name that starts with `(disabled):node_modules/` isn't matched across an upgrade, so it shows as new code.
@@ -159,7 +160,7 @@ The proofs cover working out the answers, once the report's JSON has been read. 
 - **A saving is exactly the bytes that would become unreachable.** For the selected import, the modules that would go are exactly those. If none would, the other importer that's named is a real one, and stays on the page.
 - **Every byte of a change is explained once.** Given which modules of the two builds are matched, exactly the right ones are called new, gone or resized. With the bundler's own code, they add up to the page's change.
 - **Modules are matched one to one,** and only with the same name, or the same file in another of pnpm's folders. Unless the page has several versions of its package, a module is matched by its name if the page had that name, and one of pnpm's is new only if the page has more copies of it than before.
-- **Only an added import is blamed.** Given that matching, the imports that can be blamed are exactly those from old code into new, apart from any that only close a cycle. None of those importers imported a module of that name before.
+- **Only an import from old code into new is blamed.** Given that matching, none of those is overlooked, apart from any that only close a cycle. The importer didn't import a module of that whole name before.
 - **Each new module is in exactly one lump,** and the lumps add up to the new code. Each import that a lump names brings in all of it, and the page can't get to it without one of them.
 - **The chain is real.** It runs from the page to the selected import or module, and marks just the new modules. It doesn't pass through the imported module on the way, unless the import only closes a cycle.
 - **The allowance is the budget less the size.** The budget is the last that was given with the page's name, or else the report's, or else the default. The text ends in `over` just if the page is over, and the row leaves room for it.
